@@ -1,0 +1,14 @@
+# Notes
+
+## Open questions
+- **Which formats do the real programs speak?** SPEC.md names none, so the scale's format and the three listeners' formats are made up in the style of common indicators. README.md has them.
+- **Which weight counts when a truck settles more than once?** The heaviest, since a truck that pauses with some axles off the deck reads light. One that only pauses half on and then rolls through is recorded as settled at that light weight. The record's peak shows it, but nothing flags it.
+- **Should an empty deck answer a request for a stable weight with 0 kg?** It answers "no truck", so that no ticket is printed for nothing. A request for the current weight does give the stable zero.
+
+## Rules that must always hold
+1. A weight is called stable only after staying within tolerance for the whole required period.
+2. A new crossing begins only after the scale returns near zero.
+3. The clerk gets one record for each crossing, and it is flagged if the truck never settled.
+4. A stalled listener never delays the others.
+5. A silent scale is reported as unavailable, and never by its last weight.
+6. A request about one truck is never answered with the next truck's weight.
