@@ -1,0 +1,90 @@
+// Decides when a weight has settled.
+import ./rules { Kg, Reading, Rules }
+
+// The readings from `start` on span the whole period, and no two differ by more than the tolerance.
+pub spec fn settled_since(readings: [Reading], start: Int, rules: Rules) -> Bool {
+  0 <= start < readings.size
+    and readings[readings.size - 1].at - readings[start].at >= rules.period
+    and every i in start..readings.size {
+      every j in start..readings.size { readings[i].kg - readings[j].kg <= rules.tolerance }
+    }
+}
+
+// They're all within the tolerance of `kg`, too.
+pub spec fn held_since(readings: [Reading], start: Int, rules: Rules, kg: Int) -> Bool {
+  settled_since(readings, start, rules)
+    and every i in start..readings.size { (readings[i].kg - kg).abs() <= rules.tolerance }
+}
+
+// The latest unbroken run of readings. A silence or a damaged line ends a run.
+pub type Run {
+  pub readonly rules: Rules,
+  pub readonly all: ProofOnly<List<Reading>> = proof_only([]),
+  // The readings of the last period, and the one that the scale was showing when it began.
+  recent: List<Reading> = [],
+  pub readonly stable: Kg? = none,
+}
+  // Rule 1: a stable weight has held for the whole period, with no silence in it.
+  claim if @stable is some(kg) { held_since(@all, @all.size - @recent.size, @rules, kg) }
+  claim every i in 1..@all.size { 0s <= @all[i].at - @all[i - 1].at < @rules.silence }
+
+  // Only readings from before the period are forgotten.
+  claim @recent.size <= @all.size and @recent == @all[@all.size - @recent.size..]
+  claim if @recent.size < @all.size {
+    @recent.size > 0 and @all[@all.size - 1].at - @recent[0].at >= @rules.period
+  }
+
+pub fn Run.new(take rules: Rules) -> Run { Run { rules } }
+
+pub fn Run.interrupt(edit self) {
+  claim @all.is_empty() and @stable is none and @rules == old @rules
+
+  self = Run(@rules)
+}
+
+pub fn Run.add(edit self, reading: Reading) {
+  claim @rules == old @rules
+  claim if (old @all).last() is some(last) and 0s <= reading.at - last.at < @rules.silence {
+    @all == old @all + [reading]
+  } else {
+    @all == [reading]
+  }
+
+  // A weight that has settled is never overlooked.
+  claim every start in 0..@all.size {
+    if settled_since(@all, start, @rules) { @stable is not none }
+  }
+
+  if @recent.last() is some(last) and not (0s <= reading.at - last.at < @rules.silence) {
+    @interrupt()
+  }
+
+  @recent.push(reading)
+  @all = proof_only(@all + [reading])
+
+  if @recent.find_last_where(earlier => reading.at - earlier.at >= @rules.period) is some(start) {
+    @recent.remove_range(0, start)
+    @stable = stable_weight(@recent, @rules.tolerance, @stable else reading.kg)
+  } else {
+    @stable = none
+  }
+}
+
+// Keeps the weight that was already called stable for as long as it can, so that the ticket, the
+// display and the record show the same number while the scale flickers.
+fn stable_weight(readings: [Reading], tolerance: Kg, held: Kg) -> Kg? {
+  require not readings.is_empty()
+  claim (result is not none) == every a in readings {
+    every b in readings { a.kg - b.kg <= tolerance }
+  }
+
+  claim if result is some(kg) {
+    every a in readings { (a.kg - kg).abs() <= tolerance }
+  }
+
+  latest = readings[readings.size - 1].kg
+  low = readings.map(reading => reading.kg).min() else panic("there is a reading")
+  high = readings.map(reading => reading.kg).max() else panic("there is a reading")
+  if high - low > tolerance { return none }
+  if high - tolerance <= held <= low + tolerance { held } else { latest }
+}
