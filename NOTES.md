@@ -12,3 +12,10 @@
 4. A stalled listener never delays the others.
 5. A silent scale is reported as unavailable, and never by its last weight.
 6. A request about one truck is never answered with the next truck's weight.
+
+## Other rules
+- The tolerance limits the spread between the highest and the lowest reading of the period, so a slow creep isn't stable.
+- A stable weight keeps its value while the readings flicker within the tolerance of it, so that every listener and the record agree.
+- A silence or a damaged line starts the period again.
+- Near zero is on both sides of zero. A scale that has drifted further than that ends no crossing until it's zeroed.
+- A stable load that's lighter than `--min-truck`, such as spilled rock, is never a crossing's weight.

@@ -4,13 +4,19 @@
 pub type Kg = Int where -9_999_999 <= it <= 9_999_999
 
 pub data Rules {
-  tolerance: Kg,      // the most that two readings may differ by, while a weight is stable
-  period: Duration,   // how long the readings have to agree
-  silence: Duration,  // how long the scale may go without a reading
+  tolerance: Kg = 20,       // the most that a stable weight's readings may differ by, in kg
+  period: Duration = 3s,    // how long the readings have to stay within the tolerance
+  silence: Duration = 1s,   // how long without a reading makes the scale unavailable
+  near_zero: Kg = 200,      // the deck is clear within this many kg of zero
+  clear: Duration = 500ms,  // how long the deck has to be clear to end a crossing
+  min_truck: Kg = 1000,     // the least that a truck weighs, in kg
 }
   where tolerance >= 0, "--tolerance can't be negative",
     silence > 0s, "--silence has to be more than zero",
     // Otherwise two readings, with nothing known in between, could make a weight stable.
-    silence <= period, "--silence can't be longer than --settle"
+    silence <= period, "--silence can't be longer than --settle",
+    near_zero >= 0, "--near-zero can't be negative",
+    near_zero < min_truck, "--min-truck has to be more than --near-zero",
+    clear >= 0s, "--clear can't be negative"
 
 pub data Reading { kg: Kg, at: MonotonicTime }

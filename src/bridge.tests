@@ -1,0 +1,124 @@
+import ./crossings { Crossing }
+
+// A bridge with the default rules, whose scale sends ten readings a second.
+type Site { bridge: Bridge, at: MonotonicTime, records: List<Record> = [] }
+
+fn Site.new() -> Site {
+  var site = Site { bridge: Bridge(Rules {}, Deck()), at: Clock.monotonic() }
+  site.hold(0, 1s)
+  site
+}
+
+fn Site.hold(edit self, kg: Kg, time: Duration) {
+  for _ in 0..time.ms() / 100 {
+    @at += 100ms
+    if @bridge.weigh(Reading { kg, at: @at }, Clock.now()) is some(record) { @records.push(record) }
+  }
+}
+
+fn Site.status(self) -> Status { @bridge.view(@at).status }
+
+fn Site.weights(self) -> List<Kg?> { @records.map(record => record.crossing.weight) }
+
+test "a truck arrives, settles and leaves" {
+  var site = Site()
+  site.hold(0, 3s)
+  expect site.bridge.view(site.at) == View { status: :empty(0), crossing: none }
+  site.hold(33_000, 1s)
+  site.hold(32_480, 3s)
+  expect site.bridge.view(site.at) == View { status: :moving(32_480), crossing: 1 }
+  site.hold(32_480, 100ms)
+  expect site.status() == :settled(32_480) and site.records.is_empty()
+  site.hold(0, 1s)
+
+  expect site.weights() == [32_480]
+  expect site.records[0].crossing is Crossing { number: 1, peak: 33_000, interrupted: false, .. }
+}
+
+test "a truck that rolls through has no weight, and doesn't get the last truck's" {
+  var site = Site()
+  for (kg, time) in [(30_000, 5s), (0, 1s), (18_000, 2s), (0, 1s)] { site.hold(kg, time) }
+  expect site.weights() == [30_000, none]
+}
+
+test "a truck that pauses with one axle on is recorded at its whole weight" {
+  var site = Site()
+  for kg in [9000, 30_000, 21_000, 0] { site.hold(kg, 5s) }
+  expect site.weights() == [30_000]
+}
+
+test "trucks that follow without the deck clearing are one crossing" {
+  var site = Site()
+  for kg in [20_000, each(201, -201), 30_000, 200] { site.hold(kg, 5s) }
+  expect site.weights() == [30_000]
+}
+
+test "a stray zero doesn't split a crossing" {
+  var site = Site()
+  for (kg, time) in [(30_000, 5s), (0, 500ms), (30_000, 5s), (0, 600ms)] { site.hold(kg, time) }
+  expect site.weights() == [30_000]
+}
+
+test "a person on the deck is no crossing, and spilled rock is no truck's weight" {
+  var site = Site()
+  for kg in [90, 999, 0] { site.hold(kg, 5s) }
+  expect site.records.is_empty()
+  site.hold(25_000, 1s)
+  site.hold(600, 5s)
+  expect site.status() == :empty(600)
+  site.hold(0, 1s)
+  expect site.weights() == [none]
+}
+
+test "a scale that has never spoken is unavailable" {
+  expect Bridge(Rules {}, Deck()).view(Clock.monotonic()).status == :unavailable
+}
+
+test "a silent scale is unavailable, and has to settle again when it's back" {
+  var site = Site()
+  site.hold(30_000, 5s)
+  site.at += 999ms
+  expect site.status() == :settled(30_000)
+  site.at += 1ms
+  expect site.status() == :unavailable
+  site.hold(30_000, 3s)
+  expect site.status() == :moving(30_000)
+  site.hold(0, 1s)
+  expect site.weights() == [30_000] and site.records[0].crossing.interrupted
+}
+
+test "a zero on each side of a silence doesn't end a crossing" {
+  var site = Site()
+  site.hold(30_000, 5s)
+  site.hold(0, 100ms)
+  site.at += 10s
+  site.hold(0, 100ms)
+  expect site.records.is_empty()
+}
+
+test "a damaged line starts the period again, and doesn't keep the scale available" {
+  var site = Site()
+  site.hold(30_000, 5s)
+  site.bridge.miss_reading()
+  expect site.status() == :moving(30_000)
+  site.at += 1s
+  site.bridge.miss_reading()
+  expect site.status() == :unavailable
+}
+
+type Tonnes = Int where 1 <= it <= 60
+type Seconds = Int where 1 <= it <= 5
+
+test "each truck gets one record, with a weight if it stood still" (trucks: [(Tonnes, Seconds)]) {
+  var site = Site()
+  for (tonnes, seconds) in trucks {
+    site.hold(tonnes * 1000, 1s * seconds)
+    site.hold(0, 1s)
+  }
+
+  expect site.records.size == trucks.size
+  for index, (tonnes, seconds) in trucks {
+    expect site.records[index].crossing.number == index + 1
+    expect site.weights()[index] == if seconds > 3 { tonnes * 1000 } else { none }
+  }
+}

@@ -1,0 +1,89 @@
+// Follows each truck across the deck.
+import ./rules { Kg, Reading, Rules }
+
+pub data Crossing {
+  number: Size,
+  arrived: Moment,
+  peak: Kg,
+  // The heaviest stable weight, since a truck that pauses partly on the deck reads light. It's none
+  // if the truck never settled.
+  weight: Kg? = none,
+  // Part of it wasn't seen, so it may have been more than one truck.
+  interrupted: Bool = false,
+}
+
+pub data Record { crossing: Crossing, left: Moment }
+
+// What one reading tells the deck.
+pub data Sighting { reading: Reading, stable: Kg?, follows_silence: Bool, now: Moment }
+
+pub type Deck {
+  pub readonly count: Size = 0,  // the crossings that have begun
+  pub readonly current: Crossing? = none,
+  pub readonly clear_since: MonotonicTime? = none,
+}
+  claim if @current is some(crossing) { crossing.number == @count }
+
+pub fn Deck.new() -> Deck { Deck {} }
+
+// Returns a crossing's record when it ends.
+pub fn Deck.observe(edit self, seen: Sighting, rules: Rules) -> Record? {
+  // Rule 2: a crossing begins only if the last has ended, and one ends only near zero.
+  claim if old @current is none and seen.reading.kg >= rules.min_truck {
+    @count == old @count + 1 and @current is not none
+  } else {
+    @count == old @count and (old @current is not none or @current is none)
+  }
+
+  claim if result is not none { seen.reading.kg.abs() <= rules.near_zero }
+
+  // Rule 3: a record is made exactly when a crossing ends, and is that crossing's.
+  claim (result is not none) == (old @current is not none and @current is none)
+  claim if result is some(record) {
+    record.crossing.number == old @count and record.crossing.weight == (old @current)?.weight
+  }
+
+  // It does end, once the deck has been clear for long enough.
+  claim if old @clear_since is some(since)
+      and seen.reading.at - since >= rules.clear
+      and seen.reading.kg.abs() <= rules.near_zero
+      and not seen.follows_silence {
+    @current is none
+  }
+
+  // A crossing's weight only ever comes from a truck's stable weight, and no such weight is missed.
+  claim if @current is some(crossing) and crossing.weight != (old @current)?.weight {
+    crossing.weight == seen.stable and crossing.weight is some(kg) and kg >= rules.min_truck
+  }
+
+  claim if @current is some(crossing)
+      and seen.stable is some(stable)
+      and stable >= rules.min_truck {
+    crossing.weight is some(kg) and kg >= stable
+  }
+
+  Reading { kg, at } = seen.reading
+  is_near_zero = kg.abs() <= rules.near_zero
+  if seen.follows_silence or not is_near_zero { @clear_since = none }
+  if is_near_zero and @clear_since is none { @clear_since = at }
+
+  if @current is none and kg >= rules.min_truck {
+    @count += 1
+    @current = Crossing { number: @count, arrived: seen.now, peak: kg }
+  }
+
+  edit crossing = @current else return none
+  crossing.peak = max(crossing.peak, kg)
+  if seen.follows_silence { crossing.interrupted = true }
+
+  // One stray zero mustn't split a truck in two, so the deck has to stay clear for a while.
+  if @clear_since is some(since) and at - since >= rules.clear {
+    return @current.take().map(ended => Record { crossing: ended, left: seen.now })
+  }
+
+  if seen.stable is some(stable) and stable >= rules.min_truck {
+    crossing.weight = max(crossing.weight else stable, stable)
+  }
+
+  none
+}
