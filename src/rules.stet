@@ -1,4 +1,5 @@
 // The site's thresholds, which the operator sets on the command line.
+import cli
 
 // The scale sends a sign and seven digits.
 pub type Kg = Int where -9_999_999 <= it <= 9_999_999
@@ -18,5 +19,7 @@ pub data Rules {
     near_zero >= 0, "--near-zero can't be negative",
     near_zero < min_truck, "--min-truck has to be more than --near-zero",
     clear >= 0s, "--clear can't be negative"
+
+pub Rules is cli.Cli { period as "--settle" }
 
 pub data Reading { kg: Kg, at: MonotonicTime }

@@ -1,0 +1,60 @@
+// The programs that share the scale, each on a terminal of its own.
+import ./bridge { View }
+import ./formats { Format }
+import ./requests { Conversation }
+import ./terminals { Terminal }
+
+// Each listener gets only this much attention in a round, however much it sends.
+const max_request_bytes = 64
+
+pub type Mode = stream | request
+
+// A listener as the command line gives it: NAME:FORMAT:MODE.
+pub data Spec { name: Text, format: Format, mode: Mode }
+
+pub Spec is Shown, FromText {
+  misfit = "must be NAME:ticket|display|stock:stream|request"
+
+  fn text(self) -> Text { "{@name}:{@format.name}:{@mode.name}" }
+
+  fn read(text: Str) -> Spec? {
+    [name, format, mode] = text.split(':').list() else return none
+    if name.is_empty() or name.starts_with(".") or name.contains("/") { return none }
+    Spec { name, format: try Format.from_name(format), mode: try Mode.from_name(mode) }
+  }
+}
+
+pub data Timing { interval: Duration, patience: Duration }
+
+type Role = streaming(Stream) | answering(Conversation)
+type Stream { interval: Duration, due: MonotonicTime = MonotonicTime.distant_past() }
+
+// Keeps a steady pace, but doesn't make up for frames that were missed.
+fn Stream.take_turn(edit self, at: MonotonicTime) -> Bool {
+  if at < @due { return false }
+  @due = if at - @due < @interval { @due + @interval } else { at + @interval }
+  true
+}
+
+pub type Listener { pub readonly spec: Spec, pub readonly terminal: Terminal, role: Role }
+
+pub fn Listener.open(take spec: Spec, timing: Timing) -> Listener {
+  role: Role = match spec.mode {
+    :stream => :streaming(Stream { interval: timing.interval })
+    :request => :answering(Conversation(spec.format, timing.patience))
+  }
+
+  Listener { spec, terminal: Terminal.open(), role }
+}
+
+pub fn Listener.serve(edit self, view: View, at: MonotonicTime) {
+  input = @terminal.receive(max_request_bytes)
+  match edit @role {
+    :streaming(stream) => if stream.take_turn(at) {
+      @terminal.send(@spec.format.write(:status(view.status)))
+    }
+    :answering(conversation) => for answer in conversation.respond(input, view, at) {
+      @terminal.send(@spec.format.write(answer))
+    }
+  }
+}

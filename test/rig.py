@@ -1,0 +1,112 @@
+"""Runs the built adapter against a scale and listeners that the test plays."""
+import contextlib
+import os
+import select
+import subprocess
+import threading
+import time
+import tty
+
+PROGRAM = os.environ["PROGRAM"]
+SETTLE = 1.0
+LISTENERS = ["printer:ticket:request", "gate:display:stream", "stock:stock:request"]
+
+
+def wait_for(condition, seconds=20):
+    deadline = time.monotonic() + seconds
+    while not (found := condition()):
+        assert time.monotonic() < deadline, "timed out"
+        time.sleep(0.01)
+    return found
+
+
+class Scale:
+    """Sends `kg` twenty times a second, or nothing while it's None."""
+
+    def __init__(self, kg=0):
+        self.kg = kg
+        self.wobble = 0
+        self.master, self.far_side = os.openpty()
+        tty.setraw(self.far_side)
+        os.set_blocking(self.master, False)
+        with contextlib.suppress(FileNotFoundError):
+            os.remove("scale")
+        os.symlink(os.ttyname(self.far_side), "scale")
+        self.unplugged = threading.Event()
+        self.thread = threading.Thread(target=self.send, daemon=True)
+        self.thread.start()
+
+    def send(self):
+        sign = 1
+        while not self.unplugged.wait(0.05):
+            kg, sign = self.kg, -sign
+            if kg is not None:
+                with contextlib.suppress(BlockingIOError):
+                    os.write(self.master, b"ST,GS,%+08dkg\r\n" % (kg + sign * self.wobble))
+
+    def unplug(self):
+        self.unplugged.set()
+        self.thread.join()
+        os.close(self.master)
+        os.close(self.far_side)
+        os.remove("scale")
+
+
+class Port:
+    """A program's end of its serial port."""
+
+    def __init__(self, name, ending=b"\r\n"):
+        self.fd = os.open(f"ports/{name}", os.O_RDWR | os.O_NOCTTY | os.O_NONBLOCK)
+        self.ending = ending
+
+    def send(self, request):
+        os.write(self.fd, request)
+
+    def has_input(self, seconds=0):
+        return bool(select.select([self.fd], [], [], seconds)[0])
+
+    def read(self):
+        message = b""
+        while not message.endswith(self.ending):
+            assert self.has_input(20), f"nothing came after {message}"
+            with contextlib.suppress(BlockingIOError):
+                message += os.read(self.fd, 1)
+        return message[: -len(self.ending)]
+
+    def ask(self, request):
+        self.send(request)
+        return self.read()
+
+    def read_until(self, message):
+        wait_for(lambda: self.read() == message)
+
+    def ask_until(self, request, answer):
+        wait_for(lambda: self.ask(request) == answer)
+
+
+def command(*options, listeners=LISTENERS):
+    return [PROGRAM, "serve", "--scale", "scale", "--ports", "ports", *options, *listeners]
+
+
+@contextlib.contextmanager
+def adapter(*options, listeners=LISTENERS):
+    last_link = "ports/" + listeners[-1].split(":")[0]
+    old_link = os.lstat(last_link).st_ctime_ns if os.path.islink(last_link) else None
+
+    def is_ready():
+        assert process.poll() is None, "the adapter has exited"
+        with contextlib.suppress(FileNotFoundError):
+            return os.lstat(last_link).st_ctime_ns != old_link
+
+    # In a session of its own, as under a service manager.
+    words = command("--settle", f"{SETTLE:g}s", *options, listeners=listeners)
+    process = subprocess.Popen(words, start_new_session=True)
+    try:
+        wait_for(is_ready)
+        yield process
+        if process.returncode is None:
+            process.terminate()
+            assert process.wait(20) == 0
+    finally:
+        process.kill()
+        process.wait()
