@@ -6,7 +6,7 @@ import ./rules { Reading }
 import ./scale { Scale }
 import ./scale_format
 
-// Input starts a round at once. Frames, silences and deadlines are noticed within this time.
+// A reading starts a round at once. Requests, silences and deadlines are noticed within this time.
 pub const tick = 20ms
 
 // Runs until it's canceled.
@@ -19,8 +19,8 @@ pub fn run(edit scale: Scale, edit bridge: Bridge, edit listeners: List<Listener
     view = bridge.view(at)
     for edit listener in listeners { listener.serve(view, at) }
 
-    sources = listeners.map(listener => listener.terminal.id()) + [scale.id()]
-    _ = tasks.limit_waits(tick, () => Net.wait_for_any(sources, []))
+    // A listener doesn't start a round, or one that never stops sending would keep the loop busy.
+    _ = tasks.limit_waits(tick, () => Net.wait_for_any([scale.id()], []))
   }
 }
 

@@ -1,6 +1,7 @@
 // The programs that share the scale, each on a terminal of its own.
 import ./bridge { View }
 import ./formats { Format }
+import ./pace { Pace }
 import ./requests { Conversation }
 import ./terminals { Terminal }
 
@@ -24,30 +25,25 @@ pub Spec is Shown, FromText {
   }
 }
 
-pub data Timing { interval: Duration, patience: Duration }
+pub data Timing { interval: Duration, patience: Duration, keep: Duration }
 
-type Role = streaming(Stream) | answering(Conversation)
-type Stream { interval: Duration, due: MonotonicTime = MonotonicTime.distant_past() }
-
-// Keeps a steady pace, but doesn't make up for frames that were missed.
-fn Stream.take_turn(edit self, at: MonotonicTime) -> Bool {
-  if at < @due { return false }
-  @due = if at - @due < @interval { @due + @interval } else { at + @interval }
-  true
-}
+type Role = streaming(Pace) | answering(Conversation)
 
 pub type Listener { pub readonly spec: Spec, pub readonly terminal: Terminal, role: Role }
 
 pub fn Listener.open(take spec: Spec, timing: Timing) -> Listener {
   role: Role = match spec.mode {
-    :stream => :streaming(Stream { interval: timing.interval })
+    :stream => :streaming(Pace(timing.interval))
     :request => :answering(Conversation(spec.format, timing.patience))
   }
 
-  Listener { spec, terminal: Terminal.open(), role }
+  terminal = Terminal.open(spec.format.width, timing.keep)
+  Listener { spec, terminal, role }
 }
 
-pub fn Listener.serve(edit self, view: View, at: MonotonicTime) {
+// Rule 4: neither of these operations can wait, so the next listener's turn always comes at once.
+pub fn Listener.serve(edit self, view: View, at: MonotonicTime) uses Net.read_some, Net.write_some {
+  @terminal.withdraw_stale(at)
   input = @terminal.receive(max_request_bytes)
   match edit @role {
     :streaming(stream) => if stream.take_turn(at) {

@@ -26,9 +26,11 @@ data Serve {
   ports: cli.File,             // where to put a link to each listener's terminal
   interval: Duration = 200ms,  // the time between a stream's messages
   patience: Duration = 15s,    // how long a request waits for a truck to settle
+  keep: Duration = 1s,         // how long a listener has to read a message
 }
   where interval >= adapter.tick, "--interval has to be at least 20ms",
-    patience >= 0s, "--patience can't be negative"
+    patience >= 0s, "--patience can't be negative",
+    keep >= adapter.tick, "--keep has to be at least 20ms"
 
 Serve is cli.Cli { scale as "--scale DEVICE", ports as "--ports FOLDER" }
 
@@ -45,7 +47,7 @@ fn serve(specs: [Spec], options: Serve, rules: Rules) {
   _lock = lock("{ports}/.ports.lock")
 
   var scale = Scale.open(options.scale.path()), bridge = Bridge(rules, Deck())
-  timing = Timing { interval: options.interval, patience: options.patience }
+  timing = Timing { interval: options.interval, patience: options.patience, keep: options.keep }
   var listeners = specs.map(spec => Listener.open(spec, timing))
   {
     for listener in listeners { listener.terminal.link("{ports}/{listener.spec.name}") }

@@ -5,6 +5,7 @@ import file_details
 import io
 import net
 import system
+import ./backlog
 
 // Passes bytes through unchanged, with no echo. The line's speed and parity are left alone.
 pub fn make_raw(terminal: net.Conn) {
@@ -23,14 +24,28 @@ pub fn make_raw(terminal: net.Conn) {
   }
 }
 
+// Takes all that a terminal has ready, without waiting. In some modes a terminal that has nothing
+// reads as if it had ended, so that's no failure.
+pub fn drain(terminal: net.Conn) -> List<u8> {
+  var bytes = List<u8>()
+  while Net.read_some(terminal, edit bytes, 4096) is :ok(count) and count > 0 {}
+  bytes
+}
+
 pub type Terminal {
   master: net.Conn,
   // The side that another program opens. Holding it too keeps the terminal alive between programs.
   far_side: net.Conn,
   pub readonly device: Text,
+  width: Size,  // of every message, without its ending
+  keep: Duration,
+  unsent: List<u8> = [],  // what didn't fit of the last message
+  swept: MonotonicTime = MonotonicTime.distant_past(),
+  sent_since_sweep: Size = 0,
 }
 
-pub fn Terminal.open() -> Terminal {
+// A message that isn't read is withdrawn after between one and two times `keep`.
+pub fn Terminal.open(width: Size, keep: Duration) -> Terminal {
   (master, far_side) = match Exec.open_terminal(24, 80) {
     :ok(near, far) => (near, far)
     :failed(cause) => fail error.other("can't open a pseudo-terminal: {cause}")
@@ -38,7 +53,7 @@ pub fn Terminal.open() -> Terminal {
 
   make_raw(far_side)
   match Exec.terminal_name(far_side) {
-    :ok(device) => Terminal { master, far_side, device }
+    :ok(device) => Terminal { master, far_side, device, width, keep }
     :failed(cause) => fail error.other("can't name a pseudo-terminal: {cause}")
   }
 }
@@ -62,8 +77,6 @@ pub fn Terminal.unlink(self, path: Path) {
   }
 }
 
-pub fn Terminal.id(self) -> net.ConnId { @master.id() }
-
 // Returns what the other program has sent, without waiting.
 pub fn Terminal.receive(self, max_bytes: Int) -> List<u8> {
   var input = List<u8>()
@@ -74,9 +87,30 @@ pub fn Terminal.receive(self, max_bytes: Int) -> List<u8> {
   input
 }
 
-// Never waits. What doesn't fit is lost, as it is on a serial line that nobody reads.
-pub fn Terminal.send(self, bytes: [u8]) {
-  if Net.write_some(@master, bytes) is not :sent(_) {
-    fail error.other("{@device} has been hung up")
+// Never waits. If the terminal is full, the whole message is lost, and never just a part of it.
+pub fn Terminal.send(edit self, message: [u8]) {
+  @flush()
+  if not @unsent.is_empty() { return }
+  @unsent.extend(message)
+  @sent_since_sweep += 1
+  @flush()
+}
+
+// The system would keep a minute of old weights for a program that has stalled or has yet to start,
+// which would take them for new. Nothing tells how much is unread, so this reads it all from the
+// program's own side, and puts back what's recent. Call it often.
+pub fn Terminal.withdraw_stale(edit self, at: MonotonicTime) {
+  if at - @swept >= @keep {
+    @unsent = backlog.trim(drain(@far_side) + @unsent, @width, @sent_since_sweep)
+    (@swept, @sent_since_sweep) = (at, 0)
   }
+
+  @flush()
+}
+
+fn Terminal.flush(edit self) {
+  if @unsent.is_empty() { return }
+  :sent(count) =
+    Net.write_some(@master, @unsent) else fail error.other("{@device} has been hung up")
+  @unsent.remove_range(0, count)
 }
