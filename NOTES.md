@@ -21,3 +21,4 @@
 - A stable load that's lighter than `--min-truck`, such as spilled rock, is never a crossing's weight.
 - A new request replaces one that's still waiting for a stable weight, and the old one gets no answer.
 - A listener that has begun to read a message always gets the rest of it. If its terminal is full, it loses whole messages.
+- Readings that queued up before the adapter opened the scale are ignored.

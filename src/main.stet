@@ -46,9 +46,10 @@ fn serve(specs: [Spec], options: Serve, rules: Rules) {
   io.make_folders(ports)
   _lock = lock("{ports}/.ports.lock")
 
-  var scale = Scale.open(options.scale.path()), bridge = Bridge(rules, Deck())
   timing = Timing { interval: options.interval, patience: options.patience, keep: options.keep }
   var listeners = specs.map(spec => Listener.open(spec, timing))
+  var scale = Scale(options.scale.path(), listeners.map(listener => listener.terminal.device))
+  var bridge = Bridge(rules, Deck())
   {
     for listener in listeners { listener.terminal.link("{ports}/{listener.spec.name}") }
     adapter.run(edit scale, edit bridge, edit listeners)

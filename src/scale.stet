@@ -1,32 +1,88 @@
-// The connection to the scale.
+// The connection to the scale, which is made again whenever it's lost.
 import error
 import exec { Exec }
 import net
+import tasks
 import ./lines { Splitter }
+import ./pace { Pace }
+import ./rules { Kg }
+import ./scale_format
 import ./terminals
 
 const max_read_bytes = 4096
+const retry_interval = 250ms
 
-pub type Scale { conn: net.Conn, splitter: Splitter = Splitter() }
+// A reading is missed if its line is damaged or the connection is lost.
+pub type Heard = weight(Kg) | missed
 
-pub fn Scale.open(path: Path) -> Scale {
-  conn = match Exec.open_stream(path, :both) {
+type Connection { conn: net.Conn, splitter: Splitter = Splitter() }
+
+pub type Scale {
+  path: Path,
+  own_devices: List<Text>,
+  connection: Connection? = none,
+  retry: Pace = Pace(retry_interval),
+  logged_problem: Text? = none,
+}
+
+// `own_devices` are the listeners' terminals. A dead scale's link may lead to one of them, since
+// the system gives its number out again.
+pub fn Scale.new(take path: Path, take own_devices: List<Text>) -> Scale {
+  Scale { path, own_devices }
+}
+
+// Returns what has arrived, without waiting.
+pub fn Scale.receive(edit self) -> List<Heard> {
+  if @connection is none and @retry.take_turn(Clock.monotonic()) { @try_to_connect() }
+  edit connection = @connection else return []
+
+  var input = List<u8>()
+  if Net.read_some(connection.conn, edit input, max_read_bytes) is not :ok(_) {
+    Log.line("the scale has hung up")
+    @connection = none
+    return [:missed]
+  }
+
+  connection.splitter.push(input).map(hear)
+}
+
+fn hear(line: [u8]) -> Heard {
+  if scale_format.parse(line) is some(kg) { :weight(kg) } else { :missed }
+}
+
+pub fn Scale.wait_for_input(self, limit: Duration) {
+  if @connection is some(connection) {
+    _ = tasks.limit_waits(limit, () => Net.wait_for_any([connection.conn.id()], []))
+  } else {
+    _ = tasks.sleep(limit)
+  }
+}
+
+fn Scale.try_to_connect(edit self) {
+  conn = @open() catch e {
+    if @logged_problem != "{e}" { Log.line("waiting for the scale: {e}") }
+    @logged_problem = "{e}"
+    return
+  }
+
+  Log.line("the scale is connected")
+  @connection = Connection { conn }
+  @logged_problem = none
+}
+
+fn Scale.open(self) -> net.Conn {
+  conn = match Exec.open_stream(@path, :both) {
     :ok(opened) => opened
-    :failed(cause) => fail error.other("can't open the scale: {cause}")
+    :failed(cause) => fail error.other("can't open {@path.display()}: {cause}")
+  }
+
+  if Exec.terminal_name(conn) is :ok(device) and @own_devices.has(device) {
+    fail error.other("{@path.display()} leads to a listener's port")
   }
 
   terminals.make_raw(conn)
-  Scale { conn }
-}
 
-pub fn Scale.id(self) -> net.ConnId { @conn.id() }
-
-// Returns the lines that have arrived, without waiting.
-pub fn Scale.read_lines(edit self) -> List<List<u8>> {
-  var input = List<u8>()
-  if Net.read_some(@conn, edit input, max_read_bytes) is not :ok(_) {
-    fail error.other("the scale has hung up")
-  }
-
-  @splitter.push(input)
+  // Readings that queued up while nobody was listening may be of a truck that's long gone.
+  _ = terminals.drain(conn)
+  conn
 }
