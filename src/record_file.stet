@@ -1,0 +1,64 @@
+// The clerk's file, which has a line of CSV for each crossing.
+import io
+import time
+import ./crossings { Crossing, Record }
+
+const header = "crossing,arrived,left,weight_kg,peak_kg,flags\n"
+
+// A disk that loses power may leave this much rubbish after what was being written.
+const max_rubbish_bytes = 64 * 1024
+
+fn flags(crossing: Crossing) -> List<Text> {
+  // Rule 3: a crossing is flagged if the truck never settled.
+  claim result.has("UNSETTLED") == (crossing.weight is none)
+
+  var words = List<Text>()
+  if crossing.weight is some(kg) {
+    // Braking doesn't add a quarter, so the truck probably stopped with an axle off the deck.
+    if crossing.peak > kg + kg / 4 { words.push("PARTIAL") }
+  } else {
+    words.push("UNSETTLED")
+  }
+
+  if crossing.interrupted { words.push("INTERRUPTED") }
+  words
+}
+
+// No cell can hold a comma or a quote, so none is quoted.
+fn line(record: Record) -> Text {
+  crossing = record.crossing
+  times = "{to_the_second(crossing.arrived)},{to_the_second(record.left)}"
+  weight = if crossing.weight is some(kg) { "{kg}" } else { "" }
+  "{crossing.number},{times},{weight},{crossing.peak},{flags(crossing).join(" ")}\n"
+}
+
+fn to_the_second(moment: Moment) -> Text { time.format(moment).first_bytes(19) + "Z" }
+
+// Adds the records durably. After a failure or a crash, call it again with the same ones first, and
+// it adds only what's missing.
+pub fn append(path: Path, records: [Record]) {
+  var file = io.open_appender(path, wait: 0s)
+  lines = records.map(line)
+  start = max(file.size - lines.sum(text => text.size) - max_rubbish_bytes, 0)
+  end = file.file.read_exact(start, file.size - start) else fail file.file.error(:changed)
+
+  whole = end[..end.find_last('\n').map(at => at + 1) else 0]
+  unfinished = end[whole.size..]
+  if not unfinished.is_empty() {
+    if is_torn(unfinished, header) or lines.any(text => is_torn(unfinished, text)) {
+      file.cut_to(start + whole.size)
+    } else {
+      file.add("\n")  // Someone else wrote it, so it stays.
+    }
+  }
+
+  if file.size == 0 { file.add(header) }
+  for text in lines {
+    if not whole.contains("\n{text}") { file.add(text) }
+  }
+
+  file.sync()
+}
+
+// A crash leaves the start of a line, and a power cut may add zeros.
+fn is_torn(unfinished: [u8], text: Str) -> Bool { text.bytes.starts_with(unfinished.cut(0).0) }
