@@ -1,6 +1,7 @@
-// The loop that passes the scale's readings on to the listeners.
+// The loop that passes the scale's readings on to the listeners and the clerk.
 import tasks
 import ./bridge { Bridge }
+import ./clerk { Desk }
 import ./listeners { Listener }
 import ./rules { Reading }
 import ./scale { Scale }
@@ -15,7 +16,10 @@ pub fn run(edit scale: Scale, edit bridge: Bridge, edit listeners: List<Listener
     at = Clock.monotonic()
     for heard in input {
       match heard {
-        :weight(kg) => _ = bridge.weigh(Reading { kg, at }, Clock.now())
+        :weight(kg) => {
+          ended = bridge.weigh(Reading { kg, at }, Clock.now())
+          Desk.note(bridge.deck, ended)
+        }
         :missed => bridge.miss_reading()
       }
     }

@@ -1,4 +1,5 @@
 // Follows each truck across the deck.
+import json { Json }
 import ./rules { Kg, Reading, Rules }
 
 pub data Crossing {
@@ -23,6 +24,9 @@ pub type Deck {
   pub readonly clear_since: MonotonicTime? = none,
 }
   claim if @current is some(crossing) { crossing.number == @count }
+
+// A monotonic time means nothing after a restart.
+pub Deck is Json { skip clear_since }
 
 pub fn Deck.new() -> Deck { Deck {} }
 

@@ -1,11 +1,12 @@
-// weighbridge serve --scale DEVICE --ports FOLDER NAME:FORMAT:MODE...
+// weighbridge serve --scale DEVICE --ports FOLDER --records FOLDER NAME:FORMAT:MODE...
 import cli
 import error
 import io
 import sockets
+import tasks
 import ./adapter
 import ./bridge { Bridge }
-import ./crossings { Deck }
+import ./clerk { Desk }
 import ./listeners { Listener, Spec, Timing }
 import ./rules { Rules }
 import ./scale { Scale }
@@ -24,6 +25,7 @@ type Specs = List<Spec>
 data Serve {
   scale: cli.File,             // the scale's terminal
   ports: cli.File,             // where to put a link to each listener's terminal
+  records: cli.File,           // where to keep the clerk's crossings.csv
   interval: Duration = 200ms,  // the time between a stream's messages
   patience: Duration = 15s,    // how long a request waits for a truck to settle
   keep: Duration = 1s,         // how long a listener has to read a message
@@ -32,27 +34,35 @@ data Serve {
     patience >= 0s, "--patience can't be negative",
     keep >= adapter.tick, "--keep has to be at least 20ms"
 
-Serve is cli.Cli { scale as "--scale DEVICE", ports as "--ports FOLDER" }
+Serve is cli.Cli {
+  scale as "--scale DEVICE", ports as "--ports FOLDER", records as "--records FOLDER"
+}
 
 // The system releases the lock however this process ends, so it's never left stale.
-fn lock(path: Path) -> io.Lock {
-  io.lock(path, 0s) catch io.Error { reason: :busy, .. } {
-    fail error.other("another copy is running, and holds {path.display()}")
+fn occupy(folder: Path, lock_name: Str) -> io.Lock {
+  io.make_folders(folder)
+  io.lock("{folder}/{lock_name}", 0s) catch io.Error { reason: :busy, .. } {
+    fail error.other("another copy is using {folder.display()}")
   }
 }
 
 fn serve(specs: [Spec], options: Serve, rules: Rules) {
-  ports = options.ports.path()
-  io.make_folders(ports)
-  _lock = lock("{ports}/.ports.lock")
+  (ports, records) = (options.ports.path(), options.records.path())
+  _locks = (occupy(ports, ".ports.lock"), occupy(records, ".records.lock"))
 
+  ledger = clerk.load(records)
   timing = Timing { interval: options.interval, patience: options.patience, keep: options.keep }
   var listeners = specs.map(spec => Listener.open(spec, timing))
   var scale = Scale(options.scale.path(), listeners.map(listener => listener.terminal.device))
-  var bridge = Bridge(rules, Deck())
+  var bridge = Bridge(rules, ledger.deck)
   {
     for listener in listeners { listener.terminal.link("{ports}/{listener.spec.name}") }
-    adapter.run(edit scale, edit bridge, edit listeners)
+    with Desk = take ledger {
+      _ = tasks.all(
+        () => adapter.run(edit scale, edit bridge, edit listeners),
+        () => clerk.run(records),
+      )
+    }
   } catch e {
     unlink(listeners, ports)
     fail e

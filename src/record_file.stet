@@ -25,7 +25,7 @@ fn flags(crossing: Crossing) -> List<Text> {
 }
 
 // No cell can hold a comma or a quote, so none is quoted.
-fn line(record: Record) -> Text {
+pub fn line(record: Record) -> Text {
   crossing = record.crossing
   times = "{to_the_second(crossing.arrived)},{to_the_second(record.left)}"
   weight = if crossing.weight is some(kg) { "{kg}" } else { "" }

@@ -1,5 +1,6 @@
 """Runs the built adapter against a scale and listeners that the test plays."""
 import contextlib
+import csv
 import os
 import select
 import subprocess
@@ -77,15 +78,24 @@ class Port:
         self.send(request)
         return self.read()
 
-    def read_until(self, message):
-        wait_for(lambda: self.read() == message)
+    def read_until(self, *messages):
+        wait_for(lambda: self.read() in messages)
 
     def ask_until(self, request, answer):
         wait_for(lambda: self.ask(request) == answer)
 
 
 def command(*options, listeners=LISTENERS):
-    return [PROGRAM, "serve", "--scale", "scale", "--ports", "ports", *options, *listeners]
+    places = ["--scale", "scale", "--ports", "ports", "--records", "records"]
+    return [PROGRAM, "serve", *places, *options, *listeners]
+
+
+def records():
+    """Returns each record's number, weight and flags."""
+    if not os.path.exists("records/crossings.csv"):
+        return []
+    with open("records/crossings.csv") as file:
+        return [(row["crossing"], row["weight_kg"], row["flags"]) for row in csv.DictReader(file)]
 
 
 @contextlib.contextmanager

@@ -1,0 +1,79 @@
+// Gets each crossing to the clerk's file once, through restarts and a failing disk.
+import error
+import io
+import json { Json }
+import tasks
+import ./crossings { Deck, Record }
+import ./record_file
+
+const save_interval = 200ms
+const retry_interval = 2s
+
+// What a restart has to know: which truck is on the deck, and which records may not be filed yet.
+pub data Ledger { deck: Deck = Deck(), unfiled: List<Record> = [] }
+
+pub Ledger is Json { is_saved = true }
+
+// The adapter only notes things here, so it never waits for the disk.
+pub shared port Desk = Ledger { note, snapshot, forget }
+
+fn Ledger.note(edit self, take deck: Deck, take ended: Record?) {
+  @deck = deck
+  if take ended is some(record) { @unfiled.push(record) }
+}
+
+fn Ledger.snapshot(self) -> Ledger { self }
+
+fn Ledger.forget(edit self, filed: Size) { @unfiled.remove_range(0, filed) }
+
+fn state_path(folder: Path) -> Path { "{folder}/state.json" }
+
+pub fn load(folder: Path) -> Ledger {
+  path = state_path(folder)
+  contents = io.read(path) catch io.Error { reason: :missing, .. } { return Ledger {} }
+  json.decode_saved<Ledger>(contents) catch e {
+    fail error.other("{path.display()} is damaged: {e}")
+  }
+}
+
+// Runs until it's canceled, and then fails if anything is left that it can't write.
+pub fn run(folder: Path) {
+  var saved: Ledger? = none, is_failing = false
+  while tasks.sleep(if is_failing { retry_interval } else { save_interval }) is :woke {
+    if saved == Desk.snapshot() { continue }
+    saved = catch_up(folder) catch e {
+      if not is_failing and not tasks.is_canceled() { Log.line("can't write the records: {e}") }
+      is_failing = true
+      continue
+    }
+
+    if is_failing { Log.line("the records are up to date") }
+    is_failing = false
+  }
+
+  _ = as_cleanup(() => catch_up(folder)) catch e {
+    // If the ledger couldn't be saved either, the log has the only copy.
+    for record in Desk.snapshot().unfiled {
+      Log.line("not filed: {record_file.line(record).trim()}")
+    }
+
+    fail e
+  }
+}
+
+// Files every record, and returns the ledger that's then on the disk.
+fn catch_up(folder: Path) -> Ledger {
+  // A record is let go only once it's in the file.
+  claim before Desk.forget(_) { record_file.append returned _ }
+
+  // Otherwise a restart could find the truck still on the deck, and record it again.
+  claim before record_file.append(_, _) { io.save returned _ }
+
+  loop {
+    ledger = Desk.snapshot()
+    io.save(state_path(folder), json.encode(ledger))
+    if ledger.unfiled.is_empty() { return ledger }
+    record_file.append("{folder}/crossings.csv", ledger.unfiled)
+    Desk.forget(ledger.unfiled.size)
+  }
+}

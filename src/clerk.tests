@@ -1,0 +1,91 @@
+import sim
+import system { FakeDisk }
+import ./crossings { Sighting }
+import ./rules { Kg, Reading, Rules }
+
+fn empty_folder() -> FakeDisk {
+  var disk = FakeDisk.new()
+  disk.files["records/.keep"] = []
+  disk
+}
+
+with Fs, Disk, FileInfo, FileControl = empty_folder()
+
+fn weigh(kg: Kg) {
+  var deck = Desk.snapshot().deck
+  reading = Reading { kg, at: Clock.monotonic() }
+  seen = Sighting { reading, stable: kg, follows_silence: false, now: Clock.now() }
+  ended = deck.observe(seen, Rules { clear: 0s })
+  Desk.note(deck, ended)
+}
+
+// Starts the program, and drives trucks across until `total` have come and gone. The nth weighs n
+// tonnes.
+fn drive_trucks(total: Int) {
+  with Desk = load("records") {
+    tasks.cancel_when(
+      () => run("records"),
+      () => {
+        weigh(0)
+        while Desk.snapshot().deck.count < total {
+          weigh(1000 * (Desk.snapshot().deck.count + 1))
+          _ = tasks.sleep(1s)
+          weigh(0)
+        }
+      },
+    )
+  }
+}
+
+// Returns the number and the weight on each line.
+fn filed() -> List<Text> {
+  io.read_text("records/crossings.csv").lines()[1..].map(line => {
+    [number, _, _, weight, _, _] = line.split(',').list() else return "damaged: {line}"
+    "{number}:{weight}"
+  })
+}
+
+test "the numbers go on after a restart, even if the clerk has taken the file away" {
+  drive_trucks(2)
+  expect filed() == ["1:1000", "2:2000"]
+  io.rename("records/crossings.csv", "records/january.csv")
+  drive_trucks(3)
+  expect filed() == ["3:3000"]
+}
+
+test "records wait while the disk is full" with Desk = Ledger {} {
+  Fs.free_bytes = 0
+  for kg in [9000, 0, 8000, 0] { weigh(kg) }
+  expect catch_up("records") fails io.Error { reason: :full, .. }
+  Fs.free_bytes = 1_000_000
+  _ = catch_up("records")
+  expect filed() == ["1:9000", "2:8000"]
+}
+
+test "records that couldn't be filed before a stop are filed after the restart" {
+  Fs.denied = ["records/crossings.csv"]
+  expect drive_trucks(2) fails io.Error { reason: :denied, .. }
+  Fs.denied = []
+  drive_trucks(2)
+  expect filed() == ["1:1000", "2:2000"]
+}
+
+test "a damaged state is refused, and not taken for a fresh start" {
+  io.save("records/state.json", "\{\"deck\":")
+  expect load("records") fails error.Error { .. }
+}
+
+test "through crashes and disk errors, each crossing is filed once" {
+  simulate(() => sim.with_crashes(() => drive_trucks(2) catch _ {}))
+  drive_trucks(3)
+  expect filed() == ["1:1000", "2:2000", "3:3000"]
+}
+
+test "whenever the power fails, each crossing is filed once" {
+  Disk.power_loss_after = each(0..45)
+  drive_trucks(2) catch _ {}
+  Disk.restart(each(0..6))
+  Disk.power_loss_after = -1
+  drive_trucks(3)
+  expect filed() == ["1:1000", "2:2000", "3:3000"]
+}
