@@ -18,7 +18,7 @@
 - A stable weight keeps its value while the readings flicker within the tolerance of it, so that every listener and the record agree.
 - A silence or a damaged line starts the period again.
 - Near zero is on both sides of zero. A scale that has drifted further than that ends no crossing until it's zeroed.
-- A stable load that's lighter than `--min-truck`, such as spilled rock, is never a crossing's weight.
+- A stable load that's lighter than `--min-truck` by more than the tolerance, such as spilled rock, is never a crossing's weight.
 - A new request replaces one that's still waiting for a stable weight, and the old one gets no answer.
 - A listener that has begun to read a message always gets the rest of it. If its terminal is full, it loses whole messages.
 - Readings that queued up before the adapter opened the scale are ignored.

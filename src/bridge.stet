@@ -68,7 +68,7 @@ pub fn Bridge.view(self, at: MonotonicTime) -> View {
 
   // A weight that's offered as a truck's belongs to a crossing.
   claim if result.status is :settled(kg) {
-    result.crossing is not none and kg >= @run.rules.min_truck
+    result.crossing is not none and @run.rules.is_truck_weight(kg)
   }
 
   claim result.crossing == @deck.current?.number
@@ -79,5 +79,9 @@ pub fn Bridge.view(self, at: MonotonicTime) -> View {
 fn Bridge.status(self, at: MonotonicTime) -> Status {
   latest = @fresh_reading(at) else return :unavailable
   kg = @run.stable else return :moving(latest.kg)
-  if @deck.current is not none and kg >= @run.rules.min_truck { :settled(kg) } else { :empty(kg) }
+  if @deck.current is not none and @run.rules.is_truck_weight(kg) {
+    :settled(kg)
+  } else {
+    :empty(kg)
+  }
 }

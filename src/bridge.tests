@@ -70,6 +70,14 @@ test "a person on the deck is no crossing, and spilled rock is no truck's weight
   expect site.weights() == [none]
 }
 
+test "the lightest truck is weighed even if it settles a flicker light" {
+  var site = Site()
+  for (kg, time) in [(1000, 1s), (990, 5s)] { site.hold(kg, time) }
+  expect site.status() == :settled(990)
+  site.hold(0, 1s)
+  expect site.weights() == [990]
+}
+
 test "a scale that has never spoken is unavailable" {
   expect Bridge(Rules {}, Deck()).view(Clock.monotonic()).status == :unavailable
 }

@@ -57,12 +57,12 @@ pub fn Deck.observe(edit self, seen: Sighting, rules: Rules) -> Record? {
 
   // A crossing's weight only ever comes from a truck's stable weight, and no such weight is missed.
   claim if @current is some(crossing) and crossing.weight != (old @current)?.weight {
-    crossing.weight == seen.stable and crossing.weight is some(kg) and kg >= rules.min_truck
+    crossing.weight == seen.stable and crossing.weight is some(kg) and rules.is_truck_weight(kg)
   }
 
   claim if @current is some(crossing)
       and seen.stable is some(stable)
-      and stable >= rules.min_truck {
+      and rules.is_truck_weight(stable) {
     crossing.weight is some(kg) and kg >= stable
   }
 
@@ -85,7 +85,7 @@ pub fn Deck.observe(edit self, seen: Sighting, rules: Rules) -> Record? {
     return @current.take().map(ended => Record { crossing: ended, left: seen.now })
   }
 
-  if seen.stable is some(stable) and stable >= rules.min_truck {
+  if seen.stable is some(stable) and rules.is_truck_weight(stable) {
     crossing.weight = max(crossing.weight else stable, stable)
   }
 

@@ -1,4 +1,5 @@
 // weighbridge serve --scale DEVICE --ports FOLDER --records FOLDER NAME:FORMAT:MODE...
+// weighbridge simulate --ports FOLDER [EVENT...]
 import cli
 import error
 import io
@@ -10,11 +11,15 @@ import ./clerk { Desk }
 import ./listeners { Listener, Spec, Timing }
 import ./rules { Rules }
 import ./scale { Scale }
+import ./simulator
+import ./traffic { Event }
 
 // Shares one truck scale among programs that each expect their own serial port.
 type Command =
   // share the scale, with a port for each listener, given as NAME:FORMAT:MODE
   | serve(listeners: Specs, Serve, Rules)
+  // play a scale, with events such as stop:32480, roll:18000 and silence, or else random ones
+  | simulate(events: List<Event>, Simulate)
 
 Command is cli.Cli
 
@@ -37,6 +42,13 @@ data Serve {
 Serve is cli.Cli {
   scale as "--scale DEVICE", ports as "--ports FOLDER", records as "--records FOLDER"
 }
+
+data Simulate {
+  ports: cli.File,             // where to put `scale`, a link to its terminal
+  speed: simulator.Speed = 1,  // play N times as fast
+}
+
+Simulate is cli.Cli { ports as "--ports FOLDER" }
 
 // The system releases the lock however this process ends, so it's never left stale.
 fn occupy(folder: Path, lock_name: Str) -> io.Lock {
@@ -75,9 +87,16 @@ fn unlink(listeners: [Listener], ports: Path) {
   for listener in listeners { listener.terminal.unlink("{ports}/{listener.spec.name}") }
 }
 
+fn simulate(events: [Event], options: Simulate) {
+  ports = options.ports.path()
+  _lock = occupy(ports, ".scale.lock")
+  simulator.run("{ports}/scale", events, options.speed)
+}
+
 fn run(command: Command) {
   match command {
     :serve(specs, options, rules) => serve(specs, options, rules)
+    :simulate(events, options) => simulate(events, options)
   }
 }
 

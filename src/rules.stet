@@ -22,4 +22,12 @@ pub data Rules {
 
 pub Rules is cli.Cli { period as "--settle" }
 
+// The lightest truck may settle a flicker below its weight.
+pub fn Rules.is_truck_weight(self, stable: Kg) -> Bool {
+  claim if stable >= @min_truck { result }
+  claim if result { stable > @near_zero and @min_truck - stable <= @tolerance }
+
+  stable >= @min_truck - @tolerance and stable > @near_zero
+}
+
 pub data Reading { kg: Kg, at: MonotonicTime }

@@ -85,8 +85,8 @@ class Port:
         wait_for(lambda: self.ask(request) == answer)
 
 
-def command(*options, listeners=LISTENERS):
-    places = ["--scale", "scale", "--ports", "ports", "--records", "records"]
+def command(*options, listeners=LISTENERS, scale="scale"):
+    places = ["--scale", scale, "--ports", "ports", "--records", "records"]
     return [PROGRAM, "serve", *places, *options, *listeners]
 
 
@@ -99,7 +99,7 @@ def records():
 
 
 @contextlib.contextmanager
-def adapter(*options, listeners=LISTENERS):
+def adapter(*options, listeners=LISTENERS, scale="scale"):
     last_link = "ports/" + listeners[-1].split(":")[0]
     old_link = os.lstat(last_link).st_ctime_ns if os.path.islink(last_link) else None
 
@@ -109,7 +109,7 @@ def adapter(*options, listeners=LISTENERS):
             return os.lstat(last_link).st_ctime_ns != old_link
 
     # In a session of its own, as under a service manager.
-    words = command("--settle", f"{SETTLE:g}s", *options, listeners=listeners)
+    words = command("--settle", f"{SETTLE:g}s", *options, listeners=listeners, scale=scale)
     process = subprocess.Popen(words, start_new_session=True)
     try:
         wait_for(is_ready)
