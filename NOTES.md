@@ -26,3 +26,4 @@
 - The state is saved five times a second while it changes, so a kill can lose the last 200 ms of a crossing.
 - While the disk fails, the listeners are still served and the records wait in memory. A stop then logs them and exits with 1, and a kill loses them.
 - A damaged `state.json` stops the adapter from starting. Removing it starts the numbers again at 1.
+- A program can't keep its port in exclusive mode, since that would outlast the program and lock it out.

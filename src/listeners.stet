@@ -41,9 +41,11 @@ pub fn Listener.open(take spec: Spec, timing: Timing) -> Listener {
   Listener { spec, terminal, role }
 }
 
-// Rule 4: neither of these operations can wait, so the next listener's turn always comes at once.
-pub fn Listener.serve(edit self, view: View, at: MonotonicTime) uses Net.read_some, Net.write_some {
-  @terminal.withdraw_stale(at)
+// Rule 4: none of these operations waits for the listener, so the next one's turn always comes at
+// once.
+pub fn Listener.serve(edit self, view: View, at: MonotonicTime)
+    uses Net.read_some, Net.write_some, Exec.control_line {
+  @terminal.sweep(at)
   input = @terminal.receive(max_request_bytes)
   match edit @role {
     :streaming(stream) => if stream.take_turn(at) {

@@ -42,7 +42,7 @@ fn play(edit terminal: Terminal, script: [Event], speed: Speed) {
 
 fn send(edit terminal: Terminal, readings: [Kg?], speed: Speed) {
   for index, reading in readings {
-    terminal.withdraw_stale(Clock.monotonic())
+    terminal.sweep(Clock.monotonic())
     if reading is some(kg) {
       // Like a cheap indicator, it calls any two equal readings stable.
       is_still = index > 0 and readings[index - 1] == kg

@@ -96,16 +96,31 @@ pub fn Terminal.send(edit self, message: [u8]) {
   @flush()
 }
 
-// The system would keep a minute of old weights for a program that has stalled or has yet to start,
-// which would take them for new. Nothing tells how much is unread, so this reads it all from the
-// program's own side, and puts back what's recent. Call it often.
-pub fn Terminal.withdraw_stale(edit self, at: MonotonicTime) {
+// Clears up after a program that has stalled or gone. Call it often.
+pub fn Terminal.sweep(edit self, at: MonotonicTime) {
   if at - @swept >= @keep {
-    @unsent = backlog.trim(drain(@far_side) + @unsent, @width, @sent_since_sweep)
-    (@swept, @sent_since_sweep) = (at, 0)
+    @swept = at
+    @end_exclusive_mode()
+    @withdraw_stale()
   }
 
   @flush()
+}
+
+// The system would keep minutes of old weights for a program that isn't reading, which would later
+// take them for new. Nothing tells how much is unread, so this reads it all from the program's own
+// side, and sends what's recent again.
+fn Terminal.withdraw_stale(edit self) {
+  @unsent = backlog.trim(drain(@far_side) + @unsent, @width, @sent_since_sweep)
+  @sent_since_sweep = 0
+}
+
+// A serial port's exclusive mode ends when its program exits. A pseudo-terminal's would last, and
+// lock that program out when it starts again.
+fn Terminal.end_exclusive_mode(self) {
+  if Exec.control_line(@far_side, :exclusive(false)) is :failed(cause) {
+    fail error.other("can't control {@device}: {cause}")
+  }
 }
 
 fn Terminal.flush(edit self) {

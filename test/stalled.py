@@ -1,6 +1,7 @@
 #!/usr/bin/env python3
 """Listeners that stall, flood or start late delay nobody, and get no old or torn messages."""
 import contextlib
+import fcntl
 import termios
 import threading
 import time
@@ -8,6 +9,7 @@ import time
 from rig import LISTENERS, Port, Scale, adapter
 
 LONGER_THAN_KEPT = 3
+TIOCGEXCL = 0x80045440
 TROUBLE = ["flood:stock:request", "late:stock:stream", "cooked:stock:stream", "polled:stock:stream"]
 
 
@@ -46,6 +48,7 @@ with adapter(listeners=TROUBLE + LISTENERS):
     cooked, polled = Port("cooked", b"\n"), Port("polled")
     set_modes(cooked, termios.IGNCR, termios.ICANON)
     set_modes(polled, min_bytes=0)
+    fcntl.ioctl(polled.fd, termios.TIOCEXCL)
     stock.ask_until(b"SI\r\n", b"WS,+0030000")
 
     # The printer never reads this truck's weight, and mustn't find it when it next asks.
@@ -59,3 +62,6 @@ with adapter(listeners=TROUBLE + LISTENERS):
     assert Port("late").read() == b"WU,????????"
     assert polled.read() == b"WU,????????"
     assert cooked.read() == b"WU,????????"
+
+    # A program that dies in exclusive mode can open its port again.
+    assert fcntl.ioctl(polled.fd, TIOCGEXCL, bytes(4)) == bytes(4)
