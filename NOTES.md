@@ -2,8 +2,9 @@
 
 ## Open questions
 - **Which formats do the real programs speak?** SPEC.md names none, so the scale's format and the three listeners' formats are made up in the style of common indicators. README.md has them.
-- **Which weight counts when a truck settles more than once?** The heaviest, since a truck that pauses with some axles off the deck reads light. One that only pauses half on and then rolls through is recorded as settled at that light weight. The record's peak shows it, but nothing flags it.
+- **Which weight counts when a truck settles more than once?** The heaviest, since a truck that pauses with some axles off the deck reads light. One that only pauses half on and then rolls through is recorded at that light weight, and flagged `PARTIAL`. A program that asks during such a pause is given the light weight, since the scale can't tell.
 - **Should an empty deck answer a request for a stable weight with 0 kg?** It answers "no truck", so that no ticket is printed for nothing. A request for the current weight does give the stable zero.
+- **Does the clerk want local time?** The records are in UTC, which has no repeated hour.
 
 ## Rules that must always hold
 1. A weight is called stable only after staying within tolerance for the whole required period.

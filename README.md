@@ -1,3 +1,74 @@
 # weighbridge
 
-Shares one truck scale among old programs that each expect a serial port of their own.
+Shares one truck scale among old programs that each expect a serial port of their own. Each gets a Linux pseudo-terminal that speaks its format, as a stream or on request. The adapter decides when a weight has settled, and gives the clerk one record for each crossing.
+
+## Try it
+Build it with `stet build`, which writes `tmp/main`. This takes about 35 seconds, in which one simulated truck stops to be weighed and another rolls through:
+
+```sh
+tmp/main simulate --ports run stop:32480 roll:18000 & scale=$!
+tmp/main serve --scale run/scale --ports run --records run \
+  printer:ticket:request gate:display:stream stock:stock:request & adapter=$!
+
+sleep 7                     # The first truck drives on.
+printf 'P\r' > run/printer  # Ask for its stable weight,
+head -n 1 run/printer       # which comes once it has settled.
+sleep 22
+cat run/crossings.csv
+kill $adapter $scale
+```
+
+`serve` takes a `NAME:FORMAT:MODE` for each listener, and makes a link called NAME in the `--ports` folder. Give that link to the old program as its serial port, and run both as the same user. The ports stay open while the scale or a program comes and goes. `simulate` plays the events `stop:KG`, `roll:KG` and `silence`, or random traffic if it's given none. Both run until they're stopped.
+
+## Weighing
+| What happens | When, by default | Options |
+|-|-|-|
+| A crossing begins | the deck was clear, and now reads 1000 kg or more | `--min-truck` |
+| The weight is stable | the readings have stayed within 20 kg of each other for 3 s | `--tolerance`, `--settle` |
+| The crossing ends | the deck has been within 200 kg of zero for 500 ms | `--near-zero`, `--clear` |
+| The scale is unavailable | no reading has come for 1 s | `--silence` |
+
+The scale sends lines such as `ST,GS,+0032480kg`. Its own opinion of stability, `ST` or `US`, is ignored.
+
+## Formats
+| | `ticket` | `display` | `stock` |
+|-|-|-|-|
+| Ask for the current weight | `W` CR | ENQ | `SI` CR LF |
+| Ask for a stable weight | `P` CR | `S` | `S` CR LF |
+| A message is | 18 bytes, CR LF | STX, 9 bytes, CR | 11 bytes, CR LF |
+| A truck has settled | `GROSS     32.480 t` | `S   32480` | `WS,+0032480` |
+| Moving | `MOTION     9.005 t` | `M    9005` | `WM,+0009005` |
+| Stable, with no truck | `EMPTY     -0.020 t` | `E     -20` | `WE,-0000020` |
+| Unavailable | `SCALE UNAVAILABLE` | `U--------` | `WU,????????` |
+| No truck to weigh | `NO TRUCK` | `N--------` | `WN,????????` |
+| It didn't settle in time | `NOT SETTLED` | `T--------` | `WT,????????` |
+| Unknown request | `BAD REQUEST` | no answer | `W?,????????` |
+
+A `stream` gets the current weight every 200 ms (`--interval`). On a `request` port, a request for a stable weight waits up to 15 s (`--patience`) for the truck that's on the deck. A message that's left unread for 1 to 2 s (`--keep`) is withdrawn, so that a program that stalls or starts late doesn't take old weights for new.
+
+## The clerk's records
+`crossings.csv` in the `--records` folder gets a line as each truck leaves, with times in UTC. The clerk may move the file away, and the numbers go on in a new one. Leave `state.json` where it is.
+
+```
+crossing,arrived,left,weight_kg,peak_kg,flags
+1,2027-01-07T09:30:04Z,2027-01-07T09:30:18Z,32480,33770,
+2,2027-01-07T09:30:22Z,2027-01-07T09:30:27Z,,18720,UNSETTLED
+```
+
+- `UNSETTLED`: the truck never settled, so it has no weight.
+- `PARTIAL`: the peak was over a quarter more than the weight, so it probably settled only with an axle off the deck.
+- `INTERRUPTED`: the scale was silent or the adapter was stopped for part of the crossing, so it may have been more than one truck.
+
+## What's proved, and what's only tested
+These are proved of the code that decides, for any readings and thresholds:
+- A weight is called stable only if the readings stayed within the tolerance for the whole period, with no silence among them. Readings that do so are always found stable.
+- A crossing begins only after the last one has ended, and ends only on a reading near zero.
+- A record is made exactly when a crossing ends. Its weight was a stable one, and it's flagged `UNSETTLED` exactly if it has none.
+- The scale's status is unavailable exactly when it has been silent.
+- A request that's about one crossing gets no weight but that crossing's stable one. Tying the request to its crossing is only tested.
+- A record is dropped from the waiting list only after a write to the clerk's file has succeeded.
+
+The rest is only tested:
+- Reading the scale's lines, writing the three formats and the CSV, and the loop that joins the parts.
+- That each record reaches the file exactly once, through simulated crashes, power cuts and disk errors, and a real kill.
+- That a stalled or flooding listener delays nobody, and gets no stale or torn messages. The scripts in `test/` try this on real pseudo-terminals, along with unplugging the scale.
