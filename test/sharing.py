@@ -15,7 +15,7 @@ with adapter("--patience", "4s"):
 
     # The scale itself says that this is stable.
     scale.wobble, scale.kg = 40, 32480
-    gate.read_until(b"\x02M   32520")
+    gate.read_until(b"\x02M   32520", b"\x02M   32440")
     assert printer.ask(b"P\r") == b"NOT SETTLED       "
 
     printer.send(b"P\r")
