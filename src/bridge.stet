@@ -1,7 +1,7 @@
 // All that's known about the weighbridge: what the scale last said, and which truck is on it.
 import ./crossings { Deck, Record, Sighting }
 import ./rules { Kg, Reading, Rules }
-import ./steadiness { Run, held_since }
+import ./steadiness { Run, clear_since, held_since }
 
 pub type Status =
   | unavailable
@@ -25,6 +25,12 @@ pub fn Bridge.new(take rules: Rules, take deck: Deck) -> Bridge { Bridge { run: 
 pub fn Bridge.weigh(edit self, reading: Reading, now: Moment) -> Record? {
   claim @latest == reading and @run.all.last() == reading
 
+  // Rule 2: a crossing ends exactly when the deck has been seen clear for the whole time, with no
+  // silence or damaged line in it.
+  claim (result is not none)
+    == (old @deck.current is not none
+      and any start in 0..@run.all.size { clear_since(@run.all, start, @run.rules) })
+
   // One truck is never counted twice, however its weight bounces or the scale comes and goes.
   claim if old @deck.current is not none and reading.kg.abs() > @run.rules.near_zero {
     result is none and @deck.current is not none and @deck.count == old @deck.count
@@ -38,11 +44,12 @@ pub fn Bridge.weigh(edit self, reading: Reading, now: Moment) -> Record? {
   follows_silence = @fresh_reading(reading.at) is none
   @run.add(reading)
   @latest = reading
-  @deck.observe(Sighting { reading, stable: @run.stable, follows_silence, now }, @run.rules)
+  seen = Sighting { reading, stable: @run.stable, is_clear: @run.is_clear(), follows_silence, now }
+  @deck.observe(seen, @run.rules)
 }
 
-// A line that isn't a weight may have hidden a movement, so the period starts again. It's no sign
-// of life either: a scale that sends nothing else becomes unavailable.
+// A line that isn't a weight may have hidden a movement, so settling and clearing both start
+// again. It's no sign of life either: a scale that sends nothing else becomes unavailable.
 pub fn Bridge.miss_reading(edit self) {
   claim @run.all.is_empty() and @latest == old @latest and @deck == old @deck
 

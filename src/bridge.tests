@@ -16,6 +16,13 @@ fn Site.hold(edit self, kg: Kg, time: Duration) {
   }
 }
 
+fn Site.garble(edit self, time: Duration) {
+  for _ in 0..time.ms() / 100 {
+    @at += 100ms
+    @bridge.miss_reading()
+  }
+}
+
 fn Site.status(self) -> Status { @bridge.view(@at).status }
 
 fn Site.weights(self) -> List<Kg?> { @records.map(record => record.crossing.weight) }
@@ -102,6 +109,26 @@ test "a zero on each side of a silence doesn't end a crossing" {
   site.at += 10s
   site.hold(0, 100ms)
   expect site.records.is_empty()
+}
+
+test "a zero on each side of some damaged lines doesn't split a crossing" {
+  var site = Site()
+  site.hold(30_000, 3500ms)
+  site.hold(0, 100ms)
+  site.garble(600ms)
+  for (kg, time) in [(0, 100ms), (30_000, 3500ms), (0, 1s)] { site.hold(kg, time) }
+  expect site.weights() == [30_000]
+}
+
+test "after a damaged line, the deck has to be clear for the whole time again" {
+  var site = Site()
+  site.hold(30_000, 5s)
+  site.hold(0, 500ms)
+  site.garble(100ms)
+  site.hold(0, 500ms)
+  expect site.records.is_empty()
+  site.hold(0, 100ms)
+  expect site.weights() == [30_000]
 }
 
 test "a damaged line starts the period again, and doesn't keep the scale available" {

@@ -14,8 +14,15 @@ with Fs, Disk, FileInfo, FileControl = empty_folder()
 fn weigh(kg: Kg) {
   var deck = Desk.snapshot().deck
   reading = Reading { kg, at: Clock.monotonic() }
-  seen = Sighting { reading, stable: kg, follows_silence: false, now: Clock.now() }
-  ended = deck.observe(seen, Rules { clear: 0s })
+  seen = Sighting {
+    reading,
+    stable: kg,
+    is_clear: kg == 0,
+    follows_silence: false,
+    now: Clock.now(),
+  }
+
+  ended = deck.observe(seen, Rules {})
   Desk.note(deck, ended)
 }
 
@@ -68,6 +75,14 @@ test "records that couldn't be filed before a stop are filed after the restart" 
   Fs.denied = []
   drive_trucks(2)
   expect filed() == ["1:1000", "2:2000"]
+}
+
+test "a saved state is read with its truck still on the deck" {
+  truck =
+    `{"number":7,"arrived":"2027-01-07T09:30:00Z","peak":9100,"weight":9000,"interrupted":false}`
+  io.save("records/state.json", `{"deck":{"count":7,"current":` + truck + `},"unfiled":[]}`)
+  drive_trucks(8)
+  expect filed() == ["7:9000", "8:8000"]
 }
 
 test "a damaged state is refused, and not taken for a fresh start" {

@@ -16,22 +16,28 @@ pub data Crossing {
 pub data Record { crossing: Crossing, left: Moment }
 
 // What one reading tells the deck.
-pub data Sighting { reading: Reading, stable: Kg?, follows_silence: Bool, now: Moment }
+pub data Sighting {
+  reading: Reading,
+  stable: Kg?,
+  is_clear: Bool,  // the deck has been near zero for long enough
+  follows_silence: Bool,
+  now: Moment,
+}
 
 pub type Deck {
   pub readonly count: Size = 0,  // the crossings that have begun
   pub readonly current: Crossing? = none,
-  pub readonly clear_since: MonotonicTime? = none,
 }
   claim if @current is some(crossing) { crossing.number == @count }
 
-// A monotonic time means nothing after a restart.
-pub Deck is Json { skip clear_since }
+pub Deck is Json
 
 pub fn Deck.new() -> Deck { Deck {} }
 
 // Returns a crossing's record when it ends.
 pub fn Deck.observe(edit self, seen: Sighting, rules: Rules) -> Record? {
+  proved require if seen.is_clear { seen.reading.kg.abs() <= rules.near_zero }
+
   // Rule 2: a crossing begins only if the last has ended, and one ends only near zero.
   claim if old @current is none and seen.reading.kg >= rules.min_truck {
     @count == old @count + 1 and @current is not none
@@ -47,13 +53,8 @@ pub fn Deck.observe(edit self, seen: Sighting, rules: Rules) -> Record? {
     record.crossing.number == old @count and record.crossing.weight == (old @current)?.weight
   }
 
-  // It does end, once the deck has been clear for long enough.
-  claim if old @clear_since is some(since)
-      and seen.reading.at - since >= rules.clear
-      and seen.reading.kg.abs() <= rules.near_zero
-      and not seen.follows_silence {
-    @current is none
-  }
+  // It ends exactly when the deck has been clear for long enough.
+  claim (result is not none) == (old @current is not none and seen.is_clear)
 
   // A crossing's weight only ever comes from a truck's stable weight, and no such weight is missed.
   claim if @current is some(crossing) and crossing.weight != (old @current)?.weight {
@@ -66,11 +67,7 @@ pub fn Deck.observe(edit self, seen: Sighting, rules: Rules) -> Record? {
     crossing.weight is some(kg) and kg >= stable
   }
 
-  Reading { kg, at } = seen.reading
-  is_near_zero = kg.abs() <= rules.near_zero
-  if seen.follows_silence or not is_near_zero { @clear_since = none }
-  if is_near_zero and @clear_since is none { @clear_since = at }
-
+  kg = seen.reading.kg
   if @current is none and kg >= rules.min_truck {
     @count += 1
     @current = Crossing { number: @count, arrived: seen.now, peak: kg }
@@ -80,8 +77,7 @@ pub fn Deck.observe(edit self, seen: Sighting, rules: Rules) -> Record? {
   crossing.peak = max(crossing.peak, kg)
   if seen.follows_silence { crossing.interrupted = true }
 
-  // One stray zero mustn't split a truck in two, so the deck has to stay clear for a while.
-  if @clear_since is some(since) and at - since >= rules.clear {
+  if seen.is_clear {
     return @current.take().map(ended => Record { crossing: ended, left: seen.now })
   }
 

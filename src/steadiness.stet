@@ -1,4 +1,4 @@
-// Decides when a weight has settled.
+// Decides when a weight has settled, and when the deck has cleared.
 import ./rules { Kg, Reading, Rules }
 
 // The readings from `start` on span the whole period, and no two differ by more than the tolerance.
@@ -16,6 +16,13 @@ pub spec fn held_since(readings: [Reading], start: Int, rules: Rules, kg: Int) -
     and every i in start..readings.size { (readings[i].kg - kg).abs() <= rules.tolerance }
 }
 
+// The readings from `start` on span the whole of `rules.clear`, and every one is near zero.
+pub spec fn clear_since(readings: [Reading], start: Int, rules: Rules) -> Bool {
+  0 <= start < readings.size
+    and readings[readings.size - 1].at - readings[start].at >= rules.clear
+    and every i in start..readings.size { -rules.near_zero <= readings[i].kg <= rules.near_zero }
+}
+
 // The latest unbroken run of readings. A silence or a damaged line ends a run.
 pub type Run {
   pub readonly rules: Rules,
@@ -23,6 +30,7 @@ pub type Run {
   // The readings of the last period, and the one that the scale was showing when it began.
   recent: List<Reading> = [],
   pub readonly stable: Kg? = none,
+  zeros: Zeros? = none,
 }
   // Rule 1: a stable weight has held for the whole period, with no silence in it.
   claim if @stable is some(kg) { held_since(@all, @all.size - @recent.size, @rules, kg) }
@@ -33,6 +41,21 @@ pub type Run {
   claim if @recent.size < @all.size {
     @recent.size > 0 and @all[@all.size - 1].at - @recent[0].at >= @rules.period
   }
+
+  claim if @zeros is some(zeros) {
+    first = @all.size - zeros.count
+    0 <= first < @all.size
+      and zeros.since == @all[first].at
+      and (first == 0 or @all[first - 1].kg.abs() > @rules.near_zero)
+      and every i in first..@all.size {
+        @all[i].kg.abs() <= @rules.near_zero and @all[i].at >= zeros.since
+      }
+  } else {
+    @all.is_empty() or @all[@all.size - 1].kg.abs() > @rules.near_zero
+  }
+
+// The readings near zero that a run ends with.
+data Zeros { since: MonotonicTime, count: Size }
 
 pub fn Run.new(take rules: Rules) -> Run { Run { rules } }
 
@@ -61,6 +84,11 @@ pub fn Run.add(edit self, reading: Reading) {
 
   @recent.push(reading)
   @all = proof_only(@all + [reading])
+  @zeros = if reading.kg.abs() <= @rules.near_zero {
+    Zeros { since: @zeros?.since else reading.at, count: (@zeros?.count else 0) + 1 }
+  } else {
+    none
+  }
 
   if @recent.find_last_where(earlier => reading.at - earlier.at >= @rules.period) is some(start) {
     @recent.remove_range(0, start)
@@ -68,6 +96,15 @@ pub fn Run.add(edit self, reading: Reading) {
   } else {
     @stable = none
   }
+}
+
+// One stray zero mustn't split a truck in two, so the deck has to stay near zero for a while.
+pub fn Run.is_clear(self) -> Bool {
+  claim result == any start in 0..@all.size { clear_since(@all, start, @rules) }
+
+  zeros = @zeros else return false
+  latest = @recent.last() else return false
+  latest.at - zeros.since >= @rules.clear
 }
 
 // Keeps the weight that was already called stable for as long as it can, so that the ticket, the

@@ -21,6 +21,10 @@ def wait_for(condition, seconds=20):
     return found
 
 
+def line(kg):
+    return b"ST,GS,%+08dkg\r\n" % kg
+
+
 class Scale:
     """Sends `kg` twenty times a second, or nothing while it's None."""
 
@@ -43,7 +47,14 @@ class Scale:
             kg, sign = self.kg, -sign
             if kg is not None:
                 with contextlib.suppress(BlockingIOError):
-                    os.write(self.master, b"ST,GS,%+08dkg\r\n" % (kg + sign * self.wobble))
+                    os.write(self.master, line(kg + sign * self.wobble))
+
+    def play(self, lines):
+        """Sends exactly these, twenty times a second."""
+        assert self.kg is None
+        for sent in lines:
+            os.write(self.master, sent)
+            time.sleep(0.05)
 
     def unplug(self):
         self.unplugged.set()
