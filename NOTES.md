@@ -18,6 +18,7 @@
 - The tolerance limits the spread between the highest and the lowest reading of the period, so a slow creep isn't stable.
 - A stable weight keeps its value while the readings flicker within the tolerance of it, so that every listener and the record agree.
 - A silence or a damaged line starts both `--settle` and `--clear` again.
+- Two zeros with nothing between them aren't enough to end a crossing, however far apart they are. With `--clear 0s`, one is.
 - Near zero is on both sides of zero. A scale that has drifted further than that ends no crossing until it's zeroed.
 - A stable load that's lighter than `--min-truck` by more than the tolerance, such as spilled rock, is never a crossing's weight.
 - A new request replaces one that's still waiting for a stable weight, and the old one gets no answer.

@@ -25,7 +25,7 @@ kill $adapter $scale
 |-|-|-|
 | A crossing begins | the deck was clear, and now reads 1000 kg or more | `--min-truck` |
 | The weight is stable | the readings have stayed within 20 kg of each other for 3 s | `--tolerance`, `--settle` |
-| The crossing ends | the deck has been within 200 kg of zero for 500 ms | `--near-zero`, `--clear` |
+| The crossing ends | the deck has been within 200 kg of zero for 500 ms, in at least three readings | `--near-zero`, `--clear` |
 | The scale is unavailable | no reading has come for 1 s | `--silence` |
 
 The scale sends lines such as `ST,GS,+0032480kg`. Its own opinion of stability, `ST` or `US`, is ignored.

@@ -120,6 +120,34 @@ test "a zero on each side of some damaged lines doesn't split a crossing" {
   expect site.weights() == [30_000]
 }
 
+test "a zero on each side of a pause that's too short to be a silence doesn't split a crossing" {
+  var site = Site()
+  site.hold(30_000, 3500ms)
+  site.hold(0, 100ms)
+  site.at += 600ms
+  for (kg, time) in [(0, 100ms), (30_000, 3500ms), (0, 1s)] { site.hold(kg, time) }
+  expect site.weights() == [30_000]
+}
+
+test "a slow scale ends a crossing with its third zero" {
+  var site = Site()
+  site.hold(30_000, 5s)
+  for _ in 0..3 {
+    expect site.records.is_empty()
+    site.at += 800ms
+    site.hold(0, 100ms)
+  }
+
+  expect site.weights() == [30_000] and not site.records[0].crossing.interrupted
+}
+
+test "with no time to clear, one zero ends a crossing" {
+  var site = Site { bridge: Bridge(Rules { clear: 0s }, Deck()), at: Clock.monotonic() }
+  site.hold(30_000, 5s)
+  site.hold(0, 100ms)
+  expect site.weights() == [30_000]
+}
+
 test "after a damaged line, the deck has to be clear for the whole time again" {
   var site = Site()
   site.hold(30_000, 5s)

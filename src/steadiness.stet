@@ -17,9 +17,11 @@ pub spec fn held_since(readings: [Reading], start: Int, rules: Rules, kg: Int) -
 }
 
 // The readings from `start` on span the whole of `rules.clear`, and every one is near zero.
+// Two say nothing of the time between them, so it takes three, unless no time is required.
 pub spec fn clear_since(readings: [Reading], start: Int, rules: Rules) -> Bool {
   0 <= start < readings.size
     and readings[readings.size - 1].at - readings[start].at >= rules.clear
+    and (readings.size - start >= 3 or rules.clear == 0s)
     and every i in start..readings.size { -rules.near_zero <= readings[i].kg <= rules.near_zero }
 }
 
@@ -104,7 +106,7 @@ pub fn Run.is_clear(self) -> Bool {
 
   zeros = @zeros else return false
   latest = @recent.last() else return false
-  latest.at - zeros.since >= @rules.clear
+  latest.at - zeros.since >= @rules.clear and (zeros.count >= 3 or @rules.clear == 0s)
 }
 
 // Keeps the weight that was already called stable for as long as it can, so that the ticket, the
