@@ -1,5 +1,5 @@
 // All that's known about the weighbridge: what the scale last said, and which truck is on it.
-import ./crossings { Deck, Record, Sighting }
+import ./crossings { Crossing, Deck, Record, Sighting }
 import ./rules { Kg, Reading, Rules }
 import ./steadiness { Run, clear_since, held_since }
 
@@ -19,26 +19,86 @@ pub type Bridge {
 }
   claim if @run.all.last() is some(last) { @latest == last }
 
-pub fn Bridge.new(take rules: Rules, take deck: Deck) -> Bridge { Bridge { run: Run(rules), deck } }
+pub fn Bridge.new(take rules: Rules, take deck: Deck) -> Bridge {
+  // It starts out silent, so a truck that was on the deck before a restart gets flagged.
+  claim result.latest is none and result.deck == deck and result.run.rules == rules
+
+  Bridge { run: Run(rules), deck }
+}
+
+spec fn Bridge.is_silent(self, at: MonotonicTime) -> Bool {
+  not (@latest is some(latest) and at - latest.at < @run.rules.silence)
+}
+
+// The crossing that the last reading belonged to, whether it's on the deck or has just ended.
+spec fn Bridge.crossing_after(self, ended: Record?) -> Crossing? {
+  ended?.crossing else @deck.current
+}
 
 // Returns a crossing's record when it ends.
 pub fn Bridge.weigh(edit self, reading: Reading, now: Moment) -> Record? {
-  claim @latest == reading and @run.all.last() == reading
+  spec earlier = old @deck.current
+
+  // The run gains just this reading, and starts again from it after a silence.
+  claim @latest == reading and @run.rules == old @run.rules
+  claim if (old @run.all).last() is some(last) and 0s <= reading.at - last.at < @run.rules.silence {
+    @run.all == old @run.all + [reading]
+  } else {
+    @run.all == [reading]
+  }
 
   // Rule 2: a crossing ends exactly when the deck has been seen clear for the whole time, with no
   // silence or damaged line in it.
   claim (result is not none)
-    == (old @deck.current is not none
+    == (earlier is not none
       and any start in 0..@run.all.size { clear_since(@run.all, start, @run.rules) })
 
-  // One truck is never counted twice, however its weight bounces or the scale comes and goes.
-  claim if old @deck.current is not none and reading.kg.abs() > @run.rules.near_zero {
-    result is none and @deck.current is not none and @deck.count == old @deck.count
+  // One begins exactly when a truck's weight is read after the last has ended.
+  claim if earlier is none {
+    (@deck.current is not none) == (reading.kg >= @run.rules.min_truck)
+      and @deck.count == old @deck.count + if @deck.current is none { 0 } else { 1 }
   }
 
-  // The clerk's weight is one that was stable.
-  claim if @deck.current is some(crossing) and crossing.weight != (old @deck.current)?.weight {
-    crossing.weight == @run.stable
+  // One truck is never counted twice, however its weight bounces or the scale comes and goes.
+  claim if earlier is not none { @deck.count == old @deck.count }
+  claim if earlier is not none and reading.kg.abs() > @run.rules.near_zero {
+    result is none and @deck.current is not none
+  }
+
+  // Rule 3: a record is made exactly when a crossing ends, and is that crossing's.
+  claim (result is not none) == (earlier is not none and @deck.current is none)
+  claim if result is some(record) {
+    record.left == now and record.crossing.weight == earlier?.weight
+  }
+
+  claim if @crossing_after(result) is some(crossing) {
+    crossing.number == @deck.count and crossing.arrived == (earlier?.arrived else now)
+  }
+
+  // The clerk's weight is a truck's stable one, and the heaviest of those: it never falls, and none
+  // is missed.
+  claim if @crossing_after(result) is some(crossing) and crossing.weight != earlier?.weight {
+    crossing.weight == @run.stable and @run.stable is some(kg) and @run.rules.is_truck_weight(kg)
+  }
+
+  claim if earlier?.weight is some(was) {
+    @crossing_after(result)?.weight is some(kg) and kg >= was
+  }
+
+  claim if @deck.current is some(crossing)
+      and @run.stable is some(stable)
+      and @run.rules.is_truck_weight(stable) {
+    crossing.weight is some(kg) and kg >= stable
+  }
+
+  // The peak is the highest of the crossing's own readings.
+  claim if @crossing_after(result) is some(crossing) {
+    crossing.peak == max(earlier?.peak else reading.kg, reading.kg)
+  }
+
+  // A silence flags the crossing, and the flag stays, all the way into the record.
+  claim if @crossing_after(result) is some(crossing) {
+    crossing.interrupted == ((earlier?.interrupted else false) or (old self).is_silent(reading.at))
   }
 
   follows_silence = @fresh_reading(reading.at) is none
@@ -63,21 +123,23 @@ fn Bridge.fresh_reading(self, at: MonotonicTime) -> Reading? {
 
 pub fn Bridge.view(self, at: MonotonicTime) -> View {
   // Rule 5: the scale is unavailable exactly when it has been silent.
-  claim (result.status is :unavailable)
-    == not (@latest is some(latest) and at - latest.at < @run.rules.silence)
+  claim (result.status is :unavailable) == @is_silent(at)
 
   // Rule 1, as the listeners see it.
   claim if result.status is :settled(kg) | :empty(kg) {
     any start in 0..@run.all.size { held_since(@run.all, start, @run.rules, kg) }
   }
 
-  claim if result.status is :moving(_) { @run.stable is none }
+  claim if result.status is :settled(kg) | :empty(kg) { @run.stable == kg }
+  claim if result.status is :moving(kg) { @run.stable is none and @latest?.kg == kg }
 
   // A weight that's offered as a truck's belongs to a crossing.
   claim if result.status is :settled(kg) {
     result.crossing is not none and @run.rules.is_truck_weight(kg)
   }
 
+  // A truck that has settled is never shown as an empty deck.
+  claim if result.status is :empty(kg) { result.crossing is none or kg < @run.rules.min_truck }
   claim result.crossing == @deck.current?.number
 
   View { status: @status(at), crossing: @deck.current?.number }

@@ -1,5 +1,3 @@
-import ./crossings { Crossing }
-
 // A bridge with the default rules, whose scale sends ten readings a second.
 type Site { bridge: Bridge, at: MonotonicTime, records: List<Record> = [] }
 
