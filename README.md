@@ -57,7 +57,7 @@ crossing,arrived,left,weight_kg,peak_kg,flags
 
 - `UNSETTLED`: the truck never settled, so it has no weight.
 - `PARTIAL`: the peak was over a quarter more than the weight, so it probably settled only with an axle off the deck.
-- `INTERRUPTED`: the scale was silent or the adapter was stopped for part of the crossing, so it may have been more than one truck.
+- `INTERRUPTED`: it may have been more than one truck. The scale was silent or the adapter was stopped for part of the crossing, or the load came back after 1.5 s (`--clear` plus `--silence`) in which too many lines were damaged or lost to see the deck clear.
 
 ## What's proved, and what's only tested
 These are proved of the code that decides, for any readings and thresholds:

@@ -16,6 +16,8 @@ pub type Bridge {
   pub readonly run: Run,
   pub readonly deck: Deck,
   pub readonly latest: Reading? = none,
+  // When the last reading came that wasn't near zero.
+  pub readonly loaded_at: MonotonicTime = MonotonicTime.distant_past(),
 }
   claim if @run.all.last() is some(last) { @latest == last }
 
@@ -38,6 +40,7 @@ spec fn Bridge.crossing_after(self, ended: Record?) -> Crossing? {
 // Returns a crossing's record when it ends.
 pub fn Bridge.weigh(edit self, reading: Reading, now: Moment) -> Record? {
   spec earlier = old @deck.current
+  spec is_load = reading.kg.abs() > old @run.rules.near_zero
 
   // The run gains just this reading, and starts again from it after a silence.
   claim @latest == reading and @run.rules == old @run.rules
@@ -96,15 +99,26 @@ pub fn Bridge.weigh(edit self, reading: Reading, now: Moment) -> Record? {
     crossing.peak == max(earlier?.peak else reading.kg, reading.kg)
   }
 
-  // A silence flags the crossing, and the flag stays, all the way into the record.
+  // A silence flags the crossing. So does a load that's back after long enough to be another truck,
+  // whatever kept the deck from being seen clear. The flag stays, all the way into the record.
+  claim @loaded_at == if is_load { reading.at } else { old @loaded_at }
   claim if @crossing_after(result) is some(crossing) {
-    crossing.interrupted == ((earlier?.interrupted else false) or (old self).is_silent(reading.at))
+    is_back_late = is_load and reading.at - old @loaded_at >= @run.rules.clear + @run.rules.silence
+    crossing.interrupted
+      == ((old self).is_silent(reading.at)
+        or (earlier is some(was) and (was.interrupted or is_back_late)))
   }
 
-  follows_silence = @fresh_reading(reading.at) is none
+  var follows_gap = @fresh_reading(reading.at) is none
+  if reading.kg.abs() > @run.rules.near_zero {
+    is_late = reading.at - @loaded_at >= @run.rules.clear + @run.rules.silence
+    if is_late and @deck.current is not none { follows_gap = true }
+    @loaded_at = reading.at
+  }
+
   @run.add(reading)
   @latest = reading
-  seen = Sighting { reading, stable: @run.stable, is_clear: @run.is_clear(), follows_silence, now }
+  seen = Sighting { reading, stable: @run.stable, is_clear: @run.is_clear(), follows_gap, now }
   @deck.observe(seen, @run.rules)
 }
 
@@ -112,6 +126,7 @@ pub fn Bridge.weigh(edit self, reading: Reading, now: Moment) -> Record? {
 // again. It's no sign of life either: a scale that sends nothing else becomes unavailable.
 pub fn Bridge.miss_reading(edit self) {
   claim @run.all.is_empty() and @latest == old @latest and @deck == old @deck
+  claim @loaded_at == old @loaded_at and @run.rules == old @run.rules
 
   @run.interrupt()
 }

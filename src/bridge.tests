@@ -115,7 +115,7 @@ test "a zero on each side of some damaged lines doesn't split a crossing" {
   site.hold(0, 100ms)
   site.garble(600ms)
   for (kg, time) in [(0, 100ms), (30_000, 3500ms), (0, 1s)] { site.hold(kg, time) }
-  expect site.weights() == [30_000]
+  expect site.weights() == [30_000] and not site.records[0].crossing.interrupted
 }
 
 test "a zero on each side of a pause that's too short to be a silence doesn't split a crossing" {
@@ -155,6 +155,31 @@ test "after a damaged line, the deck has to be clear for the whole time again" {
   expect site.records.is_empty()
   site.hold(0, 100ms)
   expect site.weights() == [30_000]
+}
+
+test "two trucks that a noisy line runs together are flagged, if they were 1.5 s apart" {
+  (last_zeros, is_flagged) = each((300ms, false), (400ms, true))
+  var site = Site()
+  site.hold(20_000, 5s)
+  for _ in 0..2 {
+    site.hold(0, 400ms)
+    site.garble(100ms)
+  }
+
+  for (kg, time) in [(0, last_zeros), (30_000, 5s), (0, 1s)] { site.hold(kg, time) }
+  expect site.weights() == [30_000] and site.records[0].crossing.interrupted == is_flagged
+}
+
+test "a noisy line that only delays the end of a crossing doesn't flag it" {
+  var site = Site()
+  site.hold(20_000, 5s)
+  for _ in 0..10 {
+    site.hold(0, 400ms)
+    site.garble(100ms)
+  }
+
+  site.hold(0, 1s)
+  expect site.weights() == [20_000] and not site.records[0].crossing.interrupted
 }
 
 test "a damaged line starts the period again, and doesn't keep the scale available" {

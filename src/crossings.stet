@@ -19,8 +19,8 @@ pub data Record { crossing: Crossing, left: Moment }
 pub data Sighting {
   reading: Reading,
   stable: Kg?,
-  is_clear: Bool,  // the deck has been near zero for long enough
-  follows_silence: Bool,
+  is_clear: Bool,     // the deck has been near zero for long enough
+  follows_gap: Bool,  // a truck may have come or gone unseen
   now: Moment,
 }
 
@@ -75,7 +75,7 @@ pub fn Deck.observe(edit self, seen: Sighting, rules: Rules) -> Record? {
 
   edit crossing = @current else return none
   crossing.peak = max(crossing.peak, kg)
-  if seen.follows_silence { crossing.interrupted = true }
+  if seen.follows_gap { crossing.interrupted = true }
 
   if seen.is_clear {
     return @current.take().map(ended => Record { crossing: ended, left: seen.now })

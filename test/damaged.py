@@ -1,5 +1,5 @@
 #!/usr/bin/env python3
-"""Damaged lines between two stray zeros don't split a truck in two."""
+"""Damaged lines don't split a truck in two, or join two without a flag."""
 from rig import Port, Scale, adapter, line, records
 
 ZERO, DAMAGED = [line(0)], [b"ST,GS,+003000kg\r\n"]
@@ -9,11 +9,13 @@ def truck(kg):
     return [line(kg)] * 70
 
 
+# The silence is longer than by default, so that a busy machine can't stretch the damage into one.
 scale = Scale(None)
-with adapter():
+with adapter("--silence", "2s", settle=2):
     # By the time that it answers, it has opened the scale.
     assert Port("stock").ask(b"SI\r\n") == b"WU,????????"
     scale.play(ZERO * 10)
     scale.play(truck(30000) + ZERO + DAMAGED * 12 + ZERO + truck(30000) + ZERO * 30)
+    scale.play(truck(20000) + (ZERO * 2 + DAMAGED) * 24 + truck(25000) + ZERO * 30)
 
-assert [record[:2] for record in records()] == [("1", "30000")], records()
+assert records() == [("1", "30000", ""), ("2", "25000", "INTERRUPTED")], records()

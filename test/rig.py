@@ -110,7 +110,7 @@ def records():
 
 
 @contextlib.contextmanager
-def adapter(*options, listeners=LISTENERS, scale="scale"):
+def adapter(*options, listeners=LISTENERS, scale="scale", settle=SETTLE):
     last_link = "ports/" + listeners[-1].split(":")[0]
     old_link = os.lstat(last_link).st_ctime_ns if os.path.islink(last_link) else None
 
@@ -120,7 +120,7 @@ def adapter(*options, listeners=LISTENERS, scale="scale"):
             return os.lstat(last_link).st_ctime_ns != old_link
 
     # In a session of its own, as under a service manager.
-    words = command("--settle", f"{SETTLE:g}s", *options, listeners=listeners, scale=scale)
+    words = command("--settle", f"{settle:g}s", *options, listeners=listeners, scale=scale)
     process = subprocess.Popen(words, start_new_session=True)
     try:
         wait_for(is_ready)
