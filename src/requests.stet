@@ -22,6 +22,13 @@ fn Question.answer(self, view: View, at: MonotonicTime) -> Message? {
   claim if view.status is :unavailable { result == :status(:unavailable) }
   claim if at >= @deadline { result is not none }
 
+  // It waits exactly while its own truck is moving.
+  claim (result is none)
+    == (view.status is :moving(_)
+      and @crossing is not none
+      and view.crossing == @crossing
+      and at < @deadline)
+
   is_on_deck = @crossing is not none and view.crossing == @crossing
   match view.status {
     :unavailable => :status(:unavailable)
@@ -39,6 +46,8 @@ pub type Conversation {
 }
 
 pub fn Conversation.new(format: Format, patience: Duration) -> Conversation {
+  claim result.waiting is none
+
   Conversation { format, patience }
 }
 
@@ -49,8 +58,53 @@ pub fn Conversation.respond(
   view: View,
   at: MonotonicTime,
 ) -> List<Message> {
+  spec requests = (old self).requests_in(input)
+  spec asked_now = Question { crossing: view.crossing, deadline: at + old @patience }
+
+  // Rules 1 and 5: it only ever reports what the scale shows now.
+  claim every answer in result {
+    if answer is :status(status) { status == view.status }
+  }
+
+  // Rule 6: a request that waits is tied to the crossing in which it came, and stays tied to it.
+  claim if @waiting is some(question) {
+    if requests.is_empty() { question == old @waiting } else { question == asked_now }
+  }
+
+  // So a weight that comes in a later round is the stable weight of that crossing.
+  claim if requests.is_empty() and result.has(:status(view.status)) {
+    view.status is :unavailable
+      or (view.status is :settled(_)
+        and old @waiting is some(question)
+        and question.crossing == view.crossing)
+  }
+
+  // Nothing is answered twice: each answer uses up a new request, or else the one that was waiting.
+  claim result.size + @waiting_count() <= max(requests.size, (old self).waiting_count())
+
+  // The one that was waiting is answered as soon as it can be, and waits until then.
+  claim if requests.is_empty() and old @waiting is some(question) {
+    if question.answer(view, at) is some(answer) {
+      result == [answer]
+    } else {
+      @waiting == question
+    }
+  }
+
+  // New requests are answered in order. One that can't be waits only if it's the last.
+  claim if requests.last() is some(last) {
+    result == requests.filter_map(request => first_answer(request, asked_now, view, at))
+      and (@waiting is not none) == (first_answer(last, asked_now, view, at) is none)
+  }
+
   var answers = List<Message>()
-  for request in @read_requests(input) {
+  for index, request in @read_requests(input) {
+    invariant answers
+      == requests[..index].filter_map(done => first_answer(done, asked_now, view, at))
+    invariant if index > 0 and @waiting is not none {
+      @waiting == asked_now and asked_now.answer(view, at) is none
+    }
+
     // A program that asks again has given up, and would take a late answer for this one's.
     @waiting = none
     match request {
@@ -65,6 +119,29 @@ pub fn Conversation.respond(
 
   if @take_answer(view, at) is some(answer) { answers.push(answer) }
   answers
+}
+
+spec fn first_answer(
+  request: Request,
+  question: Question,
+  view: View,
+  at: MonotonicTime,
+) -> Message? {
+  match request {
+    :current => :status(view.status)
+    :stable => question.answer(view, at)
+    :unknown => :bad_request
+  }
+}
+
+spec fn Conversation.waiting_count(self) -> Int {
+  if @waiting is none { 0 } else { 1 }
+}
+
+// What `read_requests` would return. This is for claims, which can't call a method that edits.
+fn Conversation.requests_in(self, input: [u8]) -> List<Request> {
+  var scratch = copy self
+  scratch.read_requests(input)
 }
 
 fn Conversation.read_requests(edit self, input: [u8]) -> List<Request> {

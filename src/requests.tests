@@ -55,6 +55,14 @@ test "a new request replaces one that's waiting" {
   expect printer.hear("", settled).is_empty()
 }
 
+test "a stray byte isn't a new request, so it doesn't move a waiting one to the next truck" {
+  (format, request, noise) = each((Format.ticket, "P\r", "\n"), (Format.display, "S", "x"))
+  var listener = Conversation(format, 10s)
+  expect listener.hear(request, moving).is_empty()
+  expect listener.hear(noise, moving).is_empty()
+  expect listener.hear(noise, View { status: :settled(12_000), crossing: 2 }) == [:no_truck]
+}
+
 test "requests may come in pieces, or several at once" {
   var stock = Conversation(:stock, 10s)
   expect stock.hear("S", settled).is_empty()
