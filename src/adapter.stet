@@ -4,7 +4,7 @@ import ./bridge { Bridge }
 import ./clerk { Desk }
 import ./listeners { Listener }
 import ./rules { Reading }
-import ./scale { Scale }
+import ./scale { Heard, Scale }
 
 // A reading starts a round at once. Requests, silences and deadlines are noticed within this time.
 pub const tick = 20ms
@@ -14,20 +14,36 @@ pub fn run(edit scale: Scale, edit bridge: Bridge, edit listeners: List<Listener
   while tasks.yield_now() {
     input = scale.receive()
     at = Clock.monotonic()
-    for heard in input {
-      match heard {
-        :weight(kg) => {
-          ended = bridge.weigh(Reading { kg, at }, Clock.now())
-          Desk.note(bridge.deck, ended)
-        }
-        :missed => bridge.miss_reading()
-      }
-    }
+    for heard in input { pass_on(heard, at, edit bridge) }
 
     view = bridge.view(at)
     for edit listener in listeners { listener.serve(view, at) }
 
     // A listener doesn't start a round, or one that never stops sending would keep the loop busy.
     scale.wait_for_input(tick)
+  }
+}
+
+fn pass_on(heard: Heard, at: MonotonicTime, edit bridge: Bridge) {
+  // Rules 1 and 2: a missed reading ends the run.
+  claim match heard {
+    :weight(kg) => bridge.latest == Reading { kg, at }
+    :missed => bridge.run.all.is_empty()
+      and bridge.latest == old bridge.latest
+      and bridge.deck == old bridge.deck
+  }
+
+  // Rule 3: the clerk is told of each weighing once, with the record that it made.
+  claim Desk.note.calls.size == if heard is :missed { 0 } else { 1 }
+  claim Bridge.weigh.calls.size <= 1
+  claim before Desk.note(_, ended) { last Bridge.weigh returned record and ended == record }
+  claim every Desk.note(deck, _) returned _ { deck == bridge.deck }
+
+  match heard {
+    :weight(kg) => {
+      ended = bridge.weigh(Reading { kg, at }, Clock.now())
+      Desk.note(bridge.deck, ended)
+    }
+    :missed => bridge.miss_reading()
   }
 }

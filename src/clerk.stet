@@ -18,13 +18,29 @@ pub Ledger is Json { is_saved = true }
 pub shared port Desk = Ledger { note, snapshot, forget }
 
 fn Ledger.note(edit self, take deck: Deck, take ended: Record?) {
+  // Rule 3: a record joins the end of the queue, once, in the same step as its truck leaves the
+  // deck.
+  claim @deck == old deck
+  claim @unfiled == old @unfiled + if old ended is some(record) { [record] } else { [] }
+
   @deck = deck
   if take ended is some(record) { @unfiled.push(record) }
 }
 
-fn Ledger.snapshot(self) -> Ledger { self }
+fn Ledger.snapshot(self) -> Ledger {
+  claim result == self
 
-fn Ledger.forget(edit self, filed: Size) { @unfiled.remove_range(0, filed) }
+  self
+}
+
+fn Ledger.forget(edit self, filed: Size) {
+  require filed <= @unfiled.size
+
+  // Only the oldest go, so a record that was noted while they were being written stays.
+  claim @unfiled == (old @unfiled)[filed..] and @deck == old @deck
+
+  @unfiled.remove_range(0, filed)
+}
 
 fn state_path(folder: Path) -> Path { "{folder}/state.json" }
 
@@ -61,13 +77,34 @@ pub fn run(folder: Path) {
   }
 }
 
+spec fn is_saved(ledger: Ledger) -> Bool {
+  last io.save(_, contents) returned _ and contents == json.encode(ledger)
+}
+
 // Files every record, and returns the ledger that's then on the disk.
 fn catch_up(folder: Path) -> Ledger {
-  // A record is let go only once it's in the file.
-  claim before Desk.forget(_) { record_file.append returned _ }
+  // A record is let go only once it's in the file: each write lets go of just what it wrote.
+  claim before Desk.forget(count) {
+    last record_file.append(_, written) returned _
+      and count == written.size
+      and after Desk.forget(_) returned _ { record_file.append called }
+  }
 
-  // Otherwise a restart could find the truck still on the deck, and record it again.
-  claim before record_file.append(_, _) { io.save returned _ }
+  // What's written is the whole queue as it is now. The ledger that holds it is saved first, or a
+  // restart could find the truck still on the deck, and record it again.
+  claim before record_file.append(_, records) {
+    last Desk.snapshot returned ledger
+      and records == ledger.unfiled
+      and is_saved(ledger)
+      and after Desk.forget(_) returned _ { Desk.snapshot called }
+  }
+
+  claim if succeeds {
+    last Desk.snapshot returned ledger
+      and result == ledger
+      and result.unfiled.is_empty()
+      and is_saved(result)
+  }
 
   loop {
     ledger = Desk.snapshot()

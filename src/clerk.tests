@@ -63,6 +63,22 @@ test "records wait while the disk is full" with Desk = Ledger {} {
   expect filed() == ["1:9000", "2:8000"]
 }
 
+test "trucks that leave while the clerk is writing are filed too" with Desk = Ledger {} {
+  simulate(only: [], () => {
+    _ = tasks.all(
+      () => for kg in [1000, 2000, 3000] {
+        weigh(kg)
+        weigh(0)
+        _ = tasks.yield_now()
+      },
+      () => catch_up("records"),
+    )
+  })
+
+  _ = catch_up("records")
+  expect filed() == ["1:1000", "2:2000", "3:3000"]
+}
+
 test "records that couldn't be filed before a stop are filed after the restart" {
   Fs.denied = ["records/crossings.csv"]
   expect drive_trucks(2) fails io.Error { reason: :denied, .. }

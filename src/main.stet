@@ -14,6 +14,11 @@ import ./scale { Scale }
 import ./simulator
 import ./traffic { Event }
 
+// Rule 3: there's no other way for a record to be made, queued or let go.
+claim never uses Bridge.weigh except [adapter.pass_on]
+claim never uses Desk.note except [adapter.pass_on]
+claim never uses Desk.forget except [clerk.catch_up]
+
 // Shares one truck scale among programs that each expect their own serial port.
 type Command =
   // share the scale, with a port for each listener, given as NAME:FORMAT:MODE
