@@ -11,6 +11,7 @@ const max_rubbish_bytes = 64 * 1024
 fn flags(crossing: Crossing) -> List<Text> {
   // Rule 3: a crossing is flagged if the truck never settled.
   claim result.has("UNSETTLED") == (crossing.weight is none)
+  claim result.has("INTERRUPTED") == crossing.interrupted
 
   var words = List<Text>()
   if crossing.weight is some(kg) {
@@ -26,6 +27,12 @@ fn flags(crossing: Crossing) -> List<Text> {
 
 // No cell can hold a comma or a quote, so none is quoted.
 pub fn line(record: Record) -> Text {
+  // The flags reach the clerk, in the last cell.
+  claim if record.crossing.interrupted { result.ends_with("INTERRUPTED\n") }
+  claim if record.crossing.weight is none {
+    result.ends_with(",UNSETTLED\n") or result.ends_with(",UNSETTLED INTERRUPTED\n")
+  }
+
   crossing = record.crossing
   times = "{to_the_second(crossing.arrived)},{to_the_second(record.left)}"
   weight = if crossing.weight is some(kg) { "{kg}" } else { "" }
@@ -37,6 +44,10 @@ fn to_the_second(moment: Moment) -> Text { time.format(moment).first_bytes(19) +
 // Adds the records durably. After a failure or a crash, call it again with the same ones first, and
 // it adds only what's missing.
 pub fn append(path: Path, records: [Record]) {
+  // It doesn't succeed until all that it has added is on the disk.
+  claim if succeeds { io.Appender.add never failed and io.Appender.sync returned _ }
+  claim before io.Appender.add(_, _) { io.Appender.sync never called }
+
   var file = io.open_appender(path, wait: 0s)
   lines = records.map(line)
   start = max(file.size - lines.sum(text => text.size) - max_rubbish_bytes, 0)
@@ -53,11 +64,21 @@ pub fn append(path: Path, records: [Record]) {
   }
 
   if file.size == 0 { file.add(header) }
-  for text in lines {
-    if not whole.contains("\n{text}") { file.add(text) }
+  add_missing(edit file, lines, whole)
+  file.sync()
+}
+
+fn add_missing(edit file: io.Appender, lines: [Text], found: [u8]) {
+  // Each line that isn't there yet is added once, in order.
+  claim if succeeds {
+    file.added
+      == old file.added
+        + lines.flat_map(text => if found.contains("\n" + text) { [] } else { text.bytes })
   }
 
-  file.sync()
+  for text in lines {
+    if not found.contains("\n{text}") { file.add(text) }
+  }
 }
 
 // A crash leaves the start of a line, and a power cut may add zeros.

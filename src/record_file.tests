@@ -32,6 +32,13 @@ test "wherever a crash cuts the file, the next try finishes it" {
   expect io.read_text("out.csv") == two_trucks
 }
 
+test "lines that a killed run wrote but didn't sync are made to outlast a power cut" {
+  io.open_to_write("out.csv").add(two_trucks)
+  append("out.csv", [record(1, 32_480), record(2, none)])
+  Disk.restart(each(0..6))
+  expect io.read_text("out.csv") == two_trucks
+}
+
 test "a last line that the clerk left without an ending is kept" {
   io.save("out.csv", two_trucks + "checked by Ann")
   append("out.csv", [record(3, none)])
