@@ -1,5 +1,10 @@
 // Decides which of the bytes that a listener hasn't read are still worth reading.
 
+// A whole message is `width` bytes and then an ending.
+pub spec fn is_message(bytes: [u8], width: Int) -> Bool {
+  0 < width < bytes.size and every i, byte in bytes { (byte is '\r' | '\n') == (i >= width) }
+}
+
 // Keeps the last `recent` messages, and the rest of one that the listener has begun. A message is
 // `width` bytes and an ending, whose size can't be relied on, as the listener's terminal modes may
 // have changed it.

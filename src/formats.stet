@@ -1,4 +1,5 @@
 // The formats that the listeners speak.
+import ./backlog
 import ./bridge { Status }
 import ./rules { Kg }
 
@@ -45,6 +46,10 @@ fn Message.weight(self) -> Kg? {
 }
 
 pub fn Format.write(self, message: Message) -> Text {
+  // Rule 4: this is how a stalled listener's backlog is told apart into messages.
+  claim backlog.is_message(result, @width)
+  claim result.size == @width + @ending.size and result.ends_with(@ending)
+
   body = match self {
     :ticket => ticket_body(message)
     :display => display_body(message)
@@ -54,18 +59,28 @@ pub fn Format.write(self, message: Message) -> Text {
   body + @ending
 }
 
+spec fn is_body(text: [u8], width: Int) -> Bool {
+  text.size == width and every byte in text { byte < 128 and byte is not '\r' | '\n' }
+}
+
 fn ticket_body(message: Message) -> Text {
+  claim is_body(result, Format.ticket.width)
+
   kg = message.weight() else return ticket_word(message).pad_end(Format.ticket.width)
   tonnes = "{if kg < 0 { "-" } else { "" }}{kg.abs() / 1000}.{(kg.abs() % 1000).zero_pad(3)}"
   "{ticket_word(message).pad_end(7)}{tonnes.pad_start(9)} t"
 }
 
 fn display_body(message: Message) -> Text {
+  claim is_body(result, Format.display.width)
+
   digits = if message.weight() is some(kg) { "{kg}".pad_start(8) } else { "--------" }
   "\u{2}{letter(message)}{digits}"
 }
 
 fn stock_body(message: Message) -> Text {
+  claim is_body(result, Format.stock.width)
+
   kg = message.weight() else return "W{letter(message)},????????"
   "W{letter(message)},{if kg < 0 { "-" } else { "+" }}{kg.abs().zero_pad(7)}"
 }
