@@ -5,6 +5,7 @@ expect trim("old\r\nmid\r\nnew\r\n", 3, 0) == ""
 expect trim("old\r\nmid\r\nnew\r\n", 3, 2) == "mid\r\nnew\r\n"
 expect trim("ld\r\nmid\r\nnew\r\n", 3, 1) == "ld\r\nnew\r\n"
 expect trim("\nmid\r\nnew\r\n", 3, 1) == "\nnew\r\n"
+expect trim("ld\r\nnew\r\n", 3, 9) == "ld\r\nnew\r\n"
 
 test "endings may have been changed by the listener's terminal modes" {
   ending = each("\n\n", "\n", "\r\r")
