@@ -1,4 +1,5 @@
 // The programs that share the scale, each on a terminal of its own.
+import cost
 import ./bridge { View }
 import ./formats { Format }
 import ./pace { Pace }
@@ -30,6 +31,7 @@ pub data Timing { interval: Duration, patience: Duration, keep: Duration }
 type Role = streaming(Pace) | answering(Conversation)
 
 pub type Listener { pub readonly spec: Spec, pub readonly terminal: Terminal, role: Role }
+  claim @terminal.width == @spec.format.width
 
 pub fn Listener.open(take spec: Spec, timing: Timing) -> Listener {
   role: Role = match spec.mode {
@@ -45,6 +47,24 @@ pub fn Listener.open(take spec: Spec, timing: Timing) -> Listener {
 // once.
 pub fn Listener.serve(edit self, view: View, at: MonotonicTime)
     uses Net.read_some, Net.write_some, Exec.control_line {
+  claim cost.wait_time() <= 0s
+
+  // Rules 1 and 5: all that it sends is in its own format, and reports only what the scale shows
+  // now.
+  claim before Terminal.send(_, bytes) {
+    last Format.write(format, message) returned text
+      and bytes == text
+      and format == old @spec.format
+      and if message is :status(status) { status == view.status }
+  }
+
+  // Rule 6: it answers from the crossing that's on the deck now, and sends a message for each
+  // answer.
+  claim before Conversation.respond(_, _, shown, asked_at) { shown == view and asked_at == at }
+  claim if succeeds and old @role is :answering(_) {
+    last Conversation.respond returned answers and Terminal.send.calls.size == answers.size
+  }
+
   @terminal.sweep(at)
   input = @terminal.receive(max_request_bytes)
   match edit @role {

@@ -11,7 +11,7 @@ pub type Speed = Int where 1 <= it <= 100
 // Plays `script` and then an empty deck, or random traffic if there's no script, until it's
 // canceled.
 pub fn run(link: Path, script: [Event], speed: Speed) {
-  var terminal = Terminal.open(scale_format.line(0, true).size, 1s)
+  var terminal = Terminal.open(scale_format.width, 1s)
   terminal.link(link)
   play(edit terminal, script, speed) catch e {
     terminal.unlink(link)
@@ -22,6 +22,8 @@ pub fn run(link: Path, script: [Event], speed: Speed) {
 }
 
 fn play(edit terminal: Terminal, script: [Event], speed: Speed) {
+  proved require terminal.width == scale_format.width
+
   var rng = random.new(Random.bytes(8).load_le64(0)), played = 0
   while not tasks.is_canceled() {
     next: Event? = if script.is_empty() {
@@ -41,6 +43,8 @@ fn play(edit terminal: Terminal, script: [Event], speed: Speed) {
 }
 
 fn send(edit terminal: Terminal, readings: [Kg?], speed: Speed) {
+  proved require terminal.width == scale_format.width
+
   for index, reading in readings {
     terminal.sweep(Clock.monotonic())
     if reading is some(kg) {

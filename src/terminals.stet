@@ -37,7 +37,7 @@ pub type Terminal {
   // The side that another program opens. Holding it too keeps the terminal alive between programs.
   far_side: net.Conn,
   pub readonly device: Text,
-  width: Size,  // of every message, without its ending
+  pub readonly width: Size,  // of every message, without its ending
   keep: Duration,
   unsent: List<u8> = [],  // what didn't fit of the last message
   swept: MonotonicTime = MonotonicTime.distant_past(),
@@ -87,8 +87,33 @@ pub fn Terminal.receive(self, max_bytes: Int) -> List<u8> {
   input
 }
 
+// The bytes that the system has accepted during this call.
+spec fn written() -> [u8] {
+  Net.write_some.calls.flat_map(call => {
+    if call.result is some(:sent(count)) and count >= 0 {
+      call.args.bytes.first_items(count)
+    } else {
+      []
+    }
+  })
+}
+
 // Never waits. If the terminal is full, the whole message is lost, and never just a part of it.
 pub fn Terminal.send(edit self, message: [u8]) {
+  // Trimming the backlog relies on this.
+  proved require backlog.is_message(message, @width)
+
+  // Rule 4: it takes all of the message, or else none, if it can't even finish the last one.
+  claim if succeeds {
+    if @sent_since_sweep == old @sent_since_sweep + 1 {
+      written() + @unsent == old @unsent + message
+    } else {
+      written() + @unsent == old @unsent
+        and not @unsent.is_empty()
+        and @sent_since_sweep == old @sent_since_sweep
+    }
+  }
+
   @flush()
   if not @unsent.is_empty() { return }
   @unsent.extend(message)
@@ -111,6 +136,11 @@ pub fn Terminal.sweep(edit self, at: MonotonicTime) {
 // take them for new. Nothing tells how much is unread, so this reads it all from the program's own
 // side, and sends what's recent again.
 fn Terminal.withdraw_stale(edit self) {
+  // What didn't fit comes after what's in the terminal, and what's kept now is stale next time.
+  claim last drain returned unread
+    and @unsent == backlog.trim(unread + old @unsent, @width, old @sent_since_sweep)
+  claim @sent_since_sweep == 0
+
   @unsent = backlog.trim(drain(@far_side) + @unsent, @width, @sent_since_sweep)
   @sent_since_sweep = 0
 }
@@ -124,6 +154,8 @@ fn Terminal.end_exclusive_mode(self) {
 }
 
 fn Terminal.flush(edit self) {
+  claim if succeeds { written() + @unsent == old @unsent }
+
   if @unsent.is_empty() { return }
   :sent(count) =
     Net.write_some(@master, @unsent) else fail error.other("{@device} has been hung up")
