@@ -24,6 +24,7 @@
 - A new request replaces one that's still waiting for a stable weight, and the old one gets no answer.
 - A listener that has begun to read a message always gets the rest of it. If its terminal is full, it loses whole messages.
 - Readings that queued up before the adapter opened the scale are ignored.
+- If the adapter is suspended or held up for `--silence` or longer, that counts as a silence. The trucks that crossed meanwhile share one record, flagged `INTERRUPTED`.
 - A truck that's on the deck when the adapter stops gets its record after the next start, with the time at which the deck was next seen clear.
 - The state is saved five times a second while it changes, so a kill can lose the last 200 ms of a crossing.
 - While the disk fails, the listeners are still served and the records wait in memory. A stop then logs them and exits with 1, and a kill loses them.

@@ -12,9 +12,18 @@ pub const tick = 20ms
 
 // Runs until it's canceled.
 pub fn run(edit scale: Scale, edit bridge: Bridge, edit listeners: List<Listener>) {
+  var last_round = Clock.monotonic()
   while tasks.yield_now() {
     input = scale.receive()
-    run_round(input, Clock.monotonic(), edit bridge, edit listeners)
+    at = Clock.monotonic()
+    if at - last_round < bridge.run.rules.silence {
+      run_round(input, at, edit bridge, edit listeners)
+    } else {
+      pass_on_late(input + scale.receive_rest(), last_round, edit bridge)
+      run_round([], at, edit bridge, edit listeners)
+    }
+
+    last_round = at
 
     // A listener doesn't start a round, or one that never stops sending would keep the loop busy.
     scale.wait_for_input(tick)
@@ -45,6 +54,17 @@ fn run_round(
 
   view = bridge.view(at)
   for edit listener in listeners { listener.serve(view, at) }
+}
+
+// Takes what queued up while the adapter itself was held up. Nothing tells when it was sent, so
+// it's dated as early as it could be. A truck in it still gets a record, and the hold-up is a
+// silence.
+fn pass_on_late(input: [Heard], held_since: MonotonicTime, edit bridge: Bridge) {
+  // Rule 5: none of it shows that the scale is still alive.
+  claim bridge.latest == old bridge.latest or bridge.latest?.at == held_since
+
+  bridge.miss_reading()
+  for heard in input { pass_on(heard, held_since, edit bridge) }
 }
 
 fn pass_on(heard: Heard, at: MonotonicTime, edit bridge: Bridge) {

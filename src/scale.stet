@@ -46,6 +46,12 @@ pub fn Scale.receive(edit self) -> List<Heard> {
   connection.splitter.push(input).map(hear)
 }
 
+// Returns all that has queued up behind what `receive` returned.
+pub fn Scale.receive_rest(edit self) -> List<Heard> {
+  edit connection = @connection else return []
+  connection.splitter.push(terminals.drain(connection.conn)).map(hear)
+}
+
 fn hear(line: [u8]) -> Heard {
   if scale_format.parse(line) is some(kg) { :weight(kg) } else { :missed }
 }

@@ -1,0 +1,46 @@
+#!/usr/bin/env python3
+"""What queued up while the adapter was suspended isn't taken for what the scale shows now."""
+import contextlib
+import os
+import signal
+import time
+
+from rig import Port, Scale, adapter, line, records, wait_for
+
+LONGER_THAN_SILENCE = 1.5
+
+
+@contextlib.contextmanager
+def suspended(process):
+    process.send_signal(signal.SIGSTOP)
+    os.waitpid(process.pid, os.WUNTRACED)
+    scale.kg = None
+    time.sleep(0.2)
+    yield
+    time.sleep(LONGER_THAN_SILENCE)
+    process.send_signal(signal.SIGCONT)
+
+
+scale = Scale()
+with adapter() as process:
+    stock = Port("stock")
+    stock.ask_until(b"SI\r\n", b"WE,+0000000")
+
+    # One truck crosses and another comes, in more lines than a round reads. Then there's silence.
+    with suspended(process):
+        scale.play([line(0) * 10, line(20000) * 100, line(0) * 100, line(30000) * 200])
+    time.sleep(0.2)  # It first finishes the round in which it was suspended.
+    assert stock.ask(b"SI\r\n") == b"WU,????????"
+
+    scale.kg = 30000
+    stock.ask_until(b"SI\r\n", b"WS,+0030000")
+    scale.kg = 0
+    wait_for(records)
+
+    # A truck that came and went in that time still gets a record.
+    with suspended(process):
+        scale.play([line(0) * 10, line(18000) * 50, line(0) * 50])
+    scale.kg = 0
+    wait_for(lambda: len(records()) == 2)
+
+assert records() == [("1", "30000", "INTERRUPTED"), ("2", "", "UNSETTLED INTERRUPTED")], records()
