@@ -49,6 +49,9 @@ pub fn Listener.serve(edit self, view: View, at: MonotonicTime)
     uses Net.read_some, Net.write_some, Exec.control_line {
   claim cost.wait_time() <= 0s
 
+  // No request can crash the adapter. `send` counts messages, which overflows at 2^56.
+  claim never panics except [Terminal.send]
+
   // Rules 1 and 5: all that it sends is in its own format, and reports only what the scale shows
   // now.
   claim before Terminal.send(_, bytes) {

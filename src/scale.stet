@@ -33,6 +33,10 @@ pub fn Scale.new(take path: Path, take own_devices: List<Text>) -> Scale {
 
 // Returns what has arrived, without waiting.
 pub fn Scale.receive(edit self) -> List<Heard> {
+  // Rules 1 and 2: neither a lost connection nor a damaged line is passed over.
+  claim if old @connection is not none and @connection is none { result == [:missed] }
+  claim every Splitter.push(_, _) returned lines { result == lines.map(hear) }
+
   if @connection is none and @retry.take_turn(Clock.monotonic()) { @try_to_connect() }
   edit connection = @connection else return []
 
@@ -53,6 +57,11 @@ pub fn Scale.receive_rest(edit self) -> List<Heard> {
 }
 
 fn hear(line: [u8]) -> Heard {
+  claim match result {
+    :weight(kg) => scale_format.parse(line) == kg
+    :missed => scale_format.parse(line) is none
+  }
+
   if scale_format.parse(line) is some(kg) { :weight(kg) } else { :missed }
 }
 
