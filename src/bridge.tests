@@ -208,3 +208,90 @@ test "each truck gets one record, with a weight if it stood still" (trucks: [(To
     expect site.weights()[index] == if seconds > 3 { tonnes * 1000 } else { none }
   }
 }
+
+// These are short, so that a few steps reach every threshold.
+const short_rules = Rules { period: 300ms, silence: 300ms, clear: 200ms }
+
+table Load | kg: Kg {
+  zero     | 0
+  drift    | -200
+  spill    | 201
+  light    | 1000
+  heavy    | 30_000
+}
+
+type Tenths = Int where 1 <= it <= 4
+type Step = hold(Load, Tenths) | garble | pause
+
+// A reading, and whether a damaged line came just before it.
+data Line { kg: Kg, at: MonotonicTime, follows_damage: Bool }
+
+// Looks for `count` or more last lines that span `time`, have no break, and are all from `low` to
+// `high`.
+fn has_stayed(lines: [Line], low: Int, high: Int, time: Duration, count: Int) -> Bool {
+  any start in 0..=lines.size - count {
+    lines[lines.size - 1].at - lines[start].at >= time
+      and lines[start..].all(line => low <= line.kg <= high)
+      and every i in start + 1..lines.size {
+        not lines[i].follows_damage and lines[i].at - lines[i - 1].at < 300ms
+      }
+  }
+}
+
+// Works out what README.md promises of the crossing from line `first` to line `last`.
+fn expected_crossing(lines: [Line], number: Size, first: Size, last: Size) -> Crossing {
+  var weights = List<Kg>()
+  for i in first..=last {
+    kg = lines[i].kg
+    if kg >= 1000 and has_stayed(lines[..i + 1], kg, kg, 300ms, 1) { weights.push(kg) }
+  }
+
+  loads = lines[first..last].filter(line => line.kg > 200)
+  has_silence = any i in first..=last { lines[i].at - lines[i - 1].at >= 300ms }
+  has_late_load = any i in 1..loads.size { loads[i].at - loads[i - 1].at >= 500ms }
+  Crossing {
+    number,
+    arrived: Moment.from_ms(first),
+    peak: loads.map(line => line.kg).max() else panic("it began with a load"),
+    weight: weights.max(),
+    interrupted: has_silence or has_late_load,
+  }
+}
+
+// A line's position stands for its time of day.
+fn expected_records(lines: [Line]) -> List<Record> {
+  var records = List<Record>(), began: Size? = none
+  for index, line in lines {
+    if began is none and line.kg >= 1000 { began = index }
+    if began is some(first) and has_stayed(lines[..index + 1], -200, 200, 200ms, 3) {
+      crossing = expected_crossing(lines, records.size + 1, first, index)
+      records.push(Record { crossing, left: Moment.from_ms(index) })
+      began = none
+    }
+  }
+
+  records
+}
+
+test "the records are those that a search of all the lines finds" (steps: List<Step>) {
+  var bridge = Bridge(short_rules, Deck()), at = Clock.monotonic(), follows_damage = false
+  var lines = List<Line>(), records = List<Record>()
+  for step in [Step.hold(:zero, 1)] + steps + [Step.hold(:zero, 3)] {
+    match step {
+      :hold(load, tenths) => for _ in 0..tenths {
+        at += 100ms
+        ended = bridge.weigh(Reading { kg: load.kg, at }, Moment.from_ms(lines.size))
+        if ended is some(record) { records.push(record) }
+        lines.push(Line { kg: load.kg, at, follows_damage })
+        follows_damage = false
+      }
+      :garble => {
+        bridge.miss_reading()
+        follows_damage = true
+      }
+      :pause => at += 100ms
+    }
+  }
+
+  expect records == expected_records(lines) and bridge.deck.current is none
+}
