@@ -59,8 +59,6 @@ fn split_messages(bytes: [u8]) -> List<[u8]> {
   var messages = List<[u8]>(), start = 0
   for end in 1..bytes.size + 1 {
     invariant 0 <= start < end and joined(messages) == bytes[..start] and is_split(messages)
-    invariant if end > bytes.size { start == bytes.size }
-    invariant every i in start + 1..min(end, bytes.size) { not is_boundary(bytes[i - 1], bytes[i]) }
     invariant if messages.last() is some(last) and start < bytes.size {
       is_boundary(last[last.size - 1], bytes[start])
     }

@@ -19,11 +19,7 @@ proof fn split_is_unique(a: [List<u8>], b: [List<u8>]) {
 
   if a.size > 0 { first_piece(a) }
   if b.size > 0 { first_piece(b) }
-  if a.size > 0 and b.size > 0 {
-    prove a[0].size == b[0].size
-    prove a[0] == b[0]
-    split_is_unique(a[1..], b[1..])
-  }
+  if a.size > 0 and b.size > 0 { split_is_unique(a[1..], b[1..]) }
 }
 
 // The first piece ends at the first boundary.
@@ -36,9 +32,6 @@ proof fn first_piece(pieces: [List<u8>]) {
   claim every i in 1..end { not is_boundary(bytes[i - 1], bytes[i]) }
   claim end == bytes.size or is_boundary(bytes[end - 1], bytes[end])
   claim is_split(pieces[1..])
-
-  prove bytes == pieces[0] + joined(pieces[1..])
-  if pieces.size > 1 { prove joined(pieces[1..]) == pieces[1] + joined(pieces[2..]) }
 }
 
 // The pieces of a backlog are its messages, and only a begun one is short.
@@ -48,13 +41,10 @@ proof fn split_finds_messages(pieces: [List<u8>], width: Int, begun: [u8], whole
   claim (pieces.first() is some(first) and first.count(byte => not is_ending(byte)) < width)
     == not begun.is_empty()
 
-  prove is_split(whole)
-
   if begun.is_empty() {
     split_is_unique(pieces, whole)
     if whole.size > 0 { text_size(whole[0], width) }
   } else {
-    prove is_piece(begun) and is_ending(begun[begun.size - 1])
     split_is_unique(pieces, [begun] + whole)
     prove every left in 0..width {
       if left < begun.size and every i, byte in begun { (byte is '\r' | '\n') == (i >= left) } {
@@ -69,7 +59,4 @@ proof fn split_finds_messages(pieces: [List<u8>], width: Int, begun: [u8], whole
 proof fn text_size(bytes: [u8], size: Int) {
   require 0 <= size <= bytes.size, every i, byte in bytes { (byte is '\r' | '\n') == (i >= size) }
   claim bytes.count(byte => not is_ending(byte)) == size
-
-  prove bytes[..size].count(byte => not is_ending(byte)) == size
-  prove bytes[size..].count(byte => not is_ending(byte)) == 0
 }
