@@ -63,6 +63,9 @@ fn pass_on_late(input: [Heard], held_since: MonotonicTime, edit bridge: Bridge) 
   // Rule 5: none of it shows that the scale is still alive.
   claim bridge.latest == old bridge.latest or bridge.latest?.at == held_since
 
+  // Rule 3: none of it is skipped.
+  claim pass_on.calls.size == input.size
+
   bridge.miss_reading()
   for heard in input { pass_on(heard, held_since, edit bridge) }
 }

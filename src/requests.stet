@@ -46,7 +46,7 @@ pub type Conversation {
 }
 
 pub fn Conversation.new(format: Format, patience: Duration) -> Conversation {
-  claim result.waiting is none
+  claim result.waiting is none and result.format == format and result.patience == patience
 
   Conversation { format, patience }
 }

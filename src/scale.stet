@@ -36,6 +36,7 @@ pub fn Scale.receive(edit self) -> List<Heard> {
   // Rules 1 and 2: neither a lost connection nor a damaged line is passed over.
   claim if old @connection is not none and @connection is none { result == [:missed] }
   claim every Splitter.push(_, _) returned lines { result == lines.map(hear) }
+  claim @connection is none or Splitter.push called
 
   if @connection is none and @retry.take_turn(Clock.monotonic()) { @try_to_connect() }
   edit connection = @connection else return []
