@@ -60,15 +60,33 @@ crossing,arrived,left,weight_kg,peak_kg,flags
 - `INTERRUPTED`: it may have been more than one truck. The scale was silent or the adapter was stopped for part of the crossing, or the load came back after 1.5 s (`--clear` plus `--silence`) in which too many lines were damaged or lost to see the deck clear.
 
 ## What's proved, and what's only tested
-These are proved of the code that decides, for any readings and thresholds:
-- A weight is called stable only if the readings stayed within the tolerance for the whole period, with no silence among them. Readings that do so are always found stable.
-- A crossing begins only after the last one has ended, and ends only on a reading near zero.
-- A record is made exactly when a crossing ends. Its weight was a stable one, and it's flagged `UNSETTLED` exactly if it has none.
-- The scale's status is unavailable exactly when it has been silent.
-- A request that's about one crossing gets no weight but that crossing's stable one. Tying the request to its crossing is only tested.
-- A record is dropped from the waiting list only after a write to the clerk's file has succeeded.
+The proofs hold for any readings, requests and thresholds. They go by the time at which the adapter reads a line or a request, and a pause that's shorter than `--silence` counts as no break.
 
-The rest is only tested:
-- Reading the scale's lines, writing the three formats and the CSV, and the loop that joins the parts.
-- That each record reaches the file exactly once, through simulated crashes, power cuts and disk errors, and a real kill.
-- That a stalled or flooding listener delays nobody, and gets no stale or torn messages. The scripts in `test/` try this on real pseudo-terminals, along with unplugging the scale.
+**Stable weights**
+- Proved: a weight is called stable only if the readings stayed within the tolerance for the whole period, with no silence, damaged line or lost connection among them. Readings that do so are always found stable. A line of the wrong length is never taken for a weight.
+- Only tested: cutting the scale's bytes into lines, and reading their digits. The format has no checksum, so nothing can notice a digit that turns into another.
+
+**Crossings**
+- Proved: a crossing begins only after the last one has ended. It ends exactly when the deck has been seen near zero for the whole of `--clear`, with no silence or damaged line in that time, and in at least three readings unless `--clear` is 0.
+- Proved: its weight is the heaviest stable weight of a truck during it, and never falls. Its peak is its highest reading. It's flagged `INTERRUPTED` exactly if it had a silence, or a load that came back after `--clear` plus `--silence`, and the flag stays into the record.
+- Only tested: that a hold-up of the adapter itself counts as a silence, and that a crossing is taken up again after a restart.
+
+**The clerk's records**
+- Proved: a record is made exactly when a crossing ends, and joins the waiting list once. Records leave that list oldest first, and only as many as a write has just filed and synced. The line of a truck that never settled says `UNSETTLED`, and that of an interrupted crossing says `INTERRUPTED`.
+- Checked as it runs: that the list still holds as many records as were just written.
+- Only tested: that these steps add up to exactly one line for each crossing, through simulated crashes, power cuts and disk errors, trucks that leave during a write, and a real kill. So are the line's other cells, `PARTIAL`, and finding which lines the file already has.
+
+**Stalled listeners**
+- Proved: each round serves every listener, unless a terminal fails, which stops the adapter. It makes no call that waits, going by Stet's model of which calls do.
+- Proved: every message has its format's width and ending, and is queued whole or not at all. Given unread bytes that are the rest of a message and then whole ones, a withdrawal keeps just that rest and the recent whole ones.
+- Only tested: that a real terminal hands its unread bytes back in that form, when they're withdrawn, a stream's pace, and how quickly the others are served beside a stalled or flooding listener.
+
+**A silent scale**
+- Proved: the status is unavailable exactly when the scale has been silent, and no message is made from any weight but the one in that round's status.
+- Only tested: the words and digits of the three formats, that rounds keep coming, and reconnecting to the scale.
+
+**Requests**
+- Proved: a request for a stable weight is tied to the crossing that was on the deck when it was read. It gets no weight but that crossing's stable one, and if it's still waiting, it gets that in the first round that shows it. No request is answered twice, and none waits beyond the first round after its deadline.
+- Only tested: recognizing the requests in a listener's bytes.
+
+The scripts in `test/` run the built program on real pseudo-terminals.
