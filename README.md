@@ -77,7 +77,8 @@ The proofs hold for any readings, requests and thresholds. They go by the time a
 - Only tested: that these steps add up to exactly one line for each crossing, through simulated crashes, power cuts and disk errors, trucks that leave during a write, and a real kill. So are the line's other cells, `PARTIAL`, and finding which lines the file already has.
 
 **Stalled listeners**
-- Proved: each round serves every listener, unless a terminal fails, which stops the adapter. It makes no call that waits, going by Stet's model of which calls do.
+- Proved: each round serves every listener, unless a terminal fails, which stops the adapter.
+- Checked by the compiler: a round uses only a short list of operations, whose reads and writes never wait.
 - Proved: every message has its format's width and ending, and is queued whole or not at all. Given unread bytes that are the rest of a message and then whole ones, a withdrawal keeps just that rest and the recent whole ones.
 - Only tested: that a real terminal hands its unread bytes back in that form, when they're withdrawn, a stream's pace, and how quickly the others are served beside a stalled or flooding listener.
 

@@ -1,5 +1,4 @@
 // The loop that passes the scale's readings on to the listeners and the clerk.
-import cost
 import tasks
 import ./bridge { Bridge }
 import ./clerk { Desk }
@@ -30,14 +29,10 @@ pub fn run(edit scale: Scale, edit bridge: Bridge, edit listeners: List<Listener
   }
 }
 
-fn run_round(
-  input: [Heard],
-  at: MonotonicTime,
-  edit bridge: Bridge,
-  edit listeners: List<Listener>,
-) {
-  // Rule 4: every listener gets its turn, and nothing waits for one, or for the clerk.
-  claim cost.wait_time() <= 0s
+// Rule 4: none of these operations waits for a listener, or for the clerk.
+fn run_round(input: [Heard], at: MonotonicTime, edit bridge: Bridge, edit listeners: List<Listener>)
+    uses Net.read_some, Net.write_some, Exec.control_line, Clock.now, Desk.note {
+  // Every listener gets its turn.
   claim if succeeds { Listener.serve.calls.size == listeners.size }
 
   // Rule 5: they're shown the scale as it is after all of the input, even if there was none.

@@ -1,5 +1,4 @@
 // The programs that share the scale, each on a terminal of its own.
-import cost
 import ./bridge { View }
 import ./formats { Format }
 import ./pace { Pace }
@@ -47,8 +46,6 @@ pub fn Listener.open(take spec: Spec, timing: Timing) -> Listener {
 // once.
 pub fn Listener.serve(edit self, view: View, at: MonotonicTime)
     uses Net.read_some, Net.write_some, Exec.control_line {
-  claim cost.wait_time() <= 0s
-
   // No request can crash the adapter. `send` counts messages, which overflows at 2^56.
   claim never panics except [Terminal.send]
 
