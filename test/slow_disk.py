@@ -1,0 +1,49 @@
+#!/usr/bin/env python3
+"""A slow disk delays the clerk's records, and neither the listeners nor the weighing."""
+import os
+import shutil
+import subprocess
+import sys
+import time
+
+from rig import Port, Scale, adapter, records, wait_for
+
+# Each thread's first call of each of these kinds takes three seconds.
+CALLS = "/^(open|rename|pwrite|fsync|fdatasync)"
+STRACE = ["strace", "-f", "-o", "calls", "-e", f"inject={CALLS}:delay_enter=3000000:when=1"]
+
+
+def skip(reason):
+    with open(os.environ["SKIP_FILE"], "w") as file:
+        file.write(reason)
+    sys.exit(0)
+
+
+def ask_in_time():
+    asked = time.monotonic()
+    answer = stock.ask(b"SI\r\n")
+    assert time.monotonic() - asked < 1, "a listener waited for the disk"
+    return answer
+
+
+if not shutil.which("strace"):
+    skip("it needs strace to slow the disk")
+
+scale = Scale()
+with adapter() as process:
+    stock = Port("stock")
+    stock.ask_until(b"SI\r\n", b"WE,+0000000")
+    tracer = subprocess.Popen([*STRACE, "-p", str(process.pid)], stderr=subprocess.PIPE)
+    try:
+        if b"attached" not in tracer.stderr.readline():
+            skip("strace isn't allowed to attach")
+        scale.kg = 30000
+        wait_for(lambda: ask_in_time() == b"WS,+0030000")
+        scale.kg = 0
+        wait_for(lambda: ask_in_time() and records(), 50)
+    finally:
+        tracer.terminate()
+        tracer.wait()
+
+assert "DELAYED" in open("calls").read()
+assert records() == [("1", "30000", "")], records()
