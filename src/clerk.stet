@@ -15,7 +15,7 @@ pub data Ledger { deck: Deck = Deck(), unfiled: List<Record> = [] }
 pub Ledger is Json { is_saved = true }
 
 // The adapter only notes things here, so it never waits for the disk.
-pub shared port Desk = Ledger { note, snapshot, forget }
+pub locked port Desk = Ledger { note, snapshot, forget }
 
 fn Ledger.note(edit self, take deck: Deck, take ended: Record?) {
   // Rule 3: a record joins the end of the queue, once, in the same step as its truck leaves the
@@ -52,7 +52,7 @@ pub fn load(folder: Path) -> Ledger {
   }
 }
 
-// Runs until it's canceled, and then fails if anything is left that it can't write.
+// Runs until it's canceled.
 pub fn run(folder: Path) {
   var saved: Ledger? = none, is_failing = false
   while tasks.sleep(if is_failing { retry_interval } else { save_interval }) is :woke {
@@ -66,7 +66,10 @@ pub fn run(folder: Path) {
     if is_failing { Log.line("the records are up to date") }
     is_failing = false
   }
+}
 
+// Call this once nothing more can be noted. It fails if anything is left that it can't write.
+pub fn finish(folder: Path) {
   _ = as_cleanup(() => catch_up(folder)) catch e {
     // If the ledger couldn't be saved either, the log has the only copy.
     for record in Desk.snapshot().unfiled {

@@ -1,3 +1,4 @@
+import cores
 import sim
 import system { FakeDisk }
 import ./crossings { Sighting }
@@ -35,6 +36,8 @@ fn drive_trucks(total: Int) {
         }
       },
     )
+
+    finish("records")
   }
 }
 
@@ -65,14 +68,15 @@ test "records wait while the disk is full" with Desk = Ledger {} {
 
 test "trucks that leave while the clerk is writing are filed too" with Desk = Ledger {} {
   simulate(only: [], () => {
-    _ = tasks.all(
-      () => for kg in [1000, 2000, 3000] {
+    cores.each(2, core => if core == 0 {
+      for kg in [1000, 2000, 3000] {
         weigh(kg)
         weigh(0)
         _ = tasks.yield_now()
-      },
-      () => catch_up("records"),
-    )
+      }
+    } else {
+      _ = catch_up("records")
+    })
   })
 
   _ = catch_up("records")

@@ -1,6 +1,7 @@
 // weighbridge serve --scale DEVICE --ports FOLDER --records FOLDER NAME:FORMAT:MODE...
 // weighbridge simulate --ports FOLDER [EVENT...]
 import cli
+import cores
 import error
 import io
 import sockets
@@ -64,22 +65,31 @@ fn occupy(folder: Path, lock_name: Str) -> io.Lock {
 }
 
 fn serve(specs: [Spec], options: Serve, rules: Rules) {
-  (ports, records) = (options.ports.path(), options.records.path())
-  _locks = (occupy(ports, ".ports.lock"), occupy(records, ".records.lock"))
+  records = options.records.path()
+  _locks = (occupy(options.ports.path(), ".ports.lock"), occupy(records, ".records.lock"))
 
-  ledger = clerk.load(records)
+  // Most calls on files block their thread, so the clerk gets one of its own.
+  with Desk = clerk.load(records) {
+    cores.each(2, core => {
+      if core == 0 { share(specs, options, rules) } else { clerk.run(records) }
+    }) catch e {
+      clerk.finish(records)
+      fail e
+    }
+
+    clerk.finish(records)
+  }
+}
+
+fn share(specs: [Spec], options: Serve, rules: Rules) {
+  ports = options.ports.path()
   timing = Timing { interval: options.interval, patience: options.patience, keep: options.keep }
   var listeners = specs.map(spec => Listener.open(spec, timing))
   var scale = Scale(options.scale.path(), listeners.map(listener => listener.terminal.device))
-  var bridge = Bridge(rules, ledger.deck)
+  var bridge = Bridge(rules, Desk.snapshot().deck)
   {
     for listener in listeners { listener.terminal.link("{ports}/{listener.spec.name}") }
-    with Desk = take ledger {
-      _ = tasks.all(
-        () => adapter.run(edit scale, edit bridge, edit listeners),
-        () => clerk.run(records),
-      )
-    }
+    adapter.run(edit scale, edit bridge, edit listeners)
   } catch e {
     unlink(listeners, ports)
     fail e
