@@ -3,6 +3,7 @@ import contextlib
 import csv
 import os
 import select
+import signal
 import subprocess
 import threading
 import time
@@ -131,3 +132,11 @@ def adapter(*options, listeners=LISTENERS, scale="scale", settle=SETTLE):
     finally:
         process.kill()
         process.wait()
+
+
+@contextlib.contextmanager
+def stopped(process):
+    process.send_signal(signal.SIGSTOP)
+    os.waitpid(process.pid, os.WUNTRACED)
+    yield
+    process.send_signal(signal.SIGCONT)

@@ -1,24 +1,20 @@
 #!/usr/bin/env python3
 """What queued up while the adapter was suspended isn't taken for what the scale shows now."""
 import contextlib
-import os
-import signal
 import time
 
-from rig import Port, Scale, adapter, line, records, wait_for
+from rig import Port, Scale, adapter, line, records, stopped, wait_for
 
 LONGER_THAN_SILENCE = 1.5
 
 
 @contextlib.contextmanager
 def suspended(process):
-    process.send_signal(signal.SIGSTOP)
-    os.waitpid(process.pid, os.WUNTRACED)
-    scale.kg = None
-    time.sleep(0.2)
-    yield
-    time.sleep(LONGER_THAN_SILENCE)
-    process.send_signal(signal.SIGCONT)
+    with stopped(process):
+        scale.kg = None
+        time.sleep(0.2)
+        yield
+        time.sleep(LONGER_THAN_SILENCE)
 
 
 scale = Scale()
