@@ -16,10 +16,10 @@ pub fn run(edit scale: Scale, edit bridge: Bridge, edit listeners: List<Listener
     input = scale.receive()
     at = Clock.monotonic()
     if at - last_round < bridge.run.rules.silence {
-      run_round(input, at, edit bridge, edit listeners)
+      run_round(input, last_round, at, edit bridge, edit listeners)
     } else {
       pass_on_late(input + scale.receive_rest(), last_round, edit bridge)
-      run_round([], at, edit bridge, edit listeners)
+      run_round([], last_round, at, edit bridge, edit listeners)
     }
 
     last_round = at
@@ -30,8 +30,13 @@ pub fn run(edit scale: Scale, edit bridge: Bridge, edit listeners: List<Listener
 }
 
 // Rule 4: none of these operations waits for a listener, or for the clerk.
-fn run_round(input: [Heard], at: MonotonicTime, edit bridge: Bridge, edit listeners: List<Listener>)
-    uses Net.read_some, Net.write_some, Exec.control_line, Clock.now, Desk.note {
+fn run_round(
+  input: [Heard],
+  earliest: MonotonicTime,
+  at: MonotonicTime,
+  edit bridge: Bridge,
+  edit listeners: List<Listener>,
+) uses Net.read_some, Net.write_some, Exec.control_line, Clock.now, Desk.note {
   // Every listener gets its turn.
   claim if succeeds { Listener.serve.calls.size == listeners.size }
 
@@ -45,7 +50,10 @@ fn run_round(input: [Heard], at: MonotonicTime, edit bridge: Bridge, edit listen
 
   claim before Bridge.view(_, _) { pass_on.calls.size == input.size }
 
-  for heard in input { pass_on(heard, at, edit bridge) }
+  // Rules 1 and 2: no reading's time is taken to be better known than it is.
+  claim before pass_on(_, from, to, _) { from == earliest and to == at }
+
+  for heard in input { pass_on(heard, earliest, at, edit bridge) }
 
   view = bridge.view(at)
   for edit listener in listeners { listener.serve(view, at) }
@@ -62,13 +70,13 @@ fn pass_on_late(input: [Heard], held_since: MonotonicTime, edit bridge: Bridge) 
   claim pass_on.calls.size == input.size
 
   bridge.miss_reading()
-  for heard in input { pass_on(heard, held_since, edit bridge) }
+  for heard in input { pass_on(heard, held_since, held_since, edit bridge) }
 }
 
-fn pass_on(heard: Heard, at: MonotonicTime, edit bridge: Bridge) {
+fn pass_on(heard: Heard, earliest: MonotonicTime, at: MonotonicTime, edit bridge: Bridge) {
   // Rules 1 and 2: a missed reading ends the run.
   claim match heard {
-    :weight(kg) => bridge.latest == Reading { kg, at }
+    :weight(kg) => bridge.latest == Reading { kg, earliest, at }
     :missed => bridge.run.all.is_empty()
       and bridge.latest == old bridge.latest
       and bridge.deck == old bridge.deck
@@ -82,7 +90,7 @@ fn pass_on(heard: Heard, at: MonotonicTime, edit bridge: Bridge) {
 
   match heard {
     :weight(kg) => {
-      ended = bridge.weigh(Reading { kg, at }, Clock.now())
+      ended = bridge.weigh(Reading { kg, earliest, at }, Clock.now())
       Desk.note(bridge.deck, ended)
     }
     :missed => bridge.miss_reading()

@@ -1,7 +1,7 @@
 // All that's known about the weighbridge: what the scale last said, and which truck is on it.
 import ./crossings { Crossing, Deck, Record, Sighting }
 import ./rules { Kg, Reading, Rules }
-import ./steadiness { Run, clear_since, held_since }
+import ./steadiness { Run, clear_since, follows, held_since }
 
 pub type Status =
   | unavailable
@@ -29,7 +29,7 @@ pub fn Bridge.new(take rules: Rules, take deck: Deck) -> Bridge {
 }
 
 spec fn Bridge.is_silent(self, at: MonotonicTime) -> Bool {
-  not (@latest is some(latest) and at - latest.at < @run.rules.silence)
+  not (@latest is some(latest) and at - latest.earliest < @run.rules.silence)
 }
 
 // The crossing that the last reading belonged to, whether it's on the deck or has just ended.
@@ -44,7 +44,7 @@ pub fn Bridge.weigh(edit self, reading: Reading, now: Moment) -> Record? {
 
   // The run gains just this reading, and starts again from it after a silence.
   claim @latest == reading and @run.rules == old @run.rules
-  claim if (old @run.all).last() is some(last) and 0s <= reading.at - last.at < @run.rules.silence {
+  claim if (old @run.all).last() is some(last) and follows(last, reading, @run.rules) {
     @run.all == old @run.all + [reading]
   } else {
     @run.all == [reading]

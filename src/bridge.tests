@@ -10,7 +10,9 @@ fn Site.new() -> Site {
 fn Site.hold(edit self, kg: Kg, time: Duration) {
   for _ in 0..time.ms() / 100 {
     @at += 100ms
-    if @bridge.weigh(Reading { kg, at: @at }, Clock.now()) is some(record) { @records.push(record) }
+    if @bridge.weigh(Reading { kg, earliest: @at, at: @at }, Clock.now()) is some(record) {
+      @records.push(record)
+    }
   }
 }
 
@@ -280,7 +282,7 @@ test "the records are those that a search of all the lines finds" (steps: List<S
     match step {
       :hold(load, tenths) => for _ in 0..tenths {
         at += 100ms
-        ended = bridge.weigh(Reading { kg: load.kg, at }, Moment.from_ms(lines.size))
+        ended = bridge.weigh(Reading { kg: load.kg, earliest: at, at }, Moment.from_ms(lines.size))
         if ended is some(record) { records.push(record) }
         lines.push(Line { kg: load.kg, at, follows_damage })
         follows_damage = false

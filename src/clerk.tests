@@ -14,7 +14,7 @@ with Fs, Disk, FileInfo, FileControl = empty_folder()
 
 fn weigh(kg: Kg) {
   var deck = Desk.snapshot().deck
-  reading = Reading { kg, at: Clock.monotonic() }
+  reading = Reading { kg, earliest: Clock.monotonic(), at: Clock.monotonic() }
   seen = Sighting { reading, stable: kg, is_clear: kg == 0, follows_gap: false, now: Clock.now() }
 
   ended = deck.observe(seen, Rules {})

@@ -30,4 +30,6 @@ pub fn Rules.is_truck_weight(self, stable: Kg) -> Bool {
   stable >= @min_truck - @tolerance and stable > @near_zero
 }
 
-pub data Reading { kg: Kg, at: MonotonicTime }
+// Nothing tells when a line came, only that it was between `earliest` and `at`, when it was read.
+// The two are a round apart, or more if the adapter was held up.
+pub data Reading { kg: Kg, earliest: MonotonicTime, at: MonotonicTime }

@@ -1,10 +1,16 @@
 // Decides when a weight has settled, and when the deck has cleared.
 import ./rules { Kg, Reading, Rules }
 
-// The readings from `start` on span the whole period, and no two differ by more than the tolerance.
+// They're in order, and there can't have been a silence between them.
+pub spec fn follows(last: Reading, next: Reading, rules: Rules) -> Bool {
+  last.at <= next.at and last.earliest <= next.earliest and next.at - last.earliest < rules.silence
+}
+
+// The readings from `start` on span the whole period, however long each waited to be read, and no
+// two differ by more than the tolerance.
 pub spec fn settled_since(readings: [Reading], start: Int, rules: Rules) -> Bool {
   0 <= start < readings.size
-    and readings[readings.size - 1].at - readings[start].at >= rules.period
+    and readings[readings.size - 1].earliest - readings[start].at >= rules.period
     and every i in start..readings.size {
       every j in start..readings.size { readings[i].kg - readings[j].kg <= rules.tolerance }
     }
@@ -20,8 +26,9 @@ pub spec fn held_since(readings: [Reading], start: Int, rules: Rules, kg: Int) -
 // Two say nothing of the time between them, so it takes three, unless no time is required.
 pub spec fn clear_since(readings: [Reading], start: Int, rules: Rules) -> Bool {
   0 <= start < readings.size
-    and readings[readings.size - 1].at - readings[start].at >= rules.clear
-    and (readings.size - start >= 3 or rules.clear == 0s)
+    and (rules.clear == 0s
+      or (readings[readings.size - 1].earliest - readings[start].at >= rules.clear
+        and readings.size - start >= 3))
     and every i in start..readings.size { -rules.near_zero <= readings[i].kg <= rules.near_zero }
 }
 
@@ -36,12 +43,12 @@ pub type Run {
 }
   // Rule 1: a stable weight has held for the whole period, with no silence in it.
   claim if @stable is some(kg) { held_since(@all, @all.size - @recent.size, @rules, kg) }
-  claim every i in 1..@all.size { 0s <= @all[i].at - @all[i - 1].at < @rules.silence }
+  claim every i in 1..@all.size { follows(@all[i - 1], @all[i], @rules) }
 
   // Only readings from before the period are forgotten.
   claim @recent.size <= @all.size and @recent == @all[@all.size - @recent.size..]
   claim if @recent.size < @all.size {
-    @recent.size > 0 and @all[@all.size - 1].at - @recent[0].at >= @rules.period
+    @recent.size > 0 and @all[@all.size - 1].earliest - @recent[0].at >= @rules.period
   }
 
   claim if @zeros is some(zeros) {
@@ -69,7 +76,7 @@ pub fn Run.interrupt(edit self) {
 
 pub fn Run.add(edit self, reading: Reading) {
   claim @rules == old @rules
-  claim if (old @all).last() is some(last) and 0s <= reading.at - last.at < @rules.silence {
+  claim if (old @all).last() is some(last) and follows(last, reading, @rules) {
     @all == old @all + [reading]
   } else {
     @all == [reading]

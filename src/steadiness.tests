@@ -4,7 +4,7 @@ const short_rules = Rules { tolerance: 20, period: 300ms, silence: 200ms }
 fn stable_after_each(weights: [Kg]) -> List<Kg?> {
   var run = Run(short_rules), at = Clock.monotonic(), results = List<Kg?>()
   for kg in weights {
-    run.add(Reading { kg, at })
+    run.add(Reading { kg, earliest: at, at })
     results.push(run.stable)
     at += 100ms
   }
@@ -38,7 +38,7 @@ test "the stable weight holds still through a flicker, but follows a slow drift"
 test "a burst of readings is no substitute for time" {
   var run = Run(short_rules)
   at = Clock.monotonic()
-  for _ in 0..1000 { run.add(Reading { kg: 900, at }) }
+  for _ in 0..1000 { run.add(Reading { kg: 900, earliest: at, at }) }
   expect run.stable is none
 }
 
@@ -65,8 +65,8 @@ test "a weight is stable exactly when a search of all the readings says so" (ste
     match step {
       :weigh(level, gap) => {
         at += 50ms * gap
-        readings.push(Reading { kg: level * 10, at })
-        run.add(Reading { kg: level * 10, at })
+        readings.push(Reading { kg: level * 10, earliest: at, at })
+        run.add(Reading { kg: level * 10, earliest: at, at })
       }
       :damage => {
         readings.clear()
