@@ -13,24 +13,42 @@ pub const tick = 20ms
 pub fn run(edit scale: Scale, edit bridge: Bridge, edit listeners: List<Listener>) {
   var last_round = Clock.monotonic()
   while tasks.yield_now() {
-    input = scale.receive()
-    at = Clock.monotonic()
-    if at - last_round < bridge.run.rules.silence {
-      run_round(input, last_round, at, edit bridge, edit listeners)
-    } else {
-      pass_on_late(input + scale.receive_rest(), last_round, edit bridge)
-      run_round([], last_round, at, edit bridge, edit listeners)
-    }
-
-    last_round = at
+    began = Clock.monotonic()
+    run_round(last_round, edit scale, edit bridge, edit listeners)
+    last_round = began
 
     // A listener doesn't start a round, or one that never stops sending would keep the loop busy.
     scale.wait_for_input(tick)
   }
 }
 
-// Rule 4: none of these operations waits for a listener, or for the clerk.
+// All that it reads has come since `last_round` began.
 fn run_round(
+  last_round: MonotonicTime,
+  edit scale: Scale,
+  edit bridge: Bridge,
+  edit listeners: List<Listener>,
+) {
+  // Rules 1, 2 and 5: a reading's span ends only after it has been read.
+  claim before pass_on_and_serve(_, earliest, at, _, _) {
+    earliest == last_round
+      and last Clock.monotonic returned now
+      and at == now
+      and (after Scale.receive(_) returned _ { Clock.monotonic called })
+      and after Scale.receive_rest(_) returned _ { Clock.monotonic called }
+  }
+
+  claim if succeeds { pass_on_and_serve.calls.size == 1 }
+
+  var input = scale.receive()
+
+  // After a long hold-up, what's left in the queue would pass for new in the next round.
+  if Clock.monotonic() - last_round >= bridge.run.rules.silence { input += scale.receive_rest() }
+  pass_on_and_serve(input, last_round, Clock.monotonic(), edit bridge, edit listeners)
+}
+
+// Rule 4: none of these operations waits for a listener, or for the clerk.
+fn pass_on_and_serve(
   input: [Heard],
   earliest: MonotonicTime,
   at: MonotonicTime,
@@ -57,20 +75,6 @@ fn run_round(
 
   view = bridge.view(at)
   for edit listener in listeners { listener.serve(view, at) }
-}
-
-// Takes what queued up while the adapter itself was held up. Nothing tells when it was sent, so
-// it's dated as early as it could be. A truck in it still gets a record, and the hold-up is a
-// silence.
-fn pass_on_late(input: [Heard], held_since: MonotonicTime, edit bridge: Bridge) {
-  // Rule 5: none of it shows that the scale is still alive.
-  claim bridge.latest == old bridge.latest or bridge.latest?.at == held_since
-
-  // Rule 3: none of it is skipped.
-  claim pass_on.calls.size == input.size
-
-  bridge.miss_reading()
-  for heard in input { pass_on(heard, held_since, held_since, edit bridge) }
 }
 
 fn pass_on(heard: Heard, earliest: MonotonicTime, at: MonotonicTime, edit bridge: Bridge) {

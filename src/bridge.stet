@@ -133,7 +133,7 @@ pub fn Bridge.miss_reading(edit self) {
 
 fn Bridge.fresh_reading(self, at: MonotonicTime) -> Reading? {
   latest = try @latest
-  if at - latest.at < @run.rules.silence { latest } else { none }
+  if at - latest.earliest < @run.rules.silence { latest } else { none }
 }
 
 pub fn Bridge.view(self, at: MonotonicTime) -> View {

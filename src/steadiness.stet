@@ -87,8 +87,9 @@ pub fn Run.add(edit self, reading: Reading) {
     if settled_since(@all, start, @rules) { @stable is not none }
   }
 
-  if @recent.last() is some(last) and not (0s <= reading.at - last.at < @rules.silence) {
-    @interrupt()
+  if @recent.last() is some(last) {
+    is_in_order = last.at <= reading.at and last.earliest <= reading.earliest
+    if not is_in_order or reading.at - last.earliest >= @rules.silence { @interrupt() }
   }
 
   @recent.push(reading)
@@ -99,7 +100,8 @@ pub fn Run.add(edit self, reading: Reading) {
     none
   }
 
-  if @recent.find_last_where(earlier => reading.at - earlier.at >= @rules.period) is some(start) {
+  period_start = @recent.find_last_where(earlier => reading.earliest - earlier.at >= @rules.period)
+  if period_start is some(start) {
     @recent.remove_range(0, start)
     @stable = stable_weight(@recent, @rules.tolerance, @stable else reading.kg)
   } else {
@@ -113,7 +115,7 @@ pub fn Run.is_clear(self) -> Bool {
 
   zeros = @zeros else return false
   latest = @recent.last() else return false
-  latest.at - zeros.since >= @rules.clear and (zeros.count >= 3 or @rules.clear == 0s)
+  @rules.clear == 0s or (latest.earliest - zeros.since >= @rules.clear and zeros.count >= 3)
 }
 
 // Keeps the weight that was already called stable for as long as it can, so that the ticket, the

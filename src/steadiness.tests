@@ -42,6 +42,15 @@ test "a burst of readings is no substitute for time" {
   expect run.stable is none
 }
 
+test "the time that a reading may have waited to be read isn't part of the period" {
+  (came_after, stable) = each<(Duration, Kg?)>((299ms, none), (300ms, 900))
+  var run = Run(short_rules)
+  start = Clock.monotonic()
+  for at in [start, start + 100ms, start + 200ms] { run.add(Reading { kg: 900, earliest: at, at }) }
+  run.add(Reading { kg: 900, earliest: start + came_after, at: start + 390ms })
+  expect run.stable == stable
+}
+
 type Step = weigh(Level, Gap) | damage
 type Level = Int where 0 <= it <= 3
 type Gap = Int where 0 <= it <= 4
