@@ -1,9 +1,10 @@
 #!/usr/bin/env python3
 """What queued up while the adapter was suspended isn't taken for what the scale shows now."""
 import contextlib
+import termios
 import time
 
-from rig import Port, Scale, adapter, line, records, stopped, wait_for
+from rig import LISTENERS, Port, Scale, adapter, line, records, stopped, wait_for
 
 LONGER_THAN_SILENCE = 1.5
 
@@ -25,7 +26,6 @@ with adapter() as process:
     # One truck crosses and another comes, in more lines than a round reads. Then there's silence.
     with suspended(process):
         scale.play([line(0) * 10, line(20000) * 100, line(0) * 100, line(30000) * 200])
-    time.sleep(0.2)  # It first finishes the round in which it was suspended.
     assert stock.ask(b"SI\r\n") == b"WU,????????"
 
     scale.kg = 30000
@@ -40,3 +40,18 @@ with adapter() as process:
     wait_for(lambda: len(records()) == 2)
 
 assert records() == [("1", "30000", "INTERRUPTED"), ("2", "", "UNSETTLED INTERRUPTED")], records()
+
+# With this many listeners, it's still in a round when the first of them has been served.
+streams = [f"stream{number}:stock:stream" for number in range(100)]
+with adapter(listeners=streams + LISTENERS) as process:
+    first, printer = Port("stream0"), Port("printer")
+    for _ in range(3):
+        scale.kg = 30000
+        printer.ask_until(b"W\r", b"GROSS     30.000 t")
+        termios.tcflush(first.fd, termios.TCIFLUSH)
+        assert first.has_input(20)
+        with suspended(process):
+            scale.play([line(0)] * 20 + [line(20000)] * 5)
+            printer.send(b"P\r")
+        answer = printer.read()
+        assert answer == b"SCALE UNAVAILABLE ", answer
