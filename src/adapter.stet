@@ -5,6 +5,7 @@ import ./clerk { Desk }
 import ./listeners { Listener }
 import ./rules { Reading }
 import ./scale { Heard, Scale }
+import ./terminals { Terminal }
 
 // A reading starts a round at once. Requests, silences and deadlines are noticed within this time.
 pub const tick = 20ms
@@ -37,6 +38,9 @@ fn run_round(
       and (after Scale.receive(_) returned _ { Clock.monotonic called })
       and after Scale.receive_rest(_) returned _ { Clock.monotonic called }
   }
+
+  // Rule 6: however long a round is held up, what a request is answered from is newer than it is.
+  claim before Terminal.receive(_, _) { Scale.receive never called }
 
   claim if succeeds { pass_on_and_serve.calls.size == 1 }
 
