@@ -42,7 +42,11 @@ fn run_round(
   // Rule 6: however long a round is held up, what a request is answered from is newer than it is.
   claim before Terminal.receive(_, _) { Scale.receive never called }
 
-  claim if succeeds { pass_on_and_serve.calls.size == 1 }
+  claim if succeeds {
+    Listener.listen.calls.size == listeners.size and pass_on_and_serve.calls.size == 1
+  }
+
+  for edit listener in listeners { listener.listen() }
 
   var input = scale.receive()
 

@@ -29,7 +29,12 @@ pub data Timing { interval: Duration, patience: Duration, keep: Duration }
 
 type Role = streaming(Pace) | answering(Conversation)
 
-pub type Listener { pub readonly spec: Spec, pub readonly terminal: Terminal, role: Role }
+pub type Listener {
+  pub readonly spec: Spec,
+  pub readonly terminal: Terminal,
+  role: Role,
+  input: List<u8> = [],  // read, and not yet answered
+}
   claim @terminal.width == @spec.format.width
 
 pub fn Listener.open(take spec: Spec, timing: Timing) -> Listener {
@@ -40,6 +45,14 @@ pub fn Listener.open(take spec: Spec, timing: Timing) -> Listener {
 
   terminal = Terminal.open(spec.format.width, timing.keep)
   Listener { spec, terminal, role }
+}
+
+// Takes in what the listener has sent, for `serve` to answer. Rule 4: it doesn't wait.
+pub fn Listener.listen(edit self) uses Net.read_some {
+  claim every Terminal.receive(_, _) returned bytes { @input == old @input + bytes }
+  claim Terminal.receive called
+
+  @input += @terminal.receive(max_request_bytes)
 }
 
 // Rule 4: none of these operations waits for the listener, so the next one's turn always comes at
@@ -65,8 +78,12 @@ pub fn Listener.serve(edit self, view: View, at: MonotonicTime)
     last Conversation.respond returned answers and Terminal.send.calls.size == answers.size
   }
 
+  // What was read is answered once.
+  claim before Conversation.respond(_, asked, _, _) { asked == old @input }
+  claim if succeeds { @input.is_empty() }
+
   @terminal.sweep(at)
-  input = @terminal.receive(max_request_bytes)
+  input = replace(edit @input, [])
   match edit @role {
     :streaming(stream) => if stream.take_turn(at) {
       @terminal.send(@spec.format.write(:status(view.status)))
