@@ -5,6 +5,7 @@ import os
 import select
 import signal
 import subprocess
+import sys
 import threading
 import time
 import tty
@@ -20,6 +21,12 @@ def wait_for(condition, seconds=20):
         assert time.monotonic() < deadline, "timed out"
         time.sleep(0.01)
     return found
+
+
+def skip(reason):
+    with open(os.environ["SKIP_FILE"], "w") as file:
+        file.write(reason)
+    sys.exit(0)
 
 
 def line(kg):

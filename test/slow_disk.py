@@ -3,20 +3,13 @@
 import os
 import shutil
 import subprocess
-import sys
 import time
 
-from rig import Port, Scale, adapter, records, wait_for
+from rig import Port, Scale, adapter, records, skip, wait_for
 
 # Each thread's first call of each of these kinds takes three seconds.
 CALLS = "/^(open|rename|pwrite|fsync|fdatasync)"
 STRACE = ["strace", "-f", "-o", "calls", "-e", f"inject={CALLS}:delay_enter=3000000:when=1"]
-
-
-def skip(reason):
-    with open(os.environ["SKIP_FILE"], "w") as file:
-        file.write(reason)
-    sys.exit(0)
 
 
 def ask_in_time():
