@@ -42,9 +42,8 @@ fn run_round(
   // Rule 6: however long a round is held up, what a request is answered from is newer than it is.
   claim before Terminal.receive(_, _) { Scale.receive never called }
 
-  claim if succeeds {
-    Listener.listen.calls.size == listeners.size and pass_on_and_serve.calls.size == 1
-  }
+  claim succeeds and Listener.listen.calls.size == listeners.size
+  claim pass_on_and_serve.calls.size == 1
 
   for edit listener in listeners { listener.listen() }
 
@@ -63,8 +62,8 @@ fn pass_on_and_serve(
   edit bridge: Bridge,
   edit listeners: List<Listener>,
 ) uses Net.read_some, Net.write_some, Exec.control_line, Clock.now, Desk.note {
-  // Every listener gets its turn.
-  claim if succeeds { Listener.serve.calls.size == listeners.size }
+  // Every listener gets its turn, whatever has become of the others' terminals.
+  claim succeeds and Listener.serve.calls.size == listeners.size
 
   // Rule 5: they're shown the scale as it is after all of the input, even if there was none.
   claim before Listener.serve(_, view, served_at) {
