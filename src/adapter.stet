@@ -12,15 +12,24 @@ pub const tick = 20ms
 
 // Runs until it's canceled.
 pub fn run(edit scale: Scale, edit bridge: Bridge, edit listeners: List<Listener>) {
+  scale.avoid(devices(listeners))
   var last_round = Clock.monotonic()
   while tasks.yield_now() {
     began = Clock.monotonic()
     run_round(last_round, edit scale, edit bridge, edit listeners)
     last_round = began
 
+    for index in 0..listeners.size {
+      if listeners[index].mend() { scale.avoid(devices(listeners)) }
+    }
+
     // A listener doesn't start a round, or one that never stops sending would keep the loop busy.
     scale.wait_for_input(tick)
   }
+}
+
+fn devices(listeners: [Listener]) -> List<Text> {
+  listeners.map(listener => listener.terminal.device)
 }
 
 // All that it reads has come since `last_round` began.

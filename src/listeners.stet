@@ -37,15 +37,18 @@ pub type Listener {
 }
   claim @terminal.width == @spec.format.width
 
-pub fn Listener.open(take spec: Spec, timing: Timing) -> Listener {
+pub fn Listener.open(take spec: Spec, ports: Path, timing: Timing) -> Listener {
   role: Role = match spec.mode {
     :stream => :streaming(Pace(timing.interval))
     :request => :answering(Conversation(spec.format, timing.patience))
   }
 
-  terminal = Terminal.open(spec.format.width, timing.keep)
+  terminal = Terminal.open("{ports}/{spec.name}", spec.format.width, timing.keep)
   Listener { spec, terminal, role }
 }
+
+// Returns whether it now has another device.
+pub fn Listener.mend(edit self) -> Bool { @terminal.replace_if_broken() }
 
 // Takes in what the listener has sent, for `serve` to answer. Rule 4: it doesn't wait.
 pub fn Listener.listen(edit self) uses Net.read_some {
@@ -74,13 +77,13 @@ pub fn Listener.serve(edit self, view: View, at: MonotonicTime)
   // Rule 6: it answers from the crossing that's on the deck now, and sends a message for each
   // answer.
   claim before Conversation.respond(_, _, shown, asked_at) { shown == view and asked_at == at }
-  claim if succeeds and old @role is :answering(_) {
+  claim if old @role is :answering(_) {
     last Conversation.respond returned answers and Terminal.send.calls.size == answers.size
   }
 
   // What was read is answered once.
   claim before Conversation.respond(_, asked, _, _) { asked == old @input }
-  claim if succeeds { @input.is_empty() }
+  claim @input.is_empty()
 
   @terminal.sweep(at)
   input = replace(edit @input, [])

@@ -82,24 +82,23 @@ fn serve(specs: [Spec], options: Serve, rules: Rules) {
 }
 
 fn share(specs: [Spec], options: Serve, rules: Rules) {
-  ports = options.ports.path()
   timing = Timing { interval: options.interval, patience: options.patience, keep: options.keep }
-  var listeners = specs.map(spec => Listener.open(spec, timing))
-  var scale = Scale(options.scale.path(), listeners.map(listener => listener.terminal.device))
+  var listeners = specs.map(spec => Listener.open(spec, options.ports.path(), timing))
+  var scale = Scale(options.scale.path())
   var bridge = Bridge(rules, Desk.snapshot().deck)
   {
-    for listener in listeners { listener.terminal.link("{ports}/{listener.spec.name}") }
+    for listener in listeners { listener.terminal.link() }
     adapter.run(edit scale, edit bridge, edit listeners)
   } catch e {
-    unlink(listeners, ports)
+    unlink(listeners)
     fail e
   }
 
-  unlink(listeners, ports)
+  unlink(listeners)
 }
 
-fn unlink(listeners: [Listener], ports: Path) {
-  for listener in listeners { listener.terminal.unlink("{ports}/{listener.spec.name}") }
+fn unlink(listeners: [Listener]) {
+  for listener in listeners { listener.terminal.unlink() }
 }
 
 fn simulate(events: [Event], options: Simulate) {

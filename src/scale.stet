@@ -19,17 +19,17 @@ type Connection { conn: net.Conn, splitter: Splitter = Splitter() }
 
 pub type Scale {
   path: Path,
-  own_devices: List<Text>,
+  own_devices: List<Text> = [],
   connection: Connection? = none,
   retry: Pace = Pace(retry_interval),
   logged_problem: Text? = none,
 }
 
+pub fn Scale.new(take path: Path) -> Scale { Scale { path } }
+
 // `own_devices` are the listeners' terminals. A dead scale's link may lead to one of them, since
 // the system gives its number out again.
-pub fn Scale.new(take path: Path, take own_devices: List<Text>) -> Scale {
-  Scale { path, own_devices }
-}
+pub fn Scale.avoid(edit self, take own_devices: List<Text>) { @own_devices = own_devices }
 
 // Returns what has arrived, without waiting.
 pub fn Scale.receive(edit self) -> List<Heard> {

@@ -11,14 +11,14 @@ pub type Speed = Int where 1 <= it <= 100
 // Plays `script` and then an empty deck, or random traffic if there's no script, until it's
 // canceled.
 pub fn run(link: Path, script: [Event], speed: Speed) {
-  var terminal = Terminal.open(scale_format.width, 1s)
-  terminal.link(link)
+  var terminal = Terminal.open(link, scale_format.width, 1s)
+  terminal.link()
   play(edit terminal, script, speed) catch e {
-    terminal.unlink(link)
+    terminal.unlink()
     fail e
   }
 
-  terminal.unlink(link)
+  terminal.unlink()
 }
 
 fn play(edit terminal: Terminal, script: [Event], speed: Speed) {
@@ -47,6 +47,7 @@ fn send(edit terminal: Terminal, readings: [Kg?], speed: Speed) {
 
   for index, reading in readings {
     terminal.sweep(Clock.monotonic())
+    _ = terminal.replace_if_broken()
     if reading is some(kg) {
       // Like a cheap indicator, it calls any two equal readings stable.
       is_still = index > 0 and readings[index - 1] == kg

@@ -33,6 +33,7 @@ pub fn drain(terminal: net.Conn) -> List<u8> {
 }
 
 pub type Terminal {
+  path: Path,  // of its link
   master: net.Conn,
   // The side that another program opens. Holding it too keeps the terminal alive between programs.
   far_side: net.Conn,
@@ -42,10 +43,12 @@ pub type Terminal {
   unsent: List<u8> = [],  // what didn't fit of the last message
   swept: MonotonicTime = MonotonicTime.distant_past(),
   sent_since_sweep: Size = 0,
+  // The other program can hang it up. That's no failure, since it mustn't stop anyone else's.
+  is_broken: Bool = false,
 }
 
 // A message that isn't read is withdrawn after between one and two times `keep`.
-pub fn Terminal.open(width: Size, keep: Duration) -> Terminal {
+pub fn Terminal.open(take path: Path, width: Size, keep: Duration) -> Terminal {
   (master, far_side) = match Exec.open_terminal(24, 80) {
     :ok(near, far) => (near, far)
     :failed(cause) => fail error.other("can't open a pseudo-terminal: {cause}")
@@ -53,37 +56,46 @@ pub fn Terminal.open(width: Size, keep: Duration) -> Terminal {
 
   make_raw(far_side)
   match Exec.terminal_name(far_side) {
-    :ok(device) => Terminal { master, far_side, device, width, keep }
+    :ok(device) => Terminal { path, master, far_side, device, width, keep }
     :failed(cause) => fail error.other("can't name a pseudo-terminal: {cause}")
   }
 }
 
 // Gives the terminal a name that stays the same from run to run. It replaces a terminal's link that
 // a killed run left behind, and nothing else.
-pub fn Terminal.link(self, path: Path) {
-  if file_details.metadata(path, follow: false) is some(found) and found.kind is :link {
-    if file_details.link_target(path).starts_with("/dev/pts/") { io.remove(path, durable: false) }
+pub fn Terminal.link(self) {
+  if file_details.metadata(@path, follow: false) is some(found) and found.kind is :link {
+    if file_details.link_target(@path).starts_with("/dev/pts/") { io.remove(@path, durable: false) }
   }
 
-  file_details.make_symlink(system.any_path(@device), path)
+  file_details.make_symlink(system.any_path(@device), @path)
 }
 
 // A link that's left behind would lead to whichever terminal gets the device's number next.
-pub fn Terminal.unlink(self, path: Path) {
+pub fn Terminal.unlink(self) {
   as_cleanup(() => {
-    if file_details.link_target(path) == @device { io.remove(path, durable: false) }
+    if file_details.link_target(@path) == @device { io.remove(@path, durable: false) }
   }) catch e {
     if e.reason is not :missing { Log.line("can't remove a link: {e}") }
   }
 }
 
-// Returns what the other program has sent, without waiting.
-pub fn Terminal.receive(self, max_bytes: Int) -> List<u8> {
-  var input = List<u8>()
-  if Net.read_some(@master, edit input, max_bytes) is not :ok(_) {
-    fail error.other("{@device} has been hung up")
-  }
+// Puts a new terminal behind the link, for the other program to open. Returns whether it had to.
+pub fn Terminal.replace_if_broken(edit self) -> Bool {
+  claim @width == old @width
+  claim if succeeds { result == old @is_broken and not @is_broken }
 
+  if not @is_broken { return false }
+  Log.line("replacing the broken terminal at {@path.display()}")
+  self = Terminal.open(@path, @width, @keep)
+  @link()
+  true
+}
+
+// Returns what the other program has sent, without waiting.
+pub fn Terminal.receive(edit self, max_bytes: Int) -> List<u8> {
+  var input = List<u8>()
+  if Net.read_some(@master, edit input, max_bytes) is not :ok(_) { @is_broken = true }
   input
 }
 
@@ -104,14 +116,12 @@ pub fn Terminal.send(edit self, message: [u8]) {
   proved require backlog.is_message(message, @width)
 
   // Rule 4: it takes all of the message, or else none, if it can't even finish the last one.
-  claim if succeeds {
-    if @sent_since_sweep == old @sent_since_sweep + 1 {
-      written() + @unsent == old @unsent + message
-    } else {
-      written() + @unsent == old @unsent
-        and not @unsent.is_empty()
-        and @sent_since_sweep == old @sent_since_sweep
-    }
+  claim if @sent_since_sweep == old @sent_since_sweep + 1 {
+    written() + @unsent == old @unsent + message
+  } else {
+    written() + @unsent == old @unsent
+      and not @unsent.is_empty()
+      and @sent_since_sweep == old @sent_since_sweep
   }
 
   @flush()
@@ -147,17 +157,17 @@ fn Terminal.withdraw_stale(edit self) {
 
 // A serial port's exclusive mode ends when its program exits. A pseudo-terminal's would last, and
 // lock that program out when it starts again.
-fn Terminal.end_exclusive_mode(self) {
-  if Exec.control_line(@far_side, :exclusive(false)) is :failed(cause) {
-    fail error.other("can't control {@device}: {cause}")
-  }
+fn Terminal.end_exclusive_mode(edit self) {
+  if Exec.control_line(@far_side, :exclusive(false)) is :failed(_) { @is_broken = true }
 }
 
 fn Terminal.flush(edit self) {
-  claim if succeeds { written() + @unsent == old @unsent }
+  claim written() + @unsent == old @unsent
 
   if @unsent.is_empty() { return }
-  :sent(count) =
-    Net.write_some(@master, @unsent) else fail error.other("{@device} has been hung up")
-  @unsent.remove_range(0, count)
+  if Net.write_some(@master, @unsent) is :sent(count) {
+    @unsent.remove_range(0, count)
+  } else {
+    @is_broken = true
+  }
 }
