@@ -172,6 +172,14 @@ test "two trucks that a noisy line runs together are flagged, if they were 1.5 s
   expect site.weights() == [30_000] and site.records[0].crossing.interrupted == is_flagged
 }
 
+test "one damaged line doesn't join two trucks without a flag" {
+  var site = Site()
+  for (kg, time) in [(30_000, 5s), (0, 500ms)] { site.hold(kg, time) }
+  site.garble(100ms)
+  for (kg, time) in [(0, 500ms), (20_000, 5s), (0, 1s)] { site.hold(kg, time) }
+  expect site.weights() == [30_000] and site.records[0].crossing.interrupted
+}
+
 test "a noisy line that only delays the end of a crossing doesn't flag it" {
   var site = Site()
   site.hold(20_000, 5s)
