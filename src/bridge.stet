@@ -32,6 +32,13 @@ spec fn Bridge.is_silent(self, at: MonotonicTime) -> Bool {
   not (@latest is some(latest) and at - latest.earliest < @run.rules.silence)
 }
 
+// The deck last read near zero, and may have had no load for the whole of `rules.clear`.
+spec fn Bridge.may_have_cleared(self, at: MonotonicTime) -> Bool {
+  @latest is some(latest)
+    and latest.kg.abs() <= @run.rules.near_zero
+    and at - @loaded_at >= @run.rules.clear
+}
+
 // The crossing that the last reading belonged to, whether it's on the deck or has just ended.
 spec fn Bridge.crossing_after(self, ended: Record?) -> Crossing? {
   ended?.crossing else @deck.current
@@ -107,6 +114,12 @@ pub fn Bridge.weigh(edit self, reading: Reading, now: Moment) -> Record? {
     crossing.interrupted
       == ((old self).is_silent(reading.at)
         or (earlier is some(was) and (was.interrupted or is_back_late)))
+  }
+
+  // Two trucks never share a record that looks sound, if the deck read near zero between them and
+  // may have been clear for long enough.
+  claim if earlier is not none and is_load and (old self).may_have_cleared(reading.at) {
+    @deck.current?.interrupted == true
   }
 
   var follows_gap = @fresh_reading(reading.at) is none
