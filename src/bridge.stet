@@ -16,7 +16,7 @@ pub type Bridge {
   pub readonly run: Run,
   pub readonly deck: Deck,
   pub readonly latest: Reading? = none,
-  // When the last reading came that wasn't near zero.
+  // The earliest that the last reading that wasn't near zero can have come.
   pub readonly loaded_at: MonotonicTime = MonotonicTime.distant_past(),
 }
   claim if @run.all.last() is some(last) { @latest == last }
@@ -106,27 +106,22 @@ pub fn Bridge.weigh(edit self, reading: Reading, now: Moment) -> Record? {
     crossing.peak == max(earlier?.peak else reading.kg, reading.kg)
   }
 
-  // A silence flags the crossing. So does a load that's back after long enough to be another truck,
-  // whatever kept the deck from being seen clear. The flag stays, all the way into the record.
-  claim @loaded_at == if is_load { reading.at } else { old @loaded_at }
+  // Two trucks never share a record that looks sound, if there was a silence between them or the
+  // deck may have cleared. Nothing else flags it, and the flag stays, all the way into the record.
+  claim @loaded_at == if is_load { reading.earliest } else { old @loaded_at }
   claim if @crossing_after(result) is some(crossing) {
-    is_back_late = is_load and reading.at - old @loaded_at >= @run.rules.clear + @run.rules.silence
+    is_back_late = is_load and (old self).may_have_cleared(reading.at)
     crossing.interrupted
       == ((old self).is_silent(reading.at)
         or (earlier is some(was) and (was.interrupted or is_back_late)))
   }
 
-  // Two trucks never share a record that looks sound, if the deck read near zero between them and
-  // may have been clear for long enough.
-  claim if earlier is not none and is_load and (old self).may_have_cleared(reading.at) {
-    @deck.current?.interrupted == true
-  }
-
   var follows_gap = @fresh_reading(reading.at) is none
   if reading.kg.abs() > @run.rules.near_zero {
-    is_late = reading.at - @loaded_at >= @run.rules.clear + @run.rules.silence
-    if is_late and @deck.current is not none { follows_gap = true }
-    @loaded_at = reading.at
+    was_near_zero = @latest is some(latest) and latest.kg.abs() <= @run.rules.near_zero
+    is_late = reading.at - @loaded_at >= @run.rules.clear
+    if was_near_zero and is_late and @deck.current is not none { follows_gap = true }
+    @loaded_at = reading.earliest
   }
 
   @run.add(reading)

@@ -117,7 +117,7 @@ test "a zero on each side of some damaged lines doesn't split a crossing" {
   site.hold(0, 100ms)
   site.garble(600ms)
   for (kg, time) in [(0, 100ms), (30_000, 3500ms), (0, 1s)] { site.hold(kg, time) }
-  expect site.weights() == [30_000] and not site.records[0].crossing.interrupted
+  expect site.weights() == [30_000] and site.records[0].crossing.interrupted
 }
 
 test "a zero on each side of a pause that's too short to be a silence doesn't split a crossing" {
@@ -159,8 +159,15 @@ test "after a damaged line, the deck has to be clear for the whole time again" {
   expect site.weights() == [30_000]
 }
 
-test "two trucks that a noisy line runs together are flagged, if they were 1.5 s apart" {
-  (last_zeros, is_flagged) = each((300ms, false), (400ms, true))
+test "a load that comes back from zero flags the crossing, if it was gone for 500 ms" {
+  (zeros, is_flagged) = each((300ms, false), (400ms, true))
+  var site = Site()
+  for (kg, time) in [(20_000, 5s), (0, zeros), (30_000, 5s), (0, 1s)] { site.hold(kg, time) }
+  expect site.weights() == [30_000] and site.records[0].crossing.interrupted == is_flagged
+}
+
+test "two trucks that a noisy line runs together are flagged" {
+  last_zeros = each(300ms, 400ms)
   var site = Site()
   site.hold(20_000, 5s)
   for _ in 0..2 {
@@ -169,7 +176,7 @@ test "two trucks that a noisy line runs together are flagged, if they were 1.5 s
   }
 
   for (kg, time) in [(0, last_zeros), (30_000, 5s), (0, 1s)] { site.hold(kg, time) }
-  expect site.weights() == [30_000] and site.records[0].crossing.interrupted == is_flagged
+  expect site.weights() == [30_000] and site.records[0].crossing.interrupted
 }
 
 test "one damaged line doesn't join two trucks without a flag" {
@@ -258,7 +265,9 @@ fn expected_crossing(lines: [Line], number: Size, first: Size, last: Size) -> Cr
 
   loads = lines[first..last].filter(line => line.kg > 200)
   has_silence = any i in first..=last { lines[i].at - lines[i - 1].at >= 300ms }
-  has_late_load = any i in 1..loads.size { loads[i].at - loads[i - 1].at >= 500ms }
+
+  // Even one zero puts two loads 200 ms apart.
+  has_late_load = any i in first + 1..last { lines[i - 1].kg <= 200 and lines[i].kg > 200 }
   Crossing {
     number,
     arrived: Moment.from_ms(first),

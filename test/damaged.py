@@ -18,4 +18,4 @@ with adapter("--silence", "2s", settle=2):
     scale.play(truck(30000) + ZERO + DAMAGED * 12 + ZERO + truck(30000) + ZERO * 30)
     scale.play(truck(20000) + (ZERO * 2 + DAMAGED) * 24 + truck(25000) + ZERO * 30)
 
-assert records() == [("1", "30000", ""), ("2", "25000", "INTERRUPTED")], records()
+assert records() == [("1", "30000", "INTERRUPTED"), ("2", "25000", "INTERRUPTED")], records()

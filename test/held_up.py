@@ -30,7 +30,17 @@ with adapter("--silence", "3s", "--clear", "1s", settle=3) as process:
         scale.play(load(0, 0.1) + load(18000, 1.1))
     scale.play(load(18000, 0.5) + load(0, 2))
 
-assert records() == [("1", "", "UNSETTLED"), ("2", "", "UNSETTLED")], records()
+    # The deck clears between these two, but nothing shows for how long.
+    scale.play(load(18000, 0.5))
+    with stopped(process):
+        scale.play(load(0, 1.2) + load(9000, 0.1))
+    scale.play(load(9000, 0.5) + load(0, 2))
+
+assert records() == [
+    ("1", "", "UNSETTLED"),
+    ("2", "", "UNSETTLED INTERRUPTED"),
+    ("3", "", "UNSETTLED INTERRUPTED"),
+], records()
 
 # This one settles with an axle off the deck, and is weighed and leaves during a long hold-up.
 with adapter("--clear", "0s") as process:
@@ -40,4 +50,4 @@ with adapter("--clear", "0s") as process:
         scale.play(load(30000, 1.2) + load(0, 0.3))
     scale.play(load(0, 1))
 
-assert records()[2:] == [("3", "26000", "INTERRUPTED")], records()
+assert records()[3:] == [("4", "26000", "INTERRUPTED")], records()
