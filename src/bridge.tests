@@ -1,3 +1,5 @@
+import ./requests { Conversation }
+
 // A bridge with the default rules, whose scale sends ten readings a second.
 type Site { bridge: Bridge, at: MonotonicTime, records: List<Record> = [] }
 
@@ -185,6 +187,26 @@ test "one damaged line doesn't join two trucks without a flag" {
   site.garble(100ms)
   for (kg, time) in [(0, 500ms), (20_000, 5s), (0, 1s)] { site.hold(kg, time) }
   expect site.weights() == [30_000] and site.records[0].crossing.interrupted
+}
+
+test "a waiting request isn't given the weight of a truck that a noisy line has joined to its own" {
+  var site = Site(), printer = Conversation(:ticket, 15s)
+  site.hold(30_000, 1s)
+  var answers = printer.respond("P\r", site.bridge.view(site.at), site.at)
+  for tenth in 0..80 {
+    if tenth >= 30 {
+      site.hold(20_000, 100ms)
+    } else if tenth % 5 == 4 {
+      site.garble(100ms)
+    } else {
+      site.hold(0, 100ms)
+    }
+
+    answers += printer.respond("", site.bridge.view(site.at), site.at)
+  }
+
+  expect answers == [:no_truck]
+  expect printer.respond("P\r", site.bridge.view(site.at), site.at) == [:status(:settled(20_000))]
 }
 
 test "a noisy line that only delays the end of a crossing doesn't flag it" {
