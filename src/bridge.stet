@@ -116,6 +116,16 @@ pub fn Bridge.weigh(edit self, reading: Reading, now: Moment) -> Record? {
         or (earlier is some(was) and (was.interrupted or is_back_late)))
   }
 
+  // Rule 6: what a request is tied to changes exactly when the load may be another truck, and never
+  // changes back.
+  claim if (old self).view(reading.at).crossing is some(was)
+      and @view(reading.at).crossing is some(truck) {
+    truck >= was
+      and (truck > was)
+        == ((old self).is_silent(reading.at)
+          or (is_load and (old self).may_have_cleared(reading.at)))
+  }
+
   var follows_gap = @fresh_reading(reading.at) is none
   if reading.kg.abs() > @run.rules.near_zero {
     was_near_zero = @latest is some(latest) and latest.kg.abs() <= @run.rules.near_zero
