@@ -10,7 +10,7 @@ pub type Status =
   | settled(Kg)  // a truck's stable weight
 
 // What the listeners can be told at one instant.
-pub data View { status: Status, crossing: Size? }
+pub data View { status: Status, truck: Size? }
 
 pub type Bridge {
   pub readonly run: Run,
@@ -18,6 +18,8 @@ pub type Bridge {
   pub readonly latest: Reading? = none,
   // The earliest that the last reading that wasn't near zero can have come.
   pub readonly loaded_at: MonotonicTime = MonotonicTime.distant_past(),
+  // Counts the loads that may each be another truck. A crossing with a gap in it has several.
+  pub readonly trucks: Size = 0,
 }
   claim if @run.all.last() is some(last) { @latest == last }
 
@@ -48,6 +50,8 @@ spec fn Bridge.crossing_after(self, ended: Record?) -> Crossing? {
 pub fn Bridge.weigh(edit self, reading: Reading, now: Moment) -> Record? {
   spec earlier = old @deck.current
   spec is_load = reading.kg.abs() > old @run.rules.near_zero
+  spec is_after_gap = (old self).is_silent(reading.at)
+    or (earlier is not none and is_load and (old self).may_have_cleared(reading.at))
 
   // The run gains just this reading, and starts again from it after a silence.
   claim @latest == reading and @run.rules == old @run.rules
@@ -110,21 +114,13 @@ pub fn Bridge.weigh(edit self, reading: Reading, now: Moment) -> Record? {
   // deck may have cleared. Nothing else flags it, and the flag stays, all the way into the record.
   claim @loaded_at == if is_load { reading.earliest } else { old @loaded_at }
   claim if @crossing_after(result) is some(crossing) {
-    is_back_late = is_load and (old self).may_have_cleared(reading.at)
-    crossing.interrupted
-      == ((old self).is_silent(reading.at)
-        or (earlier is some(was) and (was.interrupted or is_back_late)))
+    crossing.interrupted == (is_after_gap or earlier?.interrupted == true)
   }
 
-  // Rule 6: what a request is tied to changes exactly when the load may be another truck, and never
-  // changes back.
-  claim if (old self).view(reading.at).crossing is some(was)
-      and @view(reading.at).crossing is some(truck) {
-    truck >= was
-      and (truck > was)
-        == ((old self).is_silent(reading.at)
-          or (is_load and (old self).may_have_cleared(reading.at)))
-  }
+  // Rule 6: a load counts as the same truck exactly while it can't be another.
+  claim @trucks
+    == old @trucks
+      + if @deck.current is not none and (earlier is none or is_after_gap) { 1 } else { 0 }
 
   var follows_gap = @fresh_reading(reading.at) is none
   if reading.kg.abs() > @run.rules.near_zero {
@@ -137,7 +133,10 @@ pub fn Bridge.weigh(edit self, reading: Reading, now: Moment) -> Record? {
   @run.add(reading)
   @latest = reading
   seen = Sighting { reading, stable: @run.stable, is_clear: @run.is_clear(), follows_gap, now }
-  @deck.observe(seen, @run.rules)
+  was_empty = @deck.current is none
+  ended = @deck.observe(seen, @run.rules)
+  if @deck.current is not none and (was_empty or follows_gap) { @trucks += 1 }
+  ended
 }
 
 // A line that isn't a weight may have hidden a movement, so settling and clearing both start
@@ -168,14 +167,14 @@ pub fn Bridge.view(self, at: MonotonicTime) -> View {
 
   // A weight that's offered as a truck's belongs to a crossing.
   claim if result.status is :settled(kg) {
-    result.crossing is not none and @run.rules.is_truck_weight(kg)
+    result.truck is not none and @run.rules.is_truck_weight(kg)
   }
 
   // A truck that has settled is never shown as an empty deck.
-  claim if result.status is :empty(kg) { result.crossing is none or kg < @run.rules.min_truck }
-  claim result.crossing == @deck.current?.number
+  claim if result.status is :empty(kg) { result.truck is none or kg < @run.rules.min_truck }
+  claim result.truck == if @deck.current is none { none } else { some(@trucks) }
 
-  View { status: @status(at), crossing: @deck.current?.number }
+  View { status: @status(at), truck: @deck.current.map(_ => @trucks) }
 }
 
 fn Bridge.status(self, at: MonotonicTime) -> Status {

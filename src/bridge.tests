@@ -32,10 +32,10 @@ fn Site.weights(self) -> List<Kg?> { @records.map(record => record.crossing.weig
 test "a truck arrives, settles and leaves" {
   var site = Site()
   site.hold(0, 3s)
-  expect site.bridge.view(site.at) == View { status: :empty(0), crossing: none }
+  expect site.bridge.view(site.at) == View { status: :empty(0), truck: none }
   site.hold(33_000, 1s)
   site.hold(32_480, 3s)
-  expect site.bridge.view(site.at) == View { status: :moving(32_480), crossing: 1 }
+  expect site.bridge.view(site.at) == View { status: :moving(32_480), truck: 1 }
   site.hold(32_480, 100ms)
   expect site.status() == :settled(32_480) and site.records.is_empty()
   site.hold(0, 1s)

@@ -74,7 +74,7 @@ pub fn Listener.serve(edit self, view: View, at: MonotonicTime)
       and if message is :status(status) { status == view.status }
   }
 
-  // Rule 6: it answers from the crossing that's on the deck now, and sends a message for each
+  // Rule 6: it answers about the truck that's on the deck now, and sends a message for each
   // answer.
   claim before Conversation.respond(_, _, shown, asked_at) { shown == view and asked_at == at }
   claim if old @role is :answering(_) {

@@ -4,17 +4,17 @@ import ./formats { Format, Message, Request }
 import ./lines { Splitter }
 
 // A request for a stable weight, which is about the truck that was on the deck when it came.
-data Question { crossing: Size?, deadline: MonotonicTime }
+data Question { truck: Size?, deadline: MonotonicTime }
 
 // Returns none while the truck may yet settle.
 fn Question.answer(self, view: View, at: MonotonicTime) -> Message? {
   // Rule 6: the only weight that it's ever given is the stable weight of its own truck.
   claim if result is some(:status(status)) {
     status == view.status
-      and (status is :unavailable or (status is :settled(_) and view.crossing == @crossing))
+      and (status is :unavailable or (status is :settled(_) and view.truck == @truck))
   }
 
-  claim if view.status is :settled(_) and @crossing is not none and view.crossing == @crossing {
+  claim if view.status is :settled(_) and @truck is not none and view.truck == @truck {
     result == :status(view.status)
   }
 
@@ -25,11 +25,11 @@ fn Question.answer(self, view: View, at: MonotonicTime) -> Message? {
   // It waits exactly while its own truck is moving.
   claim (result is none)
     == (view.status is :moving(_)
-      and @crossing is not none
-      and view.crossing == @crossing
+      and @truck is not none
+      and view.truck == @truck
       and at < @deadline)
 
-  is_on_deck = @crossing is not none and view.crossing == @crossing
+  is_on_deck = @truck is not none and view.truck == @truck
   match view.status {
     :unavailable => :status(:unavailable)
     :settled(_) if is_on_deck => :status(view.status)
@@ -59,24 +59,24 @@ pub fn Conversation.respond(
   at: MonotonicTime,
 ) -> List<Message> {
   spec requests = (old self).requests_in(input)
-  spec asked_now = Question { crossing: view.crossing, deadline: at + old @patience }
+  spec asked_now = Question { truck: view.truck, deadline: at + old @patience }
 
   // Rules 1 and 5: it only ever reports what the scale shows now.
   claim every answer in result {
     if answer is :status(status) { status == view.status }
   }
 
-  // Rule 6: a request that waits is tied to the crossing in which it came, and stays tied to it.
+  // Rule 6: a request that waits is tied to the truck that it found, and stays tied to it.
   claim if @waiting is some(question) {
     if requests.is_empty() { question == old @waiting } else { question == asked_now }
   }
 
-  // So a weight that comes in a later round is the stable weight of that crossing.
+  // So a weight that comes in a later round is the stable weight of that truck.
   claim if requests.is_empty() and result.has(:status(view.status)) {
     view.status is :unavailable
       or (view.status is :settled(_)
         and old @waiting is some(question)
-        and question.crossing == view.crossing)
+        and question.truck == view.truck)
   }
 
   // Nothing is answered twice: each answer uses up a new request, or else the one that was waiting.
@@ -111,7 +111,7 @@ pub fn Conversation.respond(
       :current => answers.push(:status(view.status))
       :unknown => answers.push(:bad_request)
       :stable => {
-        @waiting = Question { crossing: view.crossing, deadline: at + @patience }
+        @waiting = Question { truck: view.truck, deadline: at + @patience }
         if @take_answer(view, at) is some(answer) { answers.push(answer) }
       }
     }

@@ -1,5 +1,5 @@
-const moving = View { status: :moving(31_000), crossing: 1 }
-const settled = View { status: :settled(30_000), crossing: 1 }
+const moving = View { status: :moving(31_000), truck: 1 }
+const settled = View { status: :settled(30_000), truck: 1 }
 
 fn Conversation.hear(edit self, input: Str, view: View) -> List<Message> {
   @respond(input, view, Clock.monotonic())
@@ -32,17 +32,17 @@ test "a truck that takes too long is reported as not settled" {
 
 test "a request whose truck has left isn't given the next one's weight" {
   var printer = waiting_printer()
-  expect printer.hear("", View { status: :settled(12_000), crossing: 2 }) == [:no_truck]
+  expect printer.hear("", View { status: :settled(12_000), truck: 2 }) == [:no_truck]
 }
 
 test "an empty deck has no stable weight to give" {
-  view = View { status: each(:empty(0), :moving(300)), crossing: none }
+  view = View { status: each(:empty(0), :moving(300)), truck: none }
   expect Conversation(:stock, 10s).hear("S\r\n", view) == [:no_truck]
 }
 
 test "a waiting request hears that the scale has gone silent" {
   var printer = waiting_printer()
-  expect printer.hear("", View { status: :unavailable, crossing: 1 }) == [:status(:unavailable)]
+  expect printer.hear("", View { status: :unavailable, truck: 1 }) == [:status(:unavailable)]
 }
 
 test "a new request replaces one that's waiting" {
@@ -60,7 +60,7 @@ test "a stray byte isn't a new request, so it doesn't move a waiting one to the 
   var listener = Conversation(format, 10s)
   expect listener.hear(request, moving).is_empty()
   expect listener.hear(noise, moving).is_empty()
-  expect listener.hear(noise, View { status: :settled(12_000), crossing: 2 }) == [:no_truck]
+  expect listener.hear(noise, View { status: :settled(12_000), truck: 2 }) == [:no_truck]
 }
 
 test "requests may come in pieces, or several at once" {
