@@ -43,10 +43,11 @@ with adapter("--keep", "1h", "--interval", "20ms", listeners=TROUBLE + LISTENERS
         assert flooder.read() == b"W?,????????"
 
 scale.kg = 30000
-with adapter(listeners=TROUBLE + LISTENERS):
+with adapter(listeners=TROUBLE + ["bare:display:stream"] + LISTENERS):
     printer, gate, stock = Port("printer"), Port("gate", b"\r"), Port("stock")
-    cooked, polled = Port("cooked", b"\n"), Port("polled")
+    cooked, polled, bare = Port("cooked", b"\n"), Port("polled"), Port("bare", b"\x02")
     set_modes(cooked, termios.IGNCR, termios.ICANON)
+    set_modes(bare, termios.IGNCR)
     set_modes(polled, min_bytes=0)
     fcntl.ioctl(polled.fd, termios.TIOCEXCL)
     stock.ask_until(b"SI\r\n", b"WS,+0030000")
@@ -62,6 +63,7 @@ with adapter(listeners=TROUBLE + LISTENERS):
     assert Port("late").read() == b"WU,????????"
     assert polled.read() == b"WU,????????"
     assert cooked.read() == b"WU,????????"
+    assert [bare.read() for _ in range(4)] == [b""] + [b"U--------"] * 3
 
     # A program that dies in exclusive mode can open its port again.
     assert fcntl.ioctl(polled.fd, TIOCGEXCL, bytes(4)) == bytes(4)
