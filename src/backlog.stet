@@ -2,16 +2,15 @@
 part proofs/backlog
 
 // A whole message is `width` bytes and then an ending, whose size can't be relied on, as the
-// listener's terminal modes may have changed it.
+// listener's terminal modes may have changed or removed it.
 pub spec fn is_message(bytes: [u8], width: Int) -> Bool {
-  0 < width < bytes.size and every i, byte in bytes { (byte is '\r' | '\n') == (i >= width) }
+  0 < width <= bytes.size and every i, byte in bytes { (byte is '\r' | '\n') == (i >= width) }
 }
 
 // What's left of a message once the listener has read some of its text, or all of the message.
 spec fn is_remainder(bytes: [u8], width: Int) -> Bool {
   any left in 0..width {
-    bytes.is_empty()
-      or (left < bytes.size and every i, byte in bytes { (byte is '\r' | '\n') == (i >= left) })
+    left <= bytes.size and every i, byte in bytes { (byte is '\r' | '\n') == (i >= left) }
   }
 }
 
