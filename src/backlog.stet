@@ -1,6 +1,8 @@
 // Decides which of the bytes that a listener hasn't read are still worth reading.
 part proofs/backlog
 
+pub type Width = Size where it > 0
+
 // A whole message is `width` bytes and then an ending, whose size can't be relied on, as the
 // listener's terminal modes may have changed or removed it.
 pub spec fn is_message(bytes: [u8], width: Int) -> Bool {
@@ -24,7 +26,7 @@ spec fn is_backlog(unread: [u8], width: Int, begun: [u8], whole: [List<u8>]) -> 
 }
 
 // Keeps the last `recent` messages, and the rest of one that the listener has begun.
-pub fn trim(unread: [u8], width: Size, recent: Size) -> List<u8> {
+pub fn trim(unread: [u8], width: Width, recent: Size) -> List<u8> {
   // Rule 4: wherever a listener has stalled, it goes on to read whole messages, and just the recent
   // ones.
   claim every begun: List<u8> {
@@ -35,42 +37,40 @@ pub fn trim(unread: [u8], width: Size, recent: Size) -> List<u8> {
     }
   }
 
-  messages = split_messages(unread)
-  is_begun = messages.first() is some(first) and first.count(byte => not is_ending(byte)) < width
-  first_whole = if is_begun { 1 } else { 0 }
+  text = unread.count(byte => not is_ending(byte))
+  stale = max(text / width - recent, 0)
+  stale_start = skip_text(unread, text % width)
+  stale_end = skip_text(unread, text % width + stale * width)
   prove every begun: List<u8> {
     every whole: List<List<u8>> {
       if is_backlog(unread, width, begun, whole) {
-        joined(messages[..first_whole]) == begun and messages[first_whole..] == whole
+        unread[..stale_start] == begun and unread[stale_end..] == joined(whole.last_items(recent))
       }
     }
   } by {
-    split_finds_messages(messages, width, begun, whole)
+    text_counts_messages(unread, width, begun, whole)
+    text_finds_message(unread, width, begun, whole, 0, stale_start)
+    text_finds_message(unread, width, begun, whole, stale, stale_end)
   }
 
-  messages[..first_whole].flat_map(message => copy message)
-    + messages[first_whole..].last_items(recent).flat_map(message => copy message)
+  concat([unread[..stale_start], unread[stale_end..]])
 }
 
-fn split_messages(bytes: [u8]) -> List<[u8]> {
-  claim joined(result) == bytes and is_split(result)
+// Returns the position after `count` bytes of text, and any ending that follows them.
+fn skip_text(bytes: [u8], count: Size) -> Size {
+  claim result <= bytes.size
+  claim if count <= text_size(bytes) { is_after_text(bytes, count, result) }
 
-  var messages = List<[u8]>(), start = 0
-  for end in 1..bytes.size + 1 {
-    invariant 0 <= start < end and joined(messages) == bytes[..start] and is_split(messages)
-    invariant if messages.last() is some(last) and start < bytes.size {
-      is_boundary(last[last.size - 1], bytes[start])
-    }
+  var seen = 0
+  for at, byte in bytes {
+    invariant seen == text_size(bytes[..at]) and seen <= count
 
-    if end == bytes.size or is_boundary(bytes[end - 1], bytes[end]) {
-      messages.push(bytes[start..end])
-      start = end
-    }
+    if is_ending(byte) { continue }
+    if seen == count { return at }
+    seen += 1
   }
 
-  messages
+  bytes.size
 }
-
-fn is_boundary(byte: u8, next: u8) -> Bool { is_ending(byte) and not is_ending(next) }
 
 fn is_ending(byte: u8) -> Bool { byte is '\r' | '\n' }

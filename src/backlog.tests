@@ -8,7 +8,7 @@ expect trim("\nmid\r\nnew\r\n", 3, 1) == "\nnew\r\n"
 expect trim("ld\r\nnew\r\n", 3, 9) == "ld\r\nnew\r\n"
 
 test "endings may have been changed by the listener's terminal modes" {
-  ending = each("\n\n", "\n", "\r\r")
+  ending = each("\n\n", "\n", "\r\r", "")
   expect trim("d{ending}mid{ending}new{ending}", 3, 1) == "d{ending}new{ending}"
 }
 

@@ -1,13 +1,13 @@
 // The formats that the listeners speak.
-import ./backlog
+import ./backlog { Width }
 import ./bridge { Status }
 import ./rules { Kg }
 
 // All of a format's messages have one width, not counting the ending.
-pub table Format | width: Size | ending: Str | asks_current: Str | asks_stable: Str {
-  ticket         | 18          | "\r\n"      | "W"               | "P"
-  display        | 10          | "\r"        | "\u{5}"           | "S"
-  stock          | 11          | "\r\n"      | "SI"              | "S"
+pub table Format | width: Width | ending: Str | asks_current: Str | asks_stable: Str {
+  ticket         | 18           | "\r\n"      | "W"               | "P"
+  display        | 10           | "\r"        | "\u{5}"           | "S"
+  stock          | 11           | "\r\n"      | "SI"              | "S"
 }
 
 pub type Request = current | stable | unknown

@@ -5,7 +5,7 @@ import file_details
 import io
 import net
 import system
-import ./backlog
+import ./backlog { Width }
 
 // Passes bytes through unchanged, with no echo. The line's speed and parity are left alone.
 pub fn make_raw(terminal: net.Conn) {
@@ -38,7 +38,7 @@ pub type Terminal {
   // The side that another program opens. Holding it too keeps the terminal alive between programs.
   far_side: net.Conn,
   pub readonly device: Text,
-  pub readonly width: Size,  // of every message, without its ending
+  pub readonly width: Width,  // of every message, without its ending
   keep: Duration,
   unsent: List<u8> = [],  // what didn't fit of the last message
   swept: MonotonicTime = MonotonicTime.distant_past(),
@@ -48,7 +48,7 @@ pub type Terminal {
 }
 
 // A message that isn't read is withdrawn after between one and two times `keep`.
-pub fn Terminal.open(take path: Path, width: Size, keep: Duration) -> Terminal {
+pub fn Terminal.open(take path: Path, width: Width, keep: Duration) -> Terminal {
   (master, far_side) = match Exec.open_terminal(24, 80) {
     :ok(near, far) => (near, far)
     :failed(cause) => fail error.other("can't open a pseudo-terminal: {cause}")

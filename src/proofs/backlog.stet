@@ -1,62 +1,75 @@
-// Why splitting a backlog at its endings finds the messages that were sent.
+// Why counting a backlog's bytes of text finds the messages that were sent.
 part of backlog
 
-// There's a boundary between each two pieces, and none inside one.
-spec fn is_split(pieces: [List<u8>]) -> Bool {
-  (every piece in pieces { is_piece(piece) }) and every i in 1..pieces.size {
-    is_boundary(pieces[i - 1][pieces[i - 1].size - 1], pieces[i][0])
-  }
+spec fn text_size(bytes: [u8]) -> Int { bytes.count(byte => not is_ending(byte)) }
+
+spec fn is_after_text(bytes: [u8], count: Int, at: Int) -> Bool {
+  0 <= at <= bytes.size
+    and text_size(bytes[..at]) == count
+    and (at == bytes.size or not is_ending(bytes[at]))
 }
 
-spec fn is_piece(bytes: [u8]) -> Bool {
-  bytes.size > 0 and every i in 1..bytes.size { not is_boundary(bytes[i - 1], bytes[i]) }
-}
+proof fn text_counts_messages(unread: [u8], width: Int, begun: [u8], whole: [List<u8>]) {
+  require width > 0, is_backlog(unread, width, begun, whole)
+  claim text_size(unread) / width == whole.size and text_size(unread) % width == text_size(begun)
 
-// Some bytes can be split like that in only one way.
-proof fn split_is_unique(a: [List<u8>], b: [List<u8>]) {
-  require is_split(a), is_split(b), joined(a) == joined(b)
-  claim a == b
-
-  if a.size > 0 { first_piece(a) }
-  if b.size > 0 { first_piece(b) }
-  if a.size > 0 and b.size > 0 { split_is_unique(a[1..], b[1..]) }
-}
-
-// The first piece ends at the first boundary.
-proof fn first_piece(pieces: [List<u8>]) {
-  require is_split(pieces), pieces.size > 0
-
-  spec bytes = joined(pieces)
-  spec end = pieces[0].size
-  claim 0 < end <= bytes.size and bytes[..end] == pieces[0] and bytes[end..] == joined(pieces[1..])
-  claim every i in 1..end { not is_boundary(bytes[i - 1], bytes[i]) }
-  claim end == bytes.size or is_boundary(bytes[end - 1], bytes[end])
-  claim is_split(pieces[1..])
-}
-
-// The pieces of a backlog are its messages, and only a begun one is short.
-proof fn split_finds_messages(pieces: [List<u8>], width: Int, begun: [u8], whole: [List<u8>]) {
-  require is_split(pieces), is_backlog(joined(pieces), width, begun, whole)
-  claim pieces == if begun.is_empty() { whole } else { [begun] + whole }
-  claim (pieces.first() is some(first) and first.count(byte => not is_ending(byte)) < width)
-    == not begun.is_empty()
-
-  if begun.is_empty() {
-    split_is_unique(pieces, whole)
-    if whole.size > 0 { text_size(whole[0], width) }
-  } else {
-    split_is_unique(pieces, [begun] + whole)
-    prove every left in 0..width {
-      if left < begun.size and every i, byte in begun { (byte is '\r' | '\n') == (i >= left) } {
-        begun.count(byte => not is_ending(byte)) < width
-      }
-    } by {
-      text_size(begun, left)
+  text_of_messages(whole, width)
+  prove every left in 0..width {
+    if left <= begun.size and every i, byte in begun { (byte is '\r' | '\n') == (i >= left) } {
+      text_size(begun) < width
     }
+  } by {
+    text_of_one(begun, left)
+  }
+
+  prove text_size(unread) == text_size(begun) + whole.size * width
+}
+
+// A message starts just after the text of those before it.
+proof fn text_finds_message(
+  unread: [u8],
+  width: Int,
+  begun: [u8],
+  whole: [List<u8>],
+  index: Int,
+  at: Int,
+) {
+  require is_backlog(unread, width, begun, whole), 0 <= index <= whole.size
+  require is_after_text(unread, text_size(begun) + index * width, at)
+  claim unread[..at] == begun + joined(whole[..index]) and unread[at..] == joined(whole[index..])
+
+  spec earlier = begun + joined(whole[..index])
+  text_of_messages(whole[..index], width)
+  prove whole == whole[..index] + whole[index..]
+  prove unread == earlier + joined(whole[index..])
+  prove if index < whole.size {
+    joined(whole[index..]) == whole[index] + joined(whole[index + 1..])
+  }
+
+  prove is_after_text(unread, text_size(earlier), earlier.size)
+  only_one_place(unread, text_size(earlier), at, earlier.size)
+  only_one_place(unread, text_size(earlier), earlier.size, at)
+}
+
+proof fn only_one_place(bytes: [u8], count: Int, a: Int, b: Int) {
+  require is_after_text(bytes, count, a), is_after_text(bytes, count, b)
+  claim a >= b
+
+  prove if a < b { bytes[..b] == bytes[..a] + [bytes[a]] + bytes[a + 1..b] }
+}
+
+proof fn text_of_messages(whole: [List<u8>], width: Int) {
+  require every message in whole { is_message(message, width) }
+  claim text_size(joined(whole)) == whole.size * width
+
+  if whole.size > 0 {
+    text_of_one(whole[0], width)
+    text_of_messages(whole[1..], width)
+    prove joined(whole) == whole[0] + joined(whole[1..])
   }
 }
 
-proof fn text_size(bytes: [u8], size: Int) {
+proof fn text_of_one(bytes: [u8], size: Int) {
   require 0 <= size <= bytes.size, every i, byte in bytes { (byte is '\r' | '\n') == (i >= size) }
-  claim bytes.count(byte => not is_ending(byte)) == size
+  claim text_size(bytes) == size
 }
