@@ -6,7 +6,7 @@ import termios
 import threading
 import time
 
-from rig import LISTENERS, Port, Scale, adapter
+from rig import LISTENERS, Port, Scale, adapter, wait_for
 
 LONGER_THAN_KEPT = 3
 TIOCGEXCL = 0x80045440
@@ -41,6 +41,10 @@ with adapter("--keep", "1h", "--interval", "20ms", listeners=TROUBLE + LISTENERS
     stop.set()
     for _ in range(3000):  # This is more than the terminal holds.
         assert flooder.read() == b"W?,????????"
+
+    # Exclusive mode ends without waiting for --keep.
+    fcntl.ioctl(printer.fd, termios.TIOCEXCL)
+    wait_for(lambda: fcntl.ioctl(printer.fd, TIOCGEXCL, bytes(4)) == bytes(4))
 
 scale.kg = 30000
 with adapter(listeners=TROUBLE + ["bare:display:stream"] + LISTENERS):
