@@ -133,6 +133,9 @@ pub fn Terminal.send(edit self, message: [u8]) {
 
 // Clears up after a program that has stalled or gone. Call it often.
 pub fn Terminal.sweep(edit self, at: MonotonicTime) {
+  // No program is locked out for longer than a round.
+  claim Exec.control_line(_, :exclusive(false)) called
+
   if at - @swept >= @keep {
     @swept = at
     @end_exclusive_mode()
