@@ -136,9 +136,9 @@ pub fn Terminal.sweep(edit self, at: MonotonicTime) {
   // No program is locked out for longer than a round.
   claim Exec.control_line(_, :exclusive(false)) called
 
+  @end_exclusive_mode()
   if at - @swept >= @keep {
     @swept = at
-    @end_exclusive_mode()
     @withdraw_stale()
   }
 
