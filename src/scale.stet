@@ -1,6 +1,8 @@
 // The connection to the scale, which is made again whenever it's lost.
 import error
 import exec { Exec }
+import file_details
+import io
 import net
 import tasks
 import ./lines { Splitter }
@@ -11,6 +13,10 @@ import ./terminals
 
 const max_read_bytes = 4096
 const retry_interval = 250ms
+
+// Some disks round a link's time down, and a scale may set its terminal's permissions just after
+// making the link.
+const link_time_slack = 2s
 
 // A reading is missed if its line is damaged or the connection is lost.
 pub type Heard = weight(Kg) | missed
@@ -87,6 +93,10 @@ fn Scale.try_to_connect(edit self) {
 }
 
 fn Scale.open(self) -> net.Conn {
+  // It neither changes nor keeps a terminal that may be somebody else's.
+  claim before Exec.set_modes(_, _) { last is_left_over returned false }
+  claim if succeeds { last is_left_over returned false }
+
   conn = match Exec.open_stream(@path, :both) {
     :ok(opened) => opened
     :failed(cause) => fail error.other("can't open {@path.display()}: {cause}")
@@ -101,4 +111,16 @@ fn Scale.open(self) -> net.Conn {
   // Readings that queued up while nobody was listening may be of a truck that's long gone.
   _ = terminals.drain(conn)
   conn
+}
+
+// A scale that's killed leaves its link, and the system gives the next terminal the same number.
+// That terminal is then newer than the link.
+fn is_left_over(path: Path) -> Bool {
+  link = file_details.metadata(path, follow: false) else fail io.error(path, :missing)
+  if link.kind is not :link or not file_details.link_target(path).starts_with("/dev/pts/") {
+    return false
+  }
+
+  device = file_details.metadata(path, follow: true) else fail io.error(path, :missing)
+  device.changed.moment() - link.modified.moment() > link_time_slack
 }
