@@ -106,6 +106,10 @@ fn Scale.open(self) -> net.Conn {
     fail error.other("{@path.display()} leads to a listener's port")
   }
 
+  if is_left_over(@path) {
+    fail error.other("{@path.display()} is older than the terminal that it leads to")
+  }
+
   terminals.make_raw(conn)
 
   // Readings that queued up while nobody was listening may be of a truck that's long gone.
