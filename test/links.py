@@ -1,10 +1,11 @@
 #!/usr/bin/env python3
 """The adapter leaves alone the terminals and links that aren't its own."""
 import os
+import subprocess
 import termios
 import time
 
-from rig import Port, Scale, adapter
+from rig import Port, Scale, adapter, command
 
 # A killed scale's link is still there, and its number has gone to somebody's shell.
 keyboard, shell = os.openpty()
@@ -25,3 +26,15 @@ with adapter():
 # A scale that has been running for a while is still taken up.
 with adapter():
     Port("stock").ask_until(b"SI\r\n", b"WE,+0000000")
+
+
+def is_refused(path):
+    words = command(listeners=["gate:display:stream", "scale:stock:stream"], scale=path)
+    ended = subprocess.run(words, capture_output=True, timeout=20)
+    return ended.returncode == 1 and b"both the scale and a listener" in ended.stderr
+
+
+# A listener is named like the scale's link, which is in the same folder.
+device = os.readlink("scale")
+os.symlink(device, "ports/scale")
+assert is_refused("ports/scale") and os.readlink("ports/scale") == device
