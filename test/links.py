@@ -36,5 +36,11 @@ def is_refused(path):
 
 # A listener is named like the scale's link, which is in the same folder.
 device = os.readlink("scale")
-os.symlink(device, "ports/scale")
-assert is_refused("ports/scale") and os.readlink("ports/scale") == device
+os.symlink("ports", "alias")
+for path in ["ports/scale", "./ports//scale", "alias/scale", os.path.abspath("ports/scale")]:
+    os.symlink(device, "ports/scale")
+    assert is_refused(path) and os.readlink("ports/scale") == device, path
+
+    # The scale would take the listener's link when it started.
+    os.remove("ports/scale")
+    assert is_refused(path) and os.listdir("ports") == [".ports.lock"], path
