@@ -87,7 +87,7 @@ fn share(specs: [Spec], options: Serve, rules: Rules) {
   var scale = Scale(options.scale.path())
   var bridge = Bridge(rules, Desk.snapshot().deck)
   {
-    for listener in listeners { listener.terminal.link() }
+    for listener in listeners { link(listener, options.scale.path()) }
     adapter.run(edit scale, edit bridge, edit listeners)
   } catch e {
     unlink(listeners)
@@ -95,6 +95,14 @@ fn share(specs: [Spec], options: Serve, rules: Rules) {
   }
 
   unlink(listeners)
+}
+
+fn link(listener: Listener, scale: Path) {
+  // If the scale hasn't made its link yet, the clash only shows afterward.
+  if not listener.terminal.has_link_at(scale) { listener.terminal.link() }
+  if listener.terminal.has_link_at(scale) {
+    fail error.other("{scale.display()} can't be both the scale and a listener")
+  }
 }
 
 fn unlink(listeners: [Listener]) {

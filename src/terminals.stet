@@ -71,6 +71,15 @@ pub fn Terminal.link(self) {
   file_details.make_symlink(system.any_path(@device), @path)
 }
 
+// Whether something is in its link's place, and `path` is another way to write that place.
+pub fn Terminal.has_link_at(self, path: Path) -> Bool {
+  own = file_details.metadata(@path, follow: false) else return false
+
+  // A path that can't be looked at isn't the one that just was.
+  other = file_details.metadata(path, follow: false) catch _ { none }
+  other is some(found) and found.device == own.device and found.inode == own.inode
+}
+
 // A link that's left behind would lead to whichever terminal gets the device's number next.
 pub fn Terminal.unlink(self) {
   as_cleanup(() => {
