@@ -18,11 +18,12 @@ scale = Scale(None)
 with adapter("--silence", "3s", "--clear", "1s", settle=3) as process:
     start()
 
-    # This truck stands still for little more than half of the period.
-    scale.play(load(30000, 1.5))
-    with stopped(process):
-        scale.play(load(30000, 0.1) + load(20000, 1.6))
-    scale.play(load(0, 2))
+    # These stand still for little more than half of the period, in up to several reads of lines.
+    for count in [2, 300, 600]:
+        scale.play(load(30000, 1.5))
+        with stopped(process):
+            scale.play([line(30000) * count] + load(20000, 1.6))
+        scale.play(load(0, 2))
 
     # This one has three stray zeros.
     scale.play(load(18000, 0.5) + load(0, 0.05))
@@ -38,8 +39,10 @@ with adapter("--silence", "3s", "--clear", "1s", settle=3) as process:
 
 assert records() == [
     ("1", "", "UNSETTLED"),
-    ("2", "", "UNSETTLED INTERRUPTED"),
-    ("3", "", "UNSETTLED INTERRUPTED"),
+    ("2", "", "UNSETTLED"),
+    ("3", "", "UNSETTLED"),
+    ("4", "", "UNSETTLED INTERRUPTED"),
+    ("5", "", "UNSETTLED INTERRUPTED"),
 ], records()
 
 # This one settles with an axle off the deck, and is weighed and leaves during a long hold-up.
@@ -50,4 +53,4 @@ with adapter("--clear", "0s") as process:
         scale.play(load(30000, 1.2) + load(0, 0.3))
     scale.play(load(0, 1))
 
-assert records()[3:] == [("4", "26000", "INTERRUPTED")], records()
+assert records()[5:] == [("6", "26000", "INTERRUPTED")], records()
