@@ -58,7 +58,7 @@ fn run_round(
 
   var input = scale.receive()
 
-  // After a long hold-up, what's left in the queue would pass for new in the next round.
+  // After a long hold-up, nothing may be left to pass for new, even if the scale floods.
   if Clock.monotonic() - last_round >= bridge.run.rules.silence { input += scale.receive_rest() }
   pass_on_and_serve(input, last_round, Clock.monotonic(), edit bridge, edit listeners)
 }

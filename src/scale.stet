@@ -21,7 +21,7 @@ const link_time_slack = 2s
 // A reading is missed if its line is damaged or the connection is lost.
 pub type Heard = weight(Kg) | missed
 
-type Connection { conn: net.Conn, splitter: Splitter = Splitter() }
+type Connection { conn: net.Conn, splitter: Splitter = Splitter(), was_behind: Bool = false }
 
 pub type Scale {
   path: Path,
@@ -53,6 +53,12 @@ pub fn Scale.receive(edit self) -> List<Heard> {
     @connection = none
     return [:missed]
   }
+
+  // A large read may have left more behind it, which would pass for new in the next round. But a
+  // scale that floods always has more, and reading all of that would slow every round.
+  is_behind = input.size >= max_read_bytes / 2
+  if is_behind and not connection.was_behind { input += terminals.drain(connection.conn) }
+  connection.was_behind = is_behind
 
   connection.splitter.push(input).map(hear)
 }
