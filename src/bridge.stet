@@ -143,7 +143,7 @@ pub fn Bridge.weigh(edit self, reading: Reading, now: Moment) -> Record? {
 // again. It's no sign of life either: a scale that sends nothing else becomes unavailable.
 pub fn Bridge.miss_reading(edit self) {
   claim @run.all.is_empty() and @latest == old @latest and @deck == old @deck
-  claim @loaded_at == old @loaded_at and @run.rules == old @run.rules
+  claim @loaded_at == old @loaded_at and @trucks == old @trucks and @run.rules == old @run.rules
 
   @run.interrupt()
 }

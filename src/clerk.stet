@@ -109,6 +109,9 @@ fn catch_up(folder: Path) -> Ledger {
       and is_saved(result)
   }
 
+  // It's saved where a restart will look.
+  claim before io.save(path, _) { identical(path, state_path(folder)) }
+
   loop {
     ledger = Desk.snapshot()
     io.save(state_path(folder), json.encode(ledger))

@@ -50,6 +50,13 @@ pub fn Format.write(self, message: Message) -> Text {
   claim backlog.is_message(result, @width)
   claim result.size == @width + @ending.size and result.ends_with(@ending)
 
+  // Rule 1: only a truck's stable weight is ever sent as one.
+  claim (message is :status(:settled(_))) == match self {
+    :ticket => result.starts_with("GROSS")
+    :display => result.starts_with("\u{2}S")
+    :stock => result.starts_with("WS")
+  }
+
   body = match self {
     :ticket => ticket_body(message)
     :display => display_body(message)

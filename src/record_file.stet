@@ -48,6 +48,11 @@ pub fn append(path: Path, records: [Record]) {
   claim if succeeds { io.Appender.add never failed and io.Appender.sync returned _ }
   claim before io.Appender.add(_, _) { io.Appender.sync never called }
 
+  // No record is left out.
+  claim if succeeds {
+    last add_missing(_, written, _) returned _ and written == records.map(line)
+  }
+
   var file = io.open_appender(path, wait: 0s)
   lines = records.map(line)
   start = max(file.size - lines.sum(text => text.size) - max_rubbish_bytes, 0)

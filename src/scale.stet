@@ -65,6 +65,9 @@ pub fn Scale.receive(edit self) -> List<Heard> {
 
 // Returns all that has queued up behind what `receive` returned.
 pub fn Scale.receive_rest(edit self) -> List<Heard> {
+  claim every Splitter.push(_, _) returned lines { result == lines.map(hear) }
+  claim @connection is none or Splitter.push called
+
   edit connection = @connection else return []
   connection.splitter.push(terminals.drain(connection.conn)).map(hear)
 }

@@ -145,6 +145,11 @@ pub fn Terminal.sweep(edit self, at: MonotonicTime) {
   // No program is locked out for longer than a round.
   claim Exec.control_line(_, :exclusive(false)) called
 
+  // What's stale is withdrawn once in every `keep`.
+  spec is_due = at - old @swept >= old @keep
+  claim Terminal.withdraw_stale.calls.size == if is_due { 1 } else { 0 }
+  claim @swept == if is_due { at } else { old @swept }
+
   @end_exclusive_mode()
   if at - @swept >= @keep {
     @swept = at
