@@ -4,14 +4,17 @@
 - **Which formats do the real programs speak?** SPEC.md names none, so the scale's format and the three listeners' formats are made up in the style of common indicators. README.md has them.
 - **Which weight counts when a truck settles more than once?** The heaviest, since a truck that pauses with some axles off the deck reads light. One that only pauses half on and then rolls through is recorded at that light weight, and flagged `PARTIAL`. A program that asks during such a pause is given the light weight, since the scale can't tell.
 - **Should an empty deck answer a request for a stable weight with 0 kg?** It answers "no truck", so that no ticket is printed for nothing. A request for the current weight does give the stable zero.
-- **Is it one truck or two, if the deck reads zero between two loads but the lines are too damaged to see it clear?** One, since rule 2 forbids a new crossing. It's flagged `INTERRUPTED` if the loads were at least `--clear` plus `--silence` apart. So two trucks that are closer than that on a noisy line share a record with no flag.
+- **Should a scale that has drifted be flagged?** With 250 kg of mud on the deck, it never returns near zero, so rule 2 makes every truck until it's zeroed one crossing. That record has the heaviest weight and no flag, though the listeners saw an empty deck between the trucks. The alternative is to flag a load that follows a stable weight too light to be a truck.
+- **May a record be repeated when the clerk moves the file?** If the file is moved while a record is being filed, or after the adapter died just then, the new file has that record too, under the same number. The adapter can't tell whether the moved file got it, so the alternative risks losing it. README.md says how to avoid the first case.
+- **Is it one truck or two, if the deck isn't seen clear between two loads?** One, since rule 2 forbids a new crossing. It's flagged `INTERRUPTED` if there was a silence, or a reading near zero and `--clear` between the loads. So two trucks share a record with no flag if every line between them is damaged or lost, for less than `--silence`. The alternative flags every truck that meets such a burst of noise.
+- **Do the real programs ever stop in the middle of a message, or read a byte at a time?** The rest of a begun message is kept however old it gets, so a program that stalls there finishes one old weight, and if it dies, the next one reads that rest first. The alternative cuts the message short. And unread bytes are away for an instant in every `--keep`, so a slow reader that doesn't wait in `read` can find nothing in a port that was just ready.
 - **Does the clerk want local time?** The records are in UTC, which has no repeated hour.
 
 ## Rules that must always hold
 1. A weight is called stable only after staying within tolerance for the whole required period.
 2. A new crossing begins only after the scale returns near zero, and is seen to stay there for the whole of `--clear`.
 3. The clerk gets one record for each crossing, and it is flagged if the truck never settled.
-4. A stalled listener never delays the others.
+4. A stalled listener never delays the others, and nor does the clerk's disk.
 5. A silent scale is reported as unavailable, and never by its last weight.
 6. A request about one truck is never answered with the next truck's weight.
 
@@ -23,12 +26,16 @@
 - Near zero is on both sides of zero. A scale that has drifted further than that ends no crossing until it's zeroed.
 - A stable load that's lighter than `--min-truck` by more than the tolerance, such as spilled rock, is never a crossing's weight.
 - A new request replaces one that's still waiting for a stable weight, and the old one gets no answer.
-- A listener that has begun to read a message always gets the rest of it. If its terminal is full, it loses whole messages.
+- A waiting request is answered "no truck" once the load may be another truck, even within one crossing.
+- If a listener's terminal is full, it loses whole messages.
 - Readings that queued up before the adapter opened the scale are ignored.
-- If the adapter is suspended or held up for `--silence` or longer, that counts as a silence. The trucks that crossed meanwhile share one record, flagged `INTERRUPTED`.
+- The time that a reading may have waited for the adapter counts toward `--silence`, and not toward `--settle` or `--clear`. So a hold-up of `--silence` is a silence. The trucks whose readings queued up meanwhile are flagged `INTERRUPTED`, and share one record unless `--clear` is 0.
 - A truck that's on the deck when the adapter stops gets its record after the next start, with the time at which the deck was next seen clear.
 - The state is saved five times a second while it changes, so a kill can lose the last 200 ms of a crossing.
-- While the disk fails, the listeners are still served and the records wait in memory. A stop then logs them and exits with 1, and a kill loses them.
-- If the adapter dies just after filing a record, and the clerk moves the file away before it starts again, the new file has that record too, under the same number.
+- While the disk fails or stalls, the listeners are still served and the records wait in memory. A stop then logs them and exits with 1. A kill loses them, and so does a stop if the disk doesn't answer for 10 s.
 - A damaged `state.json` stops the adapter from starting. Removing it starts the numbers again at 1.
 - A program can't keep its port in exclusive mode, since that would outlast the program and lock it out.
+- A program that hangs up its port, or breaks it in another way, finds a new one behind the same link.
+- A program that turns on its port's echo sends each answer back as a request, as it would on a real serial line. One that reads the display by lines without translating CR can read nothing, and nothing is withdrawn from it.
+- A link to a pseudo-terminal isn't taken for the scale if the terminal was made, or had its permissions changed, over 2 s after the link was. Making the link again mends that.
+- The adapter doesn't start if a listener's link would be the one that `--scale` names.

@@ -47,7 +47,7 @@ The scale sends lines such as `ST,GS,+0032480kg`. Its own opinion of stability, 
 A `stream` gets the current weight every 200 ms (`--interval`). On a `request` port, a request for a stable weight waits up to 15 s (`--patience`) for the truck that's on the deck. A message that's left unread for 1 to 2 s (`--keep`) is withdrawn, so that a program that stalls or starts late doesn't take old weights for new.
 
 ## The clerk's records
-`crossings.csv` in the `--records` folder gets a line as each truck leaves, with times in UTC. The clerk may move the file away, and the numbers go on in a new one. Leave `state.json` where it is.
+`crossings.csv` in the `--records` folder gets a line as each truck leaves, with times in UTC. The clerk may move the file away, and the numbers go on in a new one. Moving it under its lock, as in `flock crossings.csv mv crossings.csv january.csv`, keeps a record that's being filed from getting into both. Leave `state.json` where it is.
 
 ```
 crossing,arrived,left,weight_kg,peak_kg,flags
@@ -57,37 +57,37 @@ crossing,arrived,left,weight_kg,peak_kg,flags
 
 - `UNSETTLED`: the truck never settled, so it has no weight.
 - `PARTIAL`: the peak was over a quarter more than the weight, so it probably settled only with an axle off the deck.
-- `INTERRUPTED`: it may have been more than one truck. The scale was silent or the adapter was stopped for part of the crossing, or the load came back after 1.5 s (`--clear` plus `--silence`) in which too many lines were damaged or lost to see the deck clear.
+- `INTERRUPTED`: it may have been more than one truck. The scale was silent or the adapter was stopped for part of the crossing, or the deck read near zero between two loads that may have been `--clear` apart, and wasn't seen clear for all of that time.
 
 ## What's proved, and what's only tested
-The proofs hold for any readings, requests and thresholds. They go by the time at which the adapter reads a line or a request, and a pause that's shorter than `--silence` counts as no break.
+The proofs hold for any readings, requests and thresholds. A line is only known to have come between the start of the last round and the time at which it's read, and they hold wherever in that span it came. That the span is right is only tested, and it can be a few rounds late for a scale that sends faster than the adapter reads. A pause that's shorter than `--silence` counts as no break, and time in which the whole machine sleeps isn't counted.
 
 **Stable weights**
-- Proved: a weight is called stable only if the readings stayed within the tolerance for the whole period, with no silence, damaged line or lost connection among them. Readings that do so are always found stable. A line of the wrong length is never taken for a weight.
+- Proved: a weight is called stable only if the readings stayed within the tolerance for the whole period, with no silence, damaged line or lost connection among them. Readings that are known to have done so are always found stable. Only a truck's stable weight is sent with the word or letter for one. A line of the wrong length is never taken for a weight.
 - Only tested: cutting the scale's bytes into lines, and reading their digits. The format has no checksum, so nothing can notice a digit that turns into another.
 
 **Crossings**
 - Proved: a crossing begins only after the last one has ended. It ends exactly when the deck has been seen near zero for the whole of `--clear`, with no silence or damaged line in that time, and in at least three readings unless `--clear` is 0.
-- Proved: its weight is the heaviest stable weight of a truck during it, and never falls. Its peak is its highest reading. It's flagged `INTERRUPTED` exactly if it had a silence, or a load that came back after `--clear` plus `--silence`, and the flag stays into the record.
-- Only tested: that a hold-up of the adapter itself counts as a silence, and that a crossing is taken up again after a restart.
+- Proved: its weight is the heaviest stable weight of a truck during it, and never falls. Its peak is its highest reading. It's flagged `INTERRUPTED` exactly if it may have had a silence, or a load came back from near zero after what may have been `--clear`, and the flag stays into the record.
+- Only tested: that a crossing is taken up again after a restart.
 
 **The clerk's records**
 - Proved: a record is made exactly when a crossing ends, and joins the waiting list once. Records leave that list oldest first, and only as many as a write has just filed and synced. The line of a truck that never settled says `UNSETTLED`, and that of an interrupted crossing says `INTERRUPTED`.
 - Checked as it runs: that the list still holds as many records as were just written.
-- Only tested: that these steps add up to exactly one line for each crossing, through simulated crashes, power cuts and disk errors, trucks that leave during a write, and a real kill. So are the line's other cells, `PARTIAL`, and finding which lines the file already has.
+- Only tested: that these steps add up to exactly one line for each crossing, through simulated crashes, power cuts and disk errors, trucks that leave during a write, and a real kill. So are that a write follows each new record, the line's other cells, `PARTIAL`, and finding which lines the file already has. A file that's moved at the wrong moment can share a line with the next, as NOTES.md says.
 
 **Stalled listeners**
-- Proved: each round serves every listener, unless a terminal fails, which stops the adapter.
-- Checked by the compiler: a round uses only a short list of operations, whose reads and writes never wait.
-- Proved: every message has its format's width and ending, and is queued whole or not at all. Given unread bytes that are the rest of a message and then whole ones, a withdrawal keeps just that rest and the recent whole ones.
-- Only tested: that a real terminal hands its unread bytes back in that form, when they're withdrawn, a stream's pace, and how quickly the others are served beside a stalled or flooding listener.
+- Proved: each round serves every listener, even if another's terminal has failed.
+- Checked by the compiler: reading from the listeners and serving them use only a short list of operations, whose reads and writes never wait.
+- Proved: every message has its format's width and ending, and is queued whole or not at all. Given unread bytes that are the rest of a message and then whole ones, a withdrawal keeps just that rest and the recent whole ones, whatever has become of their endings.
+- Only tested: that a real terminal hands its unread bytes back in that form, how soon they're withdrawn, a stream's pace, replacing a broken terminal, and how quickly the others are served beside a stalled or flooding listener or a slow disk.
 
 **A silent scale**
-- Proved: the status is unavailable exactly when the scale has been silent, and no message is made from any weight but the one in that round's status.
+- Proved: the status is unavailable exactly when the last reading may be `--silence` old, and no message is made from any weight but the one in that round's status.
 - Only tested: the words and digits of the three formats, that rounds keep coming, and reconnecting to the scale.
 
 **Requests**
-- Proved: a request for a stable weight is tied to the crossing that was on the deck when it was read. It gets no weight but that crossing's stable one, and if it's still waiting, it gets that in the first round that shows it. No request is answered twice, and none waits beyond the first round after its deadline.
+- Proved: a request for a stable weight is read before the scale is, and is tied to the truck that's then on the deck. It gets no weight but that truck's stable one, and none once the crossing has ended or had a gap that flags it `INTERRUPTED`. If it's still waiting, it gets that weight in the first round that shows it. No request is answered twice, and none waits beyond the first round after its deadline.
 - Only tested: recognizing the requests in a listener's bytes.
 
-The scripts in `test/` run the built program on real pseudo-terminals.
+The scripts in `test/` run the built program on real pseudo-terminals. The one for a slow disk needs `strace`, and is skipped without it.
