@@ -49,6 +49,10 @@ pub type Terminal {
 
 // A message that isn't read is withdrawn after between one and two times `keep`.
 pub fn Terminal.open(take path: Path, width: Width, keep: Duration) -> Terminal {
+  claim if succeeds {
+    result.width == width and result.keep == keep and not result.is_broken
+  }
+
   (master, far_side) = match Exec.open_terminal(24, 80) {
     :ok(near, far) => (near, far)
     :failed(cause) => fail error.other("can't open a pseudo-terminal: {cause}")
