@@ -63,8 +63,6 @@ fn skip_text(bytes: [u8], count: Size) -> Size {
 
   var seen = 0
   for at, byte in bytes {
-    invariant seen == text_size(bytes[..at]) and seen <= count
-
     if is_ending(byte) { continue }
     if seen == count { return at }
     seen += 1

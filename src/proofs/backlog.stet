@@ -21,8 +21,6 @@ proof fn text_counts_messages(unread: [u8], width: Int, begun: [u8], whole: [Lis
   } by {
     text_of_one(begun, left)
   }
-
-  prove text_size(unread) == text_size(begun) + whole.size * width
 }
 
 // A message starts just after the text of those before it.
@@ -40,13 +38,11 @@ proof fn text_finds_message(
 
   spec earlier = begun + joined(whole[..index])
   text_of_messages(whole[..index], width)
-  prove whole == whole[..index] + whole[index..]
   prove unread == earlier + joined(whole[index..])
   prove if index < whole.size {
     joined(whole[index..]) == whole[index] + joined(whole[index + 1..])
   }
 
-  prove is_after_text(unread, text_size(earlier), earlier.size)
   only_one_place(unread, text_size(earlier), at, earlier.size)
   only_one_place(unread, text_size(earlier), earlier.size, at)
 }
@@ -55,6 +51,7 @@ proof fn only_one_place(bytes: [u8], count: Int, a: Int, b: Int) {
   require is_after_text(bytes, count, a), is_after_text(bytes, count, b)
   claim a >= b
 
+  // The byte at `a` would be one more of text before `b`.
   prove if a < b { bytes[..b] == bytes[..a] + [bytes[a]] + bytes[a + 1..b] }
 }
 
@@ -65,7 +62,6 @@ proof fn text_of_messages(whole: [List<u8>], width: Int) {
   if whole.size > 0 {
     text_of_one(whole[0], width)
     text_of_messages(whole[1..], width)
-    prove joined(whole) == whole[0] + joined(whole[1..])
   }
 }
 
