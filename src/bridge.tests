@@ -1,21 +1,36 @@
+import ./formats { Message }
+import ./record_file
 import ./requests { Conversation }
 
-// A bridge with the default rules, whose scale sends ten readings a second.
-type Site { bridge: Bridge, at: MonotonicTime, records: List<Record> = [] }
+// A bridge with the default rules, whose scale sends a reading in each `interval`.
+type Site {
+  bridge: Bridge,
+  at: MonotonicTime,
+  interval: Duration = 100ms,
+  records: List<Record> = [],
+  printer: Conversation = Conversation(:ticket, 15s),
+  answers: List<Message> = [],
+}
 
-fn Site.new() -> Site {
-  var site = Site { bridge: Bridge(Rules {}, Deck()), at: Clock.monotonic() }
+fn Site.new(interval: Duration = 100ms) -> Site {
+  var site = Site { bridge: Bridge(Rules {}, Deck()), at: Clock.monotonic(), interval }
   site.hold(0, 1s)
   site
 }
 
 fn Site.hold(edit self, kg: Kg, time: Duration) {
-  for _ in 0..time.ms() / 100 {
-    @at += 100ms
+  for _ in 0..time.ms() / @interval.ms() {
+    @at += @interval
     if @bridge.weigh(Reading { kg, earliest: @at, at: @at }, Clock.now()) is some(record) {
       @records.push(record)
     }
+
+    @serve_printer("")
   }
+}
+
+fn Site.serve_printer(edit self, input: Str) {
+  @answers += @printer.respond(input, @bridge.view(@at), @at)
 }
 
 fn Site.garble(edit self, time: Duration) {
@@ -28,6 +43,11 @@ fn Site.garble(edit self, time: Duration) {
 fn Site.status(self) -> Status { @bridge.view(@at).status }
 
 fn Site.weights(self) -> List<Kg?> { @records.map(record => record.crossing.weight) }
+
+// Returns the weight, the peak and the flags on each of the clerk's lines.
+fn Site.filed(self) -> List<Text> {
+  @records.map(record => record_file.line(record).trim().split(',').list()[3..].join(","))
+}
 
 test "a truck arrives, settles and leaves" {
   var site = Site()
@@ -207,6 +227,40 @@ test "a waiting request isn't given the weight of a truck that a noisy line has 
 
   expect answers == [:no_truck]
   expect printer.respond("P\r", site.bridge.view(site.at), site.at) == [:status(:settled(20_000))]
+}
+
+test "on a muddy deck, a waiting request isn't given the next truck's weight" {
+  var site = Site(50ms)
+  site.hold(30_000, 1s)
+  site.serve_printer("P\r")
+  for (kg, time) in [(30_000, 500ms), (each(250, -300, 979), 2s), (18_000, 4s), (0, 1s)] {
+    site.hold(kg, time)
+  }
+
+  expect site.answers == [:no_truck]
+  expect site.filed() == ["18000,30000,PARTIAL INTERRUPTED"]
+}
+
+test "a load that comes back from light flags the crossing, if it was gone for 500 ms" {
+  (dip, dip_time, is_flagged) = each((979, 400ms, false), (979, 450ms, true), (980, 2s, false))
+  var site = Site(50ms)
+  for (kg, time) in [(20_000, 4s), (dip, dip_time), (30_000, 4s), (0, 1s)] { site.hold(kg, time) }
+  expect site.weights() == [30_000] and site.records[0].crossing.interrupted == is_flagged
+}
+
+test "a light load that comes back from zero flags the crossing too" {
+  var site = Site()
+  for (kg, time) in [(30_000, 4s), (0, 400ms), (250, 1s), (0, 1s)] { site.hold(kg, time) }
+  expect site.filed() == ["30000,30000,INTERRUPTED"]
+}
+
+test "a truck that bounces and drives off slowly isn't flagged" {
+  var site = Site(50ms)
+  for (kg, time) in [(30_000, 4s), (600, 200ms), (30_000, 4s), (600, 1s), (0, 1s)] {
+    site.hold(kg, time)
+  }
+
+  expect site.filed() == ["30000,30000,"]
 }
 
 test "a noisy line that only delays the end of a crossing doesn't flag it" {

@@ -1,10 +1,6 @@
 #!/usr/bin/env python3
 """The time that readings wait for the adapter counts toward neither --settle nor --clear."""
-from rig import Port, Scale, adapter, line, records, stopped
-
-
-def load(kg, seconds):
-    return [line(kg)] * round(20 * seconds)
+from rig import Port, Scale, adapter, line, load, records, stopped
 
 
 def start():

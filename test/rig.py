@@ -33,6 +33,10 @@ def line(kg):
     return b"ST,GS,%+08dkg\r\n" % kg
 
 
+def load(kg, seconds):
+    return [line(kg)] * round(20 * seconds)
+
+
 class Scale:
     """Sends `kg` twenty times a second, or nothing while it's None."""
 
@@ -109,12 +113,15 @@ def command(*options, listeners=LISTENERS, scale="scale"):
     return [PROGRAM, "serve", *places, *options, *listeners]
 
 
-def records():
-    """Returns each record's number, weight and flags."""
+def records(columns=("crossing", "weight_kg", "flags")):
     if not os.path.exists("records/crossings.csv"):
         return []
     with open("records/crossings.csv") as file:
-        return [(row["crossing"], row["weight_kg"], row["flags"]) for row in csv.DictReader(file)]
+        return [tuple(row[column] for column in columns) for row in csv.DictReader(file)]
+
+
+def weighings():
+    return [",".join(cells) for cells in records(("weight_kg", "peak_kg", "flags"))]
 
 
 @contextlib.contextmanager
