@@ -15,6 +15,8 @@ pub data View { status: Status, truck: Size? }
 pub type Bridge {
   pub readonly run: Run,
   pub readonly deck: Deck,
+  // Every reading since the adapter started, across silences and damaged lines.
+  pub readonly history: ProofOnly<List<Reading>> = proof_only([]),
   pub readonly latest: Reading? = none,
   // The earliest that the last reading that wasn't near zero can have come.
   pub readonly loaded_at: MonotonicTime = MonotonicTime.distant_past(),
@@ -22,6 +24,7 @@ pub type Bridge {
   pub readonly trucks: Size = 0,
 }
   claim if @run.all.last() is some(last) { @latest == last }
+  claim @latest == @history.last()
 
 pub fn Bridge.new(take rules: Rules, take deck: Deck) -> Bridge {
   // It starts out silent, so a truck that was on the deck before a restart gets flagged.
@@ -39,6 +42,13 @@ spec fn Bridge.may_have_cleared(self, at: MonotonicTime) -> Bool {
   @latest is some(latest)
     and latest.kg.abs() <= @run.rules.near_zero
     and at - @loaded_at >= @run.rules.clear
+}
+
+// The reading at `index` wasn't light, and all since then have been.
+spec fn is_last_heavy(history: [Reading], index: Int, rules: Rules) -> Bool {
+  0 <= index < history.size
+    and not rules.is_light(history[index].kg)
+    and every i in index + 1..history.size { rules.is_light(history[i].kg) }
 }
 
 // The crossing that the last reading belonged to, whether it's on the deck or has just ended.
@@ -122,6 +132,18 @@ pub fn Bridge.weigh(edit self, reading: Reading, now: Moment) -> Record? {
     == old @trucks
       + if @deck.current is not none and (earlier is none or is_after_gap) { 1 } else { 0 }
 
+  // A load that comes once the deck has read light for `rules.clear` never passes for the one
+  // before it, with a request or with the clerk.
+  claim @history == old @history + [reading]
+  claim every index in 0..(old @history).size - 1 {
+    if is_last_heavy(old @history, index, @run.rules)
+        and reading.at - @history[index].earliest >= @run.rules.clear
+        and not @run.rules.is_light(reading.kg)
+        and @deck.current is some(crossing) {
+      @trucks > old @trucks and (earlier is none or crossing.interrupted)
+    }
+  }
+
   var follows_gap = @fresh_reading(reading.at) is none
   if reading.kg.abs() > @run.rules.near_zero {
     was_near_zero = @latest is some(latest) and latest.kg.abs() <= @run.rules.near_zero
@@ -131,6 +153,7 @@ pub fn Bridge.weigh(edit self, reading: Reading, now: Moment) -> Record? {
   }
 
   @run.add(reading)
+  @history = proof_only(@history + [reading])
   @latest = reading
   seen = Sighting { reading, stable: @run.stable, is_clear: @run.is_clear(), follows_gap, now }
   was_empty = @deck.current is none
@@ -144,6 +167,7 @@ pub fn Bridge.weigh(edit self, reading: Reading, now: Moment) -> Record? {
 pub fn Bridge.miss_reading(edit self) {
   claim @run.all.is_empty() and @latest == old @latest and @deck == old @deck
   claim @loaded_at == old @loaded_at and @trucks == old @trucks and @run.rules == old @run.rules
+  claim @history == old @history
 
   @run.interrupt()
 }

@@ -308,8 +308,10 @@ const short_rules = Rules { period: 300ms, silence: 300ms, clear: 200ms }
 table Load | kg: Kg {
   zero     | 0
   drift    | -200
+  sunken   | -300
   spill    | 201
-  light    | 1000
+  rubble   | 979
+  van      | 1000
   heavy    | 30_000
 }
 
@@ -342,8 +344,12 @@ fn expected_crossing(lines: [Line], number: Size, first: Size, last: Size) -> Cr
   loads = lines[first..last].filter(line => line.kg > 200)
   has_silence = any i in first..=last { lines[i].at - lines[i - 1].at >= 300ms }
 
-  // Even one zero puts two loads 200 ms apart.
-  has_late_load = any i in first + 1..last { lines[i - 1].kg <= 200 and lines[i].kg > 200 }
+  // Even one line that's near zero, or light, puts two loads 200 ms apart.
+  has_late_load = any i in first + 1..last {
+    (lines[i - 1].kg.abs() <= 200 and lines[i].kg.abs() > 200)
+      or (lines[i - 1].kg < 980 and lines[i].kg >= 980)
+  }
+
   Crossing {
     number,
     arrived: Moment.from_ms(first),
@@ -389,4 +395,26 @@ test "the records are those that a search of all the lines finds" (steps: List<S
   }
 
   expect records == expected_records(lines) and bridge.deck.current is none
+}
+
+test "no request gets a weight once the deck has read light for 200 ms" (steps: List<Step>) {
+  var site = Site { bridge: Bridge(short_rules, Deck()), at: Clock.monotonic() }
+  site.hold(20_000, 100ms)
+  site.serve_printer("P\r")
+
+  var has_left = false
+  for step in steps + [Step.hold(:heavy, 4)] {
+    if not site.answers.is_empty() { break }
+    match step {
+      :hold(load, tenths) => {
+        if load.kg < 980 { has_left = true }
+        site.hold(load.kg, 100ms * tenths)
+      }
+      :garble => site.bridge.miss_reading()
+      :pause => site.at += 100ms
+    }
+  }
+
+  expect site.answers.size == 1
+  if has_left { expect site.answers[0] is not :status(:settled(_)) }
 }

@@ -30,6 +30,14 @@ pub fn Rules.is_truck_weight(self, stable: Kg) -> Bool {
   stable >= @min_truck - @tolerance and stable > @near_zero
 }
 
+// Too light for a truck. An empty deck reads light even if it's muddy or has drifted.
+pub fn Rules.is_light(self, kg: Kg) -> Bool {
+  claim result == (-@near_zero <= kg <= @near_zero or @min_truck - kg > @tolerance)
+  claim if result { not @is_truck_weight(kg) }
+
+  kg.abs() <= @near_zero or kg < @min_truck - @tolerance
+}
+
 // Nothing tells when a line came, only that it was between `earliest` and `at`, when it was read.
 // The two are a round apart, or more if the adapter was held up.
 pub data Reading { kg: Kg, earliest: MonotonicTime, at: MonotonicTime }
