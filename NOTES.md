@@ -6,7 +6,7 @@
 - **Should an empty deck answer a request for a stable weight with 0 kg?** It answers "no truck", so that no ticket is printed for nothing. A request for the current weight does give the stable zero.
 - **Should a scale that has drifted be flagged?** With 250 kg of mud on the deck, it never returns near zero, so rule 2 makes every truck until it's zeroed one crossing. That record has the heaviest weight and no flag, though the listeners saw an empty deck between the trucks. The alternative is to flag a load that follows a stable weight too light to be a truck.
 - **May a record be repeated when the clerk moves the file?** If the file is moved while a record is being filed, or after the adapter died just then, the new file has that record too, under the same number. The adapter can't tell whether the moved file got it, so the alternative risks losing it. README.md says how to avoid the first case.
-- **Is it one truck or two, if the deck isn't seen clear between two loads?** One, since rule 2 forbids a new crossing. It's flagged `INTERRUPTED` if there was a silence, or a reading near zero and `--clear` between the loads. So two trucks share a record with no flag if every line between them is damaged or lost, for less than `--silence`. The alternative flags every truck that meets such a burst of noise.
+- **Is it one truck or two, if the deck isn't seen clear between two loads?** One, since rule 2 forbids a new crossing. It's flagged `INTERRUPTED` if there was a silence, or a light reading and `--clear` between the loads. So two trucks share a record with no flag if every line between them is damaged or lost, for less than `--silence`. The alternative flags every truck that meets such a burst of noise.
 - **Do the real programs ever stop in the middle of a message, or read a byte at a time?** The rest of a begun message is kept however old it gets, so a program that stalls there finishes one old weight, and if it dies, the next one reads that rest first. The alternative cuts the message short. And unread bytes are away for an instant in every `--keep`, so a slow reader that doesn't wait in `read` can find nothing in a port that was just ready.
 - **Does the clerk want local time?** The records are in UTC, which has no repeated hour.
 
@@ -16,7 +16,7 @@
 3. The clerk gets one record for each crossing, and it is flagged if the truck never settled.
 4. A stalled listener never delays the others, and nor does the clerk's disk.
 5. A silent scale is reported as unavailable, and never by its last weight.
-6. A request about one truck is never answered with the next truck's weight.
+6. A request about one truck is never answered with the next truck's weight, nor with that of any load that came after the deck had read light for `--clear`.
 
 ## Other rules
 - The tolerance limits the spread between the highest and the lowest reading of the period, so a slow creep isn't stable.

@@ -28,6 +28,8 @@ kill $adapter $scale
 | The crossing ends | the deck has been within 200 kg of zero for 500 ms, in at least three readings | `--near-zero`, `--clear` |
 | The scale is unavailable | no reading has come for 1 s | `--silence` |
 
+A reading is *light* if it's near zero, or below `--min-truck` by more than the tolerance.
+
 The scale sends lines such as `ST,GS,+0032480kg`. Its own opinion of stability, `ST` or `US`, is ignored.
 
 ## Formats
@@ -57,7 +59,7 @@ crossing,arrived,left,weight_kg,peak_kg,flags
 
 - `UNSETTLED`: the truck never settled, so it has no weight.
 - `PARTIAL`: the peak was over a quarter more than the weight, so it probably settled only with an axle off the deck.
-- `INTERRUPTED`: it may have been more than one truck. The scale was silent or the adapter was stopped for part of the crossing, or the deck read near zero between two loads that may have been `--clear` apart, and wasn't seen clear for all of that time.
+- `INTERRUPTED`: it may have been more than one truck. The scale was silent or the adapter was stopped for part of the crossing, or the deck read near zero or light between two loads that may have been `--clear` apart, and wasn't seen clear for all of that time.
 
 ## What's proved, and what's only tested
 The proofs hold for any readings, requests and thresholds. A line is only known to have come between the start of the last round and the time at which it's read, and they hold wherever in that span it came. That the span is right is only tested, and it can be a few rounds late for a scale that sends faster than the adapter reads. A pause that's shorter than `--silence` counts as no break, and time in which the whole machine sleeps isn't counted.
@@ -68,7 +70,7 @@ The proofs hold for any readings, requests and thresholds. A line is only known 
 
 **Crossings**
 - Proved: a crossing begins only after the last one has ended. It ends exactly when the deck has been seen near zero for the whole of `--clear`, with no silence or damaged line in that time, and in at least three readings unless `--clear` is 0.
-- Proved: its weight is the heaviest stable weight of a truck during it, and never falls. Its peak is its highest reading. It's flagged `INTERRUPTED` exactly if it may have had a silence, or a load came back from near zero after what may have been `--clear`, and the flag stays into the record.
+- Proved: its weight is the heaviest stable weight of a truck during it, and never falls. Its peak is its highest reading. It's flagged `INTERRUPTED` exactly if it may have had a silence, or the deck stopped reading near zero, or stopped reading light, after what may have been `--clear`, and the flag stays into the record.
 - Only tested: that a crossing is taken up again after a restart.
 
 **The clerk's records**

@@ -20,11 +20,16 @@ pub type Bridge {
   pub readonly latest: Reading? = none,
   // The earliest that the last reading that wasn't near zero can have come.
   pub readonly loaded_at: MonotonicTime = MonotonicTime.distant_past(),
+  // The same for the last reading that wasn't light.
+  pub readonly heavy_at: MonotonicTime = MonotonicTime.distant_past(),
   // Counts the loads that may each be another truck. A crossing with a gap in it has several.
   pub readonly trucks: Size = 0,
 }
   claim if @run.all.last() is some(last) { @latest == last }
   claim @latest == @history.last()
+  claim every index in 0..@history.size {
+    if is_last_heavy(@history, index, @run.rules) { @heavy_at == @history[index].earliest }
+  }
 
 pub fn Bridge.new(take rules: Rules, take deck: Deck) -> Bridge {
   // It starts out silent, so a truck that was on the deck before a restart gets flagged.
@@ -44,6 +49,11 @@ spec fn Bridge.may_have_cleared(self, at: MonotonicTime) -> Bool {
     and at - @loaded_at >= @run.rules.clear
 }
 
+// The deck last read light, and may have had no truck for the whole of `rules.clear`.
+spec fn Bridge.may_have_emptied(self, at: MonotonicTime) -> Bool {
+  @latest is some(latest) and @run.rules.is_light(latest.kg) and at - @heavy_at >= @run.rules.clear
+}
+
 // The reading at `index` wasn't light, and all since then have been.
 spec fn is_last_heavy(history: [Reading], index: Int, rules: Rules) -> Bool {
   0 <= index < history.size
@@ -60,8 +70,10 @@ spec fn Bridge.crossing_after(self, ended: Record?) -> Crossing? {
 pub fn Bridge.weigh(edit self, reading: Reading, now: Moment) -> Record? {
   spec earlier = old @deck.current
   spec is_load = reading.kg.abs() > old @run.rules.near_zero
+  spec is_heavy = not (old @run.rules).is_light(reading.kg)
   spec is_after_gap = (old self).is_silent(reading.at)
     or (earlier is not none and is_load and (old self).may_have_cleared(reading.at))
+    or (earlier is not none and is_heavy and (old self).may_have_emptied(reading.at))
 
   // The run gains just this reading, and starts again from it after a silence.
   claim @latest == reading and @run.rules == old @run.rules
@@ -121,8 +133,9 @@ pub fn Bridge.weigh(edit self, reading: Reading, now: Moment) -> Record? {
   }
 
   // Two trucks never share a record that looks sound, if there was a silence between them or the
-  // deck may have cleared. Nothing else flags it, and the flag stays, all the way into the record.
+  // deck may have emptied. Nothing else flags it, and the flag stays, all the way into the record.
   claim @loaded_at == if is_load { reading.earliest } else { old @loaded_at }
+  claim @heavy_at == if is_heavy { reading.earliest } else { old @heavy_at }
   claim if @crossing_after(result) is some(crossing) {
     crossing.interrupted == (is_after_gap or earlier?.interrupted == true)
   }
@@ -144,13 +157,9 @@ pub fn Bridge.weigh(edit self, reading: Reading, now: Moment) -> Record? {
     }
   }
 
-  var follows_gap = @fresh_reading(reading.at) is none
-  if reading.kg.abs() > @run.rules.near_zero {
-    was_near_zero = @latest is some(latest) and latest.kg.abs() <= @run.rules.near_zero
-    is_late = reading.at - @loaded_at >= @run.rules.clear
-    if was_near_zero and is_late and @deck.current is not none { follows_gap = true }
-    @loaded_at = reading.earliest
-  }
+  follows_gap = @fresh_reading(reading.at) is none or @may_be_next_truck(reading)
+  if reading.kg.abs() > @run.rules.near_zero { @loaded_at = reading.earliest }
+  if not @run.rules.is_light(reading.kg) { @heavy_at = reading.earliest }
 
   @run.add(reading)
   @history = proof_only(@history + [reading])
@@ -162,12 +171,23 @@ pub fn Bridge.weigh(edit self, reading: Reading, now: Moment) -> Record? {
   ended
 }
 
+// Whether, within a crossing, a load is back after what may have been the whole of `rules.clear`.
+fn Bridge.may_be_next_truck(self, reading: Reading) -> Bool {
+  if @deck.current is none { return false }
+  latest = @latest else return false
+  rules = @run.rules
+  is_up_from_zero = latest.kg.abs() <= rules.near_zero and reading.kg.abs() > rules.near_zero
+  is_up_from_light = rules.is_light(latest.kg) and not rules.is_light(reading.kg)
+  (is_up_from_zero and reading.at - @loaded_at >= rules.clear)
+    or (is_up_from_light and reading.at - @heavy_at >= rules.clear)
+}
+
 // A line that isn't a weight may have hidden a movement, so settling and clearing both start
 // again. It's no sign of life either: a scale that sends nothing else becomes unavailable.
 pub fn Bridge.miss_reading(edit self) {
   claim @run.all.is_empty() and @latest == old @latest and @deck == old @deck
   claim @loaded_at == old @loaded_at and @trucks == old @trucks and @run.rules == old @run.rules
-  claim @history == old @history
+  claim @history == old @history and @heavy_at == old @heavy_at
 
   @run.interrupt()
 }
