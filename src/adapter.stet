@@ -77,19 +77,25 @@ fn pass_on_and_serve(
   // Rule 5: they're shown the scale as it is after all of the input, even if there was none.
   claim before Listener.serve(_, view, served_at) {
     served_at == at
-      and last Bridge.view(_, viewed_at) returned latest
+      and last Bridge.view(_, viewed_at, _) returned latest
       and view == latest
       and viewed_at == at
   }
 
-  claim before Bridge.view(_, _) { pass_on.calls.size == input.size }
+  claim before Bridge.view(_, _, _) { pass_on.calls.size == input.size }
+
+  // Rule 6: a request may be older than this round's readings, and than any that the last round was
+  // late to read.
+  claim before Bridge.view(_, _, since) { since <= at and since - earliest <= tick }
 
   // Rules 1 and 2: no reading's time is taken to be better known than it is.
   claim before pass_on(_, from, to, _) { from == earliest and to == at }
 
   for heard in input { pass_on(heard, earliest, at, edit bridge) }
 
-  view = bridge.view(at)
+  // Unless the last round was held up, its readings count as older than these requests, so that a
+  // program can ask about a truck as soon as it's shown one.
+  view = bridge.view(at, asked_since: min(earliest + tick, at))
   for edit listener in listeners { listener.serve(view, at) }
 }
 

@@ -10,7 +10,12 @@ pub type Status =
   | settled(Kg)  // a truck's stable weight
 
 // What the listeners can be told at one instant.
-pub data View { status: Status, truck: Size? }
+pub data View {
+  status: Status,
+  truck: Size?,
+  // A request that has only now been read may have been sent about an earlier truck.
+  has_truck_left: Bool = false,
+}
 
 pub type Bridge {
   pub readonly run: Run,
@@ -24,6 +29,8 @@ pub type Bridge {
   pub readonly heavy_at: MonotonicTime = MonotonicTime.distant_past(),
   // Counts the loads that may each be another truck. A crossing with a gap in it has several.
   pub readonly trucks: Size = 0,
+  // When it was last found that a truck had left, or may have.
+  pub readonly left_at: MonotonicTime? = none,
 }
   claim if @run.all.last() is some(last) { @latest == last }
   claim @latest == @history.last()
@@ -144,6 +151,12 @@ pub fn Bridge.weigh(edit self, reading: Reading, now: Moment) -> Record? {
   claim @trucks
     == old @trucks
       + if @deck.current is not none and (earlier is none or is_after_gap) { 1 } else { 0 }
+  claim @left_at
+    == if earlier is not none and (@deck.current is none or @trucks != old @trucks) {
+      some(reading.at)
+    } else {
+      old @left_at
+    }
 
   // A load that comes once the deck has read light for `rules.clear` never passes for the one
   // before it, with a request or with the clerk.
@@ -168,6 +181,7 @@ pub fn Bridge.weigh(edit self, reading: Reading, now: Moment) -> Record? {
   was_empty = @deck.current is none
   ended = @deck.observe(seen, @run.rules)
   if @deck.current is not none and (was_empty or follows_gap) { @trucks += 1 }
+  if not was_empty and (ended is not none or follows_gap) { @left_at = reading.at }
   ended
 }
 
@@ -187,7 +201,7 @@ fn Bridge.may_be_next_truck(self, reading: Reading) -> Bool {
 pub fn Bridge.miss_reading(edit self) {
   claim @run.all.is_empty() and @latest == old @latest and @deck == old @deck
   claim @loaded_at == old @loaded_at and @trucks == old @trucks and @run.rules == old @run.rules
-  claim @history == old @history and @heavy_at == old @heavy_at
+  claim @history == old @history and @heavy_at == old @heavy_at and @left_at == old @left_at
 
   @run.interrupt()
 }
@@ -197,7 +211,12 @@ fn Bridge.fresh_reading(self, at: MonotonicTime) -> Reading? {
   if at - latest.earliest < @run.rules.silence { latest } else { none }
 }
 
-pub fn Bridge.view(self, at: MonotonicTime) -> View {
+// The requests that have just been read were sent at some time since `asked_since`.
+pub fn Bridge.view(
+  self,
+  at: MonotonicTime,
+  asked_since: MonotonicTime = MonotonicTime.distant_future(),
+) -> View {
   // Rule 5: the scale is unavailable exactly when it has been silent.
   claim (result.status is :unavailable) == @is_silent(at)
 
@@ -217,8 +236,10 @@ pub fn Bridge.view(self, at: MonotonicTime) -> View {
   // A truck that has settled is never shown as an empty deck.
   claim if result.status is :empty(kg) { result.truck is none or kg < @run.rules.min_truck }
   claim result.truck == if @deck.current is none { none } else { some(@trucks) }
+  claim result.has_truck_left == (@left_at is some(left) and left >= asked_since)
 
-  View { status: @status(at), truck: @deck.current.map(_ => @trucks) }
+  has_truck_left = @left_at is some(left) and left >= asked_since
+  View { status: @status(at), truck: @deck.current.map(_ => @trucks), has_truck_left }
 }
 
 fn Bridge.status(self, at: MonotonicTime) -> Status {

@@ -71,6 +71,12 @@ pub fn Conversation.respond(
     if requests.is_empty() { question == old @waiting } else { question == asked_now }
   }
 
+  // One that may have been sent before its truck left neither waits nor is given a weight.
+  claim if view.has_truck_left and not requests.is_empty() { @waiting is none }
+  claim if view.has_truck_left and requests == [:stable] {
+    result == [:no_truck] or result == [:status(:unavailable)]
+  }
+
   // So a weight that comes in a later round is the stable weight of that truck.
   claim if requests.is_empty() and result.has(:status(view.status)) {
     view.status is :unavailable
