@@ -26,7 +26,7 @@
 - Near zero is on both sides of zero. A scale that has drifted further than that ends no crossing until it's zeroed.
 - A stable load that's lighter than `--min-truck` by more than the tolerance, such as spilled rock, is never a crossing's weight.
 - A new request replaces one that's still waiting for a stable weight, and the old one gets no answer.
-- A waiting request is answered "no truck" once the load may be another truck, even within one crossing.
+- A waiting request is answered "no truck" once the load may be another truck, even within one crossing. So is a new one, if a truck may have left while it lay unread.
 - If a listener's terminal is full, it loses whole messages.
 - Readings that queued up before the adapter opened the scale are ignored.
 - The time that a reading may have waited for the adapter counts toward `--silence`, and not toward `--settle` or `--clear`. So a hold-up of `--silence` is a silence. The trucks whose readings queued up meanwhile are flagged `INTERRUPTED`, and share one record unless `--clear` is 0.

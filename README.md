@@ -89,7 +89,7 @@ The proofs hold for any readings, requests and thresholds. A line is only known 
 - Only tested: the words and digits of the three formats, that rounds keep coming, and reconnecting to the scale.
 
 **Requests**
-- Proved: a request for a stable weight is read before the scale is, and is tied to the truck that's then on the deck. It gets no weight but that truck's stable one, and none if, while it waits, the crossing ends or has a gap of the kind that's flagged `INTERRUPTED`. If it's still waiting, it gets that weight in the first round that shows it. No request is answered twice, and none waits beyond the first round after its deadline.
+- Proved: a request for a stable weight is read before the scale is, and is tied to the truck that's then on the deck, or to none if that round finds that a truck may have left. It gets no weight but that truck's stable one, and none if, while it waits, the crossing ends or has a gap of the kind that's flagged `INTERRUPTED`. If it's still waiting, it gets that weight in the first round that shows it. No request is answered twice, and none waits beyond the first round after its deadline.
 - Only tested: recognizing the requests in a listener's bytes.
 
 The scripts in `test/` run the built program on real pseudo-terminals. The one for a slow disk needs `strace`, and is skipped without it.

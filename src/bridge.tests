@@ -241,6 +241,15 @@ test "on a muddy deck, a waiting request isn't given the next truck's weight" {
   expect site.filed() == ["18000,30000,PARTIAL INTERRUPTED"]
 }
 
+test "a request that's read late is only about this truck if it was sent after the last one left" {
+  var site = Site()
+  for (kg, time) in [(30_000, 1s), (each(0, 250), 600ms), (18_000, 200ms)] { site.hold(kg, time) }
+  (age, expected) = each((200ms, Message.no_truck), (50ms, Message.status(:settled(18_000))))
+  site.answers = site.printer.respond("P\r", site.bridge.view(site.at, site.at - age), site.at)
+  site.hold(18_000, 4s)
+  expect site.answers == [expected]
+}
+
 test "a load that comes back from light flags the crossing, if it was gone for 500 ms" {
   (dip, dip_time, is_flagged) = each((979, 400ms, false), (979, 450ms, true), (980, 2s, false))
   var site = Site(50ms)

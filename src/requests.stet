@@ -59,7 +59,8 @@ pub fn Conversation.respond(
   at: MonotonicTime,
 ) -> List<Message> {
   spec requests = (old self).requests_in(input)
-  spec asked_now = Question { truck: view.truck, deadline: at + old @patience }
+  spec found = if view.has_truck_left { none } else { view.truck }
+  spec asked_now = Question { truck: found, deadline: at + old @patience }
 
   // Rules 1 and 5: it only ever reports what the scale shows now.
   claim every answer in result {
@@ -117,7 +118,8 @@ pub fn Conversation.respond(
       :current => answers.push(:status(view.status))
       :unknown => answers.push(:bad_request)
       :stable => {
-        @waiting = Question { truck: view.truck, deadline: at + @patience }
+        truck = if view.has_truck_left { none } else { view.truck }
+        @waiting = Question { truck, deadline: at + @patience }
         if @take_answer(view, at) is some(answer) { answers.push(answer) }
       }
     }
