@@ -272,6 +272,28 @@ test "a truck that bounces and drives off slowly isn't flagged" {
   expect site.filed() == ["30000,30000,"]
 }
 
+test "trucks that a muddy deck runs together are flagged as off zero" {
+  var site = Site(50ms)
+  for kg in [32_480, 250, 18_000, 250, 25_000, 250] { site.hold(kg, 4s) }
+  expect site.status() == :empty(250)
+  site.hold(0, 1s)
+  expect site.filed() == ["32480,32480,OFF_ZERO INTERRUPTED"]
+}
+
+test "a crossing is off zero if the deck settles light, but not near zero" {
+  (kg, flags) = each((200, ""), (201, "OFF_ZERO"), (-201, "OFF_ZERO"), (979, "OFF_ZERO"), (980, ""))
+  var site = Site(50ms)
+  for (load, time) in [(30_000, 4s), (kg, 4s), (0, 1s)] { site.hold(load, time) }
+  expect site.filed() == ["30000,30000,{flags}"]
+}
+
+test "OFF_ZERO comes after UNSETTLED or PARTIAL" {
+  (stop, expected) = each((1s, ",30000,UNSETTLED OFF_ZERO"), (4s, "9000,30000,PARTIAL OFF_ZERO"))
+  var site = Site()
+  for (kg, time) in [(9000, stop), (30_000, 1s), (250, 4s), (0, 1s)] { site.hold(kg, time) }
+  expect site.filed() == [expected]
+}
+
 test "a noisy line that only delays the end of a crossing doesn't flag it" {
   var site = Site()
   site.hold(20_000, 5s)

@@ -1,9 +1,9 @@
 #!/usr/bin/env python3
-"""On a deck that doesn't return to zero, no ticket gets the next truck's weight."""
-from rig import Port, Scale, adapter, load, weighings
+"""On a muddy deck, no ticket gets the next truck's weight, and no shared record looks sound."""
+from rig import Port, Scale, adapter, load, logged, weighings
 
 scale = Scale(None)
-with adapter(settle=3):
+with open("log", "w") as log, adapter(settle=3, log=log):
     # By the time that it answers, it has opened the scale.
     printer = Port("printer")
     assert printer.ask(b"W\r") == b"SCALE UNAVAILABLE "
@@ -15,5 +15,17 @@ with adapter(settle=3):
         scale.play(load(18000, 3.5))
         assert not printer.has_input()
         scale.play(load(0, 1))
+    assert not logged("off zero", log)
 
-assert weighings() == ["18000,30000,PARTIAL INTERRUPTED"] * 2, weighings()
+    for kg in [32480, 18000, 25000]:
+        scale.play(load(kg, 4) + load(250, 4))
+        assert printer.ask(b"W\r") == b"EMPTY      0.250 t"
+    scale.play(load(0, 1))
+
+assert weighings() == [
+    "18000,30000,PARTIAL INTERRUPTED",
+    "18000,30000,PARTIAL INTERRUPTED",
+    "32480,32480,OFF_ZERO INTERRUPTED",
+], weighings()
+[warning] = logged("off zero", log)
+assert " 250 kg" in warning, warning

@@ -124,8 +124,13 @@ def weighings():
     return [",".join(cells) for cells in records(("weight_kg", "peak_kg", "flags"))]
 
 
+def logged(words, log):
+    with open(log.name) as file:
+        return [text for text in file if words in text]
+
+
 @contextlib.contextmanager
-def adapter(*options, listeners=LISTENERS, scale="scale", settle=SETTLE):
+def adapter(*options, listeners=LISTENERS, scale="scale", settle=SETTLE, log=None):
     last_link = "ports/" + listeners[-1].split(":")[0]
     old_link = os.lstat(last_link).st_ctime_ns if os.path.islink(last_link) else None
 
@@ -136,7 +141,7 @@ def adapter(*options, listeners=LISTENERS, scale="scale", settle=SETTLE):
 
     # In a session of its own, as under a service manager.
     words = command("--settle", f"{settle:g}s", *options, listeners=listeners, scale=scale)
-    process = subprocess.Popen(words, start_new_session=True)
+    process = subprocess.Popen(words, start_new_session=True, stderr=log)
     try:
         wait_for(is_ready)
         yield process
