@@ -31,6 +31,8 @@ pub type Bridge {
   pub readonly trucks: Size = 0,
   // When it was last found that a truck had left, or may have.
   pub readonly left_at: MonotonicTime? = none,
+  // The weight at which the deck was first off zero, until it's next seen clear.
+  pub readonly zero_error: Kg? = none,
 }
   claim if @run.all.last() is some(last) { @latest == last }
   claim @latest == @history.last()
@@ -41,6 +43,7 @@ pub type Bridge {
 pub fn Bridge.new(take rules: Rules, take deck: Deck) -> Bridge {
   // It starts out silent, so a truck that was on the deck before a restart gets flagged.
   claim result.latest is none and result.deck == deck and result.run.rules == rules
+  claim result.zero_error is none
 
   Bridge { run: Run(rules), deck }
 }
@@ -59,6 +62,17 @@ spec fn Bridge.may_have_cleared(self, at: MonotonicTime) -> Bool {
 // The deck last read light, and may have had no truck for the whole of `rules.clear`.
 spec fn Bridge.may_have_emptied(self, at: MonotonicTime) -> Bool {
   @latest is some(latest) and @run.rules.is_light(latest.kg) and at - @heavy_at >= @run.rules.clear
+}
+
+spec fn Bridge.is_clear(self) -> Bool {
+  any start in 0..@run.all.size { clear_since(@run.all, start, @run.rules) }
+}
+
+spec fn Bridge.is_off_zero(self) -> Bool {
+  not @is_clear()
+    and @run.stable is some(kg)
+    and kg.abs() > @run.rules.near_zero
+    and @run.rules.min_truck - kg > @run.rules.tolerance
 }
 
 // The reading at `index` wasn't light, and all since then have been.
@@ -92,9 +106,7 @@ pub fn Bridge.weigh(edit self, reading: Reading, now: Moment) -> Record? {
 
   // Rule 2: a crossing ends exactly when the deck has been seen clear for the whole time, with no
   // silence or damaged line in it.
-  claim (result is not none)
-    == (earlier is not none
-      and any start in 0..@run.all.size { clear_since(@run.all, start, @run.rules) })
+  claim (result is not none) == (earlier is not none and @is_clear())
 
   // One begins exactly when a truck's weight is read after the last has ended.
   claim if earlier is none {
@@ -170,6 +182,20 @@ pub fn Bridge.weigh(edit self, reading: Reading, now: Moment) -> Record? {
     }
   }
 
+  // Rule 7: a crossing is flagged exactly if the deck was off zero during it.
+  claim if @crossing_after(result) is some(crossing) {
+    crossing.off_zero == (@is_off_zero() or earlier?.off_zero == true)
+  }
+
+  // In a crossing or not, the first such weight is kept until the deck is seen clear.
+  claim if @is_clear() {
+    @zero_error is none
+  } else if old @zero_error is none and @is_off_zero() {
+    @zero_error == @run.stable
+  } else {
+    @zero_error == old @zero_error
+  }
+
   follows_gap = @fresh_reading(reading.at) is none or @may_be_next_truck(reading)
   if reading.kg.abs() > @run.rules.near_zero { @loaded_at = reading.earliest }
   if not @run.rules.is_light(reading.kg) { @heavy_at = reading.earliest }
@@ -202,6 +228,7 @@ pub fn Bridge.miss_reading(edit self) {
   claim @run.all.is_empty() and @latest == old @latest and @deck == old @deck
   claim @loaded_at == old @loaded_at and @trucks == old @trucks and @run.rules == old @run.rules
   claim @history == old @history and @heavy_at == old @heavy_at and @left_at == old @left_at
+  claim @zero_error == old @zero_error
 
   @run.interrupt()
 }

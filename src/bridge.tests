@@ -366,10 +366,11 @@ fn has_stayed(lines: [Line], low: Int, high: Int, time: Duration, count: Int) ->
 
 // Works out what README.md promises of the crossing from line `first` to line `last`.
 fn expected_crossing(lines: [Line], number: Size, first: Size, last: Size) -> Crossing {
-  var weights = List<Kg>()
+  var weights = List<Kg>(), off_zero = false
   for i in first..=last {
     kg = lines[i].kg
-    if kg >= 1000 and has_stayed(lines[..i + 1], kg, kg, 300ms, 1) { weights.push(kg) }
+    if not has_stayed(lines[..i + 1], kg, kg, 300ms, 1) { continue }
+    if kg >= 1000 { weights.push(kg) } else if kg.abs() > 200 { off_zero = true }
   }
 
   loads = lines[first..last].filter(line => line.kg > 200)
@@ -387,6 +388,7 @@ fn expected_crossing(lines: [Line], number: Size, first: Size, last: Size) -> Cr
     peak: loads.map(line => line.kg).max() else panic("it began with a load"),
     weight: weights.max(),
     interrupted: has_silence or has_late_load,
+    off_zero,
   }
 }
 

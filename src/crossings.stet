@@ -11,6 +11,8 @@ pub data Crossing {
   weight: Kg? = none,
   // Part of it wasn't seen, so it may have been more than one truck.
   interrupted: Bool = false,
+  // The deck settled light but not near zero, so the scale needed zeroing.
+  off_zero: Bool = false,
 }
 
 pub data Record { crossing: Crossing, left: Moment }

@@ -12,6 +12,7 @@ fn flags(crossing: Crossing) -> List<Text> {
   // Rule 3: a crossing is flagged if the truck never settled.
   claim result.has("UNSETTLED") == (crossing.weight is none)
   claim result.has("INTERRUPTED") == crossing.interrupted
+  claim result.has("OFF_ZERO") == crossing.off_zero
 
   var words = List<Text>()
   if crossing.weight is some(kg) {
@@ -29,8 +30,17 @@ fn flags(crossing: Crossing) -> List<Text> {
 pub fn line(record: Record) -> Text {
   // The flags reach the clerk, in the last cell.
   claim if record.crossing.interrupted { result.ends_with("INTERRUPTED\n") }
+  claim if record.crossing.off_zero {
+    result.ends_with("OFF_ZERO\n") or result.ends_with("OFF_ZERO INTERRUPTED\n")
+  }
+
   claim if record.crossing.weight is none {
-    result.ends_with(",UNSETTLED\n") or result.ends_with(",UNSETTLED INTERRUPTED\n")
+    if record.crossing.off_zero {
+      result.ends_with(",UNSETTLED OFF_ZERO\n")
+        or result.ends_with(",UNSETTLED OFF_ZERO INTERRUPTED\n")
+    } else {
+      result.ends_with(",UNSETTLED\n") or result.ends_with(",UNSETTLED INTERRUPTED\n")
+    }
   }
 
   crossing = record.crossing
