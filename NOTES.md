@@ -4,7 +4,6 @@
 - **Which formats do the real programs speak?** SPEC.md names none, so the scale's format and the three listeners' formats are made up in the style of common indicators. README.md has them.
 - **Which weight counts when a truck settles more than once?** The heaviest, since a truck that pauses with some axles off the deck reads light. One that only pauses half on and then rolls through is recorded at that light weight, and flagged `PARTIAL`. A program that asks during such a pause is given the light weight, since the scale can't tell.
 - **Should an empty deck answer a request for a stable weight with 0 kg?** It answers "no truck", so that no ticket is printed for nothing. A request for the current weight does give the stable zero.
-- **Should a scale that has drifted be flagged?** With 250 kg of mud on the deck, it never returns near zero, so rule 2 makes every truck until it's zeroed one crossing. That record has the heaviest weight and no flag, though the listeners saw an empty deck between the trucks. The alternative is to flag a load that follows a stable weight too light to be a truck.
 - **May a record be repeated when the clerk moves the file?** If the file is moved while a record is being filed, or after the adapter died just then, the new file has that record too, under the same number. The adapter can't tell whether the moved file got it, so the alternative risks losing it. README.md says how to avoid the first case.
 - **Is it one truck or two, if the deck isn't seen clear between two loads?** One, since rule 2 forbids a new crossing. It's flagged `INTERRUPTED` if there was a silence, or a light reading and `--clear` between the loads. So two trucks share a record with no flag if every line between them is damaged or lost, for less than `--silence`. The alternative flags every truck that meets such a burst of noise.
 - **Do the real programs ever stop in the middle of a message, or read a byte at a time?** The rest of a begun message is kept however old it gets, so a program that stalls there finishes one old weight, and if it dies, the next one reads that rest first. The alternative cuts the message short. And unread bytes are away for an instant in every `--keep`, so a slow reader that doesn't wait in `read` can find nothing in a port that was just ready.
@@ -17,6 +16,7 @@
 4. A stalled listener never delays the others, and nor does the clerk's disk.
 5. A silent scale is reported as unavailable, and never by its last weight.
 6. A request about one truck is never answered with the next truck's weight, nor with that of any load that came after the deck had read light for `--clear`.
+7. A crossing in which the deck was off zero never has a record that looks sound.
 
 ## Other rules
 - The tolerance limits the spread between the highest and the lowest reading of the period, so a slow creep isn't stable.
@@ -25,6 +25,8 @@
 - Two zeros with nothing between them aren't enough to end a crossing, however far apart they are. With `--clear 0s`, one is.
 - Near zero is on both sides of zero. A scale that has drifted further than that ends no crossing until it's zeroed.
 - A stable load that's lighter than `--min-truck` by more than the tolerance, such as spilled rock, is never a crossing's weight.
+- A truck that drives onto a deck that's off zero is only flagged `OFF_ZERO` if the deck settles off zero again before it clears.
+- An adapter that's started again warns again of a deck that's still off zero.
 - A new request replaces one that's still waiting for a stable weight, and the old one gets no answer.
 - A waiting request is answered "no truck" once the load may be another truck, even within one crossing. So is a new one, if a truck may have left while it lay unread.
 - If a listener's terminal is full, it loses whole messages.

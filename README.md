@@ -28,7 +28,7 @@ kill $adapter $scale
 | The crossing ends | the deck has been within 200 kg of zero for 500 ms, in at least three readings | `--near-zero`, `--clear` |
 | The scale is unavailable | no reading has come for 1 s | `--silence` |
 
-A reading is *light* if it's near zero, or below `--min-truck` by more than the tolerance.
+A reading is *light* if it's near zero, or below `--min-truck` by more than the tolerance. The deck is *off zero* when it isn't clear, and has a stable weight that's light but not near zero. The adapter then writes a line on standard error, with "off zero" and the weight, and doesn't warn again until it has seen the deck clear. No weight is corrected.
 
 The scale sends lines such as `ST,GS,+0032480kg`. Its own opinion of stability, `ST` or `US`, is ignored.
 
@@ -59,6 +59,7 @@ crossing,arrived,left,weight_kg,peak_kg,flags
 
 - `UNSETTLED`: the truck never settled, so it has no weight.
 - `PARTIAL`: the peak was over a quarter more than the weight, so it probably settled only with an axle off the deck.
+- `OFF_ZERO`: the deck was off zero during the crossing, so the weight may be out, and the scale needs zeroing.
 - `INTERRUPTED`: it may have been more than one truck. The scale was silent or the adapter was stopped for part of the crossing, or the deck read near zero or light between two loads that may have been `--clear` apart, and wasn't seen clear for all of that time.
 
 ## What's proved, and what's only tested
@@ -71,10 +72,11 @@ The proofs hold for any readings, requests and thresholds. A line is only known 
 **Crossings**
 - Proved: a crossing begins only after the last one has ended. It ends exactly when the deck has been seen near zero for the whole of `--clear`, with no silence or damaged line in that time, and in at least three readings unless `--clear` is 0.
 - Proved: its weight is the heaviest stable weight of a truck during it, and never falls. Its peak is its highest reading. It's flagged `INTERRUPTED` exactly if it may have had a silence, or the deck stopped reading near zero, or stopped reading light, after what may have been `--clear`, and the flag stays into the record.
-- Only tested: that a crossing is taken up again after a restart.
+- Proved: it's flagged `OFF_ZERO` exactly if the deck was off zero during it.
+- Only tested: that a crossing is taken up again after a restart, with its flags, and that the warning is written once each time that the deck goes off zero.
 
 **The clerk's records**
-- Proved: a record is made exactly when a crossing ends, and joins the waiting list once. Records leave that list oldest first, and only as many as a write has just filed and synced. The line of a truck that never settled says `UNSETTLED`, and that of an interrupted crossing says `INTERRUPTED`.
+- Proved: a record is made exactly when a crossing ends, and joins the waiting list once. Records leave that list oldest first, and only as many as a write has just filed and synced. The line of a truck that never settled says `UNSETTLED`, that of a crossing that was off zero says `OFF_ZERO`, and that of an interrupted crossing says `INTERRUPTED`.
 - Checked as it runs: that the list still holds as many records as were just written.
 - Only tested: that these steps add up to exactly one line for each crossing, through simulated crashes, power cuts and disk errors, trucks that leave during a write, and a real kill. So are that a write follows each new record, the line's other cells, `PARTIAL`, and finding which lines the file already has. A file that's moved at the wrong moment can share a line with the next, as NOTES.md says.
 

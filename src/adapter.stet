@@ -3,7 +3,7 @@ import tasks
 import ./bridge { Bridge }
 import ./clerk { Desk }
 import ./listeners { Listener }
-import ./rules { Reading }
+import ./rules { Kg, Reading }
 import ./scale { Heard, Scale }
 import ./terminals { Terminal }
 
@@ -60,9 +60,13 @@ fn run_round(
 
   // After a long hold-up, nothing may be left to pass for new, even if the scale floods.
   if Clock.monotonic() - last_round >= bridge.run.rules.silence { input += scale.receive_rest() }
-  pass_on_and_serve(input, last_round, Clock.monotonic(), edit bridge, edit listeners)
+  zero_errors = pass_on_and_serve(input, last_round, Clock.monotonic(), edit bridge, edit listeners)
+  for kg in zero_errors {
+    Log.line("the deck is off zero at {kg} kg, so the scale needs zeroing")
+  }
 }
 
+// Returns the weights at which the deck has gone off zero.
 // Rule 4: none of these operations waits for a listener, or for the clerk.
 fn pass_on_and_serve(
   input: [Heard],
@@ -70,7 +74,7 @@ fn pass_on_and_serve(
   at: MonotonicTime,
   edit bridge: Bridge,
   edit listeners: List<Listener>,
-) uses Net.read_some, Net.write_some, Exec.control_line, Clock.now, Desk.note {
+) -> List<Kg> uses Net.read_some, Net.write_some, Exec.control_line, Clock.now, Desk.note {
   // Every listener gets its turn, whatever has become of the others' terminals.
   claim succeeds and Listener.serve.calls.size == listeners.size
 
@@ -91,12 +95,18 @@ fn pass_on_and_serve(
   // Rules 1 and 2: no reading's time is taken to be better known than it is.
   claim before pass_on(_, from, to, _) { from == earliest and to == at }
 
-  for heard in input { pass_on(heard, earliest, at, edit bridge) }
+  var zero_errors = List<Kg>()
+  for heard in input {
+    was_known = bridge.zero_error is not none
+    pass_on(heard, earliest, at, edit bridge)
+    if not was_known and bridge.zero_error is some(kg) { zero_errors.push(kg) }
+  }
 
   // Unless the last round was held up, its readings count as older than these requests, so that a
   // program can ask about a truck as soon as it's shown one.
   view = bridge.view(at, asked_since: min(earliest + tick, at))
   for edit listener in listeners { listener.serve(view, at) }
+  zero_errors
 }
 
 fn pass_on(heard: Heard, earliest: MonotonicTime, at: MonotonicTime, edit bridge: Bridge) {

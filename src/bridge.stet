@@ -204,6 +204,9 @@ pub fn Bridge.weigh(edit self, reading: Reading, now: Moment) -> Record? {
   @history = proof_only(@history + [reading])
   @latest = reading
   seen = Sighting { reading, stable: @run.stable, is_clear: @run.is_clear(), follows_gap, now }
+  if seen.is_clear { @zero_error = none }
+  if @zero_error is none and seen.is_off_zero(@run.rules) { @zero_error = seen.stable }
+
   was_empty = @deck.current is none
   ended = @deck.observe(seen, @run.rules)
   if @deck.current is not none and (was_empty or follows_gap) { @trucks += 1 }

@@ -287,6 +287,22 @@ test "a crossing is off zero if the deck settles light, but not near zero" {
   expect site.filed() == ["30000,30000,{flags}"]
 }
 
+test "a deck that's clear isn't off zero, even if its stable weight is a flicker too far out" {
+  var site = Site()
+  site.hold(205, 4s)
+  expect site.bridge.zero_error == 205
+  site.hold(195, 1s)
+  expect site.status() == :empty(205) and site.bridge.zero_error is none
+}
+
+test "only a clear deck ends a zero error" {
+  var site = Site()
+  site.hold(250, 4s)
+  site.garble(2s)
+  for (kg, time) in [(0, 300ms), (30_000, 4s), (300, 4s)] { site.hold(kg, time) }
+  expect site.bridge.zero_error == 250
+}
+
 test "OFF_ZERO comes after UNSETTLED or PARTIAL" {
   (stop, expected) = each((1s, ",30000,UNSETTLED OFF_ZERO"), (4s, "9000,30000,PARTIAL OFF_ZERO"))
   var site = Site()

@@ -95,6 +95,7 @@ test "a saved state is read with its truck still on the deck" {
   truck =
     `{"number":7,"arrived":"2027-01-07T09:30:00Z","peak":9100,"weight":9000,"interrupted":false}`
   io.save("records/state.json", `{"deck":{"count":7,"current":` + truck + `},"unfiled":[]}`)
+  expect load("records").deck.current?.off_zero == false
   drive_trucks(8)
   expect filed() == ["7:9000", "8:8000"]
 }

@@ -26,6 +26,10 @@ pub data Sighting {
   now: Moment,
 }
 
+pub fn Sighting.is_off_zero(self, rules: Rules) -> Bool {
+  not @is_clear and @stable is some(kg) and rules.is_light(kg) and kg.abs() > rules.near_zero
+}
+
 pub type Deck {
   pub readonly count: Size = 0,  // the crossings that have begun
   pub readonly current: Crossing? = none,
@@ -78,6 +82,7 @@ pub fn Deck.observe(edit self, seen: Sighting, rules: Rules) -> Record? {
   edit crossing = @current else return none
   crossing.peak = max(crossing.peak, kg)
   if seen.follows_gap { crossing.interrupted = true }
+  if seen.is_off_zero(rules) { crossing.off_zero = true }
 
   if seen.is_clear {
     return @current.take().map(ended => Record { crossing: ended, left: seen.now })

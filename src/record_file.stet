@@ -22,6 +22,7 @@ fn flags(crossing: Crossing) -> List<Text> {
     words.push("UNSETTLED")
   }
 
+  if crossing.off_zero { words.push("OFF_ZERO") }
   if crossing.interrupted { words.push("INTERRUPTED") }
   words
 }
@@ -35,11 +36,11 @@ pub fn line(record: Record) -> Text {
   }
 
   claim if record.crossing.weight is none {
-    if record.crossing.off_zero {
-      result.ends_with(",UNSETTLED OFF_ZERO\n")
-        or result.ends_with(",UNSETTLED OFF_ZERO INTERRUPTED\n")
-    } else {
-      result.ends_with(",UNSETTLED\n") or result.ends_with(",UNSETTLED INTERRUPTED\n")
+    match (record.crossing.off_zero, record.crossing.interrupted) {
+      (false, false) => result.ends_with(",UNSETTLED\n")
+      (false, true) => result.ends_with(",UNSETTLED INTERRUPTED\n")
+      (true, false) => result.ends_with(",UNSETTLED OFF_ZERO\n")
+      (true, true) => result.ends_with(",UNSETTLED OFF_ZERO INTERRUPTED\n")
     }
   }
 
