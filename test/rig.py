@@ -79,8 +79,8 @@ class Scale:
 class Port:
     """A program's end of its serial port."""
 
-    def __init__(self, name, ending=b"\r\n"):
-        self.fd = os.open(f"ports/{name}", os.O_RDWR | os.O_NOCTTY | os.O_NONBLOCK)
+    def __init__(self, name, ending=b"\r\n", folder="."):
+        self.fd = os.open(f"{folder}/ports/{name}", os.O_RDWR | os.O_NOCTTY | os.O_NONBLOCK)
         self.ending = ending
 
     def send(self, request):
@@ -108,8 +108,8 @@ class Port:
         wait_for(lambda: self.ask(request) == answer)
 
 
-def command(*options, listeners=LISTENERS, scale="scale"):
-    places = ["--scale", scale, "--ports", "ports", "--records", "records"]
+def command(*options, listeners=LISTENERS, scale="scale", folder="."):
+    places = ["--scale", scale, "--ports", f"{folder}/ports", "--records", f"{folder}/records"]
     return [PROGRAM, "serve", *places, *options, *listeners]
 
 
@@ -130,8 +130,8 @@ def logged(words, log):
 
 
 @contextlib.contextmanager
-def adapter(*options, listeners=LISTENERS, scale="scale", settle=SETTLE, log=None):
-    last_link = "ports/" + listeners[-1].split(":")[0]
+def adapter(*options, listeners=LISTENERS, scale="scale", settle=SETTLE, log=None, folder="."):
+    last_link = f"{folder}/ports/" + listeners[-1].split(":")[0]
     old_link = os.lstat(last_link).st_ctime_ns if os.path.islink(last_link) else None
 
     def is_ready():
@@ -140,7 +140,8 @@ def adapter(*options, listeners=LISTENERS, scale="scale", settle=SETTLE, log=Non
             return os.lstat(last_link).st_ctime_ns != old_link
 
     # In a session of its own, as under a service manager.
-    words = command("--settle", f"{settle:g}s", *options, listeners=listeners, scale=scale)
+    options = ["--settle", f"{settle:g}s", *options]
+    words = command(*options, listeners=listeners, scale=scale, folder=folder)
     process = subprocess.Popen(words, start_new_session=True, stderr=log)
     try:
         wait_for(is_ready)
