@@ -101,10 +101,19 @@ fn Scale.try_to_connect(edit self) {
   @logged_problem = none
 }
 
+spec fn has_lock() -> Bool {
+  last io.File.lock(_, _, is_shared) returned _ and not is_shared
+}
+
 fn Scale.open(self) -> net.Conn {
   // It neither changes nor keeps a terminal that may be somebody else's.
   claim before Exec.set_modes(_, _) { last is_left_over returned false }
   claim if succeeds { last is_left_over returned false }
+
+  // Rule 8: nor does it change, read or keep one that another adapter has.
+  claim before Exec.set_modes(_, _) { has_lock() }
+  claim before Net.read_some(_, _, _) { has_lock() }
+  claim if succeeds { has_lock() }
 
   conn = match Exec.open_stream(@path, :both) {
     :ok(opened) => opened
