@@ -17,6 +17,7 @@
 5. A silent scale is reported as unavailable, and never by its last weight.
 6. A request about one truck is never answered with the next truck's weight, nor with that of any load that came after the deck had read light for `--clear`.
 7. A crossing in which the deck was off zero never has a record that looks sound.
+8. Starting a second adapter changes nothing that the first one says or records.
 
 ## Other rules
 - The tolerance limits the spread between the highest and the lowest reading of the period, so a slow creep isn't stable.

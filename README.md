@@ -20,6 +20,8 @@ kill $adapter $scale
 
 `serve` takes a `NAME:FORMAT:MODE` for each listener, and makes a link called NAME in the `--ports` folder. Give that link to the old program as its serial port, and run both as the same user. The ports stay open while the scale or a program comes and goes. `simulate` plays the events `stop:KG`, `roll:KG` and `silence`, or random traffic if it's given none. Both run until they're stopped.
 
+One adapter has the scale at a time, by an `flock` on its terminal. Another says once that the scale is in use, tells its listeners that it's unavailable, and connects within a second of the first one's end.
+
 ## Weighing
 | What happens | When, by default | Options |
 |-|-|-|

@@ -21,7 +21,12 @@ const link_time_slack = 2s
 // A reading is missed if its line is damaged or the connection is lost.
 pub type Heard = weight(Kg) | missed
 
-type Connection { conn: net.Conn, splitter: Splitter = Splitter(), was_behind: Bool = false }
+type Connection {
+  conn: net.Conn,
+  lock: io.File,  // keeps other adapters off the terminal until it's dropped
+  splitter: Splitter = Splitter(),
+  was_behind: Bool = false,
+}
 
 pub type Scale {
   path: Path,
@@ -90,14 +95,14 @@ pub fn Scale.wait_for_input(self, limit: Duration) {
 }
 
 fn Scale.try_to_connect(edit self) {
-  conn = @open() catch e {
+  connection = @open() catch e {
     if @logged_problem != "{e}" { Log.line("waiting for the scale: {e}") }
     @logged_problem = "{e}"
     return
   }
 
   Log.line("the scale is connected")
-  @connection = Connection { conn }
+  @connection = connection
   @logged_problem = none
 }
 
@@ -105,7 +110,7 @@ spec fn has_lock() -> Bool {
   last io.File.lock(_, _, is_shared) returned _ and not is_shared
 }
 
-fn Scale.open(self) -> net.Conn {
+fn Scale.open(self) -> Connection {
   // It neither changes nor keeps a terminal that may be somebody else's.
   claim before Exec.set_modes(_, _) { last is_left_over returned false }
   claim if succeeds { last is_left_over returned false }
@@ -128,11 +133,19 @@ fn Scale.open(self) -> net.Conn {
     fail error.other("{@path.display()} is older than the terminal that it leads to")
   }
 
+  // The lock is on the terminal itself, so every path leads to the same one, and the system
+  // releases it however this process ends. Unlike `io.lock`, this can't leave a file in the place
+  // of a link that has just gone.
+  lock = io.open_to_write(@path, create: false)
+  lock.lock(0s) catch io.Error { reason: :busy, .. } {
+    fail error.other("the scale is in use by another adapter")
+  }
+
   terminals.make_raw(conn)
 
   // Readings that queued up while nobody was listening may be of a truck that's long gone.
   _ = terminals.drain(conn)
-  conn
+  Connection { conn, lock }
 }
 
 // A scale that's killed leaves its link, and the system gives the next terminal the same number.
