@@ -14,6 +14,10 @@ import ./terminals
 const max_read_bytes = 4096
 const retry_interval = 250ms
 
+// An adapter that has lost the scale gets two tries at it before one that was waiting for it. With
+// one more `retry_interval`, this has to be under a second.
+const head_start = 650ms
+
 // Some disks round a link's time down, and a scale may set its terminal's permissions just after
 // making the link.
 const link_time_slack = 2s
@@ -34,6 +38,14 @@ pub type Scale {
   connection: Connection? = none,
   retry: Pace = Pace(retry_interval),
   logged_problem: Text? = none,
+  // It has found the scale in use since it was last connected.
+  has_rival: Bool = false,
+}
+
+type InUse {}
+
+InUse is Shown {
+  fn text(self) -> LogLine { "the scale is in use by another adapter" }
 }
 
 pub fn Scale.new(take path: Path) -> Scale { Scale { path } }
@@ -98,12 +110,14 @@ fn Scale.try_to_connect(edit self) {
   connection = @open() catch e {
     if @logged_problem != "{e}" { Log.line("waiting for the scale: {e}") }
     @logged_problem = "{e}"
+    if e is InUse(_) { @has_rival = true }
     return
   }
 
   Log.line("the scale is connected")
   @connection = connection
   @logged_problem = none
+  @has_rival = false
 }
 
 spec fn has_lock() -> Bool {
@@ -133,13 +147,13 @@ fn Scale.open(self) -> Connection {
     fail error.other("{@path.display()} is older than the terminal that it leads to")
   }
 
+  if @has_rival and has_just_appeared(@path) { fail InUse {} }
+
   // The lock is on the terminal itself, so every path leads to the same one, and the system
   // releases it however this process ends. Unlike `io.lock`, this can't leave a file in the place
   // of a link that has just gone.
   lock = io.open_to_write(@path, create: false)
-  lock.lock(0s) catch io.Error { reason: :busy, .. } {
-    fail error.other("the scale is in use by another adapter")
-  }
+  lock.lock(0s) catch io.Error { reason: :busy, .. } { fail InUse {} }
 
   terminals.make_raw(conn)
 
@@ -158,4 +172,14 @@ fn is_left_over(path: Path) -> Bool {
 
   device = file_details.metadata(path, follow: true) else fail io.error(path, :missing)
   device.changed.moment() - link.modified.moment() > link_time_slack
+}
+
+// Whether the terminal or its link is newer than `head_start`.
+fn has_just_appeared(path: Path) -> Bool {
+  [true, false].any(follow => {
+    found = file_details.metadata(path, follow) else fail io.error(path, :missing)
+
+    // A clock that has been set back mustn't keep it new.
+    -head_start < Clock.now() - found.changed.moment() < head_start
+  })
 }
