@@ -54,8 +54,23 @@ pub fn load(folder: Path) -> Ledger {
 
 // Runs until it's canceled.
 pub fn run(folder: Path) {
+  // Rule 3: unless the disk has failed, it never rests with a record that it has seen still
+  // unfiled.
+  claim Desk.snapshot never called
+    or (catch_up called and not last catch_up returned _)
+    or (last Desk.snapshot returned seen
+      and seen.unfiled.is_empty()
+      and last catch_up returned on_disk
+      and seen == on_disk)
+
   var saved: Ledger? = none, is_failing = false
   while tasks.sleep(if is_failing { retry_interval } else { save_interval }) is :woke {
+    invariant if saved is some(ledger) {
+      ledger.unfiled.is_empty()
+        and catch_up called
+        and if last catch_up returned on_disk { ledger == on_disk }
+    }
+
     if saved == Desk.snapshot() { continue }
     saved = catch_up(folder) catch e {
       if not is_failing and not tasks.is_canceled() { Log.line("can't write the records: {e}") }

@@ -83,6 +83,28 @@ test "trucks that leave while the clerk is writing are filed too" with Desk = Le
   expect filed() == ["1:1000", "2:2000", "3:3000"]
 }
 
+type Happening = arrive | leave | wait
+
+test "all that's noted is on the disk after the next save" (happenings: List<Happening>)
+    with Desk = Ledger {} {
+  tasks.cancel_when(
+    () => run("records"),
+    // The last truck comes and goes between two saves.
+    () => for happening in happenings + [Happening.leave, :wait, :arrive, :leave, :wait] {
+      match happening {
+        :arrive => weigh(9000)
+        :leave => weigh(0)
+        :wait => {
+          _ = tasks.sleep(250ms)
+          deck = Desk.snapshot().deck
+          expect load("records") == Ledger { deck }
+          if deck.current is none and deck.count > 0 { expect filed().size == deck.count }
+        }
+      }
+    },
+  )
+}
+
 test "records that couldn't be filed before a stop are filed after the restart" {
   Fs.denied = ["records/crossings.csv"]
   expect drive_trucks(2) fails io.Error { reason: :denied, .. }

@@ -3,7 +3,7 @@
 import fcntl
 import json
 
-from rig import Port, Scale, adapter, records, wait_for
+from rig import Port, Scale, adapter, line, load, records, wait_for, weighings
 
 
 def settle(kg):
@@ -48,3 +48,10 @@ assert records() == [
     ("3", "25000", "INTERRUPTED"),
     ("4", "14000", ""),
 ], records()
+
+# A crossing that begins and ends between two saves doesn't wait for another truck, or for a stop.
+scale.kg = None
+with adapter("--clear", "0s", settle=3):
+    assert Port("stock").ask(b"SI\r\n") == b"WU,????????"
+    scale.play(load(0, 1) + load(30000, 1) + load(0, 1) + [line(18000) + line(0)] + load(0, 2))
+    assert weighings()[4:] == [",30000,UNSETTLED", ",18000,UNSETTLED"], weighings()

@@ -18,6 +18,14 @@ def suspended(process):
         time.sleep(LONGER_THAN_SILENCE)
 
 
+def suspended_in_mid_round(process):
+    scale.kg = 30000
+    printer.ask_until(b"W\r", b"GROSS     30.000 t")
+    termios.tcflush(first.fd, termios.TCIFLUSH)
+    assert first.has_input(20)
+    return suspended(process)
+
+
 scale = Scale()
 with adapter() as process:
     stock = Port("stock")
@@ -46,12 +54,16 @@ streams = [f"stream{number}:stock:stream" for number in range(100)]
 with adapter(listeners=streams + LISTENERS) as process:
     first, printer = Port("stream0"), Port("printer")
     for _ in range(3):
-        scale.kg = 30000
-        printer.ask_until(b"W\r", b"GROSS     30.000 t")
-        termios.tcflush(first.fd, termios.TCIFLUSH)
-        assert first.has_input(20)
-        with suspended(process):
+        with suspended_in_mid_round(process):
             scale.play([line(0)] * 20 + [line(20000)] * 5)
             printer.send(b"P\r")
         answer = printer.read()
+        assert answer == b"SCALE UNAVAILABLE ", answer
+
+    # What comes after that round has read the scale is as old as the round, and not as its end.
+    for _ in range(5):
+        with suspended_in_mid_round(process):
+            scale.play([line(20000)] * 5)
+        time.sleep(0.2)
+        answer = printer.ask(b"W\r")
         assert answer == b"SCALE UNAVAILABLE ", answer
