@@ -1,13 +1,8 @@
 # Notes
 
 ## Open questions
-- **Which formats do the real programs speak?** SPEC.md names none, so the scale's format and the three listeners' formats are made up in the style of common indicators. README.md has them.
 - **Which weight counts when a truck settles more than once?** The heaviest, since a truck that pauses with some axles off the deck reads light. One that only pauses half on and then rolls through is recorded at that light weight, and flagged `PARTIAL`. A program that asks during such a pause is given the light weight, since the scale can't tell.
-- **Should an empty deck answer a request for a stable weight with 0 kg?** It answers "no truck", so that no ticket is printed for nothing. A request for the current weight does give the stable zero.
-- **May a record be repeated when the clerk moves the file?** If the file is moved while a record is being filed, or after the adapter died just then, the new file has that record too, under the same number. The adapter can't tell whether the moved file got it, so the alternative risks losing it. README.md says how to avoid the first case.
-- **Is it one truck or two, if the deck isn't seen clear between two loads?** One, since rule 2 forbids a new crossing. It's flagged `INTERRUPTED` if there was a silence, or a light reading and `--clear` between the loads. So two trucks share a record with no flag if every line between them is damaged or lost, for less than `--silence`. The alternative flags every truck that meets such a burst of noise.
-- **Do the real programs ever stop in the middle of a message, or read a byte at a time?** The rest of a begun message is kept however old it gets, so a program that stalls there finishes one old weight, and if it dies, the next one reads that rest first. The alternative cuts the message short. And unread bytes are away for an instant in every `--keep`, so a slow reader that doesn't wait in `read` can find nothing in a port that was just ready.
-- **Does the clerk want local time?** The records are in UTC, which has no repeated hour.
+- **Should a truck be flagged if it drives onto a deck that's already off zero?** It's only flagged if the deck settles off zero again before it clears. So if the truck carries the mud away, its weight includes the mud, and only the warning tells.
 
 ## Rules that must always hold
 1. A weight is called stable only after staying within tolerance for the whole required period.
@@ -20,22 +15,28 @@
 8. Starting a second adapter changes nothing that the first one says or records.
 
 ## Other rules
+- The scale and the listeners speak the formats in README.md, and the records are in UTC.
+- An empty deck answers a request for a stable weight with "no truck", and one for the current weight with its stable zero.
 - The tolerance limits the spread between the highest and the lowest reading of the period, so a slow creep isn't stable.
 - A stable weight keeps its value while the readings flicker within the tolerance of it, so that every listener and the record agree.
 - A silence or a damaged line starts both `--settle` and `--clear` again.
 - Two zeros with nothing between them aren't enough to end a crossing, however far apart they are. With `--clear 0s`, one is.
 - Near zero is on both sides of zero. A scale that has drifted further than that ends no crossing until it's zeroed.
+- Two loads are one crossing unless the deck is seen clear between them. A mere burst of noise that's shorter than `--silence` doesn't flag it, even if it hides every line between two trucks.
 - A stable load that's lighter than `--min-truck` by more than the tolerance, such as spilled rock, is never a crossing's weight.
-- A truck that drives onto a deck that's off zero is only flagged `OFF_ZERO` if the deck settles off zero again before it clears.
 - An adapter that's started again warns again of a deck that's still off zero.
 - A new request replaces one that's still waiting for a stable weight, and the old one gets no answer.
 - A waiting request is answered "no truck" once the load may be another truck, even within one crossing. So is a new one, if a truck may have left while it lay unread.
 - If a listener's terminal is full, it loses whole messages.
+- The rest of a half-read message is kept however old it gets, so a program that stalls there finishes one old weight, and if it dies, the next one reads that rest first.
+- Unread bytes are away for an instant in every `--keep`, so a slow reader that doesn't wait in `read` can find nothing in a port that was just ready.
 - Readings that queued up before the adapter opened the scale are ignored.
 - The time that a reading may have waited for the adapter counts toward `--silence`, and not toward `--settle` or `--clear`. So a hold-up of `--silence` is a silence. The trucks whose readings queued up meanwhile are flagged `INTERRUPTED`, and share one record unless `--clear` is 0.
 - A truck that's on the deck when the adapter stops gets its record after the next start, with the time at which the deck was next seen clear.
 - The state is saved five times a second while it changes, so a kill can lose the last 200 ms of a crossing.
 - While the disk fails or stalls, the listeners are still served and the records wait in memory. A stop then logs them and exits with 1. A kill loses them, and so does a stop if the disk doesn't answer for 10 s.
+- If the clerk moves the file while a record is being filed, or after the adapter died just then, the new file has that record too, under the same number.
+- If standard error is full, as a pipe that nobody reads gets, the next warning holds the adapter up until it's read.
 - A damaged `state.json` stops the adapter from starting. Removing it starts the numbers again at 1.
 - A program can't keep its port in exclusive mode, since that would outlast the program and lock it out.
 - A program that hangs up its port, or breaks it in another way, finds a new one behind the same link.

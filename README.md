@@ -65,7 +65,7 @@ crossing,arrived,left,weight_kg,peak_kg,flags
 - `INTERRUPTED`: it may have been more than one truck. The scale was silent or the adapter was stopped for part of the crossing, or the deck read near zero or light between two loads that may have been `--clear` apart, and wasn't seen clear for all of that time.
 
 ## What's proved, and what's only tested
-The proofs hold for any readings, requests and thresholds. A line is only known to have come between the start of the last round and the time at which it's read, and they hold wherever in that span it came. That the span is right is only tested, and it can be a few rounds late for a scale that sends faster than the adapter reads. A pause that's shorter than `--silence` counts as no break, and time in which the whole machine sleeps isn't counted.
+The proofs hold for any readings, requests and thresholds. A line is only known to have come between the start of the last round and the time at which it's read, and they hold wherever in that span it came. The span is proved to start before the last round read anything, and to end after the line was read. That each round reads all that has come is only tested, and the span can be a few rounds late for a scale that sends faster than the adapter reads. A pause that's shorter than `--silence` counts as no break, and time in which the whole machine sleeps isn't counted.
 
 **Stable weights**
 - Proved: a weight is called stable only if the readings stayed within the tolerance for the whole period, with no silence, damaged line or lost connection among them. Readings that are known to have done so are always found stable. Only a truck's stable weight is sent with the word or letter for one. A line of the wrong length is never taken for a weight.
@@ -78,9 +78,9 @@ The proofs hold for any readings, requests and thresholds. A line is only known 
 - Only tested: that a crossing is taken up again after a restart, with its flags, and that the warning is written once each time that the deck goes off zero.
 
 **The clerk's records**
-- Proved: a record is made exactly when a crossing ends, and joins the waiting list once. Records leave that list oldest first, and only as many as a write has just filed and synced. The line of a truck that never settled says `UNSETTLED`, that of a crossing that was off zero says `OFF_ZERO`, and that of an interrupted crossing says `INTERRUPTED`.
+- Proved: a record is made exactly when a crossing ends, and joins the waiting list once. Records leave that list oldest first, and only as many as a write has just filed and synced. Unless the disk has failed, the clerk never rests with a record that it has seen still unfiled. The line of a truck that never settled says `UNSETTLED`, that of a crossing that was off zero says `OFF_ZERO`, and that of an interrupted crossing says `INTERRUPTED`.
 - Checked as it runs: that the list still holds as many records as were just written.
-- Only tested: that these steps add up to exactly one line for each crossing, through simulated crashes, power cuts and disk errors, trucks that leave during a write, and a real kill. So are that a write follows each new record, the line's other cells, `PARTIAL`, and finding which lines the file already has. A file that's moved at the wrong moment can share a line with the next, as NOTES.md says.
+- Only tested: that these steps add up to exactly one line for each crossing, through simulated crashes, power cuts and disk errors, trucks that leave during a write, and a real kill. So are how soon a new record is seen, the line's other cells, `PARTIAL`, and finding which lines the file already has. A file that's moved at the wrong moment can share a line with the next, as NOTES.md says.
 
 **Stalled listeners**
 - Proved: each round serves every listener, even if another's terminal has failed.
@@ -92,8 +92,12 @@ The proofs hold for any readings, requests and thresholds. A line is only known 
 - Proved: the status is unavailable exactly when the last reading may be `--silence` old, and no message is made from any weight but the one in that round's status.
 - Only tested: the words and digits of the three formats, that rounds keep coming, and reconnecting to the scale.
 
+**A second adapter**
+- Proved: an adapter takes the scale's lock before it sets the terminal's modes, discards what has queued up there, or counts as connected.
+- Only tested: that every path leads to the same lock, that it's held for as long as the connection, how soon another adapter takes over, and which one gets a scale that comes back.
+
 **Requests**
-- Proved: a request for a stable weight is read before the scale is, and is tied to the truck that's then on the deck, or to none if that round finds that a truck may have left. It gets no weight but that truck's stable one, and none if, while it waits, the crossing ends or has a gap of the kind that's flagged `INTERRUPTED`. If it's still waiting, it gets that weight in the first round that shows it. No request is answered twice, and none waits beyond the first round after its deadline.
+- Proved: a request for a stable weight is read before the scale is, and is tied to the truck that's then on the deck, or to none if that round finds that a truck may have left. It gets no weight but that truck's stable one, and none if, while it waits, the crossing ends or has a gap of the kind that's flagged `INTERRUPTED`, as when a load comes after the deck has read light for `--clear`. If it's still waiting, it gets that weight in the first round that shows it. No request is answered twice, and none waits beyond the first round after its deadline.
 - Only tested: recognizing the requests in a listener's bytes.
 
 The scripts in `test/` run the built program on real pseudo-terminals. The one for a slow disk needs `strace`, and is skipped without it.
