@@ -65,7 +65,7 @@ crossing,arrived,left,weight_kg,peak_kg,flags
 - `INTERRUPTED`: it may have been more than one truck. The scale was silent or the adapter was stopped for part of the crossing, or the deck read near zero or light between two loads that may have been `--clear` apart, and wasn't seen clear for all of that time.
 
 ## What's proved, and what's only tested
-The proofs hold for any readings, requests and thresholds. A line is only known to have come between the start of the last round and the time at which it's read, and they hold wherever in that span it came. The span is proved to start before the last round read anything, and to end after the line was read. That each round reads all that has come is only tested, and the span can be a few rounds late for a scale that sends faster than the adapter reads. A pause that's shorter than `--silence` counts as no break, and time in which the whole machine sleeps isn't counted.
+The proofs hold for any readings, requests and thresholds. A line is only known to have come between the start of the last round and the time at which it's read, and they hold wherever in that span it came. The span is proved to start before the last round read the scale, and to end after the line was read. That each round reads all that has come is only tested, and the span can be a few rounds late for a scale that sends faster than the adapter reads. A pause that's shorter than `--silence` counts as no break, and time in which the whole machine sleeps isn't counted.
 
 **Stable weights**
 - Proved: a weight is called stable only if the readings stayed within the tolerance for the whole period, with no silence, damaged line or lost connection among them. Readings that are known to have done so are always found stable. Only a truck's stable weight is sent with the word or letter for one. A line of the wrong length is never taken for a weight.

@@ -10,14 +10,14 @@ import ./terminals { Terminal }
 // A reading starts a round at once. Requests, silences and deadlines are noticed within this time.
 pub const tick = 20ms
 
-// The clock showed `time`, and a listener has been read since. That's the first thing in a round.
+// The clock showed `time`, and a listener has been read since. A round does that before the scale.
 spec fn is_before_a_listen(time: MonotonicTime) -> Bool {
   not after Clock.monotonic returned shown { shown != time or Listener.listen never called }
 }
 
 // Runs until it's canceled.
 pub fn run(edit scale: Scale, edit bridge: Bridge, edit listeners: List<Listener>) {
-  // Rule 5: a reading's span starts before the whole of the last round, wherever that was held up.
+  // Rule 5: a reading's span starts before the last round read the scale, wherever it was held up.
   claim before run_round(since, _, _, _) {
     Listener.listen never called or is_before_a_listen(since)
   }
@@ -25,6 +25,7 @@ pub fn run(edit scale: Scale, edit bridge: Bridge, edit listeners: List<Listener
   scale.avoid(devices(listeners))
   var last_round = Clock.monotonic()
   while tasks.yield_now() {
+    // Every round reads a listener after its `began`, unless there's none to read.
     invariant Listener.listen never called or is_before_a_listen(last_round)
     invariant Listener.listen never called or not listeners.is_empty()
 

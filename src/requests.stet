@@ -108,9 +108,6 @@ pub fn Conversation.respond(
   for index, request in @read_requests(input) {
     invariant answers
       == requests[..index].filter_map(done => first_answer(done, asked_now, view, at))
-    invariant if index > 0 and @waiting is not none {
-      @waiting == asked_now and asked_now.answer(view, at) is none
-    }
 
     // A program that asks again has given up, and would take a late answer for this one's.
     @waiting = none
