@@ -23,6 +23,7 @@
 - Two zeros with nothing between them aren't enough to end a crossing, however far apart they are. With `--clear 0s`, one is.
 - Near zero is on both sides of zero. A scale that has drifted further than that ends no crossing until it's zeroed.
 - Two loads are one crossing unless the deck is seen clear between them. A mere burst of noise that's shorter than `--silence` doesn't flag it, even if it hides every line between two trucks.
+- A small truck is flagged `INTERRUPTED` if part of its weight hovers at the edge of light, and is light for `--clear`.
 - A stable load that's lighter than `--min-truck` by more than the tolerance, such as spilled rock, is never a crossing's weight.
 - An adapter that's started again warns again of a deck that's still off zero.
 - A new request replaces one that's still waiting for a stable weight, and the old one gets no answer.

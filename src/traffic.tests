@@ -25,6 +25,20 @@ fn crossings_in(events: [Event], seed: Int) -> List<Crossing> {
   found
 }
 
+// Whether, once a crossing has begun, two readings that aren't light have only light ones between
+// them, and are 500 ms apart.
+fn has_light_spell(readings: [Kg?]) -> Bool {
+  var last_heavy: Size? = none
+  for index, reading in readings {
+    kg = reading else continue
+    if kg < (if last_heavy is none { 1000 } else { 980 }) { continue }
+    if last_heavy is some(last) and index - last >= 5 { return true }
+    last_heavy = index
+  }
+
+  false
+}
+
 type Laden = Int where 1000 <= it <= 9_000_000
 
 test "a truck that stops is weighed within the tolerance, and one that rolls isn't weighed" (
@@ -32,10 +46,19 @@ test "a truck that stops is weighed within the tolerance, and one that rolls isn
   second: Laden,
   seed: Int,
 ) {
-  found = crossings_in([:stop(first), :silence, :roll(second)], seed)
-  expect found.size == 2 and found.all(truck => not truck.interrupted)
+  events = [Event.stop(first), :silence, :roll(second)]
+  found = crossings_in(events, seed)
+  var rng = random.new(seed)
+  light_spells = events.map(event => has_light_spell(event.readings(edit rng)))
+  expect found.map(truck => truck.interrupted) == [light_spells[0], light_spells[2]]
+  expect found.all(truck => not truck.off_zero and (truck.peak < 4000 or not truck.interrupted))
   expect found[0].weight is some(kg) and (kg - first).abs() <= 20
   expect found[1].weight is none
+}
+
+test "a small truck is flagged if an axle's weight bounces in and out of being light" {
+  found = crossings_in([:stop(1000), :silence, :roll(1375)], 0)
+  expect found.map(truck => truck.interrupted) == [false, true]
 }
 
 expect crossings_in([:stop(1), :stop(90), :roll(900)], 1).is_empty()
