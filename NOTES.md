@@ -1,18 +1,21 @@
 # Notes
 
 ## Open questions
-- **Which weight counts when a truck settles more than once?** The heaviest, since a truck that pauses with some axles off the deck reads light. One that only pauses half on and then rolls through is recorded at that light weight, and flagged `PARTIAL`. A program that asks during such a pause is given the light weight, since the scale can't tell.
-- **Should a truck be flagged if it drives onto a deck that's already off zero?** It's only flagged if the deck settles off zero again before it clears. So if the truck carries the mud away, its weight includes the mud, and only the warning tells.
+- **Do the weighings of a port that's no longer a trade port count, after a restart in mid-crossing?** Not for the record's weight or for `MISSED`, but they do for `REWEIGHED`, even if no trade port is left. Otherwise rule 10 would break.
+- **Is a tailgater of exactly the same weight a repeat?** Yes, unless there was a gap of the kind that's flagged `INTERRUPTED`. The scale can't tell it from one truck that moved and settled again.
 
 ## Rules that must always hold
 1. A weight is called stable only after staying within tolerance for the whole required period.
 2. A new crossing begins only after the scale returns near zero, and is seen to stay there for the whole of `--clear`.
 3. The clerk gets one record for each crossing, and it is flagged if the truck never settled.
-4. A stalled listener never delays the others, and nor does the clerk's disk.
+4. A stalled listener never delays the others, and nor does the clerk's disk, except as rule 11 allows.
 5. A silent scale is reported as unavailable, and never by its last weight.
 6. A request about one truck is never answered with the next truck's weight, nor with that of any load that came after the deck had read light for `--clear`.
-7. A crossing in which the deck was off zero never has a record that looks sound.
+7. A crossing in which the deck was off zero, or that began before such a deck was next seen clear, never has a record that looks sound.
 8. Starting a second adapter changes nothing that the first one says or records.
+9. Every weight that a trade port gets for a request for a stable weight is already in the clerk's file, under its own truck's crossing, even if the adapter is killed or loses power the next instant.
+10. A record that isn't flagged `REWEIGHED` agrees with every weighing of its crossing.
+11. A slow or failing disk delays nothing but the answers that wait for it.
 
 ## Other rules
 - The scale and the listeners speak the formats in README.md, and the records are in UTC.
@@ -25,9 +28,13 @@
 - Two loads are one crossing unless the deck is seen clear between them. A mere burst of noise that's shorter than `--silence` doesn't flag it, even if it hides every line between two trucks.
 - A small truck is flagged `INTERRUPTED` if part of its weight hovers at the edge of light, and is light for `--clear`.
 - A stable load that's lighter than `--min-truck` by more than the tolerance, such as spilled rock, is never a crossing's weight.
-- An adapter that's started again warns again of a deck that's still off zero.
+- An adapter that's started again warns again of a deck that's still off zero. It forgets that the deck was, so it doesn't flag a truck that drives on before the deck has settled again.
 - A new request replaces one that's still waiting for a stable weight, and the old one gets no answer.
 - A waiting request is answered "no truck" once the load may be another truck, even within one crossing. So is a new one, if a truck may have left while it lay unread.
+- The 2 s that an answer may wait for the disk start when its weight is taken, and a repeat gets 2 s of its own.
+- An answer that has waited for the disk has its weighing's weight, even if the truck has since moved or settled at another.
+- A request for a stable weight makes its weighing even if another request comes right behind it, and replaces it.
+- No weighing is a repeat of one from before a restart or a silence.
 - If a listener's terminal is full, it loses whole messages.
 - The rest of a half-read message is kept however old it gets, so a program that stalls there finishes one old weight, and if it dies, the next one reads that rest first.
 - Unread bytes are away for an instant in every `--keep`, so a slow reader that doesn't wait in `read` can find nothing in a port that was just ready.
@@ -35,8 +42,10 @@
 - The time that a reading may have waited for the adapter counts toward `--silence`, and not toward `--settle` or `--clear`. So a hold-up of `--silence` is a silence. The trucks whose readings queued up meanwhile are flagged `INTERRUPTED`, and share one record unless `--clear` is 0.
 - A truck that's on the deck when the adapter stops gets its record after the next start, with the time at which the deck was next seen clear.
 - The state is saved five times a second while it changes, so a kill can lose the last 200 ms of a crossing.
-- While the disk fails or stalls, the listeners are still served and the records wait in memory. A stop then logs them and exits with 1. A kill loses them, and so does a stop if the disk doesn't answer for 10 s.
-- If the clerk moves the file while a record is being filed, or after the adapter died just then, the new file has that record too, under the same number.
+- While the disk fails or stalls, the listeners are still served and the records and weighings wait in memory. A stop then logs them and exits with 1. A kill loses them, and so does a stop if the disk doesn't answer for 10 s.
+- If only one of the clerk's two files can't be written, the other still is. If `state.json` can't be, neither is.
+- A failed write is tried again every 200 ms while a weighing is unfiled, and otherwise every 2 s.
+- If the clerk moves a file while a line is being filed, or after the adapter died just then, the new file has that line too, under the same number.
 - If standard error is full, as a pipe that nobody reads gets, the next warning holds the adapter up until it's read.
 - A damaged `state.json` stops the adapter from starting. Removing it starts the numbers again at 1.
 - A program can't keep its port in exclusive mode, since that would outlast the program and lock it out.
