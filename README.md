@@ -61,7 +61,7 @@ crossing,arrived,left,weight_kg,peak_kg,flags
 
 - `UNSETTLED`: the truck never settled, so it has no weight.
 - `PARTIAL`: the peak was over a quarter more than the weight, so it probably settled only with an axle off the deck.
-- `OFF_ZERO`: the deck was off zero during the crossing, so the weight may be out, and the scale needs zeroing.
+- `OFF_ZERO`: the deck was off zero during the crossing, or before it and wasn't seen clear in between, so the weight may be out, and the scale needs zeroing.
 - `INTERRUPTED`: it may have been more than one truck. The scale was silent or the adapter was stopped for part of the crossing, or the deck read near zero or light between two loads that may have been `--clear` apart, and wasn't seen clear for all of that time.
 
 ## What's proved, and what's only tested

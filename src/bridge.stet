@@ -36,6 +36,7 @@ pub type Bridge {
 }
   claim if @run.all.last() is some(last) { @latest == last }
   claim @latest == @history.last()
+  claim if @zero_error is not none and @deck.current is some(crossing) { crossing.off_zero }
   claim every index in 0..@history.size {
     if is_last_heavy(@history, index, @run.rules) { @heavy_at == @history[index].earliest }
   }
@@ -182,9 +183,10 @@ pub fn Bridge.weigh(edit self, reading: Reading, now: Moment) -> Record? {
     }
   }
 
-  // Rule 7: a crossing is flagged exactly if the deck was off zero during it.
+  // Rule 7: a crossing is flagged exactly if the deck was off zero during it, or had been when it
+  // began, and hadn't been seen clear since.
   claim if @crossing_after(result) is some(crossing) {
-    crossing.off_zero == (@is_off_zero() or earlier?.off_zero == true)
+    crossing.off_zero == (@is_off_zero() or (earlier?.off_zero else (old @zero_error is not none)))
   }
 
   // In a crossing or not, the first such weight is kept until the deck is seen clear.
@@ -203,11 +205,16 @@ pub fn Bridge.weigh(edit self, reading: Reading, now: Moment) -> Record? {
   @run.add(reading)
   @history = proof_only(@history + [reading])
   @latest = reading
-  seen = Sighting { reading, stable: @run.stable, is_clear: @run.is_clear(), follows_gap, now }
-  if seen.is_clear { @zero_error = none }
-  if @zero_error is none and seen.is_off_zero(@run.rules) { @zero_error = seen.stable }
+  is_clear = @run.is_clear()
+  if is_clear {
+    @zero_error = none
+  } else if @zero_error is none and @run.stable is some(kg) and @run.rules.is_off_zero(kg) {
+    @zero_error = kg
+  }
 
   was_empty = @deck.current is none
+  needs_zeroing = @zero_error is not none
+  seen = Sighting { reading, stable: @run.stable, is_clear, follows_gap, now, needs_zeroing }
   ended = @deck.observe(seen, @run.rules)
   if @deck.current is not none and (was_empty or follows_gap) { @trucks += 1 }
   if not was_empty and (ended is not none or follows_gap) { @left_at = reading.at }

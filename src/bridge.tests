@@ -303,6 +303,22 @@ test "only a clear deck ends a zero error" {
   expect site.bridge.zero_error == 250
 }
 
+test "a truck that drives onto a deck that's off zero is flagged, and the next one isn't" {
+  var site = Site(50ms)
+  for (kg, time) in [(each(250, -300), 5s), (30_250, 5s), (0, 1s), (18_000, 5s), (0, 1s)] {
+    site.hold(kg, time)
+  }
+
+  expect site.filed() == ["30250,30250,OFF_ZERO", "18000,18000,"]
+}
+
+test "a deck that was off zero flags the next truck, unless it's seen clear first" {
+  (zeros, flags) = each((500ms, "OFF_ZERO"), (550ms, ""))
+  var site = Site(50ms)
+  for (kg, time) in [(250, 5s), (0, zeros), (30_000, 5s), (0, 1s)] { site.hold(kg, time) }
+  expect site.filed() == ["30000,30000,{flags}"]
+}
+
 test "OFF_ZERO comes after UNSETTLED or PARTIAL" {
   (stop, expected) = each((1s, ",30000,UNSETTLED OFF_ZERO"), (4s, "9000,30000,PARTIAL OFF_ZERO"))
   var site = Site()
@@ -383,7 +399,12 @@ fn has_stayed(lines: [Line], low: Int, high: Int, time: Duration, count: Int) ->
 // Works out what README.md promises of the crossing from line `first` to line `last`.
 fn expected_crossing(lines: [Line], number: Size, first: Size, last: Size) -> Crossing {
   var weights = List<Kg>(), off_zero = false
-  for i in first..=last {
+  var last_clear = 0
+  for i in 0..first {
+    if has_stayed(lines[..i + 1], -200, 200, 200ms, 3) { last_clear = i }
+  }
+
+  for i in last_clear..=last {
     kg = lines[i].kg
     if not has_stayed(lines[..i + 1], kg, kg, 300ms, 1) { continue }
     if kg >= 1000 { weights.push(kg) } else if kg.abs() > 200 { off_zero = true }

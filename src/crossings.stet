@@ -11,7 +11,7 @@ pub data Crossing {
   weight: Kg? = none,
   // Part of it wasn't seen, so it may have been more than one truck.
   interrupted: Bool = false,
-  // The deck settled light but not near zero, so the scale needed zeroing.
+  // The deck had settled light but not near zero since it was last clear, so it needed zeroing.
   off_zero: Bool = false,
 }
 
@@ -24,10 +24,7 @@ pub data Sighting {
   is_clear: Bool,     // the deck has been near zero for long enough
   follows_gap: Bool,  // a truck may have come or gone unseen
   now: Moment,
-}
-
-pub fn Sighting.is_off_zero(self, rules: Rules) -> Bool {
-  not @is_clear and @stable is some(kg) and rules.is_light(kg) and kg.abs() > rules.near_zero
+  needs_zeroing: Bool = false,  // the deck has been off zero since it was last clear
 }
 
 pub type Deck {
@@ -82,7 +79,7 @@ pub fn Deck.observe(edit self, seen: Sighting, rules: Rules) -> Record? {
   edit crossing = @current else return none
   crossing.peak = max(crossing.peak, kg)
   if seen.follows_gap { crossing.interrupted = true }
-  if seen.is_off_zero(rules) { crossing.off_zero = true }
+  if seen.needs_zeroing { crossing.off_zero = true }
 
   if seen.is_clear {
     return @current.take().map(ended => Record { crossing: ended, left: seen.now })

@@ -38,6 +38,10 @@ pub fn Rules.is_light(self, kg: Kg) -> Bool {
   kg.abs() <= @near_zero or kg < @min_truck - @tolerance
 }
 
+pub fn Rules.is_off_zero(self, stable: Kg) -> Bool {
+  @is_light(stable) and stable.abs() > @near_zero
+}
+
 // Nothing tells when a line came, only that it was between `earliest` and `at`, when it was read.
 // The two are a round apart, or more if the adapter was held up.
 pub data Reading { kg: Kg, earliest: MonotonicTime, at: MonotonicTime }
