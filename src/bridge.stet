@@ -20,6 +20,7 @@ pub data View {
 pub type Bridge {
   pub readonly run: Run,
   pub readonly deck: Deck,
+  pub readonly trade_ports: List<Text>,  // their names, in the command line's order
   // Every reading since the adapter started, across silences and damaged lines.
   pub readonly history: ProofOnly<List<Reading>> = proof_only([]),
   pub readonly latest: Reading? = none,
@@ -41,12 +42,12 @@ pub type Bridge {
     if is_last_heavy(@history, index, @run.rules) { @heavy_at == @history[index].earliest }
   }
 
-pub fn Bridge.new(take rules: Rules, take deck: Deck) -> Bridge {
+pub fn Bridge.new(take rules: Rules, take deck: Deck, take trade_ports: List<Text> = []) -> Bridge {
   // It starts out silent, so a truck that was on the deck before a restart gets flagged.
   claim result.latest is none and result.deck == deck and result.run.rules == rules
-  claim result.zero_error is none
+  claim result.zero_error is none and result.trade_ports == trade_ports
 
-  Bridge { run: Run(rules), deck }
+  Bridge { run: Run(rules), deck, trade_ports }
 }
 
 spec fn Bridge.is_silent(self, at: MonotonicTime) -> Bool {
@@ -131,8 +132,20 @@ pub fn Bridge.weigh(edit self, reading: Reading, now: Moment) -> Record? {
     crossing.number == @deck.count and crossing.arrived == (earlier?.arrived else now)
   }
 
-  // The clerk's weight is a truck's stable one, and the heaviest of those: it never falls, and none
-  // is missed.
+  // Rule 10: a crossing begins with no weighings, and keeps those that it gets, into its record.
+  claim if @crossing_after(result) is some(crossing) {
+    if earlier is some(was) {
+      crossing.billed == was.billed and crossing.rebilled == was.rebilled
+    } else {
+      crossing.billed.is_empty() and not crossing.rebilled
+    }
+  }
+
+  claim @trade_ports == old @trade_ports
+  claim if result is some(record) { record.trade_ports == @trade_ports }
+
+  // A crossing's own weight is a truck's stable one, and the heaviest of those: it never falls, and
+  // none is missed.
   claim if @crossing_after(result) is some(crossing) and crossing.weight != earlier?.weight {
     crossing.weight == @run.stable and @run.stable is some(kg) and @run.rules.is_truck_weight(kg)
   }
@@ -215,7 +228,7 @@ pub fn Bridge.weigh(edit self, reading: Reading, now: Moment) -> Record? {
   was_empty = @deck.current is none
   needs_zeroing = @zero_error is not none
   seen = Sighting { reading, stable: @run.stable, is_clear, follows_gap, now, needs_zeroing }
-  ended = @deck.observe(seen, @run.rules)
+  ended = @deck.observe(seen, @run.rules, @trade_ports)
   if @deck.current is not none and (was_empty or follows_gap) { @trucks += 1 }
   if not was_empty and (ended is not none or follows_gap) { @left_at = reading.at }
   ended
@@ -241,6 +254,16 @@ pub fn Bridge.miss_reading(edit self) {
   claim @zero_error == old @zero_error
 
   @run.interrupt()
+}
+
+// Counts a trade port's weighing toward the crossing of the truck that has settled.
+pub fn Bridge.bill(edit self, listener: Str, kg: Kg) {
+  proved require @deck.current?.weight is not none
+  claim identical(self, Bridge { ..old self, deck: @deck })
+  claim Deck.bill.calls.size == 1
+  claim before Deck.bill(_, name, weight) { name == listener and weight == kg }
+
+  @deck.bill(listener, kg)
 }
 
 fn Bridge.fresh_reading(self, at: MonotonicTime) -> Reading? {

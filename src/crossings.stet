@@ -13,9 +13,58 @@ pub data Crossing {
   interrupted: Bool = false,
   // The deck had settled light but not near zero since it was last clear, so it needed zeroing.
   off_zero: Bool = false,
+  // Each trade port's last weighing, by the port's name.
+  billed: Map<Text, Kg> = Map(),
+  // One of those has replaced a weighing of another weight.
+  rebilled: Bool = false,
 }
 
-pub data Record { crossing: Crossing, left: Moment }
+// Every weighing in the crossing has this weight, as `Deck.bill` claims.
+pub spec fn Crossing.agrees_with(self, kg: Kg) -> Bool {
+  not @rebilled and every _, billed in @billed { billed == kg }
+}
+
+pub data Record {
+  crossing: Crossing,
+  left: Moment,
+  // Those that were named when it ended, in the command line's order.
+  trade_ports: List<Text> = [],
+}
+
+pub fn Record.weight(self) -> Kg? {
+  claim (result is none) == (@crossing.weight is none)
+
+  // It's the last weighing of the first trade port that has one, or else the heaviest stable
+  // weight.
+  claim every index, name in @trade_ports {
+    if result is some(kg)
+        and @crossing.billed.get(name) is some(billed)
+        and every earlier in @trade_ports[..index] { not @crossing.billed.has(earlier) } {
+      kg == billed
+    }
+  }
+
+  claim if not @trade_ports.any(name => @crossing.billed.has(name)) { result == @crossing.weight }
+
+  heaviest = try @crossing.weight
+  for name in @trade_ports {
+    if @crossing.billed.get(name) is some(kg) { return kg }
+  }
+
+  heaviest
+}
+
+pub fn Record.is_reweighed(self) -> Bool {
+  // Rule 10.
+  claim result == (@weight() is some(kg) and not @crossing.agrees_with(kg))
+
+  @weight() is some(kg)
+    and (@crossing.rebilled or @crossing.billed.any((_, billed) => billed != kg))
+}
+
+pub fn Record.is_missed(self) -> Bool {
+  @crossing.weight is not none and @trade_ports.any(name => not @crossing.billed.has(name))
+}
 
 // What one reading tells the deck.
 pub data Sighting {
@@ -33,12 +82,40 @@ pub type Deck {
 }
   claim if @current is some(crossing) { crossing.number == @count }
 
+  // A truck that never settled has no weighings.
+  claim if @current is some(crossing) and crossing.weight is none { crossing.billed.is_empty() }
+
 pub Deck is Json
 
 pub fn Deck.new() -> Deck { Deck {} }
 
+// Counts a trade port's weighing toward the crossing that's on the deck.
+pub fn Deck.bill(edit self, listener: Str, kg: Kg) {
+  proved require @current?.weight is not none
+
+  claim @count == old @count
+  claim old @current is some(earlier)
+    and @current is some(crossing)
+    and crossing == Crossing { ..earlier, billed: crossing.billed, rebilled: crossing.rebilled }
+    and every name: Text {
+      crossing.billed.get(name)
+        == if name == listener { some(kg) } else { earlier.billed.get(name) }
+    }
+
+  // Rule 10: a weighing still counts once its port has had another.
+  claim every other: Kg {
+    old @current is some(earlier)
+      and @current is some(crossing)
+      and crossing.agrees_with(other) == (earlier.agrees_with(other) and other == kg)
+  }
+
+  edit crossing = @current else panic("a truck has settled")
+  if crossing.billed.get(listener) is some(last) and last != kg { crossing.rebilled = true }
+  crossing.billed[listener] = kg
+}
+
 // Returns a crossing's record when it ends.
-pub fn Deck.observe(edit self, seen: Sighting, rules: Rules) -> Record? {
+pub fn Deck.observe(edit self, seen: Sighting, rules: Rules, trade_ports: [Text] = []) -> Record? {
   proved require if seen.is_clear { seen.reading.kg.abs() <= rules.near_zero }
 
   // Rule 2: a crossing begins only if the last has ended, and one ends only near zero.
@@ -82,7 +159,7 @@ pub fn Deck.observe(edit self, seen: Sighting, rules: Rules) -> Record? {
   if seen.needs_zeroing { crossing.off_zero = true }
 
   if seen.is_clear {
-    return @current.take().map(ended => Record { crossing: ended, left: seen.now })
+    return @current.take().map(ended => Record { crossing: ended, left: seen.now, trade_ports })
   }
 
   if seen.stable is some(stable) and rules.is_truck_weight(stable) {

@@ -1,27 +1,34 @@
 // The clerk's file, which has a line of CSV for each crossing.
 import io
 import time
-import ./crossings { Crossing, Record }
+import ./crossings { Record }
 
 const header = "crossing,arrived,left,weight_kg,peak_kg,flags\n"
 
 // A disk that loses power may leave this much rubbish after what was being written.
 const max_rubbish_bytes = 64 * 1024
 
-fn flags(crossing: Crossing) -> List<Text> {
+fn flags(record: Record) -> List<Text> {
   // Rule 3: a crossing is flagged if the truck never settled.
-  claim result.has("UNSETTLED") == (crossing.weight is none)
-  claim result.has("INTERRUPTED") == crossing.interrupted
-  claim result.has("OFF_ZERO") == crossing.off_zero
+  claim result.has("UNSETTLED") == (record.crossing.weight is none)
+  claim result.has("INTERRUPTED") == record.crossing.interrupted
+  claim result.has("OFF_ZERO") == record.crossing.off_zero
+  claim result.has("REWEIGHED") == record.is_reweighed()
+  claim result.has("MISSED")
+    == (record.crossing.weight is not none
+      and any name in record.trade_ports { not record.crossing.billed.has(name) })
 
+  crossing = record.crossing
   var words = List<Text>()
-  if crossing.weight is some(kg) {
+  if record.weight() is some(kg) {
     // Braking doesn't add a quarter, so the truck probably stopped with an axle off the deck.
     if crossing.peak > kg + kg / 4 { words.push("PARTIAL") }
   } else {
     words.push("UNSETTLED")
   }
 
+  if record.is_reweighed() { words.push("REWEIGHED") }
+  if record.is_missed() { words.push("MISSED") }
   if crossing.off_zero { words.push("OFF_ZERO") }
   if crossing.interrupted { words.push("INTERRUPTED") }
   words
@@ -30,6 +37,7 @@ fn flags(crossing: Crossing) -> List<Text> {
 // No cell can hold a comma or a quote, so none is quoted.
 pub fn line(record: Record) -> Text {
   // The flags reach the clerk, in the last cell.
+  claim if record.is_reweighed() { result.contains("REWEIGHED") }
   claim if record.crossing.interrupted { result.ends_with("INTERRUPTED\n") }
   claim if record.crossing.off_zero {
     result.ends_with("OFF_ZERO\n") or result.ends_with("OFF_ZERO INTERRUPTED\n")
@@ -46,8 +54,8 @@ pub fn line(record: Record) -> Text {
 
   crossing = record.crossing
   times = "{to_the_second(crossing.arrived)},{to_the_second(record.left)}"
-  weight = if crossing.weight is some(kg) { "{kg}" } else { "" }
-  "{crossing.number},{times},{weight},{crossing.peak},{flags(crossing).join(" ")}\n"
+  weight = if record.weight() is some(kg) { "{kg}" } else { "" }
+  "{crossing.number},{times},{weight},{crossing.peak},{flags(record).join(" ")}\n"
 }
 
 fn to_the_second(moment: Moment) -> Text { time.format(moment).first_bytes(19) + "Z" }

@@ -1,4 +1,5 @@
 import system { FakeDisk }
+import ./crossings { Crossing }
 import ./rules { Kg }
 
 with Fs, Disk, FileInfo, FileControl = FakeDisk.new()
@@ -19,8 +20,8 @@ test "each crossing is a line, and one that never settled has a flag and no weig
 }
 
 test "a weight that's far below the peak is flagged" {
-  expect flags(record(1, 20_000, peak: 25_000).crossing).is_empty()
-  expect flags(record(1, 20_000, peak: 25_001).crossing) == ["PARTIAL"]
+  expect flags(record(1, 20_000, peak: 25_000)).is_empty()
+  expect flags(record(1, 20_000, peak: 25_001)) == ["PARTIAL"]
 }
 
 expect line(record(1, none, interrupted: true)).ends_with(",,33000,UNSETTLED INTERRUPTED\n")
