@@ -10,7 +10,14 @@ fn empty_folder() -> FakeDisk {
   disk
 }
 
-with Fs, Disk, FileInfo, FileControl = empty_folder()
+// Keeps what was answered through a crash.
+type Paper { tickets: List<Text> = [] }
+
+fn Paper.print(edit self, ticket: Str) { @tickets.push(ticket) }
+
+shared port Printer = Paper { print }
+
+with Printer = Paper {}, Fs, Disk, FileInfo, FileControl = empty_folder()
 
 fn weigh(kg: Kg) {
   var deck = Desk.snapshot().deck
@@ -47,6 +54,47 @@ fn filed() -> List<Text> {
     [number, _, _, weight, _, _] = line.split(',').list() else return "damaged: {line}"
     "{number}:{weight}"
   })
+}
+
+fn bill(kg: Kg) {
+  weigh(kg)
+  var deck = Desk.snapshot().deck
+  deck.bill("printer", kg)
+  Desk.note_weighing(deck, "printer", kg, Clock.now())
+}
+
+// Returns the number, the crossing and the weight on each line.
+fn filed_weighings() -> List<Text> {
+  text = io.read_text("records/weighings.csv") catch io.Error { reason: :missing, .. } { return [] }
+  text.lines().filter(line => not line.starts_with("weighing,")).map(line => {
+    [number, crossing, _, _, weight] = line.split(',').list() else return "damaged: {line}"
+    "{number}:{crossing}:{weight}"
+  })
+}
+
+// Like `drive_trucks`, but each truck has a weighing, which is printed once it counts as filed.
+fn bill_trucks(total: Int) {
+  with Desk = load("records") {
+    tasks.cancel_when(
+      () => run("records"),
+      () => {
+        weigh(0)
+        while Desk.snapshot().deck.count < total {
+          truck = Desk.snapshot().deck.count + 1
+          bill(1000 * truck)
+          _ = tasks.sleep(1s)
+          progress = Desk.progress()
+          if progress.filed == progress.taken {
+            Printer.print("{progress.taken}:{truck}:{1000 * truck}")
+          }
+
+          weigh(0)
+        }
+      },
+    )
+
+    finish("records")
+  }
 }
 
 test "the numbers go on after a restart, even if the clerk has taken the file away" {
@@ -140,4 +188,97 @@ test "whenever the power fails, each crossing is filed once" {
   Disk.power_loss_after = -1
   drive_trucks(3)
   expect filed() == ["1:1000", "2:2000", "3:3000"]
+}
+
+test "the weighings' numbers go on through a restart and a moved file" {
+  bill_trucks(2)
+  expect filed_weighings() == ["1:1:1000", "2:2:2000"] and Printer.tickets == filed_weighings()
+  io.rename("records/weighings.csv", "records/january.csv")
+  bill_trucks(3)
+  expect filed_weighings() == ["3:3:3000"]
+}
+
+test "with no weighings, there's no file for them" {
+  drive_trucks(1)
+  expect not io.exists("records/weighings.csv")
+}
+
+test "a weighing is filed at once, even while the records can't be" with Desk = Ledger {} {
+  sim.set_max_delay(0ms)  // Then only the clerk's own waits take time.
+  Fs.denied = ["records/crossings.csv"]
+  tasks.cancel_when(
+    () => run("records"),
+    () => {
+      for kg in [9000, 0] { weigh(kg) }
+      _ = tasks.sleep(300ms)
+      bill(8000)
+      _ = tasks.sleep(10ms)
+      expect Desk.progress().filed == 1 and filed_weighings() == ["1:2:8000"]
+      expect load("records").unfiled_weighings.is_empty()
+    },
+  )
+}
+
+test "a weighing that can't be filed delays no record, and is soon tried again"
+    with Desk = Ledger {} {
+  Fs.denied = ["records/weighings.csv"]
+  tasks.cancel_when(
+    () => run("records"),
+    () => {
+      bill(9000)
+      _ = tasks.sleep(300ms)
+      weigh(0)
+      _ = tasks.sleep(250ms)
+      expect filed() == ["1:9000"] and Desk.progress() == Progress { taken: 1, filed: 0 }
+      Fs.denied = []
+      _ = tasks.sleep(250ms)
+      expect Desk.progress().filed == 1 and filed_weighings() == ["1:1:9000"]
+    },
+  )
+}
+
+test "weighings that couldn't be filed before a stop are filed after the restart" {
+  Fs.denied = ["records/weighings.csv"]
+  expect bill_trucks(2) fails io.Error { reason: :denied, .. }
+  expect Printer.tickets.is_empty() and load("records").unfiled.is_empty()
+  Fs.denied = []
+  bill_trucks(2)
+  expect filed_weighings() == ["1:1:1000", "2:2:2000"] and filed() == ["1:1000", "2:2000"]
+}
+
+test "weighings that are taken while the clerk is writing are filed too" with Desk = Ledger {} {
+  simulate(only: [], () => {
+    cores.each(2, core => if core == 0 {
+      for kg in [1000, 2000, 3000] {
+        bill(kg)
+        _ = tasks.yield_now()
+      }
+    } else {
+      _ = catch_up("records")
+    })
+  })
+
+  expect filed_weighings().size == Desk.progress().filed
+  _ = catch_up("records")
+  expect filed_weighings() == ["1:1:1000", "2:1:2000", "3:1:3000"]
+}
+
+fn expect_no_weighing_lost() {
+  expect Printer.tickets.all(line => filed_weighings().has(line))
+  bill_trucks(3)
+  expect filed_weighings() == ["1:1:1000", "2:2:2000", "3:3:3000"]
+  expect filed() == ["1:1000", "2:2000", "3:3000"]
+}
+
+test "through crashes and disk errors, an answered weighing is in the file, once" {
+  simulate(() => sim.with_crashes(() => bill_trucks(2) catch _ {}))
+  expect_no_weighing_lost()
+}
+
+test "whenever the power fails, an answered weighing is in the file, once" {
+  Disk.power_loss_after = each(0..90)
+  bill_trucks(2) catch _ {}
+  Disk.restart(each(0..6))
+  Disk.power_loss_after = -1
+  expect_no_weighing_lost()
 }

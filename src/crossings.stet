@@ -66,6 +66,12 @@ pub fn Record.is_missed(self) -> Bool {
   @crossing.weight is not none and @trade_ports.any(name => not @crossing.billed.has(name))
 }
 
+// A stable weight that a trade port asked for.
+pub data Weighing { number: Size, crossing: Size, time: Moment, listener: Text, kg: Kg }
+
+// The numbers of the last weighing that was taken, and of the last that's safe on the disk.
+pub data Progress { taken: Size = 0, filed: Size = 0 }
+
 // What one reading tells the deck.
 pub data Sighting {
   reading: Reading,

@@ -1,9 +1,10 @@
-// The clerk's file, which has a line of CSV for each crossing.
+// The clerk's files, which have a line of CSV for each crossing and for each weighing.
 import io
 import time
-import ./crossings { Record }
+import ./crossings { Record, Weighing }
 
-const header = "crossing,arrived,left,weight_kg,peak_kg,flags\n"
+const records_header = "crossing,arrived,left,weight_kg,peak_kg,flags\n"
+const weighings_header = "weighing,crossing,time,listener,weight_kg\n"
 
 // A disk that loses power may leave this much rubbish after what was being written.
 const max_rubbish_bytes = 64 * 1024
@@ -58,29 +59,51 @@ pub fn line(record: Record) -> Text {
   "{crossing.number},{times},{weight},{crossing.peak},{flags(record).join(" ")}\n"
 }
 
+// A trade port's name can't hold a comma or a quote either.
+pub fn weighing_line(weighing: Weighing) -> Text {
+  taken = to_the_second(weighing.time)
+  "{weighing.number},{weighing.crossing},{taken},{weighing.listener},{weighing.kg}\n"
+}
+
 fn to_the_second(moment: Moment) -> Text { time.format(moment).first_bytes(19) + "Z" }
 
-// Adds the records durably. After a failure or a crash, call it again with the same ones first, and
-// it adds only what's missing.
 pub fn append(path: Path, records: [Record]) {
+  // No record is left out.
+  claim if succeeds {
+    last append_lines(_, _, lines) returned _ and lines == records.map(line)
+  }
+
+  append_lines(path, records_header, records.map(line))
+}
+
+pub fn append_weighings(path: Path, weighings: [Weighing]) {
+  claim if succeeds {
+    last append_lines(_, _, lines) returned _ and lines == weighings.map(weighing_line)
+  }
+
+  append_lines(path, weighings_header, weighings.map(weighing_line))
+}
+
+// Adds the lines durably. After a failure or a crash, call it again with the same ones first, and
+// it adds only what's missing.
+fn append_lines(path: Path, header: Str, lines: [Text]) {
   // It doesn't succeed until all that it has added is on the disk.
   claim if succeeds { io.Appender.add never failed and io.Appender.sync returned _ }
   claim before io.Appender.add(_, _) { io.Appender.sync never called }
 
-  // No record is left out.
+  // No line is left out.
   claim if succeeds {
-    last add_missing(_, written, _) returned _ and written == records.map(line)
+    last add_missing(_, written, _) returned _ and written == lines
   }
 
   var file = io.open_appender(path, wait: 0s)
-  lines = records.map(line)
   start = max(file.size - lines.sum(text => text.size) - max_rubbish_bytes, 0)
   end = file.file.read_exact(start, file.size - start) else fail file.file.error(:changed)
 
-  whole = end[..end.find_last('\n').map(at => at + 1) else 0]
+  whole = whole_lines(end[..find_hole(end, header + lines.join("")) else end.size])
   unfinished = end[whole.size..]
   if not unfinished.is_empty() {
-    if is_torn(unfinished, header) or lines.any(text => is_torn(unfinished, text)) {
+    if is_torn(unfinished, header, lines) {
       file.cut_to(start + whole.size)
     } else {
       file.add("\n")  // Someone else wrote it, so it stays.
@@ -105,5 +128,25 @@ fn add_missing(edit file: io.Appender, lines: [Text], found: [u8]) {
   }
 }
 
+fn whole_lines(bytes: [u8]) -> [u8] { bytes[..bytes.find_last('\n').map(at => at + 1) else 0] }
+
 // A crash leaves the start of a line, and a power cut may add zeros.
-fn is_torn(unfinished: [u8], text: Str) -> Bool { text.bytes.starts_with(unfinished.cut(0).0) }
+fn is_torn(unfinished: [u8], header: Str, lines: [Text]) -> Bool {
+  (begun, _) = unfinished.cut(0)
+  header.bytes.starts_with(begun) or lines.any(text => text.bytes.starts_with(begun))
+}
+
+// A power cut may also leave zeros for one part of what was being written, and keep a later part.
+// Zeros that anything else follows don't count, so that no other line is cut off with them.
+fn find_hole(end: [u8], written: [u8]) -> Size? {
+  hole = try end.find(0)
+  damaged = end[whole_lines(end[..hole]).size..]
+  for start in 0..written.size {
+    starts_line = start == 0 or written[start - 1] == '\n'
+    if starts_line and every at, byte in damaged { byte == 0 or written.get(start + at) == byte } {
+      return hole
+    }
+  }
+
+  none
+}

@@ -33,6 +33,23 @@ test "wherever a crash cuts the file, the next try finishes it" {
   expect io.read_text("out.csv") == two_trucks
 }
 
+test "wherever a power cut leaves zeros in what was written, the next try mends it" {
+  hole = each(0..two_trucks.size)
+  var torn = copy two_trucks.bytes
+  for at in hole..min(hole + each(1, records_header.size), torn.size) { torn[at] = 0 }
+  Fs.files["out.csv"] = torn
+  append("out.csv", [record(1, 32_480), record(2, none)])
+  expect io.read_text("out.csv") == two_trucks
+}
+
+test "lines that were filed after some zeros are kept" {
+  damaged = records_header + "\u{0}\u{0}" + line(record(1, none))
+  io.save("out.csv", damaged)
+  number = each(2, 11)
+  append("out.csv", [record(number, none)])
+  expect io.read_text("out.csv") == damaged + line(record(number, none))
+}
+
 test "lines that a killed run wrote but didn't sync are made to outlast a power cut" {
   io.open_to_write("out.csv").add(two_trucks)
   append("out.csv", [record(1, 32_480), record(2, none)])
@@ -50,11 +67,25 @@ test "a long file isn't given its last records twice" {
   records = List.filled_by(2000, index => record(index + 1, 32_480))
   append("out.csv", records)
   append("out.csv", records[1990..])
-  expect io.read_text("out.csv") == header + records.map(line).join("")
+  expect io.read_text("out.csv") == records_header + records.map(line).join("")
 }
 
 test "a line isn't mistaken for the end of another" {
   append("out.csv", [record(11, none)])
   append("out.csv", [record(1, none)])
   expect io.read_text("out.csv").lines().size == 3
+}
+
+test "each weighing is a line, and wherever a crash cuts them, the next try finishes the file" {
+  taken = time.parse("2027-01-08T09:30:12.900Z") else panic("that's a time")
+  expected = "weighing,crossing,time,listener,weight_kg\n"
+    + "1,7,2027-01-08T09:30:12Z,printer,32480\n"
+    + "2,7,2027-01-08T09:30:12Z,stock,32560\n"
+  Fs.files["out.csv"] = copy expected.bytes[..each(0..=expected.size)]
+  append_weighings("out.csv", [
+    Weighing { number: 1, crossing: 7, time: taken, listener: "printer", kg: 32_480 },
+    Weighing { number: 2, crossing: 7, time: taken, listener: "stock", kg: 32_560 },
+  ])
+
+  expect io.read_text("out.csv") == expected
 }
