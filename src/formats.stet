@@ -16,7 +16,7 @@ pub fn Format.request(self, word: [u8]) -> Request {
   if word == @asks_current { :current } else if word == @asks_stable { :stable } else { :unknown }
 }
 
-pub type Message = status(Status) | no_truck | not_settled | bad_request
+pub type Message = status(Status) | no_truck | not_settled | not_recorded | bad_request
 
 table ticket_word(message: Message) -> Str {
   :status(:settled(_))  => "GROSS"
@@ -25,6 +25,7 @@ table ticket_word(message: Message) -> Str {
   :status(:unavailable) => "SCALE UNAVAILABLE"
   :no_truck             => "NO TRUCK"
   :not_settled          => "NOT SETTLED"
+  :not_recorded         => "NOT RECORDED"
   :bad_request          => "BAD REQUEST"
 }
 
@@ -35,13 +36,14 @@ table letter(message: Message) -> Str {
   :status(:unavailable) => "U"
   :no_truck             => "N"
   :not_settled          => "T"
+  :not_recorded         => "R"
   :bad_request          => "?"
 }
 
 fn Message.weight(self) -> Kg? {
   match self {
     :status(:settled(kg) | :moving(kg) | :empty(kg)) => kg
-    :status(:unavailable) | :no_truck | :not_settled | :bad_request => none
+    :status(:unavailable) | :no_truck | :not_settled | :not_recorded | :bad_request => none
   }
 }
 

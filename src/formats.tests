@@ -18,6 +18,8 @@ test "a message with no weight has no digits for a program to mistake for one" {
     == ["NO TRUCK          \r\n", "\u{2}N--------\r", "WN,????????\r\n"]
   expect in_each_format(:not_settled)
     == ["NOT SETTLED       \r\n", "\u{2}T--------\r", "WT,????????\r\n"]
+  expect in_each_format(:not_recorded)
+    == ["NOT RECORDED      \r\n", "\u{2}R--------\r", "WR,????????\r\n"]
   expect in_each_format(:bad_request)
     == ["BAD REQUEST       \r\n", "\u{2}?--------\r", "W?,????????\r\n"]
 }

@@ -76,13 +76,13 @@ pub fn Listener.serve(edit self, view: View, at: MonotonicTime)
 
   // Rule 6: it answers about the truck that's on the deck now, and sends a message for each
   // answer.
-  claim before Conversation.respond(_, _, shown, asked_at) { shown == view and asked_at == at }
+  claim before Conversation.respond(_, _, shown, asked_at, _) { shown == view and asked_at == at }
   claim if old @role is :answering(_) {
     last Conversation.respond returned answers and Terminal.send.calls.size == answers.size
   }
 
   // What was read is answered once.
-  claim before Conversation.respond(_, asked, _, _) { asked == old @input }
+  claim before Conversation.respond(_, asked, _, _, _) { asked == old @input }
   claim @input.is_empty()
 
   @terminal.sweep(at)

@@ -1,37 +1,69 @@
 // Answers one listener's requests.
 import ./bridge { View }
+import ./crossings { Progress }
 import ./formats { Format, Message, Request }
 import ./lines { Splitter }
+import ./rules { Kg }
 
-// A request for a stable weight, which is about the truck that was on the deck when it came.
-data Question { truck: Size?, deadline: MonotonicTime }
+const disk_patience = 2s
 
-// Returns none while the truck may yet settle.
-fn Question.answer(self, view: View, at: MonotonicTime) -> Message? {
-  // Rule 6: the only weight that it's ever given is the stable weight of its own truck.
+// What a trade port remembers of a weighing.
+pub data Weighed { number: Int, truck: Size?, kg: Kg }
+
+// A request for a stable weight, which is about the truck that was on the deck when it came. It
+// waits for that truck to settle, and then, if that has made a weighing, for the disk.
+data Question { truck: Size?, deadline: MonotonicTime, weighed: Weighed? = none }
+
+// Returns none while the truck may yet settle, or its weighing may yet be filed.
+fn Question.answer(self, view: View, at: MonotonicTime, progress: Progress) -> Message? {
+  spec has_truck =
+    view.status is :settled(_) | :moving(_) and @truck is not none and view.truck == @truck
+
+  // Rule 6: the only weight that it's ever given is a stable weight of its own truck.
   claim if result is some(:status(status)) {
-    status == view.status
-      and (status is :unavailable or (status is :settled(_) and view.truck == @truck))
+    (status is :unavailable and status == view.status)
+      or (status is :settled(kg)
+        and has_truck
+        and if @weighed is some(weighed) {
+          kg == weighed.kg and weighed.number <= progress.filed
+        } else {
+          status == view.status
+        })
   }
 
-  claim if view.status is :settled(_) and @truck is not none and view.truck == @truck {
+  claim if has_truck and @weighed is none and view.status is :settled(_) {
     result == :status(view.status)
+  }
+
+  claim if has_truck and @weighed is some(weighed) {
+    if weighed.number <= progress.filed {
+      result == :status(:settled(weighed.kg))
+    } else if at >= @deadline {
+      result == :not_recorded
+    }
   }
 
   // It never waits for a silent scale, or past its deadline.
   claim if view.status is :unavailable { result == :status(:unavailable) }
   claim if at >= @deadline { result is not none }
 
-  // It waits exactly while its own truck is moving.
+  // It waits exactly while its own truck is moving, or is there with its weighing unfiled.
   claim (result is none)
-    == (view.status is :moving(_)
-      and @truck is not none
-      and view.truck == @truck
-      and at < @deadline)
+    == (has_truck
+      and at < @deadline
+      and if @weighed is some(weighed) {
+        weighed.number > progress.filed
+      } else {
+        view.status is :moving(_)
+      })
 
   is_on_deck = @truck is not none and view.truck == @truck
   match view.status {
     :unavailable => :status(:unavailable)
+    :settled(_) | :moving(_) if is_on_deck and @weighed is some(weighed) => {
+      if weighed.number <= progress.filed { return :status(:settled(weighed.kg)) }
+      if at >= @deadline { :not_recorded } else { none }
+    }
     :settled(_) if is_on_deck => :status(view.status)
     :moving(_) if is_on_deck => if at >= @deadline { :not_settled } else { none }
     :settled(_) | :moving(_) | :empty(_) => :no_truck
@@ -41,35 +73,88 @@ fn Question.answer(self, view: View, at: MonotonicTime) -> Message? {
 pub type Conversation {
   format: Format,
   patience: Duration,
+  pub readonly is_trade: Bool,
   splitter: Splitter = Splitter(),
   waiting: Question? = none,
+  pub readonly last_weighed: Weighed? = none,
 }
+  claim @is_trade or @last_weighed is none
+  claim if @waiting is some(question) and question.weighed is some(weighed) {
+    @last_weighed == weighed and question.truck == weighed.truck
+  }
 
-pub fn Conversation.new(format: Format, patience: Duration) -> Conversation {
+pub fn Conversation.new(
+  format: Format,
+  patience: Duration,
+  is_trade: Bool = false,
+) -> Conversation {
   claim result.waiting is none and result.format == format and result.patience == patience
+  claim result.last_weighed is none and result.is_trade == is_trade
 
-  Conversation { format, patience }
+  Conversation { format, patience, is_trade }
 }
 
-// Takes what the listener has sent, which may be nothing, and returns the answers that are due.
+// Its last weighing has this weight, is of the truck that's on the deck, and is safe on the disk.
+pub spec fn Conversation.has_filed(self, kg: Kg, view: View, progress: Progress) -> Bool {
+  @last_weighed is some(weighed)
+    and weighed.kg == kg
+    and weighed.truck == view.truck
+    and view.status is :settled(_) | :moving(_)
+    and weighed.number <= progress.filed
+}
+
+// Takes what the listener has sent, which may be nothing, and returns the answers that are due. If
+// `last_weighed` changes, the caller has to give that weighing to the clerk.
 pub fn Conversation.respond(
   edit self,
   input: [u8],
   view: View,
   at: MonotonicTime,
+  progress: Progress = Progress {},
 ) -> List<Message> {
   spec requests = (old self).requests_in(input)
   spec found = if view.has_truck_left { none } else { view.truck }
-  spec asked_now = Question { truck: found, deadline: at + old @patience }
+  spec asked_now =
+    (old self).weigh(Question { truck: found, deadline: at + old @patience }, view, at, progress)
+  spec is_truck_asked_about = view.truck is not none
+    and if requests.is_empty() {
+      old @waiting is some(question) and question.truck == view.truck and question.weighed is none
+    } else {
+      requests.has(:stable) and not view.has_truck_left
+    }
 
-  // Rules 1 and 5: it only ever reports what the scale shows now.
+  // Rules 1 and 5: it only ever reports what the scale shows now, or this truck's weighing.
   claim every answer in result {
-    if answer is :status(status) { status == view.status }
+    if answer is :status(status) {
+      status == view.status or (status is :settled(kg) and @has_filed(kg, view, progress))
+    }
+  }
+
+  // Rule 9: on a trade port, only a request for the current weight can get one that isn't filed.
+  claim if @is_trade {
+    result.count(answer => answer is :status(:settled(kg)) and not @has_filed(kg, view, progress))
+      <= requests.count(request => request is :current)
+  }
+
+  // A weighing is taken exactly where a request port would be given a stable weight that it had
+  // asked for, unless it's a repeat.
+  claim @is_trade == old @is_trade
+  claim if @is_trade
+      and is_truck_asked_about
+      and view.status is :settled(kg)
+      and not (old @last_weighed is some(last) and last.truck == view.truck and last.kg == kg) {
+    @last_weighed == Weighed { number: progress.taken + 1, truck: view.truck, kg }
+  } else {
+    @last_weighed == old @last_weighed
   }
 
   // Rule 6: a request that waits is tied to the truck that it found, and stays tied to it.
   claim if @waiting is some(question) {
-    if requests.is_empty() { question == old @waiting } else { question == asked_now }
+    if requests.is_empty() {
+      old @waiting is some(earlier) and question == (old self).weigh(earlier, view, at, progress)
+    } else {
+      question == asked_now
+    }
   }
 
   // One that may have been sent before its truck left neither waits nor is given a weight.
@@ -79,19 +164,22 @@ pub fn Conversation.respond(
   }
 
   // So a weight that comes in a later round is the stable weight of that truck.
-  claim if requests.is_empty() and result.has(:status(view.status)) {
-    view.status is :unavailable
-      or (view.status is :settled(_)
-        and old @waiting is some(question)
-        and question.truck == view.truck)
+  claim every answer in result {
+    if requests.is_empty() and answer is :status(status) {
+      status is :unavailable
+        or (status is :settled(_)
+          and old @waiting is some(question)
+          and question.truck == view.truck)
+    }
   }
 
   // Nothing is answered twice: each answer uses up a new request, or else the one that was waiting.
   claim result.size + @waiting_count() <= max(requests.size, (old self).waiting_count())
 
   // The one that was waiting is answered as soon as it can be, and waits until then.
-  claim if requests.is_empty() and old @waiting is some(question) {
-    if question.answer(view, at) is some(answer) {
+  claim if requests.is_empty() and old @waiting is some(earlier) {
+    question = (old self).weigh(earlier, view, at, progress)
+    if question.answer(view, at, progress) is some(answer) {
       result == [answer]
     } else {
       @waiting == question
@@ -100,14 +188,14 @@ pub fn Conversation.respond(
 
   // New requests are answered in order. One that can't be waits only if it's the last.
   claim if requests.last() is some(last) {
-    result == requests.filter_map(request => first_answer(request, asked_now, view, at))
-      and (@waiting is not none) == (first_answer(last, asked_now, view, at) is none)
+    result == requests.filter_map(request => first_answer(request, asked_now, view, at, progress))
+      and (@waiting is not none) == (first_answer(last, asked_now, view, at, progress) is none)
   }
 
   var answers = List<Message>()
   for index, request in @read_requests(input) {
     invariant answers
-      == requests[..index].filter_map(done => first_answer(done, asked_now, view, at))
+      == requests[..index].filter_map(done => first_answer(done, asked_now, view, at, progress))
 
     // A program that asks again has given up, and would take a late answer for this one's.
     @waiting = none
@@ -117,12 +205,12 @@ pub fn Conversation.respond(
       :stable => {
         truck = if view.has_truck_left { none } else { view.truck }
         @waiting = Question { truck, deadline: at + @patience }
-        if @take_answer(view, at) is some(answer) { answers.push(answer) }
+        if @take_answer(view, at, progress) is some(answer) { answers.push(answer) }
       }
     }
   }
 
-  if @take_answer(view, at) is some(answer) { answers.push(answer) }
+  if @take_answer(view, at, progress) is some(answer) { answers.push(answer) }
   answers
 }
 
@@ -131,10 +219,11 @@ spec fn first_answer(
   question: Question,
   view: View,
   at: MonotonicTime,
+  progress: Progress,
 ) -> Message? {
   match request {
     :current => :status(view.status)
-    :stable => question.answer(view, at)
+    :stable => question.answer(view, at, progress)
     :unknown => :bad_request
   }
 }
@@ -157,8 +246,44 @@ fn Conversation.read_requests(edit self, input: [u8]) -> List<Request> {
   }
 }
 
-fn Conversation.take_answer(edit self, view: View, at: MonotonicTime) -> Message? {
-  answer = try (try @waiting).answer(view, at)
-  @waiting = none
+// On a trade port, a question whose truck has settled goes on to wait for a weighing.
+fn Conversation.weigh(
+  self,
+  question: Question,
+  view: View,
+  at: MonotonicTime,
+  progress: Progress,
+) -> Question {
+  // It's still about the same truck, and it's only ever given 2 s more, once.
+  claim result.truck == question.truck
+  claim result == question
+    or (@is_trade
+      and question.weighed is none
+      and result.weighed is not none
+      and result.deadline == at + 2s)
+
+  if not @is_trade or question.weighed is not none { return question }
+  some(:status(:settled(kg))) = question.answer(view, at, progress) else return question
+
+  truck = question.truck
+  weighed = if @last_weighed is some(last) and last.truck == truck and last.kg == kg {
+    last
+  } else {
+    Weighed { number: progress.taken + 1, truck, kg }
+  }
+
+  Question { truck, deadline: at + disk_patience, weighed }
+}
+
+fn Conversation.take_answer(
+  edit self,
+  view: View,
+  at: MonotonicTime,
+  progress: Progress,
+) -> Message? {
+  question = @weigh(try @waiting, view, at, progress)
+  answer = question.answer(view, at, progress)
+  @last_weighed = question.weighed else @last_weighed
+  @waiting = if answer is none { question } else { none }
   answer
 }

@@ -1,8 +1,13 @@
 const moving = View { status: :moving(31_000), truck: 1 }
 const settled = View { status: :settled(30_000), truck: 1 }
 
-fn Conversation.hear(edit self, input: Str, view: View) -> List<Message> {
-  @respond(input, view, Clock.monotonic())
+fn Conversation.hear(
+  edit self,
+  input: Str,
+  view: View,
+  progress: Progress = Progress {},
+) -> List<Message> {
+  @respond(input, view, Clock.monotonic(), progress)
 }
 
 fn waiting_printer() -> Conversation {
@@ -72,4 +77,88 @@ test "requests may come in pieces, or several at once" {
 
 test "a display's requests need no line ending" {
   expect Conversation(:display, 10s).hear("\u{5}x\r\nS", settled).size == 2
+}
+
+const unfiled = Progress { taken: 1, filed: 0 }
+const filed = Progress { taken: 1, filed: 1 }
+const ticket = Message.status(:settled(30_000))
+
+// Its request has just made the first weighing.
+fn trade_printer(patience: Duration = 10s) -> Conversation {
+  var printer = Conversation(:ticket, patience, is_trade: true)
+  expect printer.hear("P\r", settled).is_empty()
+  expect printer.last_weighed == Weighed { number: 1, truck: 1, kg: 30_000 }
+  printer
+}
+
+test "a trade port gets its weighing once that's filed, however the truck has moved" {
+  view = View { status: each(:settled(30_000), :moving(31_000), :settled(31_000)), truck: 1 }
+  var printer = trade_printer()
+  expect printer.hear("", view, unfiled).is_empty()
+  expect printer.hear("", view, filed) == [ticket]
+  expect printer.hear("", view, filed).is_empty() and printer.last_weighed?.number == 1
+}
+
+test "a weighing that isn't filed in 2 s is reported as not recorded, whatever the patience" {
+  asked = Clock.monotonic()
+  var printer = trade_printer(each(0s, 10s))
+  expect printer.respond("", settled, asked + 1999ms, unfiled).is_empty()
+  expect printer.respond("", settled, asked + 2s, unfiled) == [:not_recorded]
+  expect printer.respond("", settled, asked + 3s, filed).is_empty()
+}
+
+test "the 2 s start when the truck settles, and again for a repeat" {
+  var printer = Conversation(:ticket, 10s, is_trade: true)
+  asked = Clock.monotonic()
+  expect printer.respond("P\r", moving, asked).is_empty() and printer.last_weighed is none
+  expect printer.respond("", settled, asked + 9s).is_empty()
+  expect printer.respond("", settled, asked + 10_900ms, unfiled).is_empty()
+  expect printer.respond("P\r", settled, asked + 10_900ms, unfiled).is_empty()
+  expect printer.respond("", settled, asked + 12_899ms, unfiled).is_empty()
+  expect printer.respond("", settled, asked + 12_900ms, unfiled) == [:not_recorded]
+}
+
+test "a wait for the disk ends as any other does" {
+  (view, input, expected) = each(
+    (View { status: :unavailable, truck: 1 }, "", Message.status(:unavailable)),
+    (View { status: :moving(0), truck: none }, "", Message.no_truck),
+    (View { status: :empty(250), truck: 1 }, "", Message.no_truck),
+    (View { status: :settled(30_000), truck: 2 }, "", Message.no_truck),
+    (moving, "W\r", Message.status(moving.status)),
+    (settled, "Z\r", Message.bad_request),
+  )
+
+  var printer = trade_printer()
+  expect printer.hear(input, view, each(unfiled, filed)) == [expected]
+  expect printer.hear("", settled, filed).is_empty() and printer.last_weighed?.number == 1
+}
+
+test "a repeat waits for its original, and for no other port's weighing" {
+  var printer = trade_printer()
+  expect printer.hear("P\r", settled, unfiled).is_empty()
+  expect printer.hear("", settled, filed) == [ticket]
+  expect printer.hear("P\rP\r", settled, Progress { taken: 2, filed: 1 }) == [ticket, ticket]
+  expect printer.last_weighed?.number == 1
+}
+
+test "another weight or another truck is no repeat, and nor is the weight before last" {
+  var printer = trade_printer()
+  other = each(View { status: :settled(30_001), truck: 1 }, View { ..settled, truck: 2 })
+  expect printer.hear("P\r", other, filed).is_empty() and printer.last_weighed?.number == 2
+  expect printer.hear("P\r", settled, Progress { taken: 2, filed: 2 }).is_empty()
+  expect printer.last_weighed?.number == 3
+}
+
+test "a request that's replaced at once still makes its weighing" {
+  var printer = Conversation(:ticket, 10s, is_trade: true)
+  expect printer.hear("W\r", settled) == [ticket] and printer.last_weighed is none
+  expect printer.hear("P\rP\rZ\r", settled) == [:bad_request]
+  expect printer.last_weighed?.number == 1
+}
+
+test "a request port makes no weighing, and nor does a request that gets no weight" {
+  var yard = Conversation(:ticket, 10s), printer = Conversation(:ticket, 10s, is_trade: true)
+  expect yard.hear("P\r", settled) == [ticket] and yard.last_weighed is none
+  expect printer.hear("P\r", View { ..settled, has_truck_left: true }) == [:no_truck]
+  expect printer.last_weighed is none
 }
