@@ -1,6 +1,6 @@
 // The loop that passes the scale's readings on to the listeners and the clerk.
 import tasks
-import ./bridge { Bridge }
+import ./bridge { Bridge, View }
 import ./clerk { Desk }
 import ./listeners { Listener }
 import ./rules { Kg, Reading }
@@ -81,19 +81,21 @@ fn run_round(
 }
 
 // Returns the weights at which the deck has gone off zero.
-// Rule 4: none of these operations waits for a listener, or for the clerk.
+// Rules 4 and 11: none of these operations waits for a listener, or for the clerk.
 fn pass_on_and_serve(
   input: [Heard],
   earliest: MonotonicTime,
   at: MonotonicTime,
   edit bridge: Bridge,
   edit listeners: List<Listener>,
-) -> List<Kg> uses Net.read_some, Net.write_some, Exec.control_line, Clock.now, Desk.note {
+) -> List<Kg>
+    uses Net.read_some, Net.write_some, Exec.control_line, Clock.now, Desk.note, Desk.note_weighing,
+      Desk.progress {
   // Every listener gets its turn, whatever has become of the others' terminals.
   claim succeeds and Listener.serve.calls.size == listeners.size
 
   // Rule 5: they're shown the scale as it is after all of the input, even if there was none.
-  claim before Listener.serve(_, view, served_at) {
+  claim before Listener.serve(_, view, served_at, _) {
     served_at == at
       and last Bridge.view(_, viewed_at, _) returned latest
       and view == latest
@@ -119,8 +121,38 @@ fn pass_on_and_serve(
   // Unless the last round was held up, its readings count as older than these requests, so that a
   // program can ask about a truck as soon as it's shown one.
   view = bridge.view(at, asked_since: min(earliest + tick, at))
-  for edit listener in listeners { listener.serve(view, at) }
+  for edit listener in listeners { serve(edit listener, view, at, edit bridge) }
   zero_errors
+}
+
+fn serve(edit listener: Listener, view: View, at: MonotonicTime, edit bridge: Bridge) {
+  proved require if view.status is :settled(_) { bridge.deck.current?.weight is not none }
+  claim bridge.deck.current?.weight == old bridge.deck.current?.weight
+
+  // Rule 9: only the clerk says what's filed, and which number comes next.
+  claim before Listener.serve(_, _, _, progress) {
+    last Desk.progress returned latest and progress == latest and Desk.note_weighing never called
+  }
+
+  // Rules 9 and 10: the crossing and then the clerk are told of each weighing, once.
+  claim last Listener.serve returned weight
+    and Bridge.bill.calls.size == (if weight is none { 0 } else { 1 })
+    and Desk.note_weighing.calls.size == Bridge.bill.calls.size
+  claim before Desk.note_weighing(deck, name, kg, _) {
+    last Listener.serve returned weight
+      and weight == kg
+      and name == old listener.spec.name
+      and last Bridge.bill(_, billed_name, billed_kg) returned _
+      and billed_name == name
+      and billed_kg == kg
+      and deck.count == old bridge.deck.count
+  }
+
+  claim every Desk.note_weighing(deck, _, _, _) returned _ { deck == bridge.deck }
+
+  kg = listener.serve(view, at, Desk.progress()) else return
+  bridge.bill(listener.spec.name, kg)
+  Desk.note_weighing(bridge.deck, listener.spec.name, kg, Clock.now())
 }
 
 fn pass_on(heard: Heard, earliest: MonotonicTime, at: MonotonicTime, edit bridge: Bridge) {
@@ -132,7 +164,7 @@ fn pass_on(heard: Heard, earliest: MonotonicTime, at: MonotonicTime, edit bridge
       and bridge.deck == old bridge.deck
   }
 
-  // Rule 3: the clerk is told of each weighing once, with the record that it made.
+  // Rule 3: the clerk is told of each reading once, with the record that it made.
   claim Desk.note.calls.size == if heard is :missed { 0 } else { 1 }
   claim Bridge.weigh.calls.size <= 1
   claim before Desk.note(_, ended) { last Bridge.weigh returned record and ended == record }

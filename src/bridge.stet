@@ -38,6 +38,9 @@ pub type Bridge {
   claim if @run.all.last() is some(last) { @latest == last }
   claim @latest == @history.last()
   claim if @zero_error is not none and @deck.current is some(crossing) { crossing.off_zero }
+  claim if @deck.current is some(crossing) and @run.stable is some(kg) {
+    crossing.weight is not none or not @run.rules.is_truck_weight(kg)
+  }
   claim every index in 0..@history.size {
     if is_last_heavy(@history, index, @run.rules) { @heavy_at == @history[index].earliest }
   }
@@ -292,6 +295,8 @@ pub fn Bridge.view(
   claim if result.status is :settled(kg) {
     result.truck is not none and @run.rules.is_truck_weight(kg)
   }
+
+  claim if result.status is :settled(_) { @deck.current?.weight is not none }
 
   // A truck that has settled is never shown as an empty deck.
   claim if result.status is :empty(kg) { result.truck is none or kg < @run.rules.min_truck }

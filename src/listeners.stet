@@ -1,20 +1,22 @@
 // The programs that share the scale, each on a terminal of its own.
 import ./bridge { View }
+import ./crossings { Progress }
 import ./formats { Format }
 import ./pace { Pace }
-import ./requests { Conversation }
+import ./requests { Conversation, Weighed }
+import ./rules { Kg }
 import ./terminals { Terminal }
 
 // Each listener gets only this much attention in a round, however much it sends.
 const max_request_bytes = 64
 
-pub type Mode = stream | request
+pub type Mode = stream | request | trade
 
 // A listener as the command line gives it: NAME:FORMAT:MODE.
 pub data Spec { name: Text, format: Format, mode: Mode }
 
 pub Spec is Shown, FromText {
-  misfit = "must be NAME:ticket|display|stock:stream|request"
+  misfit = "must be NAME:ticket|display|stock:stream|request|trade"
 
   fn text(self) -> Text { "{@name}:{@format.name}:{@mode.name}" }
 
@@ -36,11 +38,13 @@ pub type Listener {
   input: List<u8> = [],  // read, and not yet answered
 }
   claim @terminal.width == @spec.format.width
+  claim (@spec.mode is :trade) == (@role is :answering(conversation) and conversation.is_trade)
 
 pub fn Listener.open(take spec: Spec, ports: Path, timing: Timing) -> Listener {
   role: Role = match spec.mode {
     :stream => :streaming(Pace(timing.interval))
     :request => :answering(Conversation(spec.format, timing.patience))
+    :trade => :answering(Conversation(spec.format, timing.patience, is_trade: true))
   }
 
   terminal = Terminal.open("{ports}/{spec.name}", spec.format.width, timing.keep)
@@ -58,25 +62,38 @@ pub fn Listener.listen(edit self) uses Net.read_some {
   @input += @terminal.receive(max_request_bytes)
 }
 
+spec fn Listener.last_weighed(self) -> Weighed? {
+  if @role is :answering(conversation) { conversation.last_weighed } else { none }
+}
+
+// Returns the weight of a new weighing, which has to get the number after `progress.taken`.
 // Rule 4: none of these operations waits for the listener, so the next one's turn always comes at
 // once.
-pub fn Listener.serve(edit self, view: View, at: MonotonicTime)
+pub fn Listener.serve(edit self, view: View, at: MonotonicTime, progress: Progress) -> Kg?
     uses Net.read_some, Net.write_some, Exec.control_line {
   // No request can crash the adapter. `send` counts messages, which overflows at 2^56.
   claim never panics except [Terminal.send]
 
   // Rules 1 and 5: all that it sends is in its own format, and reports only what the scale shows
-  // now.
+  // now, or a weighing of the truck that's on it.
   claim before Terminal.send(_, bytes) {
     last Format.write(format, message) returned text
       and bytes == text
       and format == old @spec.format
-      and if message is :status(status) { status == view.status }
+      and if message is :status(status) {
+        status == view.status
+          or (old @spec.mode is :trade
+            and last Conversation.respond returned answers
+            and answers.has(message))
+      }
   }
 
   // Rule 6: it answers about the truck that's on the deck now, and sends a message for each
   // answer.
-  claim before Conversation.respond(_, _, shown, asked_at, _) { shown == view and asked_at == at }
+  claim before Conversation.respond(_, _, shown, asked_at, known) {
+    shown == view and asked_at == at and known == progress
+  }
+
   claim if old @role is :answering(_) {
     last Conversation.respond returned answers and Terminal.send.calls.size == answers.size
   }
@@ -85,14 +102,32 @@ pub fn Listener.serve(edit self, view: View, at: MonotonicTime)
   claim before Conversation.respond(_, asked, _, _, _) { asked == old @input }
   claim @input.is_empty()
 
+  // Rule 9: the caller hears of each new weighing, and of nothing else.
+  claim @spec == old @spec
+  claim if result is some(kg) {
+    @spec.mode is :trade
+      and view.status == :settled(kg)
+      and @last_weighed() == Weighed { number: progress.taken + 1, truck: view.truck, kg }
+      and @last_weighed() != (old self).last_weighed()
+  } else {
+    @last_weighed() == (old self).last_weighed()
+  }
+
   @terminal.sweep(at)
   input = replace(edit @input, [])
   match edit @role {
     :streaming(stream) => if stream.take_turn(at) {
       @terminal.send(@spec.format.write(:status(view.status)))
     }
-    :answering(conversation) => for answer in conversation.respond(input, view, at) {
-      @terminal.send(@spec.format.write(answer))
+    :answering(conversation) => {
+      earlier = conversation.last_weighed
+      for answer in conversation.respond(input, view, at, progress) {
+        @terminal.send(@spec.format.write(answer))
+      }
+
+      if conversation.last_weighed != earlier { return conversation.last_weighed?.kg }
     }
   }
+
+  none
 }

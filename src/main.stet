@@ -20,6 +20,11 @@ claim never uses Bridge.weigh except [adapter.pass_on]
 claim never uses Desk.note except [adapter.pass_on]
 claim never uses Desk.forget except [clerk.catch_up]
 
+// Rules 9 and 10: nor for a weighing.
+claim never uses Bridge.bill except [adapter.serve]
+claim never uses Desk.note_weighing except [adapter.serve]
+claim never uses Desk.forget_weighings except [clerk.catch_up]
+
 // Shares one truck scale among programs that each expect their own serial port.
 type Command =
   // share the scale, with a port for each listener, given as NAME:FORMAT:MODE
@@ -31,12 +36,18 @@ Command is cli.Cli
 
 type Specs = List<Spec>
   where it.size > 0, "name at least one listener",
-    Set.of(it.map(spec => spec.name)).size == it.size, "two listeners have the same name"
+    Set.of(it.map(spec => spec.name)).size == it.size, "two listeners have the same name",
+    it.all(spec => spec.mode is not :trade or is_trade_name(spec.name)),
+    "a trade port's name may have only ASCII letters, digits, - and _"
+
+fn is_trade_name(name: Str) -> Bool {
+  name.bytes.all(byte => byte is 'a'..='z' | 'A'..='Z' | '0'..='9' | '-' | '_')
+}
 
 data Serve {
   scale: cli.File,             // the scale's terminal
   ports: cli.File,             // where to put a link to each listener's terminal
-  records: cli.File,           // where to keep the clerk's crossings.csv
+  records: cli.File,           // where to keep the clerk's crossings.csv and weighings.csv
   interval: Duration = 200ms,  // the time between a stream's messages
   patience: Duration = 15s,    // how long a request waits for a truck to settle
   keep: Duration = 1s,         // how long a listener has to read a message
@@ -85,7 +96,8 @@ fn share(specs: [Spec], options: Serve, rules: Rules) {
   timing = Timing { interval: options.interval, patience: options.patience, keep: options.keep }
   var listeners = specs.map(spec => Listener.open(spec, options.ports.path(), timing))
   var scale = Scale(options.scale.path())
-  var bridge = Bridge(rules, Desk.snapshot().deck)
+  trade_ports = specs.filter(spec => spec.mode is :trade).map(spec => spec.name)
+  var bridge = Bridge(rules, Desk.snapshot().deck, trade_ports)
   {
     for listener in listeners { link(listener, options.scale.path()) }
     adapter.run(edit scale, edit bridge, edit listeners)

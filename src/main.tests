@@ -28,10 +28,19 @@ test "settings that would undo a rule are refused" with scenarios {
     ("--interval 19ms", "--interval has to be at least 20ms"),
     ("--keep 19ms", "--keep has to be at least 20ms"),
     ("gate:stock:request", "two listeners have the same name"),
+    ("a,b:stock:trade", "a trade port's name may have only"),
+    ("a.b:stock:trade", "a trade port's name may have only"),
+    ("büro:stock:trade", "a trade port's name may have only"),
   )
 
   scenarios.run(main, autostart: false, () => {
     ended = run_command("serve --scale scale --ports run --records run {words} gate:display:stream")
     expect ended.exit_code == 2 and ended.stderr.contains(reason)
   })
+}
+
+test "only a trade port's name is limited" {
+  spec =
+    Spec.read(each("a,b:stock:request", "Gate_2-a:display:trade")) else panic("it's a listener")
+  expect Specs.of([spec]) is not none
 }

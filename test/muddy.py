@@ -1,6 +1,6 @@
 #!/usr/bin/env python3
 """On a muddy deck, no ticket gets the next truck's weight, and no shared record looks sound."""
-from rig import Port, Scale, adapter, load, logged, weighings
+from rig import Port, Scale, adapter, load, logged, summaries
 
 scale = Scale(None)
 with open("log", "w") as log, adapter(settle=3, log=log):
@@ -22,10 +22,10 @@ with open("log", "w") as log, adapter(settle=3, log=log):
         assert printer.ask(b"W\r") == b"EMPTY      0.250 t"
     scale.play(load(0, 1))
 
-assert weighings() == [
+assert summaries() == [
     "18000,30000,PARTIAL INTERRUPTED",
     "18000,30000,PARTIAL INTERRUPTED",
     "32480,32480,OFF_ZERO INTERRUPTED",
-], weighings()
+], summaries()
 [warning] = logged("off zero", log)
 assert " 250 kg" in warning, warning

@@ -1,6 +1,6 @@
 #!/usr/bin/env python3
 """A deck that's off zero is reported once each time, and its crossing's flag outlasts a restart."""
-from rig import Port, Scale, adapter, load, logged, weighings
+from rig import Port, Scale, adapter, load, logged, summaries
 
 scale = Scale(None)
 with open("log", "w") as log, adapter(settle=3, log=log):
@@ -11,7 +11,7 @@ with open("log", "w") as log, adapter(settle=3, log=log):
         scale.play(load(kg, 4) + load(0, 1))
     warnings = logged("off zero", log)
     assert len(warnings) == 2 and " 201 kg" in warnings[0] and " -201 kg" in warnings[1], warnings
-    assert weighings() == []
+    assert summaries() == []
 
     scale.play(load(30000, 4) + load(250, 4) + load(0, 1))
     scale.play(load(30000, 4) + load(250, 4))
@@ -20,4 +20,4 @@ with adapter(settle=3):
     assert Port("stock").ask(b"SI\r\n") == b"WU,????????"
     scale.play(load(0, 1))
 
-assert weighings() == ["30000,30000,OFF_ZERO", "30000,30000,OFF_ZERO INTERRUPTED"], weighings()
+assert summaries() == ["30000,30000,OFF_ZERO", "30000,30000,OFF_ZERO INTERRUPTED"], summaries()

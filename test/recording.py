@@ -3,7 +3,7 @@
 import fcntl
 import json
 
-from rig import Port, Scale, adapter, line, load, records, wait_for, weighings
+from rig import Port, Scale, adapter, line, load, records, summaries, wait_for
 
 
 def settle(kg):
@@ -54,4 +54,4 @@ scale.kg = None
 with adapter("--clear", "0s", settle=3):
     assert Port("stock").ask(b"SI\r\n") == b"WU,????????"
     scale.play(load(0, 1) + load(30000, 1) + load(0, 1) + [line(18000) + line(0)] + load(0, 2))
-    assert weighings()[4:] == [",30000,UNSETTLED", ",18000,UNSETTLED"], weighings()
+    assert summaries()[4:] == [",30000,UNSETTLED", ",18000,UNSETTLED"], summaries()

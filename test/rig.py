@@ -120,7 +120,7 @@ def records(columns=("crossing", "weight_kg", "flags")):
         return [tuple(row[column] for column in columns) for row in csv.DictReader(file)]
 
 
-def weighings():
+def summaries():
     return [",".join(cells) for cells in records(("weight_kg", "peak_kg", "flags"))]
 
 

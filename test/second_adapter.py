@@ -3,7 +3,7 @@
 import os
 import time
 
-from rig import Port, Scale, adapter, load, logged, wait_for, weighings
+from rig import Port, Scale, adapter, load, logged, summaries, wait_for
 
 scale = Scale(None)
 with adapter(settle=3) as first, open("log", "w") as log:
@@ -15,7 +15,7 @@ with adapter(settle=3) as first, open("log", "w") as log:
         scale.kg = 0
         answer = stock.ask(b"SI\r\n")
         assert answer == b"WU,????????", answer
-        wait_for(lambda: weighings() == ["32480,32480,", "18000,18000,"])
+        wait_for(lambda: summaries() == ["32480,32480,", "18000,18000,"])
 
         first.kill()
         first.wait()
