@@ -1,5 +1,7 @@
 #!/usr/bin/env python3
 """A deck that's off zero is reported once each time, and its crossing's flag outlasts a restart."""
+import os
+
 from rig import Port, Scale, adapter, load, logged, summaries
 
 scale = Scale(None)
@@ -21,3 +23,14 @@ with adapter(settle=3):
     scale.play(load(0, 1))
 
 assert summaries() == ["30000,30000,OFF_ZERO", "30000,30000,OFF_ZERO INTERRUPTED"], summaries()
+
+# A truck that carries the mud away is flagged too. With no trade port, its ticket is no weighing.
+with adapter(settle=3, listeners=["a,b:stock:request", "printer:ticket:request"]):
+    printer = Port("printer")
+    assert printer.ask(b"W\r") == b"SCALE UNAVAILABLE "
+    scale.play(load(0, 1) + load(250, 4) + load(30250, 4))
+    assert printer.ask(b"P\r") == b"GROSS     30.250 t"
+    scale.play(load(0, 1))
+
+assert summaries()[2:] == ["30250,30250,OFF_ZERO"], summaries()
+assert not os.path.exists("records/weighings.csv")
