@@ -130,10 +130,18 @@ pub fn Conversation.respond(
     }
   }
 
-  // Rule 9: on a trade port, only a request for the current weight can get one that isn't filed.
-  claim if @is_trade {
-    result.count(answer => answer is :status(:settled(kg)) and not @has_filed(kg, view, progress))
-      <= requests.count(request => request is :current)
+  // Rule 9: on a trade port, a request for a stable weight gets only one that's filed, whether it
+  // was waiting or is new.
+  claim every answer in result {
+    if @is_trade and requests.is_empty() and answer is :status(:settled(kg)) {
+      @has_filed(kg, view, progress)
+    }
+  }
+
+  claim if @is_trade
+      and requests.has(:stable)
+      and first_answer(:stable, asked_now, view, at, progress) is some(:status(:settled(kg))) {
+    @has_filed(kg, view, progress)
   }
 
   // A weighing is taken exactly where a request port would be given a stable weight that it had
@@ -196,6 +204,21 @@ pub fn Conversation.respond(
   for index, request in @read_requests(input) {
     invariant answers
       == requests[..index].filter_map(done => first_answer(done, asked_now, view, at, progress))
+    invariant @is_trade == old @is_trade and @patience == old @patience
+    invariant @last_weighed
+      == if requests[..index].has(:stable) {
+        asked_now.weighed else old @last_weighed
+      } else {
+        old @last_weighed
+      }
+
+    invariant if index == 0 {
+      @waiting == old @waiting
+    } else if first_answer(requests[index - 1], asked_now, view, at, progress) is none {
+      @waiting == asked_now
+    } else {
+      @waiting is none
+    }
 
     // A program that asks again has given up, and would take a late answer for this one's.
     @waiting = none
