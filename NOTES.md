@@ -46,6 +46,7 @@
 - If only one of the clerk's two files can't be written, the other still is. If `state.json` can't be, neither is.
 - A failed write is tried again every 200 ms while a weighing is unfiled, and otherwise every 2 s.
 - If the clerk moves a file while a line is being filed, or after the adapter died just then, the new file has that line too, under the same number.
+- After a failed write or a crash, either file may be replaced by a copy of itself, to be sure that it's on the disk. Its lines wait until that's possible, or it's moved away. If it's moved just then without its lock, the new one has all of its lines.
 - If standard error is full, as a pipe that nobody reads gets, the next warning holds the adapter up until it's read.
 - A damaged `state.json` stops the adapter from starting. Removing it starts the numbers again at 1.
 - A program can't keep its port in exclusive mode, since that would outlast the program and lock it out.

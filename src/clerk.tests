@@ -181,6 +181,16 @@ test "through crashes and disk errors, each crossing is filed once" {
   expect filed() == ["1:1000", "2:2000", "3:3000"]
 }
 
+test "a line whose sync failed is kept even if it stops reading back" {
+  simulate(
+    replay: "error(Disk.sync_yielding, 5, failed(other)), crash(Disk.size, 1), cache_dropped(lost_bytes, 1)",
+    () => sim.with_crashes(() => drive_trucks(2) catch _ {}),
+  )
+
+  drive_trucks(3)
+  expect filed() == ["1:1000", "2:2000", "3:3000"]
+}
+
 test "whenever the power fails, each crossing is filed once" {
   Disk.power_loss_after = each(0..45)
   drive_trucks(2) catch _ {}
@@ -272,6 +282,17 @@ fn expect_no_weighing_lost() {
 
 test "through crashes and disk errors, an answered weighing is in the file, once" {
   simulate(() => sim.with_crashes(() => bill_trucks(2) catch _ {}))
+  Disk.restart(Sim.below(9))
+  expect_no_weighing_lost()
+}
+
+test "a line outlasts a crash just after its sync has failed, and a later power cut" {
+  simulate(
+    replay: "error(Disk.sync_yielding, 17, failed(other)), crash_after(Disk.size, 1), order(139407075)",
+    () => sim.with_crashes(() => bill_trucks(2) catch _ {}),
+  )
+
+  Disk.restart(each(0..9))
   expect_no_weighing_lost()
 }
 
@@ -281,4 +302,23 @@ test "whenever the power fails, an answered weighing is in the file, once" {
   Disk.restart(each(0..6))
   Disk.power_loss_after = -1
   expect_no_weighing_lost()
+}
+
+test "after any two failed changes to the disk, a filed weighing outlasts a power cut"
+    with Desk = Ledger {} {
+  if each(false, true) {
+    bill(1000)
+    _ = catch_up("records")
+  }
+
+  Fs.failing_changes = [each(0..16), each(0..16)]
+  for kg in [2000, 3000] { bill(kg) }
+  for _ in 0..3 {
+    _ = catch_up("records") catch _ { continue }
+  }
+
+  expected = filed_weighings()
+  expect expected.size == Desk.progress().taken and expected.size == Desk.progress().filed
+  Disk.restart(0)
+  expect filed_weighings() == expected
 }

@@ -102,17 +102,32 @@ fn append_lines(path: Path, header: Str, lines: [Text]) {
 
   whole = whole_lines(end[..find_hole(end, header + lines.join("")) else end.size])
   unfinished = end[whole.size..]
+  var kept = copy whole
   if not unfinished.is_empty() {
     if is_torn(unfinished, header, lines) {
       file.cut_to(start + whole.size)
     } else {
       file.add("\n")  // Someone else wrote it, so it stays.
+      kept = concat([end, "\n"])
     }
   }
 
   if file.size == 0 { file.add(header) }
   add_missing(edit file, lines, whole)
   file.sync()
+
+  // What an earlier try left may have met a failed sync. Then it reads back, but no later sync
+  // saves it or the lines next to it. Cutting it off could take an answered weighing out of the
+  // file, so the file is replaced by a copy.
+  if whole == header or lines.any(text => whole.contains("\n{text}")) {
+    io.save_with(path, add => {
+      file.file.read_with(max_bytes: start, add)
+      add(kept)  // If this were read again, it might have turned to zeros.
+      for text in lines {
+        if not whole.contains("\n{text}") { add(text) }
+      }
+    })
+  }
 }
 
 fn add_missing(edit file: io.Appender, lines: [Text], found: [u8]) {

@@ -59,7 +59,7 @@ test "lines that a killed run wrote but didn't sync are made to outlast a power 
 
 test "a last line that the clerk left without an ending is kept" {
   io.save("out.csv", two_trucks + "checked by Ann")
-  append("out.csv", [record(3, none)])
+  append("out.csv", [record(2, none), record(3, none)][each(0, 1)..])
   expect io.read_text("out.csv") == two_trucks + "checked by Ann\n" + line(record(3, none))
 }
 
