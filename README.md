@@ -1,6 +1,6 @@
 # weighbridge
 
-Shares one truck scale among old programs that each expect a serial port of their own. Each gets a Linux pseudo-terminal that speaks its format, as a stream or on request. The adapter decides when a weight has settled, and gives the clerk one record for each crossing.
+Shares one truck scale among old programs that each expect a serial port of their own. Each gets a Linux pseudo-terminal that speaks its format, as a stream or on request. The adapter decides when a weight has settled, and gives the clerk one record for each crossing, and every weight that a truck is billed by.
 
 ## Try it
 Build it with `stet build`, which writes `tmp/main`. This takes about 35 seconds, in which one simulated truck stops to be weighed and another rolls through:
@@ -8,13 +8,13 @@ Build it with `stet build`, which writes `tmp/main`. This takes about 35 seconds
 ```sh
 tmp/main simulate --ports run stop:32480 roll:18000 & scale=$!
 tmp/main serve --scale run/scale --ports run --records run \
-  printer:ticket:request gate:display:stream stock:stock:request & adapter=$!
+  printer:ticket:trade gate:display:stream stock:stock:request & adapter=$!
 
 sleep 7                     # The first truck drives on.
 printf 'P\r' > run/printer  # Ask for its stable weight,
 head -n 1 run/printer       # which comes once it has settled.
 sleep 22
-cat run/crossings.csv
+cat run/weighings.csv run/crossings.csv
 kill $adapter $scale
 ```
 
@@ -46,9 +46,22 @@ The scale sends lines such as `ST,GS,+0032480kg`. Its own opinion of stability, 
 | Unavailable | `SCALE UNAVAILABLE` | `U--------` | `WU,????????` |
 | No truck to weigh | `NO TRUCK` | `N--------` | `WN,????????` |
 | It didn't settle in time | `NOT SETTLED` | `T--------` | `WT,????????` |
+| Its weighing wasn't filed in time | `NOT RECORDED` | `R--------` | `WR,????????` |
 | Unknown request | `BAD REQUEST` | no answer | `W?,????????` |
 
 A `stream` gets the current weight every 200 ms (`--interval`). On a `request` port, a request for a stable weight waits up to 15 s (`--patience`) for the truck that's on the deck. A message that's left unread for 1 to 2 s (`--keep`) is withdrawn, so that a program that stalls or starts late doesn't take old weights for new.
+
+## Trade ports
+A `trade` port is a `request` port for a program that bills by the weight. Its name may have only ASCII letters, digits, `-` and `_`. Where a `request` port would answer a request for a stable weight with a weight, a trade port takes a *weighing*, and answers only once that's safe on the disk, in `weighings.csv` in the `--records` folder.
+
+```
+weighing,crossing,time,listener,weight_kg
+1,7,2027-01-08T09:30:12Z,printer,32480
+```
+
+- Weighings are numbered in the order taken, and simultaneous ones in the command line's order. The file may be moved away, just as `crossings.csv` may.
+- A *repeat* has the weight of that port's last weighing, with no chance that the truck has changed since. It adds no line, and is answered as soon as its original is filed.
+- An answer waits up to 2 s for the disk, whatever `--patience` is, and is then `NOT RECORDED`. Like any wait, it ends if the scale becomes unavailable, the truck may have left or a new request comes, but not if the truck merely moves. However it ends, the weighing counts, and is filed when the disk allows.
 
 ## The clerk's records
 `crossings.csv` in the `--records` folder gets a line as each truck leaves, with times in UTC. The clerk may move the file away, and the numbers go on in a new one. Moving it under its lock, as in `flock crossings.csv mv crossings.csv january.csv`, keeps a record that's being filed from getting into both. Leave `state.json` where it is.
@@ -59,8 +72,12 @@ crossing,arrived,left,weight_kg,peak_kg,flags
 2,2027-01-07T09:30:22Z,2027-01-07T09:30:27Z,,18720,UNSETTLED
 ```
 
+A record goes by the trade ports that are named when its crossing ends. Its weight is the last weighing of the first of them, in the command line's order, that has one in the crossing. If none has, it's the heaviest stable weight.
+
 - `UNSETTLED`: the truck never settled, so it has no weight.
 - `PARTIAL`: the peak was over a quarter more than the weight, so it probably settled only with an axle off the deck.
+- `REWEIGHED`: some weighing in the crossing differs from the recorded weight.
+- `MISSED`: the truck settled, but some trade port has no weighing in the crossing.
 - `OFF_ZERO`: the deck was off zero during the crossing, or before it and wasn't seen clear in between, so the weight may be out, and the scale needs zeroing.
 - `INTERRUPTED`: it may have been more than one truck. The scale was silent or the adapter was stopped for part of the crossing, or the deck read near zero or light between two loads that may have been `--clear` apart, and wasn't seen clear for all of that time.
 
@@ -73,14 +90,22 @@ The proofs hold for any readings, requests and thresholds. A line is only known 
 
 **Crossings**
 - Proved: a crossing begins only after the last one has ended. It ends exactly when the deck has been seen near zero for the whole of `--clear`, with no silence or damaged line in that time, and in at least three readings unless `--clear` is 0.
-- Proved: its weight is the heaviest stable weight of a truck during it, and never falls. Its peak is its highest reading. It's flagged `INTERRUPTED` exactly if it may have had a silence, or the deck stopped reading near zero, or stopped reading light, after what may have been `--clear`, and the flag stays into the record.
-- Proved: it's flagged `OFF_ZERO` exactly if the deck was off zero during it.
-- Only tested: that a crossing is taken up again after a restart, with its flags, and that the warning is written once each time that the deck goes off zero.
+- Proved: it keeps the heaviest stable weight of a truck during it, which never falls. Its peak is its highest reading. It's flagged `INTERRUPTED` exactly if it may have had a silence, or the deck stopped reading near zero, or stopped reading light, after what may have been `--clear`, and the flag stays into the record.
+- Proved: it's flagged `OFF_ZERO` exactly if the deck was off zero during it, or had been since the adapter started and last saw it clear.
+- Only tested: that a crossing is taken up again after a restart, with its flags and weighings, and that the warning is written once each time that the deck goes off zero.
 
 **The clerk's records**
 - Proved: a record is made exactly when a crossing ends, and joins the waiting list once. Records leave that list oldest first, and only as many as a write has just filed and synced. Unless the disk has failed, the clerk never rests with a record that it has seen still unfiled. The line of a truck that never settled says `UNSETTLED`, that of a crossing that was off zero says `OFF_ZERO`, and that of an interrupted crossing says `INTERRUPTED`.
+- Proved: a record's weight is its first trade port's last weighing, counting only the ports that have one, or else the heaviest stable weight. It has the flag `REWEIGHED` exactly if any weighing of its crossing differs from that, and its line then says so. It has the flag `MISSED` exactly if the truck settled and a trade port has no weighing.
 - Checked as it runs: that the list still holds as many records as were just written.
-- Only tested: that these steps add up to exactly one line for each crossing, through simulated crashes, power cuts and disk errors, trucks that leave during a write, and a real kill. So are how soon a new record is seen, the line's other cells, `PARTIAL`, and finding which lines the file already has. A file that's moved at the wrong moment can share a line with the next, as NOTES.md says.
+- Only tested: that these steps add up to exactly one line for each crossing, through simulated crashes, power cuts and disk errors, trucks that leave during a write, and a real kill. So are how soon a new record is seen, the rest of the line, `PARTIAL`, taking the trade ports from the command line, finding which lines the file already has, and mending or copying it after a failed write. A file that's moved at the wrong moment can share a line with the next, as NOTES.md says.
+
+**Weighings**
+- Proved: a trade port takes a weighing exactly where a request port would be given the stable weight that it asked for, unless it's a repeat. Each gets the next number, and joins its crossing and a waiting list once. Weighings leave that list oldest first, and only as many as a write has just filed and synced, after `state.json` was saved with them.
+- Proved: a trade port's request for a stable weight gets no weight but that of the port's last weighing, and only if that's of the truck on the deck and its number has left the list.
+- Checked as it runs: that the list still holds as many weighings as were just written.
+- Checked by the compiler: serving the listeners never touches the disk.
+- Only tested: that these steps add up to one line for each weighing, under its own crossing, which is there before its answer and outlasts simulated crashes, power cuts and disk errors, and a real kill. So are the line's text, the order of simultaneous weighings, how soon one is filed, that neither file holds up the other, and the check of a port's name.
 
 **Stalled listeners**
 - Proved: each round serves every listener, even if another's terminal has failed.
@@ -89,7 +114,7 @@ The proofs hold for any readings, requests and thresholds. A line is only known 
 - Only tested: that a real terminal hands its unread bytes back in that form, how soon they're withdrawn, a stream's pace, replacing a broken terminal, and how quickly the others are served beside a stalled or flooding listener or a slow disk.
 
 **A silent scale**
-- Proved: the status is unavailable exactly when the last reading may be `--silence` old, and no message is made from any weight but the one in that round's status.
+- Proved: the status is unavailable exactly when the last reading may be `--silence` old, and no message is made from any weight but the one in that round's status, or a trade port's weighing while the scale is available.
 - Only tested: the words and digits of the three formats, that rounds keep coming, and reconnecting to the scale.
 
 **A second adapter**
@@ -97,7 +122,7 @@ The proofs hold for any readings, requests and thresholds. A line is only known 
 - Only tested: that every path leads to the same lock, that it's held for as long as the connection, how soon another adapter takes over, and which one gets a scale that comes back.
 
 **Requests**
-- Proved: a request for a stable weight is read before the scale is, and is tied to the truck that's then on the deck, or to none if that round finds that a truck may have left. It gets no weight but that truck's stable one, and none if, while it waits, the crossing ends or has a gap of the kind that's flagged `INTERRUPTED`, as when a load comes after the deck has read light for `--clear`. If it's still waiting, it gets that weight in the first round that shows it. No request is answered twice, and none waits beyond the first round after its deadline.
+- Proved: a request for a stable weight is read before the scale is, and is tied to the truck that's then on the deck, or to none if that round finds that a truck may have left. It gets no weight but that truck's stable one, and none if, while it waits, the crossing ends or has a gap of the kind that's flagged `INTERRUPTED`, as when a load comes after the deck has read light for `--clear`. If it's still waiting, it gets that weight in the first round that shows it, or on a trade port, that finds it filed. No request is answered twice, and none waits beyond the first round after its deadline.
 - Only tested: recognizing the requests in a listener's bytes.
 
-The scripts in `test/` run the built program on real pseudo-terminals. The one for a slow disk needs `strace`, and is skipped without it.
+The scripts in `test/` run the built program on real pseudo-terminals. The two for a slow disk need `strace`, and are skipped without it.
