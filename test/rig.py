@@ -117,7 +117,8 @@ def records(columns=("crossing", "weight_kg", "flags")):
     if not os.path.exists("records/crossings.csv"):
         return []
     with open("records/crossings.csv") as file:
-        return [tuple(row[column] for column in columns) for row in csv.DictReader(file)]
+        lines = file.read().splitlines()
+    return [tuple(row[column] for column in columns) for row in csv.DictReader(lines)]
 
 
 def summaries():

@@ -10,6 +10,8 @@ from rig import Port, Scale, adapter, records, skip, wait_for
 # Each thread's first call of each of these kinds takes three seconds.
 CALLS = "/^(open|rename|pwrite|fsync|fdatasync)"
 STRACE = ["strace", "-f", "-o", "calls", "-e", f"inject={CALLS}:delay_enter=3000000:when=1"]
+# Every thread waits while strace writes its log to the real disk, so it logs only those calls.
+STRACE += ["-e", f"trace={CALLS}"]
 
 
 def ask_in_time():
