@@ -1,8 +1,8 @@
 # Notes
 
 ## Open questions
-- **Do the weighings of a port that's no longer a trade port count, after a restart in mid-crossing?** Not for the record's weight or for `MISSED`, but they do for `REWEIGHED`, even if no trade port is left. Otherwise rule 10 would break.
-- **Is a tailgater of exactly the same weight a repeat?** Yes, unless there was a gap of the kind that's flagged `INTERRUPTED`. The scale can't tell it from one truck that moved and settled again.
+- **Is a trade port's late answer a weighing?** Yes, or rule 9 would break. Unless it's a repeat, it's filed in `weighings.csv` first, under the crossing that has ended. So a crossing that's flagged `MISSED` may have a weighing from every trade port.
+- **Does a silence end the grace?** No. Requests are told that the scale is unavailable, by rule 5, and the grace goes on if the scale is back in time. So if a whole truck crosses unseen within the grace, its request gets the last one's weight.
 
 ## Rules that must always hold
 1. A weight is called stable only after staying within tolerance for the whole required period.
@@ -16,6 +16,9 @@
 9. Every weight that a trade port gets for a request for a stable weight is already in the clerk's file, under its own truck's crossing, even if the adapter is killed or loses power the next instant.
 10. A record that isn't flagged `REWEIGHED` agrees with every weighing of its crossing.
 11. A slow or failing disk delays nothing but the answers that wait for it.
+12. A late answer, which is one that `--grace` allows, has exactly the weight in its crossing's record.
+13. Once the next crossing has begun, no request is given the last one's weight.
+14. Without `--grace`, no request is given the weight of a crossing that has ended, and no weighing is taken for one.
 
 ## Other rules
 - The scale and the listeners speak the formats in README.md, and the records are in UTC.
@@ -34,7 +37,12 @@
 - The 2 s that an answer may wait for the disk start when its weight is taken, and a repeat gets 2 s of its own.
 - An answer that has waited for the disk has its weighing's weight, even if the truck has since moved or settled at another.
 - A request for a stable weight makes its weighing even if another request comes right behind it, and replaces it.
-- No weighing is a repeat of one from before a restart or a silence.
+- No weighing is a repeat of one from before a restart, or a silence in its crossing.
+- A tailgater of exactly the same weight is a repeat, unless there was a gap of the kind that's flagged `INTERRUPTED`.
+- After a restart in mid-crossing, the weighings of a port that's no longer a trade port count for `REWEIGHED`, even if no trade port is left, but not for the record's weight or for `MISSED`.
+- A request is within the grace if it's read before the grace is over. Its answer may then wait its 2 s for the disk, even beyond the grace, but not beyond the start of the next crossing.
+- If `--clear` is longer than `--settle`, the empty deck settles before its crossing ends. Requests are answered "no truck" from then until the grace starts.
+- A late answer doesn't wait for its crossing's record to be filed. If a kill loses the end of that crossing, it's recorded after the restart, and flagged `INTERRUPTED`.
 - If a listener's terminal is full, it loses whole messages.
 - The rest of a half-read message is kept however old it gets, so a program that stalls there finishes one old weight, and if it dies, the next one reads that rest first.
 - Unread bytes are away for an instant in every `--keep`, so a slow reader that doesn't wait in `read` can find nothing in a port that was just ready.
