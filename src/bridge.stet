@@ -9,12 +9,20 @@ pub type Status =
   | empty(Kg)    // stable, with no truck
   | settled(Kg)  // a truck's stable weight
 
+// A truck whose crossing has ended, and whose recorded weight may be given late.
+pub data Grace {
+  truck: Size,
+  kg: Kg,
+  is_open: Bool,  // to new requests, and not just to those that are already waiting
+}
+
 // What the listeners can be told at one instant.
 pub data View {
   status: Status,
   truck: Size?,
   // A request that has only now been read may have been sent about an earlier truck.
   has_truck_left: Bool = false,
+  grace: Grace? = none,
 }
 
 pub type Bridge {
@@ -34,6 +42,11 @@ pub type Bridge {
   pub readonly left_at: MonotonicTime? = none,
   // The weight at which the deck was first off zero, until it's next seen clear.
   pub readonly zero_error: Kg? = none,
+  // When the latest crossing was found to have begun, and the last weight at which it settled.
+  pub readonly arrived_at: MonotonicTime = MonotonicTime.distant_past(),
+  pub readonly last_settled: Kg? = none,
+  // The recorded weight of a crossing that gets a grace, until the next one begins.
+  pub readonly late_weight: Kg? = none,
 }
   claim if @run.all.last() is some(last) { @latest == last }
   claim @latest == @history.last()
@@ -234,7 +247,30 @@ pub fn Bridge.weigh(edit self, reading: Reading, now: Moment) -> Record? {
   ended = @deck.observe(seen, @run.rules, @trade_ports)
   if @deck.current is not none and (was_empty or follows_gap) { @trucks += 1 }
   if not was_empty and (ended is not none or follows_gap) { @left_at = reading.at }
+
+  if was_empty and @deck.current is not none {
+    @arrived_at = reading.at
+    @last_settled = none
+    @late_weight = none
+  }
+
+  if @deck.current is not none and @run.stable is some(kg) and @run.rules.is_truck_weight(kg) {
+    @last_settled = kg
+  }
+
+  if ended is some(record) {
+    @late_weight = weight_to_offer(record, @last_settled, @run.rules)
+  }
+
   ended
+}
+
+// Returns none if the crossing gets no grace.
+fn weight_to_offer(record: Record, last_settled: Kg?, rules: Rules) -> Kg? {
+  if rules.grace == 0s or record.is_doubtful() { return none }
+  recorded = try record.weight()
+  settled = try last_settled
+  if (settled - recorded).abs() <= rules.tolerance { recorded } else { none }
 }
 
 // Whether, within a crossing, a load is back after what may have been the whole of `rules.clear`.
@@ -304,7 +340,16 @@ pub fn Bridge.view(
   claim result.has_truck_left == (@left_at is some(left) and left >= asked_since)
 
   has_truck_left = @left_at is some(left) and left >= asked_since
-  View { status: @status(at), truck: @deck.current.map(_ => @trucks), has_truck_left }
+  grace = @grace(at, asked_since)
+  View { status: @status(at), truck: @deck.current.map(_ => @trucks), has_truck_left, grace }
+}
+
+fn Bridge.grace(self, at: MonotonicTime, asked_since: MonotonicTime) -> Grace? {
+  kg = try @late_weight
+  left = try @left_at
+
+  // Rule 6: a request that's older than this truck's arrival may be about the one before it.
+  Grace { truck: @trucks, kg, is_open: at - left < @run.rules.grace and @arrived_at < asked_since }
 }
 
 fn Bridge.status(self, at: MonotonicTime) -> Status {

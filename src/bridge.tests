@@ -2,7 +2,7 @@ import ./formats { Message }
 import ./record_file
 import ./requests { Conversation }
 
-// A bridge with the default rules, whose scale sends a reading in each `interval`.
+// A bridge whose scale sends a reading in each `interval`.
 type Site {
   bridge: Bridge,
   at: MonotonicTime,
@@ -12,8 +12,8 @@ type Site {
   answers: List<Message> = [],
 }
 
-fn Site.new(interval: Duration = 100ms, trade_ports: [Text] = []) -> Site {
-  var site = Site { bridge: Bridge(Rules {}, Deck(), trade_ports), at: Clock.monotonic(), interval }
+fn Site.new(interval: Duration = 100ms, trade_ports: [Text] = [], rules: Rules = Rules {}) -> Site {
+  var site = Site { bridge: Bridge(rules, Deck(), trade_ports), at: Clock.monotonic(), interval }
   site.hold(0, 1s)
   site
 }
@@ -562,4 +562,74 @@ test "no request gets a weight once the deck has read light for 200 ms" (steps: 
 
   expect site.answers.size == 1
   if has_left { expect site.answers[0] is not :status(:settled(_)) }
+}
+
+fn Site.with_grace(rules: Rules = Rules { grace: 5s }) -> Site { Site(50ms, ["printer"], rules) }
+
+fn Site.grace(self) -> Grace? { @bridge.view(@at).grace }
+
+test "a grace is open for its time from the end of a crossing, and gone when the next begins" {
+  var site = Site.with_grace()
+  for (kg, time) in [(32_480, 5s), (0, 500ms)] { site.hold(kg, time) }
+  expect site.grace() is none
+  site.hold(0, 50ms)
+  expect site.grace() == Grace { truck: 1, kg: 32_480, is_open: true }
+  (late_by, is_open) = each((4950ms, true), (5s, false))
+  site.hold(each(0, 250, 999), late_by)
+  expect site.grace() == Grace { truck: 1, kg: 32_480, is_open }
+  site.hold(18_000, 50ms)
+  expect site.grace() is none
+  site.hold(0, 1s)
+  expect site.grace() is none
+}
+
+test "there's no grace by default" {
+  var site = Site()
+  for (kg, time) in [(32_480, 5s), (0, 600ms)] { site.hold(kg, time) }
+  expect site.filed() == ["32480,32480,"] and site.grace() is none
+}
+
+test "any flag but MISSED denies a grace, even if the truck last settled at its recorded weight" {
+  (kg, time, flags) = each(
+    (40_000, 1s, "PARTIAL MISSED"),
+    (250, 4s, "MISSED OFF_ZERO"),
+    (0, 450ms, "MISSED INTERRUPTED"),
+  )
+
+  var site = Site.with_grace()
+  for (load, stay) in [(30_000, 5s), (kg, time), (250, 50ms), (0, 1s)] { site.hold(load, stay) }
+  expect site.filed() == ["30000,{max(kg, 30_000)},{flags}"] and site.grace() is none
+}
+
+test "a grace has the recorded weight, if the truck last settled within the tolerance of it" {
+  (first_ports, last, last_ports, line, has_grace) = each(
+    ("", 30_000, "", "30020,30100,MISSED", true),
+    ("", 29_999, "", "30020,30100,MISSED", false),
+    ("", 29_000, "printer", "29000,30100,", true),
+    ("printer", 30_040, "", "30020,30100,", true),
+    ("printer", 30_041, "", "30020,30100,", false),
+    ("printer", 30_021, "printer", "30021,30100,REWEIGHED", false),
+  )
+
+  var site = Site.with_grace()
+  site.weigh_loads([(30_020, first_ports)])
+  site.hold(30_100, 200ms)
+  site.weigh_loads([(last, last_ports)])
+  site.hold(0, 1s)
+  expect site.filed() == [line]
+  expect site.grace()?.kg == if has_grace { site.records[0].weight() } else { none }
+}
+
+test "a deck that settles at zero before its crossing ends isn't a truck that has shed load" {
+  var site = Site.with_grace(Rules { clear: 4s, grace: 5s })
+  for kg in [30_000, 0] { site.hold(kg, 5s) }
+  expect site.grace()?.kg == 30_000
+}
+
+test "a grace is open to a request that lay unread, unless it may be older than the truck" {
+  var site = Site.with_grace()
+  arrived = site.at + 50ms
+  for (kg, time) in [(30_000, 5s), (0, 1s)] { site.hold(kg, time) }
+  expect site.bridge.view(site.at, arrived + 1ms).grace?.is_open == true
+  expect site.bridge.view(site.at, arrived).grace?.is_open == false
 }

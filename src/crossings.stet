@@ -54,6 +54,9 @@ pub fn Record.weight(self) -> Kg? {
   heaviest
 }
 
+// Braking doesn't add a quarter, so the truck probably stopped with an axle off the deck.
+pub fn Record.is_partial(self) -> Bool { @weight() is some(kg) and @crossing.peak > kg + kg / 4 }
+
 pub fn Record.is_reweighed(self) -> Bool {
   // Rule 10.
   claim result == (@weight() is some(kg) and not @crossing.agrees_with(kg))
@@ -64,6 +67,15 @@ pub fn Record.is_reweighed(self) -> Bool {
 
 pub fn Record.is_missed(self) -> Bool {
   @crossing.weight is not none and @trade_ports.any(name => not @crossing.billed.has(name))
+}
+
+// It has a flag other than MISSED.
+pub fn Record.is_doubtful(self) -> Bool {
+  @crossing.weight is none
+    or @is_partial()
+    or @is_reweighed()
+    or @crossing.off_zero
+    or @crossing.interrupted
 }
 
 // A stable weight that a trade port asked for.

@@ -10,12 +10,14 @@ test "the thresholds have the defaults in README.md" {
     near_zero: 200,
     clear: 500ms,
     min_truck: 1000,
+    grace: 0s,
   }
 }
 
 test "each option sets its own threshold" {
   expect rules_from("--tolerance 1 --settle 9s --silence 2s --near-zero 3 --clear 4s --min-truck 5")
     == Rules { tolerance: 1, period: 9s, silence: 2s, near_zero: 3, clear: 4s, min_truck: 5 }
+  expect rules_from("--grace 6s") == Rules { grace: 6s }
 }
 
 test "settings that would undo a rule are refused" with scenarios {
@@ -25,6 +27,7 @@ test "settings that would undo a rule are refused" with scenarios {
     ("--settle 999ms", "--silence can't be longer than --settle"),
     ("--near-zero=-1", "--near-zero can't be negative"),
     ("--min-truck 200", "--min-truck has to be more than --near-zero"),
+    ("--grace -1s", "--grace has to be a length of time"),
     ("--interval 19ms", "--interval has to be at least 20ms"),
     ("--keep 19ms", "--keep has to be at least 20ms"),
     ("gate:stock:request", "two listeners have the same name"),

@@ -19,15 +19,13 @@ fn flags(record: Record) -> List<Text> {
     == (record.crossing.weight is not none
       and any name in record.trade_ports { not record.crossing.billed.has(name) })
 
+  // Every flag but one keeps a weight from being offered late.
+  claim record.is_doubtful() == any word in result { word != "MISSED" }
+
   crossing = record.crossing
   var words = List<Text>()
-  if record.weight() is some(kg) {
-    // Braking doesn't add a quarter, so the truck probably stopped with an axle off the deck.
-    if crossing.peak > kg + kg / 4 { words.push("PARTIAL") }
-  } else {
-    words.push("UNSETTLED")
-  }
-
+  if crossing.weight is none { words.push("UNSETTLED") }
+  if record.is_partial() { words.push("PARTIAL") }
   if record.is_reweighed() { words.push("REWEIGHED") }
   if record.is_missed() { words.push("MISSED") }
   if crossing.off_zero { words.push("OFF_ZERO") }

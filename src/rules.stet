@@ -11,6 +11,7 @@ pub data Rules {
   near_zero: Kg = 200,      // the deck is clear within this many kg of zero
   clear: Duration = 500ms,  // how long the deck has to be clear to end a crossing
   min_truck: Kg = 1000,     // the least that a truck weighs, in kg
+  grace: Duration = 0s,     // how long after a crossing its weight may still be asked for
 }
   where tolerance >= 0, "--tolerance can't be negative",
     silence > 0s, "--silence has to be more than zero",
@@ -18,7 +19,8 @@ pub data Rules {
     silence <= period, "--silence can't be longer than --settle",
     near_zero >= 0, "--near-zero can't be negative",
     near_zero < min_truck, "--min-truck has to be more than --near-zero",
-    clear >= 0s, "--clear can't be negative"
+    clear >= 0s, "--clear can't be negative",
+    grace >= 0s, "--grace can't be negative"
 
 pub Rules is cli.Cli { period as "--settle" }
 
