@@ -134,24 +134,31 @@ fn serve(edit listener: Listener, view: View, at: MonotonicTime, edit bridge: Br
     last Desk.progress returned latest and progress == latest and Desk.note_weighing never called
   }
 
-  // Rules 9 and 10: the crossing and then the clerk are told of each weighing, once.
+  // Rules 9 and 10: the crossing and then the clerk are told of each weighing, once. Only the
+  // clerk is told of a late one.
   claim last Listener.serve returned weight
-    and Bridge.bill.calls.size == (if weight is none { 0 } else { 1 })
-    and Desk.note_weighing.calls.size == Bridge.bill.calls.size
+    and Bridge.bill.calls.size == (if weight is none or view.grace is not none { 0 } else { 1 })
+    and Desk.note_weighing.calls.size == (if weight is none { 0 } else { 1 })
   claim before Desk.note_weighing(deck, name, kg, _) {
     last Listener.serve returned weight
       and weight == kg
       and name == old listener.spec.name
-      and last Bridge.bill(_, billed_name, billed_kg) returned _
-      and billed_name == name
-      and billed_kg == kg
       and deck.count == old bridge.deck.count
+      and if view.grace is some(grace) {
+        kg == grace.kg
+      } else {
+        last Bridge.bill(_, billed_name, billed_kg) returned _
+          and billed_name == name
+          and billed_kg == kg
+      }
   }
 
   claim every Desk.note_weighing(deck, _, _, _) returned _ { deck == bridge.deck }
 
   kg = listener.serve(view, at, Desk.progress()) else return
-  bridge.bill(listener.spec.name, kg)
+
+  // A late weighing's record is already made, and has that weight.
+  if view.grace is none { bridge.bill(listener.spec.name, kg) }
   Desk.note_weighing(bridge.deck, listener.spec.name, kg, Clock.now())
 }
 

@@ -25,6 +25,14 @@ pub data View {
   grace: Grace? = none,
 }
 
+// What a request for a stable weight is answered from. To it, a truck that has a grace is still
+// standing on the deck, at its recorded weight.
+pub fn View.with_grace(self) -> View {
+  grace = @grace else return self
+  if @status is :unavailable { return self }
+  View { status: :settled(grace.kg), truck: grace.truck, has_truck_left: not grace.is_open }
+}
+
 pub type Bridge {
   pub readonly run: Run,
   pub readonly deck: Deck,

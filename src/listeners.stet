@@ -75,21 +75,20 @@ pub fn Listener.serve(edit self, view: View, at: MonotonicTime, progress: Progre
   claim never panics except [Terminal.send]
 
   // Rules 1 and 5: all that it sends is in its own format, and reports only what the scale shows
-  // now, or a weighing of the truck that's on it.
+  // now, or in answer to a request, a grace's weight or a trade port's weighing.
   claim before Terminal.send(_, bytes) {
     last Format.write(format, message) returned text
       and bytes == text
       and format == old @spec.format
       and if message is :status(status) {
         status == view.status
-          or (old @spec.mode is :trade
+          or ((old @spec.mode is :trade or status == view.with_grace().status)
             and last Conversation.respond returned answers
             and answers.has(message))
       }
   }
 
-  // Rule 6: it answers about the truck that's on the deck now, and sends a message for each
-  // answer.
+  // Rule 6: it answers from the scale as it is now, and sends a message for each answer.
   claim before Conversation.respond(_, _, shown, asked_at, known) {
     shown == view and asked_at == at and known == progress
   }
@@ -106,8 +105,9 @@ pub fn Listener.serve(edit self, view: View, at: MonotonicTime, progress: Progre
   claim @spec == old @spec
   claim if result is some(kg) {
     @spec.mode is :trade
-      and view.status == :settled(kg)
-      and @last_weighed() == Weighed { number: progress.taken + 1, truck: view.truck, kg }
+      and view.with_grace().status == :settled(kg)
+      and @last_weighed()
+        == Weighed { number: progress.taken + 1, truck: view.with_grace().truck, kg }
       and @last_weighed() != (old self).last_weighed()
   } else {
     @last_weighed() == (old self).last_weighed()

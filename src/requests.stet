@@ -10,8 +10,9 @@ const disk_patience = 2s
 // What a trade port remembers of a weighing.
 pub data Weighed { number: Int, truck: Size?, kg: Kg }
 
-// A request for a stable weight, which is about the truck that was on the deck when it came. It
-// waits for that truck to settle, and then, if that has made a weighing, for the disk.
+// A request for a stable weight, which is about the truck that was on the deck when it came, or
+// that `View.with_grace` showed there. It waits for that truck to settle, and then, if that has
+// made a weighing, for the disk.
 data Question { truck: Size?, deadline: MonotonicTime, weighed: Weighed? = none }
 
 // Returns none while the truck may yet settle, or its weighing may yet be filed.
@@ -112,21 +113,25 @@ pub fn Conversation.respond(
   at: MonotonicTime,
   progress: Progress = Progress {},
 ) -> List<Message> {
+  spec graced = view.with_grace()
   spec requests = (old self).requests_in(input)
-  spec found = if view.has_truck_left { none } else { view.truck }
+  spec found = if graced.has_truck_left { none } else { graced.truck }
   spec asked_now =
-    (old self).weigh(Question { truck: found, deadline: at + old @patience }, view, at, progress)
-  spec is_truck_asked_about = view.truck is not none
+    (old self).weigh(Question { truck: found, deadline: at + old @patience }, graced, at, progress)
+  spec is_truck_asked_about = graced.truck is not none
     and if requests.is_empty() {
-      old @waiting is some(question) and question.truck == view.truck and question.weighed is none
+      old @waiting is some(question) and question.truck == graced.truck and question.weighed is none
     } else {
-      requests.has(:stable) and not view.has_truck_left
+      requests.has(:stable) and not graced.has_truck_left
     }
 
-  // Rules 1 and 5: it only ever reports what the scale shows now, or this truck's weighing.
+  // Rules 1 and 5: it only ever reports what the scale shows now, a grace's weight, or this truck's
+  // weighing.
   claim every answer in result {
     if answer is :status(status) {
-      status == view.status or (status is :settled(kg) and @has_filed(kg, view, progress))
+      status == view.status
+        or status == graced.status
+        or (status is :settled(kg) and @has_filed(kg, graced, progress))
     }
   }
 
@@ -134,14 +139,14 @@ pub fn Conversation.respond(
   // was waiting or is new.
   claim every answer in result {
     if @is_trade and requests.is_empty() and answer is :status(:settled(kg)) {
-      @has_filed(kg, view, progress)
+      @has_filed(kg, graced, progress)
     }
   }
 
   claim if @is_trade
       and requests.has(:stable)
       and first_answer(:stable, asked_now, view, at, progress) is some(:status(:settled(kg))) {
-    @has_filed(kg, view, progress)
+    @has_filed(kg, graced, progress)
   }
 
   // A weighing is taken exactly where a request port would be given a stable weight that it had
@@ -149,9 +154,9 @@ pub fn Conversation.respond(
   claim @is_trade == old @is_trade
   claim if @is_trade
       and is_truck_asked_about
-      and view.status is :settled(kg)
-      and not (old @last_weighed is some(last) and last.truck == view.truck and last.kg == kg) {
-    @last_weighed == Weighed { number: progress.taken + 1, truck: view.truck, kg }
+      and graced.status is :settled(kg)
+      and not (old @last_weighed is some(last) and last.truck == graced.truck and last.kg == kg) {
+    @last_weighed == Weighed { number: progress.taken + 1, truck: graced.truck, kg }
   } else {
     @last_weighed == old @last_weighed
   }
@@ -159,15 +164,15 @@ pub fn Conversation.respond(
   // Rule 6: a request that waits is tied to the truck that it found, and stays tied to it.
   claim if @waiting is some(question) {
     if requests.is_empty() {
-      old @waiting is some(earlier) and question == (old self).weigh(earlier, view, at, progress)
+      old @waiting is some(earlier) and question == (old self).weigh(earlier, graced, at, progress)
     } else {
       question == asked_now
     }
   }
 
   // One that may have been sent before its truck left neither waits nor is given a weight.
-  claim if view.has_truck_left and not requests.is_empty() { @waiting is none }
-  claim if view.has_truck_left and requests == [:stable] {
+  claim if graced.has_truck_left and not requests.is_empty() { @waiting is none }
+  claim if graced.has_truck_left and requests == [:stable] {
     result == [:no_truck] or result == [:status(:unavailable)]
   }
 
@@ -177,7 +182,7 @@ pub fn Conversation.respond(
       status is :unavailable
         or (status is :settled(_)
           and old @waiting is some(question)
-          and question.truck == view.truck)
+          and question.truck == graced.truck)
     }
   }
 
@@ -186,8 +191,8 @@ pub fn Conversation.respond(
 
   // The one that was waiting is answered as soon as it can be, and waits until then.
   claim if requests.is_empty() and old @waiting is some(earlier) {
-    question = (old self).weigh(earlier, view, at, progress)
-    if question.answer(view, at, progress) is some(answer) {
+    question = (old self).weigh(earlier, graced, at, progress)
+    if question.answer(graced, at, progress) is some(answer) {
       result == [answer]
     } else {
       @waiting == question
@@ -200,6 +205,7 @@ pub fn Conversation.respond(
       and (@waiting is not none) == (first_answer(last, asked_now, view, at, progress) is none)
   }
 
+  stable_view = view.with_grace()
   var answers = List<Message>()
   for index, request in @read_requests(input) {
     invariant answers
@@ -226,14 +232,14 @@ pub fn Conversation.respond(
       :current => answers.push(:status(view.status))
       :unknown => answers.push(:bad_request)
       :stable => {
-        truck = if view.has_truck_left { none } else { view.truck }
+        truck = if stable_view.has_truck_left { none } else { stable_view.truck }
         @waiting = Question { truck, deadline: at + @patience }
-        if @take_answer(view, at, progress) is some(answer) { answers.push(answer) }
+        if @take_answer(stable_view, at, progress) is some(answer) { answers.push(answer) }
       }
     }
   }
 
-  if @take_answer(view, at, progress) is some(answer) { answers.push(answer) }
+  if @take_answer(stable_view, at, progress) is some(answer) { answers.push(answer) }
   answers
 }
 
@@ -246,7 +252,7 @@ spec fn first_answer(
 ) -> Message? {
   match request {
     :current => :status(view.status)
-    :stable => question.answer(view, at, progress)
+    :stable => question.answer(view.with_grace(), at, progress)
     :unknown => :bad_request
   }
 }

@@ -1,3 +1,5 @@
+import ./bridge { Grace }
+
 const moving = View { status: :moving(31_000), truck: 1 }
 const settled = View { status: :settled(30_000), truck: 1 }
 
@@ -161,4 +163,59 @@ test "a request port makes no weighing, and nor does a request that gets no weig
   expect yard.hear("P\r", settled) == [ticket] and yard.last_weighed is none
   expect printer.hear("P\r", View { ..settled, has_truck_left: true }) == [:no_truck]
   expect printer.last_weighed is none
+}
+
+const grace = Grace { truck: 1, kg: 30_000, is_open: true }
+const just_left = View { status: :moving(0), truck: none, grace }
+const long_gone = View { ..just_left, grace: Grace { ..grace, is_open: false } }
+
+test "in a grace, every request for a stable weight gets the recorded one, in any format" {
+  format = each(Format.all)
+  view = View {
+    ..just_left,
+    status: each(:moving(0), :empty(0)),
+    has_truck_left: each(false, true),
+  }
+
+  (stable, current) = (format.asks_stable + format.ending, format.asks_current + format.ending)
+  var yard = Conversation(format, each(0s, 10s))
+  expect yard.hear(stable + current + stable, view) == [ticket, :status(view.status), ticket]
+  expect yard.hear(stable, long_gone) == [:no_truck] and yard.last_weighed is none
+}
+
+test "a request that's waiting when a crossing ends gets its grace, if it's about that truck" {
+  (truck, expected) = each((1, ticket), (2, Message.no_truck))
+  var printer = waiting_printer()
+  expect printer.hear("", View { ..just_left, grace: Grace { ..grace, truck } }) == [expected]
+  expect printer.hear("", just_left).is_empty()
+}
+
+test "a silent scale is unavailable in a grace too" {
+  var printer = Conversation(:ticket, 10s, is_trade: each(false, true))
+  expect printer.hear("P\r", View { ..just_left, status: :unavailable }) == [:status(:unavailable)]
+  expect printer.last_weighed is none
+}
+
+test "a trade port's late answer waits for its weighing, until the next crossing begins" {
+  (view, progress, expected) = each(
+    (just_left, filed, ticket),
+    (long_gone, filed, ticket),
+    (just_left, unfiled, Message.not_recorded),
+    (View { status: :moving(1000), truck: 2 }, filed, Message.no_truck),
+    (View { ..just_left, status: :unavailable }, filed, Message.status(:unavailable)),
+  )
+
+  var printer = Conversation(:ticket, 10s, is_trade: true)
+  expect printer.hear("P\r", each(settled, just_left)).is_empty()
+  expect printer.hear("", just_left, unfiled).is_empty()
+  expect printer.respond("", view, Clock.monotonic() + 2s, progress) == [expected]
+  expect printer.last_weighed == Weighed { number: 1, truck: 1, kg: 30_000 }
+}
+
+test "a late request repeats a weighing of its own truck, and of no other" {
+  var printer = trade_printer()
+  expect printer.hear("P\r", just_left, filed) == [ticket] and printer.last_weighed?.number == 1
+  expect printer.hear("P\r", long_gone, filed) == [:no_truck]
+  next = View { ..just_left, grace: Grace { ..grace, truck: 2 } }
+  expect printer.hear("P\r", next, filed).is_empty() and printer.last_weighed?.number == 2
 }
