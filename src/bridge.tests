@@ -633,3 +633,64 @@ test "a grace is open to a request that lay unread, unless it may be older than 
   expect site.bridge.view(site.at, arrived + 1ms).grace?.is_open == true
   expect site.bridge.view(site.at, arrived).grace?.is_open == false
 }
+
+// Works out what README.md promises: the lines after which a request is answered late, and with
+// which weight.
+fn expected_late_answers(lines: [Line], grace: Duration) -> List<(Int, Kg)> {
+  var answers = List<(Int, Kg)>()
+  for record in expected_records(lines) {
+    if not record_file.line(record).ends_with(",\n") { continue }
+    kg = record.crossing.weight else panic("it isn't flagged")
+    left = record.left.ms()
+
+    var last_settled = 0
+    for i in record.crossing.arrived.ms()..left {
+      load = lines[i].kg
+      if load >= 1000 and has_stayed(lines[..i + 1], load, load, 300ms, 1) { last_settled = load }
+    }
+
+    if (last_settled - kg).abs() > 20 { continue }
+    for i in left..lines.size {
+      if lines[i].kg >= 1000 or lines[i].at - lines[left].at >= grace { break }
+      answers.push((i, kg))
+    }
+  }
+
+  answers
+}
+
+test "the late answers are those that a search of all the lines finds" (
+  first: List<Step>,
+  leaving: Step,
+  rest: List<Step>,
+) {
+  grace = each(0s, 400ms, 1h)
+  var bridge = Bridge(Rules { ..short_rules, grace }, Deck()), yard = Conversation(:stock, 15s)
+  var at = Clock.monotonic(), follows_damage = false
+  var lines = List<Line>(), answers = List<(Int, Kg)>()
+
+  // Random steps seldom make a crossing with no flags, so one truck among them is likely to.
+  truck: List<Step> = [:hold(:zero, 3), :hold(:heavy, 4), leaving, :hold(:zero, 3)]
+  for step in [Step.hold(:zero, 1)] + first + truck + rest {
+    match step {
+      :hold(load, tenths) => for _ in 0..tenths {
+        at += 100ms
+        _ = bridge.weigh(Reading { kg: load.kg, earliest: at, at }, Clock.now())
+        for answer in yard.respond("S\r\n", bridge.view(at, asked_since: at), at) {
+          // A truck that's on the deck settles at just what the scale reads.
+          if answer is :status(:settled(kg)) and kg != load.kg { answers.push((lines.size, kg)) }
+        }
+
+        lines.push(Line { kg: load.kg, at, follows_damage })
+        follows_damage = false
+      }
+      :garble => {
+        bridge.miss_reading()
+        follows_damage = true
+      }
+      :pause => at += 100ms
+    }
+  }
+
+  expect answers == expected_late_answers(lines, grace)
+}
