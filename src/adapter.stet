@@ -129,6 +129,10 @@ fn serve(edit listener: Listener, view: View, at: MonotonicTime, edit bridge: Br
   proved require if view.status is :settled(_) { bridge.deck.current?.weight is not none }
   claim bridge.deck.current?.weight == old bridge.deck.current?.weight
 
+  // Rule 9: a late weighing goes under the crossing that has ended, as no other has begun.
+  proved require view.grace?.kg == bridge.late_weight
+  claim bridge.late_weight == old bridge.late_weight
+
   // Rule 9: only the clerk says what's filed, and which number comes next.
   claim before Listener.serve(_, _, _, progress) {
     last Desk.progress returned latest and progress == latest and Desk.note_weighing never called
@@ -145,7 +149,7 @@ fn serve(edit listener: Listener, view: View, at: MonotonicTime, edit bridge: Br
       and name == old listener.spec.name
       and deck.count == old bridge.deck.count
       and if view.grace is some(grace) {
-        kg == grace.kg
+        kg == grace.kg and deck.current is none
       } else {
         last Bridge.bill(_, billed_name, billed_kg) returned _
           and billed_name == name

@@ -28,6 +28,16 @@ pub data View {
 // What a request for a stable weight is answered from. To it, a truck that has a grace is still
 // standing on the deck, at its recorded weight.
 pub fn View.with_grace(self) -> View {
+  // Rules 5 and 14: it hides no silence, and changes nothing without a grace.
+  claim if @status is :unavailable or @grace is none { result == self }
+
+  // Rules 6 and 12.
+  claim if @status is not :unavailable and @grace is some(given) {
+    result.status == :settled(given.kg)
+      and result.truck == given.truck
+      and result.has_truck_left != given.is_open
+  }
+
   grace = @grace else return self
   if @status is :unavailable { return self }
   View { status: :settled(grace.kg), truck: grace.truck, has_truck_left: not grace.is_open }
@@ -66,10 +76,16 @@ pub type Bridge {
     if is_last_heavy(@history, index, @run.rules) { @heavy_at == @history[index].earliest }
   }
 
+  // Rules 13 and 14.
+  claim if @late_weight is not none {
+    @deck.current is none and @left_at is not none and @run.rules.grace > 0s
+  }
+
 pub fn Bridge.new(take rules: Rules, take deck: Deck, take trade_ports: List<Text> = []) -> Bridge {
   // It starts out silent, so a truck that was on the deck before a restart gets flagged.
   claim result.latest is none and result.deck == deck and result.run.rules == rules
   claim result.zero_error is none and result.trade_ports == trade_ports
+  claim result.last_settled is none and result.late_weight is none
 
   Bridge { run: Run(rules), deck, trade_ports }
 }
@@ -235,6 +251,35 @@ pub fn Bridge.weigh(edit self, reading: Reading, now: Moment) -> Record? {
     @zero_error == old @zero_error
   }
 
+  // A grace is judged by its own crossing's start, and the last weight at which that settled.
+  spec has_begun = earlier is none and reading.kg >= old @run.rules.min_truck
+  claim @arrived_at == if has_begun { reading.at } else { old @arrived_at }
+  claim if @deck.current is not none
+      and @run.stable is some(kg)
+      and @run.rules.is_truck_weight(kg) {
+    @last_settled == kg
+  } else {
+    @last_settled == if has_begun { none } else { old @last_settled }
+  }
+
+  // Rule 12: a crossing gets a grace exactly if its weight isn't in doubt, and that's the weight in
+  // its record. Rule 13: it's kept just until the next crossing begins.
+  claim if result is some(record) {
+    is_sound = not record.is_doubtful()
+      and record.weight() is some(recorded)
+      and @last_settled is some(settled)
+      and recorded - @run.rules.tolerance <= settled <= recorded + @run.rules.tolerance
+    @late_weight == if is_sound and @run.rules.grace > 0s { record.weight() } else { none }
+  } else {
+    @late_weight == if @deck.count == old @deck.count { old @late_weight } else { none }
+  }
+
+  // A late ticket never contradicts another for the same truck, even one that's still to be sent,
+  // and is never for a crossing that had a gap.
+  claim if result is some(record) and @late_weight is some(kg) {
+    record.crossing.agrees_with(kg) and not record.crossing.interrupted and @trucks == old @trucks
+  }
+
   follows_gap = @fresh_reading(reading.at) is none or @may_be_next_truck(reading)
   if reading.kg.abs() > @run.rules.near_zero { @loaded_at = reading.earliest }
   if not @run.rules.is_light(reading.kg) { @heavy_at = reading.earliest }
@@ -298,7 +343,8 @@ pub fn Bridge.miss_reading(edit self) {
   claim @run.all.is_empty() and @latest == old @latest and @deck == old @deck
   claim @loaded_at == old @loaded_at and @trucks == old @trucks and @run.rules == old @run.rules
   claim @history == old @history and @heavy_at == old @heavy_at and @left_at == old @left_at
-  claim @zero_error == old @zero_error
+  claim @zero_error == old @zero_error and @arrived_at == old @arrived_at
+  claim @last_settled == old @last_settled and @late_weight == old @late_weight
 
   @run.interrupt()
 }
@@ -346,6 +392,16 @@ pub fn Bridge.view(
   claim if result.status is :empty(kg) { result.truck is none or kg < @run.rules.min_truck }
   claim result.truck == if @deck.current is none { none } else { some(@trucks) }
   claim result.has_truck_left == (@left_at is some(left) and left >= asked_since)
+
+  // Rules 12 to 14: a grace is only ever shown between crossings, and is open for just its time.
+  claim result.grace?.kg == @late_weight
+  claim if result.grace is some(given) {
+    @deck.current is none
+      and @run.rules.grace > 0s
+      and given.truck == @trucks
+      and @left_at is some(left)
+      and given.is_open == (at - left < @run.rules.grace and asked_since > @arrived_at)
+  }
 
   has_truck_left = @left_at is some(left) and left >= asked_since
   grace = @grace(at, asked_since)

@@ -170,7 +170,8 @@ pub fn Conversation.respond(
     }
   }
 
-  // One that may have been sent before its truck left neither waits nor is given a weight.
+  // One that may have been sent before its truck left neither waits nor is given a weight, unless
+  // that truck's grace is open.
   claim if graced.has_truck_left and not requests.is_empty() { @waiting is none }
   claim if graced.has_truck_left and requests == [:stable] {
     result == [:no_truck] or result == [:status(:unavailable)]
@@ -183,6 +184,33 @@ pub fn Conversation.respond(
         or (status is :settled(_)
           and old @waiting is some(question)
           and question.truck == graced.truck)
+    }
+  }
+
+  // Rule 5: not even a grace gives a weight while the scale is silent.
+  claim every answer in result {
+    if view.status is :unavailable and answer is :status(status) { status is :unavailable }
+  }
+
+  // Rule 12: a late answer has the grace's weight, or that of a weighing of the same truck that it
+  // was waiting for. `Bridge.weigh` claims that the two agree.
+  claim every answer in result {
+    if view.grace is some(grace)
+        and view.status is not :settled(_)
+        and answer is :status(:settled(kg)) {
+      kg == grace.kg
+        or ((old @waiting)?.weighed is some(weighed)
+          and weighed.truck == grace.truck
+          and weighed.kg == kg)
+    }
+  }
+
+  // A late request gets it exactly while the grace is open, and at once on a request port.
+  claim if view.grace is some(grace) and view.status is not :unavailable and requests == [:stable] {
+    if not grace.is_open {
+      result == [:no_truck]
+    } else if not @is_trade {
+      result == [:status(:settled(grace.kg))]
     }
   }
 
