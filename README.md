@@ -63,6 +63,16 @@ weighing,crossing,time,listener,weight_kg
 - A *repeat* has the weight of that port's last weighing, with no chance that the truck has changed since. It adds no line, and is answered as soon as its original is filed.
 - An answer waits up to 2 s for the disk, whatever `--patience` is, and is then `NOT RECORDED`. Like any wait, it ends if the scale becomes unavailable, the truck may have left or a new request comes, but not if the truck merely moves. However it ends, the weighing counts, and is filed when the disk allows.
 
+## Late requests
+A driver may pull away just before Print is pressed. For `--grace` after a crossing ends, and until the next one begins, a request for a stable weight gets the weight in that crossing's record, in the usual message for a settled truck. So does a request for that truck that's still waiting when its crossing ends. The default is `0s`, which turns this off.
+
+**The adapter can't tell a late request from one that's early for the next truck,** which would get the last truck's weight. So choose a grace that's shorter than the gap between trucks.
+
+- A crossing gets no grace if its record has any flag but `MISSED`, or if the last weight at which the truck settled differs from the recorded one by more than the tolerance, as when it has shed load.
+- On a trade port, a late answer is a weighing or a repeat like any other, under the crossing that has ended. It waits for the disk as if the truck were still there, until the next crossing begins.
+- A record is never changed, so it may say `MISSED` for a truck that was ticketed late. That ticket is in `weighings.csv`.
+- Streams and requests for the current weight go by the deck alone. A silent scale is still unavailable, and a restart forgets the grace.
+
 ## The clerk's records
 `crossings.csv` in the `--records` folder gets a line as each truck leaves, with times in UTC. The clerk may move the file away, and the numbers go on in a new one. Moving it under its lock, as in `flock crossings.csv mv crossings.csv january.csv`, keeps a record that's being filed from getting into both. Leave `state.json` where it is.
 
@@ -77,7 +87,7 @@ A record goes by the trade ports that are named when its crossing ends. Its weig
 - `UNSETTLED`: the truck never settled, so it has no weight.
 - `PARTIAL`: the peak was over a quarter more than the weight, so it probably settled only with an axle off the deck.
 - `REWEIGHED`: some weighing in the crossing differs from the recorded weight.
-- `MISSED`: the truck settled, but some trade port has no weighing in the crossing.
+- `MISSED`: the truck settled, but some trade port had no weighing by the end of the crossing.
 - `OFF_ZERO`: the deck was off zero during the crossing, or before it and wasn't seen clear in between, so the weight may be out, and the scale needs zeroing.
 - `INTERRUPTED`: it may have been more than one truck. The scale was silent or the adapter was stopped for part of the crossing, or the deck read near zero or light between two loads that may have been `--clear` apart, and wasn't seen clear for all of that time.
 
@@ -96,13 +106,13 @@ The proofs hold for any readings, requests and thresholds. A line is only known 
 
 **The clerk's records**
 - Proved: a record is made exactly when a crossing ends, and joins the waiting list once. Records leave that list oldest first, and only as many as a write has just filed and synced. Unless the disk has failed, the clerk never rests with a record that it has seen still unfiled. The line of a truck that never settled says `UNSETTLED`, that of a crossing that was off zero says `OFF_ZERO`, and that of an interrupted crossing says `INTERRUPTED`.
-- Proved: a record's weight is its first trade port's last weighing, counting only the ports that have one, or else the heaviest stable weight. It has the flag `REWEIGHED` exactly if any weighing of its crossing differs from that, and its line then says so. It has the flag `MISSED` exactly if the truck settled and a trade port has no weighing.
+- Proved: a record's weight is its first trade port's last weighing, counting only the ports that have one, or else the heaviest stable weight. It has the flag `REWEIGHED` exactly if any weighing of its crossing differs from that, and its line then says so. It has the flag `MISSED` exactly if the truck settled and a trade port had no weighing when the crossing ended.
 - Checked as it runs: that the list still holds as many records as were just written.
 - Only tested: that these steps add up to exactly one line for each crossing, through simulated crashes, power cuts and disk errors, trucks that leave during a write, and a real kill. So are how soon a new record is seen, the rest of the line, `PARTIAL`, taking the trade ports from the command line, finding which lines the file already has, and mending or copying it after a failed write. A file that's moved at the wrong moment can share a line with the next, as NOTES.md says.
 
 **Weighings**
-- Proved: a trade port takes a weighing exactly where a request port would be given the stable weight that it asked for, unless it's a repeat. Each gets the next number, and joins its crossing and a waiting list once. Weighings leave that list oldest first, and only as many as a write has just filed and synced, after `state.json` was saved with them.
-- Proved: a trade port's request for a stable weight gets no weight but that of the port's last weighing, and only if that's of the truck on the deck and its number has left the list.
+- Proved: a trade port takes a weighing exactly where a request port would be given the stable weight that it asked for, unless it's a repeat. Each gets the next number, and joins a waiting list once, and its crossing too unless it's late. Weighings leave that list oldest first, and only as many as a write has just filed and synced, after `state.json` was saved with them.
+- Proved: a trade port's request for a stable weight gets no weight but that of the port's last weighing, and only if that's of the truck that's on the deck or has the grace, and its number has left the list.
 - Checked as it runs: that the list still holds as many weighings as were just written.
 - Checked by the compiler: serving the listeners never touches the disk.
 - Only tested: that these steps add up to one line for each weighing, under its own crossing, which is there before its answer and outlasts simulated crashes, power cuts and disk errors, and a real kill. So are the line's text, the order of simultaneous weighings, how soon one is filed, that neither file holds up the other, and the check of a port's name.
@@ -114,7 +124,7 @@ The proofs hold for any readings, requests and thresholds. A line is only known 
 - Only tested: that a real terminal hands its unread bytes back in that form, how soon they're withdrawn, a stream's pace, replacing a broken terminal, and how quickly the others are served beside a stalled or flooding listener or a slow disk.
 
 **A silent scale**
-- Proved: the status is unavailable exactly when the last reading may be `--silence` old, and no message is made from any weight but the one in that round's status, or a trade port's weighing while the scale is available.
+- Proved: the status is unavailable exactly when the last reading may be `--silence` old, and no message is made from any weight but the one in that round's status, or, while the scale is available, a trade port's weighing or a grace's weight.
 - Only tested: the words and digits of the three formats, that rounds keep coming, and reconnecting to the scale.
 
 **A second adapter**
@@ -122,7 +132,12 @@ The proofs hold for any readings, requests and thresholds. A line is only known 
 - Only tested: that every path leads to the same lock, that it's held for as long as the connection, how soon another adapter takes over, and which one gets a scale that comes back.
 
 **Requests**
-- Proved: a request for a stable weight is read before the scale is, and is tied to the truck that's then on the deck, or to none if that round finds that a truck may have left. It gets no weight but that truck's stable one, and none if, while it waits, the crossing ends or has a gap of the kind that's flagged `INTERRUPTED`, as when a load comes after the deck has read light for `--clear`. If it's still waiting, it gets that weight in the first round that shows it, or on a trade port, that finds it filed. No request is answered twice, and none waits beyond the first round after its deadline.
+- Proved: a request for a stable weight is read before the scale is. Apart from a grace, it's tied to the truck that's then on the deck, or to none if that round finds that a truck may have left. It gets no weight but that truck's stable one, and none if, while it waits, the crossing ends or has a gap of the kind that's flagged `INTERRUPTED`, as when a load comes after the deck has read light for `--clear`. If it's still waiting, it gets that weight in the first round that shows it, or on a trade port, that finds it filed. No request is answered twice, and none waits beyond the first round after its deadline.
 - Only tested: recognizing the requests in a listener's bytes.
+
+**Late requests**
+- Proved: a crossing gets a grace exactly if `--grace` is more than 0, its record has no flag but `MISSED`, and the truck last settled within the tolerance of the recorded weight. The grace has just that weight, which agrees with every weighing in the crossing, and it's gone as soon as the next crossing begins.
+- Proved: while the scale is available, a new request for a stable weight on a request port gets the grace's weight exactly if it's read within `--grace` of the crossing's end, and isn't taken to be older than that truck's arrival. One that was waiting gets it only if it's about the same truck. A late answer on any port has the grace's weight, or that of the same truck's weighing that it was already waiting for.
+- Only tested: that these steps add up to the weight on the record's line, and that an adapter without `--grace` says and records all that it did before it had the option.
 
 The scripts in `test/` run the built program on real pseudo-terminals. The two for a slow disk need `strace`, and are skipped without it.
