@@ -92,7 +92,13 @@ A record goes by the trade ports that are named when its crossing ends. Its weig
 - `INTERRUPTED`: it may have been more than one truck. The scale was silent or the adapter was stopped for part of the crossing, or the deck read near zero or light between two loads that may have been `--clear` apart, and wasn't seen clear for all of that time.
 
 ## What's proved, and what's only tested
-The proofs hold for any readings, requests and thresholds. A line is only known to have come between the start of the last round and the time at which it's read, and they hold wherever in that span it came. The span is proved to start before the last round read the scale, and to end after the line was read. That each round reads all that has come is only tested, and the span can be a few rounds late for a scale that sends faster than the adapter reads. A pause that's shorter than `--silence` counts as no break, and time in which the whole machine sleeps isn't counted.
+The adapter works in *rounds*, normally no more than about 20 ms apart. Each reads the requests, then reads the scale, and then answers. The proofs hold for any readings, requests and thresholds. They allow for a reading to have come at any time since the last round began. A pause that's shorter than `--silence` counts as no break, and time in which the whole machine sleeps isn't counted.
+
+The proofs are about what the adapter decides. The rules below also rest on these steps, which are only tested:
+- That each round reads all that the scale has sent. If the scale sends faster than that, a reading can be a few rounds older than it's taken to be.
+- That every reading, damaged line and lost connection is handed on to the code that weighs.
+- That the message sent to a listener is the answer that was chosen for it.
+- That rounds keep coming. They stop while a warning can't be written to standard error.
 
 **Stable weights**
 - Proved: a weight is called stable only if the readings stayed within the tolerance for the whole period, with no silence, damaged line or lost connection among them. Readings that are known to have done so are always found stable. Only a truck's stable weight is sent with the word or letter for one. A line of the wrong length is never taken for a weight.
@@ -100,19 +106,19 @@ The proofs hold for any readings, requests and thresholds. A line is only known 
 
 **Crossings**
 - Proved: a crossing begins only after the last one has ended. It ends exactly when the deck has been seen near zero for the whole of `--clear`, with no silence or damaged line in that time, and in at least three readings unless `--clear` is 0.
-- Proved: it keeps the heaviest stable weight of a truck during it, which never falls. Its peak is its highest reading. It's flagged `INTERRUPTED` exactly if it may have had a silence, or the deck stopped reading near zero, or stopped reading light, after what may have been `--clear`, and the flag stays into the record.
+- Proved: it keeps the heaviest stable weight of a truck during it, which never falls. Its peak is its highest reading. It's flagged `INTERRUPTED` exactly if it may have had a silence, or a load came after the deck may have been near zero or light for `--clear`. The flag stays into the record.
 - Proved: it's flagged `OFF_ZERO` exactly if the deck was off zero during it, or had been since the adapter started and last saw it clear.
 - Only tested: that a crossing is taken up again after a restart, with its flags and weighings, and that the warning is written once each time that the deck goes off zero.
 
 **The clerk's records**
-- Proved: a record is made exactly when a crossing ends, and joins the waiting list once. Records leave that list oldest first, and only as many as a write has just filed and synced. Unless the disk has failed, the clerk never rests with a record that it has seen still unfiled. The line of a truck that never settled says `UNSETTLED`, that of a crossing that was off zero says `OFF_ZERO`, and that of an interrupted crossing says `INTERRUPTED`.
-- Proved: a record's weight is its first trade port's last weighing, counting only the ports that have one, or else the heaviest stable weight. It has the flag `REWEIGHED` exactly if any weighing of its crossing differs from that, and its line then says so. It has the flag `MISSED` exactly if the truck settled and a trade port had no weighing when the crossing ended.
+- Proved: a record is made exactly when a crossing ends, and joins a list of those waiting for the disk, once. Records leave that list oldest first, and only as many as a write has just filed and synced. Unless the disk has failed, the adapter goes on writing until every record that it has found in the list is filed. The line of a truck that never settled says `UNSETTLED`, that of a crossing that was off zero says `OFF_ZERO`, and that of an interrupted crossing says `INTERRUPTED`.
+- Proved: a record's weight is the last weighing of the first trade port that has one, or else the heaviest stable weight. It has the flag `REWEIGHED` exactly if any weighing of its crossing differs from that, and its line then says so. It has the flag `MISSED` exactly if the truck settled and a trade port had no weighing when the crossing ended.
 - Checked as it runs: that the list still holds as many records as were just written.
 - Only tested: that these steps add up to exactly one line for each crossing, through simulated crashes, power cuts and disk errors, trucks that leave during a write, and a real kill. So are how soon a new record is seen, the rest of the line, `PARTIAL`, taking the trade ports from the command line, finding which lines the file already has, and mending or copying it after a failed write. A file that's moved at the wrong moment can share a line with the next, as NOTES.md says.
 
 **Weighings**
 - Proved: a trade port takes a weighing exactly where a request port would be given the stable weight that it asked for, unless it's a repeat. Each gets the next number, and joins a waiting list once, and its crossing too unless it's late. Weighings leave that list oldest first, and only as many as a write has just filed and synced, after `state.json` was saved with them.
-- Proved: a trade port's request for a stable weight gets no weight but that of the port's last weighing, and only if that's of the truck that's on the deck or has the grace, and its number has left the list.
+- Proved: a trade port's request for a stable weight gets no weight but that of the port's last weighing. That weighing has left the list as filed, and is of the truck that's on the deck or has the grace.
 - Checked as it runs: that the list still holds as many weighings as were just written.
 - Checked by the compiler: serving the listeners never touches the disk.
 - Only tested: that these steps add up to one line for each weighing, under its own crossing, which is there before its answer and outlasts simulated crashes, power cuts and disk errors, and a real kill. So are the line's text, the order of simultaneous weighings, how soon one is filed, that neither file holds up the other, and the check of a port's name.
@@ -120,24 +126,26 @@ The proofs hold for any readings, requests and thresholds. A line is only known 
 **Stalled listeners**
 - Proved: each round serves every listener, even if another's terminal has failed.
 - Checked by the compiler: reading from the listeners and serving them use only a short list of operations, whose reads and writes never wait.
-- Proved: every message has its format's width and ending, and is queued whole or not at all. Given unread bytes that are the rest of a message and then whole ones, a withdrawal keeps just that rest and the recent whole ones, whatever has become of their endings.
-- Only tested: that a real terminal hands its unread bytes back in that form, how soon they're withdrawn, a stream's pace, replacing a broken terminal, and how quickly the others are served beside a stalled or flooding listener or a slow disk.
+- Proved: every message has its format's width and ending, and is queued whole or not at all. When old messages are withdrawn, just the recent ones are kept, whole, and the rest of any that's half read.
+- Only tested: that a real terminal hands its unread messages back intact, how soon they're withdrawn, a stream's pace, replacing a broken terminal, and how quickly the others are served beside a stalled or flooding listener or a slow disk. If a broken terminal can't be replaced, the adapter exits.
 
 **A silent scale**
-- Proved: the status is unavailable exactly when the last reading may be `--silence` old, and no message is made from any weight but the one in that round's status, or, while the scale is available, a trade port's weighing or a grace's weight.
-- Only tested: the words and digits of the three formats, that rounds keep coming, and reconnecting to the scale.
+- Proved: the scale is called unavailable exactly when the last reading may be `--silence` old, and no message is then made from any weight. Messages that were sent earlier can still be read until they're withdrawn.
+- Only tested: the words and digits of the three formats, and reconnecting to the scale.
 
 **A second adapter**
 - Proved: an adapter takes the scale's lock before it sets the terminal's modes, discards what has queued up there, or counts as connected.
 - Only tested: that every path leads to the same lock, that it's held for as long as the connection, how soon another adapter takes over, and which one gets a scale that comes back.
 
 **Requests**
-- Proved: a request for a stable weight is read before the scale is. Apart from a grace, it's tied to the truck that's then on the deck, or to none if that round finds that a truck may have left. It gets no weight but that truck's stable one, and none if, while it waits, the crossing ends or has a gap of the kind that's flagged `INTERRUPTED`, as when a load comes after the deck has read light for `--clear`. If it's still waiting, it gets that weight in the first round that shows it, or on a trade port, that finds it filed. No request is answered twice, and none waits beyond the first round after its deadline.
-- Only tested: recognizing the requests in a listener's bytes.
+- Proved: apart from a grace, a request for a stable weight is tied to the truck that's on the deck when it's *read*, or to none if that round finds that a truck may have left. It gets no weight but that truck's stable one. It gets none if, while it waits, the crossing ends or has a gap of the kind that's flagged `INTERRUPTED`.
+- Proved: a waiting request gets that weight in the first round that shows it, or on a trade port, that finds it filed. No request is answered twice, and none waits beyond the first round after its deadline.
+- Not proved, and not always so: that this is the truck that was there when the request was *sent*. A round reads only 64 bytes from each listener, so a request that's queued behind others can get the next truck's weight, as REVIEWS.md shows.
+- Only tested: recognizing the requests in a listener's bytes, and that a fresh request isn't refused as being about an earlier truck, in a grace or not.
 
 **Late requests**
-- Proved: a crossing gets a grace exactly if `--grace` is more than 0, its record has no flag but `MISSED`, and the truck last settled within the tolerance of the recorded weight. The grace has just that weight, which agrees with every weighing in the crossing, and it's gone as soon as the next crossing begins.
-- Proved: while the scale is available, a new request for a stable weight on a request port gets the grace's weight exactly if it's read within `--grace` of the crossing's end, and isn't taken to be older than that truck's arrival. One that was waiting gets it only if it's about the same truck. A late answer on any port has the grace's weight, or that of the same truck's weighing that it was already waiting for.
+- Proved: a crossing gets a grace exactly if `--grace` is more than 0, its record has no flag but `MISSED`, and the truck last settled within the tolerance of the recorded weight. The grace offers just the recorded weight, which agrees with every weighing in the crossing, and it's gone as soon as the next crossing begins.
+- Proved: while the scale is available, a new request for a stable weight on a request port gets the grace's weight exactly if it's read within `--grace` of the crossing's end, and isn't refused as being about an earlier truck. One that was waiting gets it only if it's about the same truck. A late answer on any port has the grace's weight, or that of the same truck's weighing that it was already waiting for.
 - Only tested: that these steps add up to the weight on the record's line, and that an adapter without `--grace` says and records all that it did before it had the option.
 
 The scripts in `test/` run the built program on real pseudo-terminals. The two for a slow disk need `strace`, and are skipped without it.
