@@ -51,3 +51,52 @@ With these three slips in a scratch copy, all 228 claims were still proved, thou
 - `Listener.serve` sends the current weight in place of `NO TRUCK` and `NOT RECORDED`.
 - `run_round` drops every damaged line and lost connection before the readings are weighed.
 - `pass_on_and_serve` takes every request to be a minute old, which refuses good requests and closes the grace to them.
+
+## 2027-01-08, at 7e3eb7f
+A second look at the same code, so the findings above still stand. The setup and the way of giving a record are as above.
+
+**Tried, and found right**
+- 90 trucks with short thresholds, through 152 errors that `strace` put into writes, syncs, cuts and renames. Each ticket was filed before it was sent, and each truck had one weighing and one record.
+- A write that stopped in mid-line, with the file then moved under its lock. Syncs of 200, 400 and 600 ms each, of which only the last gave `NOT RECORDED`. A backlog of 40,000 records, which was filed in 2 s.
+- One processor, `nohup`, closed standard streams, a standard error that fails, and 200 trade ports asking at once. 1,500 readings a second for 80 s beside a waiting adapter, with no growth in memory or open files.
+- Readings in 3-byte pieces with each line ending, ten kinds of odd line, and a file or a pipe as the scale. Seven odd states in `state.json`, and simulated loads from 1 kg to 9000000 kg.
+- Not tried: a real power cut, a real serial port, a change of the clock, and a machine that sleeps.
+
+### Bugs, worst first
+**1. A dead scale's link, if it's relative or leads through another link, gets another scale's trucks billed.**
+- Input: make `scale` with `ln -sr`, or as a link to the scale's own link. Serve for 4 s, and kill the scale, which leaves its link. A second later, start another weighbridge's scale, whose terminal gets the same number. 18000 kg stands on that one for 4 s, and the printer sends `P`. Then kill that scale too, open a new terminal as a login would, and type `ls` into it.
+- Right: `SCALE UNAVAILABLE`, nothing filed, and the new terminal left alone, all as with a link straight to `/dev/pts/N`. By NOTES.md, a link isn't taken for the scale if the terminal was made over 2 s after it.
+- Seen: "the scale is connected" each time. The printer got `GROSS     18.000 t`, and `1,1,printer,18000` and `18000,18000,` were filed. The new terminal's modes were changed, and the adapter ate the `ls`. `--scale /dev/pts/N` does the same, though NOTES.md promises nothing for that.
+
+**2. After a kill and a restart with the same command line, a program that reconnects can land on another's port.**
+- Input: serve `printer:ticket:trade gate:display:stream`, with 30000 kg on the deck. Kill the adapter. The printer's program is idle, and still has its dead port open. The gate's has closed its own, and tries to open `ports/gate` every 10 ms. Start the adapter again. 3.5 s later, the printer opens its port again and sends `P`.
+- Right: the gate's program gets the display's stream, and the printer its ticket, since each has "a serial port of their own".
+- Seen: the gate's program had the printer's terminal after 6 of 200 restarts, or 77 of 200 if it tried every 1 ms. It read `GROSS     30.000 t` and no stream, and the printer got nothing. Unlike bug 3 above, no listener was dropped, and both links look right afterward.
+
+**3. A `crossings.csv` that hangs stops the tickets, though `weighings.csv` is fine.**
+- Input A: after a first truck, another program takes a read lease on `crossings.csv` (`F_SETLEASE`, as a file server can), and doesn't give it up. 25000 kg and then 18000 kg stand for 4 s each, with `P` after that, and 2 s of zeros after each.
+- Input B: two trucks in the same way, with no lease, but with the sync of the first one's record delayed for 12 s by `strace`.
+- Right: both trucks get their tickets, as they do when `crossings.csv` fails at once. README.md says that "neither file holds up the other", and NOTES.md that "if only one of the clerk's two files can't be written, the other still is".
+- Seen: the second truck gets `NOT RECORDED`, with nothing on standard error. Its lines are filed once the hang ends. If the adapter is killed first, in A, that truck has no weighing and no record after the restart.
+
+**4. A program that dies with its output suspended locks its port for good.**
+- Input: the printer's program calls `tcflow(fd, TCOOFF)` and is killed. With 30000 kg settled, a new one opens the port, makes it raw and writes `P` CR.
+- Right: a ticket. By NOTES.md, a program that breaks its port "finds a new one behind the same link", and exclusive mode is ended just so that it can't outlast a program.
+- Seen: the write was still blocked after 20 s, with the same terminal behind the link and no warning. The record is `30000,30000,MISSED`.
+
+### For the owner to decide
+README.md or NOTES.md allows each of these, or says nothing of it, but each could hurt.
+
+1. **An overload leaves no mark on the record.** With `--grace 5s`: 40000 kg for 4 s, `OL,GS,+0061000kg` for 0.8 s, and 40000 kg for 0.2 s. The record is `40000,40000,MISSED`, and a late `S` gets 40000 kg. Plain readings of 61000 kg would make it `PARTIAL`, with no grace.
+2. **The clerk never hears of a silence between crossings.** Ten seconds of it, in which a truck could cross, left nothing in the files or on standard error.
+3. **Numbers are given twice, with no warning, if `state.json` is lost.** With it removed and both files left, `weighings.csv` got `1,1,printer,30000` and then `1,1,printer,18000`.
+4. **A stop during a hung sync leaves a truck only in the log.** The record and the weighing were logged as "not filed", and the restart filed neither.
+5. **A ticket that's read late is billed and never printed.** The printer sent `P` for a settled truck, and read 2.5 s later. It got nothing, but the weighing is filed, and the record has no flag.
+6. **A program that polls while it waits never gets its weighing.** `P` on a moving truck, and then `W` every 500 ms, gives `GROSS     30.000 t` in the end, with nothing filed. The record says `MISSED`.
+7. **Half a request outlasts its program and its truck.** One program sent `P` with no CR for 30000 kg, and closed the port. The next flushed the port and sent just CR, with 18000 kg on the deck. It got that ticket, which was filed. A stray XON before `P` gets `BAD REQUEST`.
+8. **With a grace, an echoing display bills the next truck unasked.** On a `display:trade` port with echo on and `--grace 5s`, one `S` for 30000 kg also filed a weighing for the 18000 kg that came 2 s after it left.
+9. **A little noise keeps every truck from settling, with no warning.** With one damaged line every 2.5 s, 30000 kg stood for 18 s and was recorded as `,30000,UNSETTLED`.
+10. **One wrong digit makes a truck.** A single reading of 40000 kg on an empty deck was recorded as `,40000,UNSETTLED`, and ended the real truck's grace.
+11. **A working scale can stay unavailable.** With the link moved to a new scale while the old terminal was open but silent, the adapter was still on the old one 8 s later, and logged nothing. A scale whose terminal had a `chmod` after 3 s is refused, with a message that blames the link's age.
+12. **A flush doesn't always get rid of an old answer.** A program that left an answer unread, flushed its port and asked again got the old answer 10 times in 182, when `strace` delayed the adapter's writes by 30 ms. It never did in 243 tries at full speed.
+13. **A listener takes over any link of its name that leads to a terminal, even a live one.** A second adapter's listener called `scale` replaced the first one's scale link, which its own `--scale` named through another link, and removed it on exit.
