@@ -1,12 +1,11 @@
 #!/usr/bin/env python3
 """With --grace, a request that's a moment late gets its truck's recorded weight."""
 import contextlib
-import multiprocessing
 import os
 import subprocess
 import time
 
-from rig import Port, Scale, adapter, command, summaries
+from rig import Port, Scale, adapter, command, run_cases, summaries
 from trade_rig import WEIGHINGS, drive, filed
 
 LISTENERS = ["printer:ticket:trade", "yard:stock:request"]
@@ -144,20 +143,4 @@ CASES = [
     (silence,),
     (stream,),
 ]
-
-
-def run(folder, case, *arguments):
-    os.mkdir(folder)
-    os.chdir(folder)
-    case(*arguments)
-
-
-# They mostly wait, so they all run at once, each in a folder of its own.
-Process = multiprocessing.get_context("fork").Process
-runs = [Process(target=run, args=(f"case{index}", *case)) for index, case in enumerate(CASES)]
-for each in runs:
-    each.start()
-for each in runs:
-    each.join()
-failed = [case for case, each in zip(CASES, runs) if each.exitcode != 0]
-assert not failed, failed
+run_cases(CASES)

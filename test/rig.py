@@ -1,6 +1,7 @@
 """Runs the built adapter against a scale and listeners that the test plays."""
 import contextlib
 import csv
+import multiprocessing
 import os
 import select
 import signal
@@ -161,3 +162,22 @@ def stopped(process):
     os.waitpid(process.pid, os.WUNTRACED)
     yield
     process.send_signal(signal.SIGCONT)
+
+
+def run_cases(cases):
+    """Each is a function and its arguments. They mostly wait, so they all run at once, each in a
+    folder of its own."""
+
+    def run(folder, case, *arguments):
+        os.mkdir(folder)
+        os.chdir(folder)
+        case(*arguments)
+
+    process = multiprocessing.get_context("fork").Process
+    runs = [process(target=run, args=(f"case{index}", *case)) for index, case in enumerate(cases)]
+    for each in runs:
+        each.start()
+    for each in runs:
+        each.join()
+    failed = [case for case, each in zip(cases, runs) if each.exitcode != 0]
+    assert not failed, failed
