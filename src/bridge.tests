@@ -626,6 +626,33 @@ test "a deck that settles at zero before its crossing ends isn't a truck that ha
   expect site.grace()?.kg == 30_000
 }
 
+test "a tailgater that rolls over doesn't get the first truck's grace" {
+  var site = Site.with_grace()
+  for (kg, time) in [(30_000, 4s), (0, 300ms), (18_000, 1s)] { site.hold(kg, time) }
+  site.serve_printer("P\r")
+  for kg in [18_000, 0] { site.hold(kg, 1s) }
+  expect site.answers == [:no_truck] and site.grace() is none
+  expect site.filed() == ["30000,30000,MISSED"]
+}
+
+test "a truck that settles again after a light reading keeps its grace" {
+  var site = Site.with_grace()
+  for (kg, time) in [(30_000, 4s), (0, 300ms), (30_000, 4s)] { site.hold(kg, time) }
+  for (kg, time) in [(15_000, 1s), (0, 200ms), (600, 200ms), (0, 1500ms)] { site.hold(kg, time) }
+  expect site.grace()?.kg == 30_000 and site.filed() == ["30000,30000,MISSED"]
+}
+
+test "a silence ends a grace for good" {
+  (pause, has_grace) = each((949ms, true), (950ms, false), (6s, false))
+  var site = Site.with_grace(Rules { grace: 15s })
+  for (kg, time) in [(30_000, 4s), (0, 2s)] { site.hold(kg, time) }
+  site.at += pause
+  site.hold(0, 1s)
+  expect (site.grace() is not none) == has_grace
+  for (kg, time) in [(18_000, 4s), (0, 1s)] { site.hold(kg, time) }
+  expect site.grace()?.kg == 18_000
+}
+
 test "a grace is open to a request that lay unread, unless it may be older than the truck" {
   var site = Site.with_grace()
   arrived = site.at + 50ms

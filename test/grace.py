@@ -14,10 +14,10 @@ NO_TRUCK = b"WN,????????"
 
 
 @contextlib.contextmanager
-def site(*loads, has_grace=True, listeners=LISTENERS):
+def site(*loads, has_grace=True, grace="5s", listeners=LISTENERS):
     """Plays 1 s of zeros and the loads, and gives the scale, and the printer's and yard's ports."""
     scale = Scale()
-    with adapter(*(["--grace", "5s"] if has_grace else []), listeners=listeners, settle=3):
+    with adapter(*(["--grace", grace] if has_grace else []), listeners=listeners, settle=3):
         # By the time that it answers, it has opened the scale.
         yard = Port("yard")
         yard.ask(SI)
@@ -113,7 +113,35 @@ def silence():
         time.sleep(1.5)
         assert yard.ask(S) == b"WU,????????"
         drive(scale, 0, 0.5)
-        assert yard.ask(S) == b"WS,+0032480"
+        assert yard.ask(S) == NO_TRUCK
+
+
+def silence_in_a_long_grace():
+    with site((0, 1), (30000, 4), (0, 1), grace="15s") as (scale, printer, _):
+        assert printer.ask(P) == b"GROSS     30.000 t"
+        drive(scale, 0, 1)
+        scale.kg = None
+        time.sleep(3)
+        assert printer.ask(P) == b"SCALE UNAVAILABLE "
+        time.sleep(3)
+        drive(scale, 0, 1)
+        assert printer.ask(P) == b"NO TRUCK          "
+        for kg, seconds in [(0, 1), (18000, 4), (0, 1)]:
+            drive(scale, kg, seconds)
+        assert printer.ask(P) == b"GROSS     18.000 t"
+    assert filed() == ["1,1,printer,30000", "2,2,printer,18000"]
+
+
+def tailgater():
+    with site((0, 1), (30000, 3.5)) as (scale, printer, yard):
+        assert printer.ask(P) == b"GROSS     30.000 t"
+        for kg, seconds in [(30000, 0.5), (0, 0.3), (18000, 1)]:
+            drive(scale, kg, seconds)
+        printer.send(P)
+        drive(scale, 18000, 1)
+        drive(scale, 0, 1.5)
+        assert printer.read() == b"NO TRUCK          " and yard.ask(S) == NO_TRUCK
+    assert summaries() == ["30000,30000,"] and filed() == ["1,1,printer,30000"]
 
 
 def stream():
@@ -126,6 +154,7 @@ def stream():
 
 
 GUST = [(30020, 5), (30100, 0.2)]
+BOUNCES = [(0, 1), (30000, 4), (0, 0.3), (30000, 4), (15000, 1), (0, 0.2), (600, 0.2)]
 CASES = [
     (late_requests, True),
     (paper_jam,),
@@ -141,6 +170,9 @@ CASES = [
     (late_weighing,),
     (blocked_file,),
     (silence,),
+    (silence_in_a_long_grace,),
+    (tailgater,),
+    (late_by_two_seconds, BOUNCES, b"WS,+0030000", "30000,30000,MISSED"),
     (stream,),
 ]
 run_cases(CASES)
