@@ -63,11 +63,13 @@ pub type Bridge {
   // When the latest crossing was found to have begun, and the last weight at which it settled.
   pub readonly arrived_at: MonotonicTime = MonotonicTime.distant_past(),
   pub readonly last_settled: Kg? = none,
-  // The recorded weight of a crossing that gets a grace, until the next one begins.
+  // The reading at which a truck's weight was last stable, and all since then.
+  pub readonly since_settled: ProofOnly<List<Reading>> = proof_only([]),
+  // The recorded weight of a crossing that gets a grace, until a silence or the next crossing.
   pub readonly late_weight: Kg? = none,
 }
   claim if @run.all.last() is some(last) { @latest == last }
-  claim @latest == @history.last()
+  claim @latest == @history.last() and @latest == @since_settled.last()
   claim if @zero_error is not none and @deck.current is some(crossing) { crossing.off_zero }
   claim if @deck.current is some(crossing) and @run.stable is some(kg) {
     crossing.weight is not none or not @run.rules.is_truck_weight(kg)
@@ -79,6 +81,13 @@ pub type Bridge {
   // Rules 13 and 14.
   claim if @late_weight is not none {
     @deck.current is none and @left_at is not none and @run.rules.grace > 0s
+  }
+
+  // Rule 15: no truck can have crossed unseen since a weight that has a grace, or may yet get one.
+  claim if @may_have_grace() {
+    every i in 1..@since_settled.size {
+      @since_settled[i].at - @since_settled[i - 1].earliest < @run.rules.silence
+    }
   }
 
 pub fn Bridge.new(take rules: Rules, take deck: Deck, take trade_ports: List<Text> = []) -> Bridge {
@@ -106,6 +115,10 @@ spec fn Bridge.may_have_emptied(self, at: MonotonicTime) -> Bool {
   @latest is some(latest) and @run.rules.is_light(latest.kg) and at - @heavy_at >= @run.rules.clear
 }
 
+spec fn Bridge.may_have_grace(self) -> Bool {
+  @late_weight is not none or (@last_settled is not none and @deck.current?.interrupted == false)
+}
+
 spec fn Bridge.is_clear(self) -> Bool {
   any start in 0..@run.all.size { clear_since(@run.all, start, @run.rules) }
 }
@@ -122,6 +135,13 @@ spec fn is_last_heavy(history: [Reading], index: Int, rules: Rules) -> Bool {
   0 <= index < history.size
     and not rules.is_light(history[index].kg)
     and every i in index + 1..history.size { rules.is_light(history[i].kg) }
+}
+
+// A load came onto a deck that was too light to have a truck on it.
+spec fn has_new_load(readings: [Reading], rules: Rules) -> Bool {
+  any i in 1..readings.size {
+    rules.is_light(readings[i - 1].kg) and not rules.is_light(readings[i].kg)
+  }
 }
 
 // The crossing that the last reading belonged to, whether it's on the deck or has just ended.
@@ -257,21 +277,24 @@ pub fn Bridge.weigh(edit self, reading: Reading, now: Moment) -> Record? {
   claim if @deck.current is not none
       and @run.stable is some(kg)
       and @run.rules.is_truck_weight(kg) {
-    @last_settled == kg
+    @last_settled == kg and @since_settled == [reading]
   } else {
-    @last_settled == if has_begun { none } else { old @last_settled }
+    @since_settled == old @since_settled + [reading]
+      and @last_settled == if has_begun { none } else { old @last_settled }
   }
 
   // Rule 12: a crossing gets a grace exactly if its weight isn't in doubt, and that's the weight in
-  // its record. Rule 13: it's kept just until the next crossing begins.
+  // its record. Rules 13 and 15: it's kept just until a silence or the next crossing.
   claim if result is some(record) {
     is_sound = not record.is_doubtful()
       and record.weight() is some(recorded)
       and @last_settled is some(settled)
       and recorded - @run.rules.tolerance <= settled <= recorded + @run.rules.tolerance
+      and not has_new_load(@since_settled, @run.rules)
     @late_weight == if is_sound and @run.rules.grace > 0s { record.weight() } else { none }
   } else {
-    @late_weight == if @deck.count == old @deck.count { old @late_weight } else { none }
+    is_kept = @deck.count == old @deck.count and not (old self).is_silent(reading.at)
+    @late_weight == if is_kept { old @late_weight } else { none }
   }
 
   // A late ticket never contradicts another for the same truck, even one that's still to be sent,
@@ -309,6 +332,9 @@ pub fn Bridge.weigh(edit self, reading: Reading, now: Moment) -> Record? {
 
   if @deck.current is not none and @run.stable is some(kg) and @run.rules.is_truck_weight(kg) {
     @last_settled = kg
+    @since_settled = proof_only([reading])
+  } else {
+    @since_settled = proof_only(@since_settled + [reading])
   }
 
   if ended is some(record) {
@@ -345,6 +371,7 @@ pub fn Bridge.miss_reading(edit self) {
   claim @history == old @history and @heavy_at == old @heavy_at and @left_at == old @left_at
   claim @zero_error == old @zero_error and @arrived_at == old @arrived_at
   claim @last_settled == old @last_settled and @late_weight == old @late_weight
+  claim @since_settled == old @since_settled
 
   @run.interrupt()
 }

@@ -642,6 +642,19 @@ test "a truck that settles again after a light reading keeps its grace" {
   expect site.grace()?.kg == 30_000 and site.filed() == ["30000,30000,MISSED"]
 }
 
+test "a truck that drives off keeps its grace unless a load follows a light reading" (
+  leaving: [Load; 4],
+) {
+  var site = Site.with_grace()
+  site.hold(30_000, 4s)
+  for load in leaving { site.hold(load.kg, 50ms) }
+  site.hold(0, 1s)
+
+  gone = leaving.find_where(load => load.kg < 980) else leaving.size
+  expect (site.grace() is not none) == leaving[gone..].all(load => load.kg < 980)
+  expect site.filed() == ["30000,30000,MISSED"]
+}
+
 test "a silence ends a grace for good" {
   (pause, has_grace) = each((949ms, true), (950ms, false), (6s, false))
   var site = Site.with_grace(Rules { grace: 15s })
@@ -679,6 +692,7 @@ fn expected_late_answers(lines: [Line], grace: Duration) -> List<(Int, Kg)> {
     if (last_settled - kg).abs() > 20 { continue }
     for i in left..lines.size {
       if lines[i].kg >= 1000 or lines[i].at - lines[left].at >= grace { break }
+      if lines[i].at - lines[i - 1].at >= 300ms { break }
       answers.push((i, kg))
     }
   }
