@@ -1,9 +1,5 @@
 # Notes
 
-## Open questions
-- **Is a trade port's late answer a weighing?** Yes, or rule 9 would break. Unless it's a repeat, it's filed in `weighings.csv` first, under the crossing that has ended. So a crossing that's flagged `MISSED` may have a weighing from every trade port.
-- **Does a silence end the grace?** No. Requests are told that the scale is unavailable, by rule 5, and the grace goes on if the scale is back in time. So if a whole truck crosses unseen within the grace, its request gets the last one's weight.
-
 ## Rules that must always hold
 1. A weight is called stable only after staying within tolerance for the whole required period.
 2. A new crossing begins only after the scale returns near zero, and is seen to stay there for the whole of `--clear`.
@@ -19,6 +15,7 @@
 12. A late answer, which is one that `--grace` allows, has exactly the weight in its crossing's record.
 13. Once the next crossing has begun, no request is given the last one's weight.
 14. Without `--grace`, no request is given the weight of a crossing that has ended, and no weighing is taken for one.
+15. A crossing gets no grace if a light reading was followed by one that isn't light, since its truck's weight was last stable. A silence ends a grace for good.
 
 ## Other rules
 - The scale and the listeners speak the formats in README.md, and the records are in UTC.
@@ -42,6 +39,7 @@
 - After a restart in mid-crossing, the weighings of a port that's no longer a trade port count for `REWEIGHED`, even if no trade port is left, but not for the record's weight or for `MISSED`.
 - A request is within the grace if it's read before the grace is over. Its answer may then wait its 2 s for the disk, even beyond the grace, but not beyond the start of the next crossing.
 - If `--clear` is longer than `--settle`, the empty deck settles before its crossing ends. Requests are answered "no truck" from then until the grace starts.
+- A crossing that's flagged `MISSED` may still have a late weighing from every trade port.
 - A late answer doesn't wait for its crossing's record to be filed. If a kill loses the end of that crossing, it's recorded after the restart, and flagged `INTERRUPTED`.
 - If a listener's terminal is full, it loses whole messages.
 - The rest of a half-read message is kept however old it gets, so a program that stalls there finishes one old weight, and if it dies, the next one reads that rest first.

@@ -69,9 +69,10 @@ A driver may pull away just before Print is pressed. For `--grace` after a cross
 **The adapter can't tell a late request from one that's early for the next truck,** which would get the last truck's weight. So choose a grace that's shorter than the gap between trucks.
 
 - A crossing gets no grace if its record has any flag but `MISSED`, or if the last weight at which the truck settled differs from the recorded one by more than the tolerance, as when it has shed load.
+- Nor does it get one if, since the truck's weight was last stable, a light reading was followed by one that isn't light. That may be a tailgater, though the record doesn't show it. **A tailgater with no light reading before it can't be told from the first truck's axles,** so if it never settles, it can get that truck's weight.
 - On a trade port, a late answer is a weighing or a repeat like any other, under the crossing that has ended. It waits for the disk as if the truck were still there, until the next crossing begins.
 - A record is never changed, so it may say `MISSED` for a truck that was ticketed late. That ticket is in `weighings.csv`.
-- Streams and requests for the current weight go by the deck alone. A silent scale is still unavailable, and a restart forgets the grace.
+- Streams and requests for the current weight go by the deck alone. A silent scale is still unavailable, and a silence or a restart ends the grace for good.
 
 ## The clerk's records
 `crossings.csv` in the `--records` folder gets a line as each truck leaves, with times in UTC. The clerk may move the file away, and the numbers go on in a new one. Moving it under its lock, as in `flock crossings.csv mv crossings.csv january.csv`, keeps a record that's being filed from getting into both. Leave `state.json` where it is.
@@ -144,7 +145,7 @@ The proofs are about what the adapter decides. The rules below also rest on thes
 - Only tested: recognizing the requests in a listener's bytes, and that a fresh request isn't refused as being about an earlier truck, in a grace or not.
 
 **Late requests**
-- Proved: a crossing gets a grace exactly if `--grace` is more than 0, its record has no flag but `MISSED`, and the truck last settled within the tolerance of the recorded weight. The grace offers just the recorded weight, which agrees with every weighing in the crossing, and it's gone as soon as the next crossing begins.
+- Proved: a crossing gets a grace exactly if `--grace` is more than 0, its record has no flag but `MISSED`, the truck last settled within the tolerance of the recorded weight, and no light reading since then was followed by one that isn't light. The grace offers just the recorded weight, which agrees with every weighing in the crossing, and it's gone for good as soon as the next crossing begins or there may have been a silence.
 - Proved: while the scale is available, a new request for a stable weight on a request port gets the grace's weight exactly if it's read within `--grace` of the crossing's end, and isn't refused as being about an earlier truck. One that was waiting gets it only if it's about the same truck. A late answer on any port has the grace's weight, or that of the same truck's weighing that it was already waiting for.
 - Only tested: that these steps add up to the weight on the record's line, and that an adapter without `--grace` says and records all that it did before it had the option.
 

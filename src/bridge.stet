@@ -65,11 +65,14 @@ pub type Bridge {
   pub readonly last_settled: Kg? = none,
   // The reading at which a truck's weight was last stable, and all since then.
   pub readonly since_settled: ProofOnly<List<Reading>> = proof_only([]),
+  // Among those, a light one was followed by one that isn't light, which may be a tailgater.
+  pub readonly is_reloaded: Bool = false,
   // The recorded weight of a crossing that gets a grace, until a silence or the next crossing.
   pub readonly late_weight: Kg? = none,
 }
   claim if @run.all.last() is some(last) { @latest == last }
   claim @latest == @history.last() and @latest == @since_settled.last()
+  claim @is_reloaded == has_new_load(@since_settled, @run.rules)
   claim if @zero_error is not none and @deck.current is some(crossing) { crossing.off_zero }
   claim if @deck.current is some(crossing) and @run.stable is some(kg) {
     crossing.weight is not none or not @run.rules.is_truck_weight(kg)
@@ -303,9 +306,13 @@ pub fn Bridge.weigh(edit self, reading: Reading, now: Moment) -> Record? {
     record.crossing.agrees_with(kg) and not record.crossing.interrupted and @trucks == old @trucks
   }
 
-  follows_gap = @fresh_reading(reading.at) is none or @may_be_next_truck(reading)
+  follows_silence = @fresh_reading(reading.at) is none
+  follows_gap = follows_silence or @may_be_next_truck(reading)
   if reading.kg.abs() > @run.rules.near_zero { @loaded_at = reading.earliest }
-  if not @run.rules.is_light(reading.kg) { @heavy_at = reading.earliest }
+  if not @run.rules.is_light(reading.kg) {
+    @heavy_at = reading.earliest
+    if @latest is some(latest) and @run.rules.is_light(latest.kg) { @is_reloaded = true }
+  }
 
   @run.add(reading)
   @history = proof_only(@history + [reading])
@@ -332,12 +339,14 @@ pub fn Bridge.weigh(edit self, reading: Reading, now: Moment) -> Record? {
 
   if @deck.current is not none and @run.stable is some(kg) and @run.rules.is_truck_weight(kg) {
     @last_settled = kg
+    @is_reloaded = false
     @since_settled = proof_only([reading])
   } else {
     @since_settled = proof_only(@since_settled + [reading])
   }
 
-  if ended is some(record) {
+  if follows_silence { @late_weight = none }
+  if ended is some(record) and not @is_reloaded {
     @late_weight = weight_to_offer(record, @last_settled, @run.rules)
   }
 
