@@ -1,6 +1,6 @@
 // The loop that passes the scale's readings on to the listeners and the clerk.
 import tasks
-import ./bridge { Bridge, View }
+import ./bridge { Bridge }
 import ./clerk { Desk }
 import ./listeners { Listener }
 import ./rules { Kg, Reading }
@@ -65,10 +65,19 @@ fn run_round(
   // Rule 6: however long a round is held up, what a request is answered from is newer than it is.
   claim before Terminal.receive(_, _) { Scale.receive never called }
 
+  // Rule 6: a request may be older than this round's readings, and than any that the last round was
+  // late to read.
+  claim before Listener.listen(_, since) {
+    last Clock.monotonic returned now and since <= now and since - last_round <= tick
+  }
+
   claim succeeds and Listener.listen.calls.size == listeners.size
   claim pass_on_and_serve.calls.size == 1
 
-  for edit listener in listeners { listener.listen() }
+  // Unless the last round was held up, its readings count as older than new requests, so that a
+  // program can ask about a truck as soon as it's shown one.
+  fresh_since = min(last_round + tick, Clock.monotonic())
+  for edit listener in listeners { listener.listen(fresh_since) }
 
   var input = scale.receive()
 
@@ -104,10 +113,6 @@ fn pass_on_and_serve(
 
   claim before Bridge.view(_, _, _) { pass_on.calls.size == input.size }
 
-  // Rule 6: a request may be older than this round's readings, and than any that the last round was
-  // late to read.
-  claim before Bridge.view(_, _, since) { since <= at and since - earliest <= tick }
-
   // Rules 1 and 2: no reading's time is taken to be better known than it is.
   claim before pass_on(_, from, to, _) { from == earliest and to == at }
 
@@ -118,20 +123,16 @@ fn pass_on_and_serve(
     if not was_known and bridge.zero_error is some(kg) { zero_errors.push(kg) }
   }
 
-  // Unless the last round was held up, its readings count as older than these requests, so that a
-  // program can ask about a truck as soon as it's shown one.
-  view = bridge.view(at, asked_since: min(earliest + tick, at))
-  for edit listener in listeners { serve(edit listener, view, at, edit bridge) }
+  for edit listener in listeners { serve(edit listener, at, edit bridge) }
   zero_errors
 }
 
-fn serve(edit listener: Listener, view: View, at: MonotonicTime, edit bridge: Bridge) {
-  proved require if view.status is :settled(_) { bridge.deck.current?.weight is not none }
+fn serve(edit listener: Listener, at: MonotonicTime, edit bridge: Bridge) {
   claim bridge.deck.current?.weight == old bridge.deck.current?.weight
-
-  // Rule 9: a late weighing goes under the crossing that has ended, as no other has begun.
-  proved require view.grace?.kg == bridge.late_weight
   claim bridge.late_weight == old bridge.late_weight
+
+  // Rule 6: its requests are judged by how long they themselves may have lain unread.
+  claim before Bridge.view(_, _, since) { since == old listener.inbox.since }
 
   // Rule 9: only the clerk says what's filed, and which number comes next.
   claim before Listener.serve(_, _, _, progress) {
@@ -141,15 +142,16 @@ fn serve(edit listener: Listener, view: View, at: MonotonicTime, edit bridge: Br
   // Rules 9 and 10: the crossing and then the clerk are told of each weighing, once. Only the
   // clerk is told of a late one.
   claim last Listener.serve returned weight
-    and Bridge.bill.calls.size == (if weight is none or view.grace is not none { 0 } else { 1 })
+    and Bridge.bill.calls.size
+      == (if weight is none or old bridge.late_weight is not none { 0 } else { 1 })
     and Desk.note_weighing.calls.size == (if weight is none { 0 } else { 1 })
   claim before Desk.note_weighing(deck, name, kg, _) {
     last Listener.serve returned weight
       and weight == kg
       and name == old listener.spec.name
       and deck.count == old bridge.deck.count
-      and if view.grace is some(grace) {
-        kg == grace.kg and deck.current is none
+      and if old bridge.late_weight is some(late) {
+        kg == late and deck.current is none
       } else {
         last Bridge.bill(_, billed_name, billed_kg) returned _
           and billed_name == name
@@ -159,6 +161,7 @@ fn serve(edit listener: Listener, view: View, at: MonotonicTime, edit bridge: Br
 
   claim every Desk.note_weighing(deck, _, _, _) returned _ { deck == bridge.deck }
 
+  view = bridge.view(at, asked_since: listener.inbox.since)
   kg = listener.serve(view, at, Desk.progress()) else return
 
   // A late weighing's record is already made, and has that weight.

@@ -2,13 +2,11 @@
 import ./bridge { View }
 import ./crossings { Progress }
 import ./formats { Format }
+import ./inbox { Inbox }
 import ./pace { Pace }
 import ./requests { Conversation, Weighed }
 import ./rules { Kg }
 import ./terminals { Terminal }
-
-// Each listener gets only this much attention in a round, however much it sends.
-const max_request_bytes = 64
 
 pub type Mode = stream | request | trade
 
@@ -35,7 +33,7 @@ pub type Listener {
   pub readonly spec: Spec,
   pub readonly terminal: Terminal,
   role: Role,
-  input: List<u8> = [],  // read, and not yet answered
+  pub readonly inbox: Inbox = Inbox(),
 }
   claim @terminal.width == @spec.format.width
   claim (@spec.mode is :trade) == (@role is :answering(conversation) and conversation.is_trade)
@@ -55,11 +53,15 @@ pub fn Listener.open(take spec: Spec, ports: Path, timing: Timing) -> Listener {
 pub fn Listener.mend(edit self) -> Bool { @terminal.replace_if_broken() }
 
 // Takes in what the listener has sent, for `serve` to answer. Rule 4: it doesn't wait.
-pub fn Listener.listen(edit self) uses Net.read_some {
-  claim every Terminal.receive(_, _) returned bytes { @input == old @input + bytes }
+pub fn Listener.listen(edit self, fresh_since: MonotonicTime) uses Net.read_some {
+  claim every Terminal.receive(_, _) returned bytes { @inbox.bytes == old @inbox.bytes + bytes }
   claim Terminal.receive called
 
-  @input += @terminal.receive(max_request_bytes)
+  // Rule 6: the inbox can tell whether more may be queued behind what was read.
+  claim before Terminal.receive(_, max_bytes) { max_bytes == (old @inbox).room() }
+  claim before Inbox.add(_, _, since) { since == fresh_since }
+
+  @inbox.add(@terminal.receive(@inbox.room()), fresh_since)
 }
 
 spec fn Listener.last_weighed(self) -> Weighed? {
@@ -98,8 +100,11 @@ pub fn Listener.serve(edit self, view: View, at: MonotonicTime, progress: Progre
   }
 
   // What was read is answered once.
-  claim before Conversation.respond(_, asked, _, _, _) { asked == old @input }
-  claim @input.is_empty()
+  claim before Conversation.respond(_, asked, _, _, _) {
+    last Inbox.take_batch returned batch and asked == batch
+  }
+
+  claim last Inbox.take_batch returned batch and batch + @inbox.bytes == old @inbox.bytes
 
   // Rule 9: the caller hears of each new weighing, and of nothing else.
   claim @spec == old @spec
@@ -114,7 +119,7 @@ pub fn Listener.serve(edit self, view: View, at: MonotonicTime, progress: Progre
   }
 
   @terminal.sweep(at)
-  input = replace(edit @input, [])
+  input = @inbox.take_batch()
   match edit @role {
     :streaming(stream) => if stream.take_turn(at) {
       @terminal.send(@spec.format.write(:status(view.status)))
