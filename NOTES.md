@@ -6,7 +6,7 @@
 3. The clerk gets one record for each crossing, and it is flagged if the truck never settled.
 4. A stalled listener never delays the others, and nor does the clerk's disk, except as rule 11 allows.
 5. A silent scale is reported as unavailable, and never by its last weight.
-6. A request about one truck is never answered with the next truck's weight, nor with that of any load that came after the deck had read light for `--clear`.
+6. However long it was queued, a request about one truck is never answered with the next truck's weight, nor with that of any load that came after the deck had read light for `--clear`.
 7. A crossing in which the deck was off zero, or that began before such a deck was next seen clear, never has a record that looks sound.
 8. Starting a second adapter changes nothing that the first one says or records.
 9. Every weight that a trade port gets for a request for a stable weight is already in the clerk's file, under its own truck's crossing, even if the adapter is killed or loses power the next instant.
@@ -31,6 +31,8 @@
 - An adapter that's started again warns again of a deck that's still off zero. It forgets that the deck was, so it doesn't flag a truck that drives on before the deck has settled again.
 - A new request replaces one that's still waiting for a stable weight, and the old one gets no answer.
 - A waiting request is answered "no truck" once the load may be another truck, even within one crossing. So is a new one, if a truck may have left while it lay unread.
+- For that, any silence may hide a truck's leaving, even on an empty deck. A request that may have been sent in a grace is about that grace's truck, so it gets "no truck" if it's read after the next crossing has begun.
+- A queued request is taken to be as old as its queue. So a program that never lets its queue empty gets no later truck's stable weight or grace until it does.
 - The 2 s that an answer may wait for the disk start when its weight is taken, and a repeat gets 2 s of its own.
 - An answer that has waited for the disk has its weighing's weight, even if the truck has since moved or settled at another.
 - A request for a stable weight makes its weighing even if another request comes right behind it, and replaces it.

@@ -51,6 +51,8 @@ The scale sends lines such as `ST,GS,+0032480kg`. Its own opinion of stability, 
 
 A `stream` gets the current weight every 200 ms (`--interval`). On a `request` port, a request for a stable weight waits up to 15 s (`--patience`) for the truck that's on the deck. A message that's left unread for 1 to 2 s (`--keep`) is withdrawn, so that a program that stalls or starts late doesn't take old weights for new.
 
+A request for a stable weight gets "no truck" if a truck may have left while it lay unread, however many others were ahead of it. It takes no weighing then, though it may still get its own truck's grace. Once the queue has gone, fresh requests are served as usual.
+
 ## Trade ports
 A `trade` port is a `request` port for a program that bills by the weight. Its name may have only ASCII letters, digits, `-` and `_`. Where a `request` port would answer a request for a stable weight with a weight, a trade port takes a *weighing*, and answers only once that's safe on the disk, in `weighings.csv` in the `--records` folder.
 
@@ -139,9 +141,10 @@ The proofs are about what the adapter decides. The rules below also rest on thes
 - Only tested: that every path leads to the same lock, that it's held for as long as the connection, how soon another adapter takes over, and which one gets a scale that comes back.
 
 **Requests**
-- Proved: apart from a grace, a request for a stable weight is tied to the truck that's on the deck when it's *read*, or to none if that round finds that a truck may have left. It gets no weight but that truck's stable one. It gets none if, while it waits, the crossing ends or has a gap of the kind that's flagged `INTERRUPTED`.
+- Proved: apart from a grace, a request for a stable weight is tied to the truck that's on the deck when it's *read*, or to none if a truck may have left since it can have been *sent*. It gets no weight but that truck's stable one. It gets none if, while it waits, the crossing ends or has a gap of the kind that's flagged `INTERRUPTED`.
 - Proved: a waiting request gets that weight in the first round that shows it, or on a trade port, that finds it filed. No request is answered twice, and none waits beyond the first round after its deadline.
-- Not proved, and not always so: that this is the truck that was there when the request was *sent*. A round reads only 64 bytes from each listener, so a request that's queued behind others can get the next truck's weight, as REVIEWS.md shows.
+- Proved: a listener's requests keep the age of the first of them until its terminal is found empty. A crossing's end, a gap, a silence and the end of a grace all count as a truck's leaving.
+- Only tested: that these steps add up, so that a queued request never gets the next truck's weight. A request counts as sent once the terminal has all of it, since the adapter can't see one that's still inside its program.
 - Only tested: recognizing the requests in a listener's bytes, and that a fresh request isn't refused as being about an earlier truck, in a grace or not.
 
 **Late requests**

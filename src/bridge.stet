@@ -56,7 +56,8 @@ pub type Bridge {
   pub readonly heavy_at: MonotonicTime = MonotonicTime.distant_past(),
   // Counts the loads that may each be another truck. A crossing with a gap in it has several.
   pub readonly trucks: Size = 0,
-  // When it was last found that a truck had left, or may have.
+  // When it was last found that a truck had left, or may have, as in any silence. To a request, a
+  // truck is there for as long as its grace, so the next crossing moves this to that grace's end.
   pub readonly left_at: MonotonicTime? = none,
   // The weight at which the deck was first off zero, until it's next seen clear.
   pub readonly zero_error: Kg? = none,
@@ -241,11 +242,22 @@ pub fn Bridge.weigh(edit self, reading: Reading, now: Moment) -> Record? {
     == old @trucks
       + if @deck.current is not none and (earlier is none or is_after_gap) { 1 } else { 0 }
   claim @left_at
-    == if earlier is not none and (@deck.current is none or @trucks != old @trucks) {
+    == if result is not none or is_after_gap {
       some(reading.at)
+    } else if @trucks != old @trucks and old @late_weight is not none {
+      (old @left_at).map(left => min(left + @run.rules.grace, reading.at))
     } else {
       old @left_at
     }
+
+  // So whenever a request could have got a grace, it's too old for the next truck.
+  claim every sent: MonotonicTime {
+    if sent <= reading.at
+        and (old self).grace(sent, sent)?.is_open == true
+        and @late_weight is none {
+      @left_at is some(left) and left >= sent
+    }
+  }
 
   // A load that comes once the deck has read light for `rules.clear` never passes for the one
   // before it, with a request or with the clerk.
@@ -329,9 +341,13 @@ pub fn Bridge.weigh(edit self, reading: Reading, now: Moment) -> Record? {
   seen = Sighting { reading, stable: @run.stable, is_clear, follows_gap, now, needs_zeroing }
   ended = @deck.observe(seen, @run.rules, @trade_ports)
   if @deck.current is not none and (was_empty or follows_gap) { @trucks += 1 }
-  if not was_empty and (ended is not none or follows_gap) { @left_at = reading.at }
+  if ended is not none or follows_gap { @left_at = reading.at }
 
   if was_empty and @deck.current is not none {
+    if @late_weight is not none and @left_at is some(left) {
+      @left_at = min(left + @run.rules.grace, reading.at)
+    }
+
     @arrived_at = reading.at
     @last_settled = none
     @late_weight = none

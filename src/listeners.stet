@@ -50,7 +50,13 @@ pub fn Listener.open(take spec: Spec, ports: Path, timing: Timing) -> Listener {
 }
 
 // Returns whether it now has another device.
-pub fn Listener.mend(edit self) -> Bool { @terminal.replace_if_broken() }
+pub fn Listener.mend(edit self) -> Bool {
+  is_replaced = @terminal.replace_if_broken()
+
+  // The old terminal's queue has gone with it.
+  if is_replaced { @inbox = Inbox() }
+  is_replaced
+}
 
 // Takes in what the listener has sent, for `serve` to answer. Rule 4: it doesn't wait.
 pub fn Listener.listen(edit self, fresh_since: MonotonicTime) uses Net.read_some {

@@ -107,8 +107,17 @@ pub fn Terminal.replace_if_broken(edit self) -> Bool {
 
 // Returns what the other program has sent, without waiting.
 pub fn Terminal.receive(edit self, max_bytes: Int) -> List<u8> {
+  // Rule 6: a short result means that nothing is left. One short read doesn't show that, as the
+  // system may not yet have handed the rest on.
+  claim result.size >= max_bytes or @is_broken or last Net.read_some returned :ok(0)
+
   var input = List<u8>()
-  if Net.read_some(@master, edit input, max_bytes) is not :ok(_) { @is_broken = true }
+  while input.size < max_bytes {
+    read = Net.read_some(@master, edit input, max_bytes - input.size)
+    if read is not :ok(_) { @is_broken = true }
+    if @is_broken or read is :ok(0) { break }
+  }
+
   input
 }
 
