@@ -1,0 +1,54 @@
+#!/usr/bin/env python3
+"""However a dead scale's link is reached, the terminal that gets its number isn't taken for it."""
+import os
+import termios
+import time
+
+from rig import Port, Scale, adapter, records, run_cases
+from trade_rig import drive, filed
+
+LISTENERS = ["printer:ticket:trade", "yard:stock:request"]
+
+
+def make_link(target, path, made):
+    os.symlink(target, "new")
+    os.utime("new", (made, made), follow_symlinks=False)
+    os.rename("new", path)
+
+
+def another_scale(path, spell):
+    os.mkdir("run")
+    os.symlink("run/scale", "chain")
+    dead, made = Scale(), time.time()
+    make_link(spell(os.ttyname(dead.far_side)), "run/scale", made)
+    with adapter(listeners=LISTENERS, scale=path, settle=3):
+        printer = Port("printer")
+        drive(dead, 0, 4)
+        assert printer.ask(b"W\r") == b"EMPTY      0.000 t"
+
+        # Another script could take the dead scale's number, so the link is pointed at the other
+        # terminal instead, and keeps its age.
+        os.remove("run/scale")
+        dead.unplug()
+        time.sleep(1)
+        other = Scale(None)
+        modes = termios.tcgetattr(other.far_side)
+        modes[0] |= termios.BRKINT
+        termios.tcsetattr(other.far_side, termios.TCSANOW, modes)
+        os.write(other.master, b"ls\n")
+        make_link(spell(os.ttyname(other.far_side)), "run/scale", made)
+
+        drive(other, 18000, 4)
+        assert printer.ask(b"P\r") == b"SCALE UNAVAILABLE "
+        assert filed() == [] and records() == []
+        assert termios.tcgetattr(other.far_side) == modes
+        assert os.read(other.far_side, 3) == b"ls\n"
+
+        make_link(spell(os.ttyname(other.far_side)), "run/scale", time.time())
+        printer.ask_until(b"P\r", b"GROSS     18.000 t")
+
+
+run_cases([
+    (another_scale, "run/scale", lambda device: os.path.relpath(device, "run")),
+    (another_scale, "chain", lambda device: device),
+])
