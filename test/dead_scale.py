@@ -1,6 +1,7 @@
 #!/usr/bin/env python3
 """However a dead scale's link is reached, the terminal that gets its number isn't taken for it."""
 import os
+import random
 import termios
 import time
 
@@ -48,7 +49,40 @@ def another_scale(path, spell):
         printer.ask_until(b"P\r", b"GROSS     18.000 t")
 
 
+def drawn_paths(seed):
+    """Chains of up to three links, each of any age, in any folder, and spelled in any way."""
+    rng = random.Random(seed)
+    os.makedirs("deep/er")
+    os.symlink("deep/er", "shortcut")
+    os.symlink("/", "root")
+
+    def spell(path, start):
+        path = rng.choice([path, os.path.abspath("root") + path])
+        path = rng.choice([path, os.path.relpath(path, os.path.realpath(start))])
+        return path.replace("/", rng.choice(["/", "//", "/./"]))
+
+    for number in range(60):
+        keyboard, terminal = os.openpty()
+        modes = termios.tcgetattr(terminal)
+        os.write(keyboard, b"ls\n")
+        path, chain = os.ttyname(terminal), []
+        for step in range(rng.randrange(4)):
+            folder, age = rng.choice([".", "deep", "shortcut"]), rng.choice([0, 1, 3, 60])
+            chain.append((spell(path, folder), age))
+            path = os.path.abspath(f"{folder}/link{number}.{step}")
+            make_link(chain[-1][0], path, os.fstat(terminal).st_ctime - age)
+
+        with adapter(scale=spell(path, ".")):
+            # By the time that it answers, it has tried the scale.
+            Port("stock").ask(b"SI\r\n")
+
+        is_taken = termios.tcgetattr(terminal) != modes
+        assert is_taken == (not chain or chain[0][1] <= 2), chain
+        assert is_taken or os.read(terminal, 100) == b"ls\n", chain
+
+
 run_cases([
+    (drawn_paths, 1),
     (another_scale, "run/scale", lambda device: os.path.relpath(device, "run")),
     (another_scale, "chain", lambda device: device),
 ])
