@@ -60,7 +60,7 @@
 - A program can't keep its port in exclusive mode, since that would outlast the program and lock it out.
 - A program that hangs up its port, or breaks it in another way, finds a new one behind the same link.
 - A program that turns on its port's echo sends each answer back as a request, as it would on a real serial line. One that reads the display by lines without translating CR can read nothing, and nothing is withdrawn from it.
-- A link to a pseudo-terminal isn't taken for the scale if the terminal was made, or had its permissions changed, over 2 s after the link was. Making the link again mends that.
+- A scale's pseudo-terminal is refused if its permissions were changed over 2 s after its link was made, just as if it were that much newer. Making the link again mends that.
 - A scale that comes back is left for 650 ms to the adapter that had it, by any that has found it in use. So a second adapter can still get it if the first is held up for that long, or if it was started while the scale was away.
 - Any program that holds an `flock` on the scale's terminal counts as another adapter. One that reads it without the lock, as an older adapter does, isn't noticed.
 - The adapter doesn't start if a listener's link would be the one that `--scale` names.

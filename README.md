@@ -22,6 +22,8 @@ kill $adapter $scale
 
 One adapter has the scale at a time, by an `flock` on its terminal. Another says once that the scale is in use, tells its listeners that it's unavailable, and connects within a second of the first one's end.
 
+A scale that's killed leaves its link, and another terminal may get its number. So a pseudo-terminal that's over 2 s newer than the link that finally names it is neither read nor changed, until that link is made again. Links before that one don't matter. **A terminal that's named with no link of its own, as in `--scale /dev/pts/3`, can't be checked,** and whichever has that number is taken for the scale.
+
 ## Weighing
 | What happens | When, by default | Options |
 |-|-|-|
@@ -134,7 +136,7 @@ The proofs are about what the adapter decides. The rules below also rest on thes
 
 **A silent scale**
 - Proved: the scale is called unavailable exactly when the last reading may be `--silence` old, and no message is then made from any weight. Messages that were sent earlier can still be read until they're withdrawn.
-- Only tested: the words and digits of the three formats, and reconnecting to the scale.
+- Only tested: the words and digits of the three formats, reconnecting to the scale, and telling a dead scale's link by its age.
 
 **A second adapter**
 - Proved: an adapter takes the scale's lock before it sets the terminal's modes, discards what has queued up there, or counts as connected.

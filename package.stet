@@ -4,4 +4,6 @@ stet 55 sha384:26ddffcae810c9e652173bd82c143449b901fbec22662ef3d37be99e9c436ea6b
 limits src/main.stet
   may run nothing
   may edit $--scale including /dev/pts, $--ports including /dev/pts, $--records
-  only src/terminals may use system.any_path
+  // The links between --scale and its terminal may be anywhere.
+  may read anything
+  only src/links, src/terminals may use system.any_path

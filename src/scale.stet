@@ -6,6 +6,7 @@ import io
 import net
 import tasks
 import ./lines { Splitter }
+import ./links
 import ./pace { Pace }
 import ./rules { Kg }
 import ./scale_format
@@ -21,6 +22,9 @@ const head_start = 650ms
 // Some disks round a link's time down, and a scale may set its terminal's permissions just after
 // making the link.
 const link_time_slack = 2s
+
+// The device number that Linux gives every terminal in /dev/pts.
+const pseudo_terminal_major = 136
 
 // A reading is missed if its line is damaged or the connection is lost.
 pub type Heard = weight(Kg) | missed
@@ -165,12 +169,9 @@ fn Scale.open(self) -> Connection {
 // A scale that's killed leaves its link, and the system gives the next terminal the same number.
 // That terminal is then newer than the link.
 fn is_left_over(path: Path) -> Bool {
-  link = file_details.metadata(path, follow: false) else fail io.error(path, :missing)
-  if link.kind is not :link or not file_details.link_target(path).starts_with("/dev/pts/") {
-    return false
-  }
-
   device = file_details.metadata(path, follow: true) else fail io.error(path, :missing)
+  if device.major != pseudo_terminal_major { return false }
+  link = links.last_in_chain(path) else return false
   device.changed.moment() - link.modified.moment() > link_time_slack
 }
 

@@ -12,8 +12,9 @@ device = os.readlink("scale")
 os.symlink(device, "twin")
 os.symlink("scale", "chain")
 os.symlink("/dev/pts", "terminals")
+os.symlink(f"/proc/{os.getpid()}/fd/{scale.far_side}", "fd")
 number = os.path.basename(device)
-paths = ["scale", os.path.abspath("scale"), "twin", "chain", f"terminals/{number}", device]
+paths = ["scale", os.path.abspath("scale"), "twin", "chain", f"terminals/{number}", device, "fd"]
 
 
 def connected():
