@@ -16,6 +16,7 @@
 13. Once the next crossing has begun, no request is given the last one's weight.
 14. Without `--grace`, no request is given the weight of a crossing that has ended, and no weighing is taken for one.
 15. A crossing gets no grace if a light reading was followed by one that isn't light, since its truck's weight was last stable. A silence ends a grace for good.
+16. Through a kill and a restart, a listener's link never leads to another listener's port.
 
 ## Other rules
 - The scale and the listeners speak the formats in README.md, and the records are in UTC.
@@ -63,4 +64,5 @@
 - A scale's pseudo-terminal is refused if its permissions were changed over 2 s after its link was made, just as if it were that much newer. Making the link again mends that.
 - A scale that comes back is left for 650 ms to the adapter that had it, by any that has found it in use. So a second adapter can still get it if the first is held up for that long, or if it was started while the scale was away.
 - Any program that holds an `flock` on the scale's terminal counts as another adapter. One that reads it without the lock, as an older adapter does, isn't noticed.
+- A dropped listener's link stays if it isn't in `.links`, as an older adapter's isn't, or if somebody has made it again. No port gets its terminal's number.
 - The adapter doesn't start if a listener's link would be the one that `--scale` names.

@@ -20,6 +20,8 @@ kill $adapter $scale
 
 `serve` takes a `NAME:FORMAT:MODE` for each listener, and makes a link called NAME in the `--ports` folder. Give that link to the old program as its serial port, and run both as the same user. The ports stay open while the scale or a program comes and goes. `simulate` plays the events `stop:KG`, `roll:KG` and `silence`, or random traffic if it's given none. Both run until they're stopped.
 
+A killed adapter leaves its links. The next one removes them before it opens any port, including those of listeners that are no longer named. It knows them by their second names in `.links` in the same folder, so that folder's disk has to allow hard links.
+
 One adapter has the scale at a time, by an `flock` on its terminal. Another says once that the scale is in use, tells its listeners that it's unavailable, and connects within a second of the first one's end.
 
 A scale that's killed leaves its link, and another terminal may get its number. So a pseudo-terminal that's over 2 s newer than the link that finally names it is neither read nor changed, until that link is made again. Links before that one don't matter. **A terminal that's named with no link of its own, as in `--scale /dev/pts/3`, can't be checked,** and whichever has that number is taken for the scale.
@@ -141,6 +143,10 @@ The proofs are about what the adapter decides. The rules below also rest on thes
 **A second adapter**
 - Proved: an adapter takes the scale's lock before it sets the terminal's modes, discards what has queued up there, or counts as connected.
 - Only tested: that every path leads to the same lock, that it's held for as long as the connection, how soon another adapter takes over, and which one gets a scale that comes back.
+
+**Links after a kill**
+- Proved: a starting adapter opens no port until it has cleared away the listeners' old links, and gives no listener a terminal that it had found named by a link in the folder.
+- Only tested: finding those links and telling them from other people's, through real kills with programs that keep trying them.
 
 **Requests**
 - Proved: apart from a grace, a request for a stable weight is tied to the truck that's on the deck when it's *read*, or to none if a truck may have left since it can have been *sent*. It gets no weight but that truck's stable one. It gets none if, while it waits, the crossing ends or has a gap of the kind that's flagged `INTERRUPTED`.

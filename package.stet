@@ -6,4 +6,4 @@ limits src/main.stet
   may edit $--scale including /dev/pts, $--ports including /dev/pts, $--records
   // The links between --scale and its terminal may be anywhere.
   may read anything
-  only src/links, src/terminals may use system.any_path
+  only src/links may use system.any_path

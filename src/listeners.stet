@@ -3,10 +3,11 @@ import ./bridge { View }
 import ./crossings { Progress }
 import ./formats { Format }
 import ./inbox { Inbox }
+import ./links { Link }
 import ./pace { Pace }
 import ./requests { Conversation, Weighed }
 import ./rules { Kg }
-import ./terminals { Terminal }
+import ./terminals { Supply, Terminal }
 
 pub type Mode = stream | request | trade
 
@@ -25,6 +26,8 @@ pub Spec is Shown, FromText {
   }
 }
 
+pub fn Spec.link(self, ports: Path) -> Link { Link { folder: ports, name: @name, is_marked: true } }
+
 pub data Timing { interval: Duration, patience: Duration, keep: Duration }
 
 type Role = streaming(Pace) | answering(Conversation)
@@ -38,14 +41,19 @@ pub type Listener {
   claim @terminal.width == @spec.format.width
   claim (@spec.mode is :trade) == (@role is :answering(conversation) and conversation.is_trade)
 
-pub fn Listener.open(take spec: Spec, ports: Path, timing: Timing) -> Listener {
+pub fn Listener.open(
+  take spec: Spec,
+  ports: Path,
+  timing: Timing,
+  edit supply: Supply,
+) -> Listener {
   role: Role = match spec.mode {
     :stream => :streaming(Pace(timing.interval))
     :request => :answering(Conversation(spec.format, timing.patience))
     :trade => :answering(Conversation(spec.format, timing.patience, is_trade: true))
   }
 
-  terminal = Terminal.open("{ports}/{spec.name}", spec.format.width, timing.keep)
+  terminal = Terminal.open(spec.link(ports), spec.format.width, timing.keep, edit supply)
   Listener { spec, terminal, role }
 }
 

@@ -3,16 +3,19 @@
 import cli
 import cores
 import error
+import exec { Exec }
 import io
 import sockets
 import tasks
 import ./adapter
 import ./bridge { Bridge }
 import ./clerk { Desk }
+import ./links { Link }
 import ./listeners { Listener, Spec, Timing }
 import ./rules { Rules }
 import ./scale { Scale }
 import ./simulator
+import ./terminals { Supply }
 import ./traffic { Event }
 
 // Rule 3: there's no other way for a record to be made, queued or let go.
@@ -93,8 +96,7 @@ fn serve(specs: [Spec], options: Serve, rules: Rules) {
 }
 
 fn share(specs: [Spec], options: Serve, rules: Rules) {
-  timing = Timing { interval: options.interval, patience: options.patience, keep: options.keep }
-  var listeners = specs.map(spec => Listener.open(spec, options.ports.path(), timing))
+  var listeners = open_listeners(specs, options)
   var scale = Scale(options.scale.path())
   trade_ports = specs.filter(spec => spec.mode is :trade).map(spec => spec.name)
   var bridge = Bridge(rules, Desk.snapshot().deck, trade_ports)
@@ -102,29 +104,59 @@ fn share(specs: [Spec], options: Serve, rules: Rules) {
     for listener in listeners { link(listener, options.scale.path()) }
     adapter.run(edit scale, edit bridge, edit listeners)
   } catch e {
-    unlink(listeners)
+    unlink(listeners, options.ports.path())
     fail e
   }
 
-  unlink(listeners)
+  unlink(listeners, options.ports.path())
+}
+
+// They have no links yet.
+fn open_listeners(specs: [Spec], options: Serve) -> List<Listener> {
+  // Rule 16: a killed adapter's links are gone before there's any port, and no port has a device
+  // that was named by those, or by any other link in the folder.
+  claim before Exec.open_terminal(_, _) { links.remove_marked returned _ }
+  claim before links.devices_in(_) { links.remove_marked never called }
+  claim if succeeds {
+    last links.devices_in returned named
+      and every listener in result { not named.has(listener.terminal.device) }
+  }
+
+  ports = options.ports.path()
+  var supply = Supply(links.devices_in(ports))
+  links.remove_marked(ports)
+  for spec in specs {
+    refuse_clash(spec.link(ports), options.scale.path())
+    spec.link(ports).vacate()
+  }
+
+  timing = Timing { interval: options.interval, patience: options.patience, keep: options.keep }
+  specs.map(spec => Listener.open(spec, ports, timing, edit supply))
 }
 
 fn link(listener: Listener, scale: Path) {
-  // If the scale hasn't made its link yet, the clash only shows afterward.
-  if not listener.terminal.has_link_at(scale) { listener.terminal.link() }
-  if listener.terminal.has_link_at(scale) {
+  refuse_clash(listener.terminal.link, scale)
+  listener.terminal.make_link()
+
+  // If the scale hasn't made its link yet, the clash only shows now.
+  refuse_clash(listener.terminal.link, scale)
+}
+
+fn refuse_clash(own: Link, scale: Path) {
+  if own.is_at(scale) {
     fail error.other("{scale.display()} can't be both the scale and a listener")
   }
 }
 
-fn unlink(listeners: [Listener]) {
+fn unlink(listeners: [Listener], ports: Path) {
   for listener in listeners { listener.terminal.unlink() }
+  as_cleanup(() => links.remove_marked(ports)) catch e { Log.line("can't remove a link: {e}") }
 }
 
 fn simulate(events: [Event], options: Simulate) {
   ports = options.ports.path()
   _lock = occupy(ports, ".scale.lock")
-  simulator.run("{ports}/scale", events, options.speed)
+  simulator.run(Link { folder: ports, name: "scale", is_marked: false }, events, options.speed)
 }
 
 fn run(command: Command) {

@@ -1,18 +1,20 @@
 // Plays a scale on a pseudo-terminal.
 import random { Rng }
 import tasks
+import ./links { Link }
 import ./rules { Kg }
 import ./scale_format
-import ./terminals { Terminal }
+import ./terminals { Supply, Terminal }
 import ./traffic { Event }
 
 pub type Speed = Int where 1 <= it <= 100
 
 // Plays `script` and then an empty deck, or random traffic if there's no script, until it's
 // canceled.
-pub fn run(link: Path, script: [Event], speed: Speed) {
-  var terminal = Terminal.open(link, scale_format.width, 1s)
-  terminal.link()
+pub fn run(link: Link, script: [Event], speed: Speed) {
+  var supply = Supply()
+  var terminal = Terminal.open(link, scale_format.width, 1s, edit supply)
+  terminal.make_link()
   play(edit terminal, script, speed) catch e {
     terminal.unlink()
     fail e

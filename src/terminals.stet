@@ -4,8 +4,8 @@ import exec { Exec }
 import file_details
 import io
 import net
-import system
 import ./backlog { Width }
+import ./links { Link }
 
 // Passes bytes through unchanged, with no echo. The line's speed and parity are left alone.
 pub fn make_raw(terminal: net.Conn) {
@@ -32,8 +32,15 @@ pub fn drain(terminal: net.Conn) -> List<u8> {
   bytes
 }
 
+// Keeps new terminals off the devices that old links name, since a program may be opening one of
+// those even after its link has gone. The system gives the lowest number that's free, so an
+// unwanted terminal is held until this is dropped.
+pub type Supply { pub readonly avoided: Set<Text>, set_aside: List<net.Conn> = [] }
+
+pub fn Supply.new(take avoided: Set<Text> = Set()) -> Supply { Supply { avoided } }
+
 pub type Terminal {
-  path: Path,  // of its link
+  pub readonly link: Link,
   master: net.Conn,
   // The side that another program opens. Holding it too keeps the terminal alive between programs.
   far_side: net.Conn,
@@ -48,46 +55,46 @@ pub type Terminal {
 }
 
 // A message that isn't read is withdrawn after between one and two times `keep`.
-pub fn Terminal.open(take path: Path, width: Width, keep: Duration) -> Terminal {
+pub fn Terminal.open(
+  take link: Link,
+  width: Width,
+  keep: Duration,
+  edit supply: Supply,
+) -> Terminal {
   claim if succeeds {
     result.width == width and result.keep == keep and not result.is_broken
   }
 
-  (master, far_side) = match Exec.open_terminal(24, 80) {
-    :ok(near, far) => (near, far)
-    :failed(cause) => fail error.other("can't open a pseudo-terminal: {cause}")
-  }
+  // Rule 16.
+  claim supply.avoided == old supply.avoided
+  claim if succeeds { not supply.avoided.has(result.device) }
 
-  make_raw(far_side)
-  match Exec.terminal_name(far_side) {
-    :ok(device) => Terminal { path, master, far_side, device, width, keep }
-    :failed(cause) => fail error.other("can't name a pseudo-terminal: {cause}")
+  loop {
+    (master, far_side) = match Exec.open_terminal(24, 80) {
+      :ok(near, far) => (near, far)
+      :failed(cause) => fail error.other("can't open a pseudo-terminal: {cause}")
+    }
+
+    make_raw(far_side)
+    device = match Exec.terminal_name(far_side) {
+      :ok(name) => name
+      :failed(cause) => fail error.other("can't name a pseudo-terminal: {cause}")
+    }
+
+    if not supply.avoided.has(device) {
+      return Terminal { link, master, far_side, device, width, keep }
+    }
+
+    supply.set_aside.push(master)
   }
 }
 
-// Gives the terminal a name that stays the same from run to run. It replaces a terminal's link that
-// a killed run left behind, and nothing else.
-pub fn Terminal.link(self) {
-  if file_details.metadata(@path, follow: false) is some(found) and found.kind is :link {
-    if file_details.link_target(@path).starts_with("/dev/pts/") { io.remove(@path, durable: false) }
-  }
-
-  file_details.make_symlink(system.any_path(@device), @path)
-}
-
-// Whether something is in its link's place, and `path` is another way to write that place.
-pub fn Terminal.has_link_at(self, path: Path) -> Bool {
-  own = file_details.metadata(@path, follow: false) else return false
-
-  // A path that can't be looked at isn't the one that just was.
-  other = file_details.metadata(path, follow: false) catch _ { none }
-  other is some(found) and found.device == own.device and found.inode == own.inode
-}
+pub fn Terminal.make_link(self) { @link.make(@device) }
 
 // A link that's left behind would lead to whichever terminal gets the device's number next.
 pub fn Terminal.unlink(self) {
   as_cleanup(() => {
-    if file_details.link_target(@path) == @device { io.remove(@path, durable: false) }
+    if file_details.link_target(@link.path()) == @device { io.remove(@link.path(), durable: false) }
   }) catch e {
     if e.reason is not :missing { Log.line("can't remove a link: {e}") }
   }
@@ -99,9 +106,10 @@ pub fn Terminal.replace_if_broken(edit self) -> Bool {
   claim if succeeds { result == old @is_broken and not @is_broken }
 
   if not @is_broken { return false }
-  Log.line("replacing the broken terminal at {@path.display()}")
-  self = Terminal.open(@path, @width, @keep)
-  @link()
+  Log.line("replacing the broken terminal at {@link.path().display()}")
+  var supply = Supply(links.devices_in(@link.folder))
+  self = Terminal.open(@link, @width, @keep, edit supply)
+  @make_link()
   true
 }
 

@@ -134,12 +134,14 @@ def logged(words, log):
 @contextlib.contextmanager
 def adapter(*options, listeners=LISTENERS, scale="scale", settle=SETTLE, log=None, folder="."):
     last_link = f"{folder}/ports/" + listeners[-1].split(":")[0]
-    old_link = os.lstat(last_link).st_ctime_ns if os.path.islink(last_link) else None
+    old_link = os.lstat(last_link).st_mtime_ns if os.path.islink(last_link) else None
+    if old_link:
+        time.sleep(0.02)  # A link's time is only as fine as the kernel's tick.
 
     def is_ready():
         assert process.poll() is None, "the adapter has exited"
         with contextlib.suppress(FileNotFoundError):
-            return os.lstat(last_link).st_ctime_ns != old_link
+            return os.lstat(last_link).st_mtime_ns != old_link
 
     # In a session of its own, as under a service manager.
     options = ["--settle", f"{settle:g}s", *options]
