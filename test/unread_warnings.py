@@ -1,0 +1,84 @@
+#!/usr/bin/env python3
+"""Listeners are served and trucks are filed, whether or not standard error can be written."""
+import contextlib
+import os
+import select
+import socket
+import termios
+import time
+
+from rig import Port, Scale, adapter, run_cases, summaries, wait_for
+from trade_rig import WEIGHINGS, drive, filed
+
+LISTENERS = ["printer:ticket:trade", "yard:stock:request"]
+
+
+def filled(reader, writer):
+    os.set_blocking(writer, False)
+    with contextlib.suppress(BlockingIOError):
+        while True:
+            os.write(writer, b"\n" * 4096)
+    os.set_blocking(writer, True)
+    return reader, writer
+
+
+def full_pipe():
+    return filled(*os.pipe())
+
+
+def full_socket():
+    return filled(*(end.detach() for end in socket.socketpair()))
+
+
+def paused_terminal():
+    screen, terminal = os.openpty()
+    termios.tcflow(terminal, termios.TCOOFF)
+    return screen, terminal
+
+
+def broken_pipe():
+    reader, writer = os.pipe()
+    os.close(reader)
+    return None, writer
+
+
+def off_zero_and_unplugged(make_log):
+    scale = Scale()
+    with adapter(listeners=LISTENERS, settle=3, log=make_log()[1]):
+        printer, yard = Port("printer"), Port("yard")
+        for kg, seconds in [(0, 2), (250, 4), (30250, 4)]:
+            drive(scale, kg, seconds)
+        assert printer.ask(b"P\r") == b"GROSS     30.250 t"
+        drive(scale, 30250, 1)
+        drive(scale, 0, 2)
+        assert wait_for(summaries) == ["30250,30250,OFF_ZERO"]
+        drive(scale, 30000, 4)
+        scale.unplug()
+        time.sleep(2)
+        assert yard.ask(b"SI\r\n") == b"WU,????????"
+
+
+def blocked_file_and_late_reader():
+    scale = Scale(30000)
+    reader, writer = full_pipe()
+    with adapter(listeners=LISTENERS, log=writer):
+        printer = Port("printer")
+        os.mkdir(WEIGHINGS)
+        printer.ask_until(b"P\r", b"NOT RECORDED      ")
+        os.rmdir(WEIGHINGS)
+        assert printer.ask(b"P\r") == b"GROSS     30.000 t" and filed() == ["1,1,printer,30000"]
+        assert os.get_blocking(writer), "other programs may share it"
+
+        log = b""
+        while not log.endswith(b"up to date\n"):
+            assert select.select([reader], [], [], 20)[0], log.strip()
+            log += os.read(reader, 4096)
+        assert log.strip().splitlines() == [
+            b"the scale is connected",
+            b"can't write the records: \"./records/weighings.csv\": it's a folder",
+            b"the records are up to date",
+        ]
+
+
+LOGS = [full_pipe, full_socket, paused_terminal, broken_pipe]
+run_cases([(blocked_file_and_late_reader,), *((off_zero_and_unplugged, log) for log in LOGS)])
