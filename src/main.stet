@@ -79,6 +79,10 @@ fn occupy(folder: Path, lock_name: Str) -> io.Lock {
 }
 
 fn serve(specs: [Spec], options: Serve, rules: Rules) {
+  // Rule 17: these wait for their reader, which only a start or a stop may do.
+  claim never uses Log except [occupy, clerk.finish]
+  claim never uses Stderr
+
   records = options.records.path()
   _locks = (occupy(options.ports.path(), ".ports.lock"), occupy(records, ".records.lock"))
 
