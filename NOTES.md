@@ -5,7 +5,7 @@
 2. A new crossing begins only after the scale returns near zero, and is seen to stay there for the whole of `--clear`.
 3. The clerk gets one record for each crossing, and it is flagged if the truck never settled.
 4. A stalled listener never delays the others, and nor does the clerk's disk, except as rule 11 allows.
-5. A silent scale is reported as unavailable, and never by its last weight.
+5. A silent scale is reported as unavailable, even if nobody reads the warnings, and never by its last weight.
 6. However long it was queued, a request about one truck is never answered with the next truck's weight, nor with that of any load that came after the deck had read light for `--clear`.
 7. A crossing in which the deck was off zero, or that began before such a deck was next seen clear, never has a record that looks sound.
 8. Starting a second adapter changes nothing that the first one says or records.
@@ -17,6 +17,7 @@
 14. Without `--grace`, no request is given the weight of a crossing that has ended, and no weighing is taken for one.
 15. A crossing gets no grace if a light reading was followed by one that isn't light, since its truck's weight was last stable. A silence ends a grace for good.
 16. Through a kill and a restart, a listener's link never leads to another listener's port.
+17. Listeners are served, and records and weighings are filed, whether or not standard error can be written. Warnings never pile up without limit.
 
 ## Other rules
 - The scale and the listeners speak the formats in README.md, and the records are in UTC.
@@ -56,7 +57,7 @@
 - A failed write is tried again every 200 ms while a weighing is unfiled, and otherwise every 2 s.
 - If the clerk moves a file while a line is being filed, or after the adapter died just then, the new file has that line too, under the same number.
 - After a failed write or a crash, either file may be replaced by a copy of itself, to be sure that it's on the disk. Its lines wait until that's possible, or it's moved away. If it's moved just then without its lock, the new one has all of its lines.
-- If standard error is full, as a pipe that nobody reads gets, the next warning holds the adapter up until it's read.
+- While standard error is full, the latest 1,000 warnings wait, and a stop drops those that there's still no room for. A stop that has unfiled lines or a failure to report does wait for room, after it has filed what it can.
 - A damaged `state.json` stops the adapter from starting. Removing it starts the numbers again at 1.
 - A program can't keep its port in exclusive mode, since that would outlast the program and lock it out.
 - A program that hangs up its port, or breaks it in another way, finds a new one behind the same link.

@@ -105,7 +105,7 @@ The proofs are about what the adapter decides. The rules below also rest on thes
 - That each round reads all that the scale has sent. If the scale sends faster than that, a reading can be a few rounds older than it's taken to be.
 - That every reading, damaged line and lost connection is handed on to the code that weighs.
 - That the message sent to a listener is the answer that was chosen for it.
-- That rounds keep coming. They stop while a warning can't be written to standard error.
+- That rounds keep coming.
 
 **Stable weights**
 - Proved: a weight is called stable only if the readings stayed within the tolerance for the whole period, with no silence, damaged line or lost connection among them. Readings that are known to have done so are always found stable. Only a truck's stable weight is sent with the word or letter for one. A line of the wrong length is never taken for a weight.
@@ -139,6 +139,11 @@ The proofs are about what the adapter decides. The rules below also rest on thes
 **A silent scale**
 - Proved: the scale is called unavailable exactly when the last reading may be `--silence` old, and no message is then made from any weight. Messages that were sent earlier can still be read until they're withdrawn.
 - Only tested: the words and digits of the three formats, reconnecting to the scale, and telling a dead scale's link by its age.
+
+**Unread warnings**
+- Checked by the compiler: the code that serves the listeners, and that files for the clerk until a stop, only queues its warnings, for another thread to write.
+- Proved: that queue never holds more than 1,000.
+- Only tested: that they're written in order once there's room, and that a full pipe, a full socket or a paused terminal holds up neither a ticket nor a clean stop.
 
 **A second adapter**
 - Proved: an adapter takes the scale's lock before it sets the terminal's modes, discards what has queued up there, or counts as connected.

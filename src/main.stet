@@ -17,6 +17,7 @@ import ./scale { Scale }
 import ./simulator
 import ./terminals { Supply }
 import ./traffic { Event }
+import ./warnings { QueuedLog, Unwritten, Warnings }
 
 // Rule 3: there's no other way for a record to be made, queued or let go.
 claim never uses Bridge.weigh except [adapter.pass_on]
@@ -79,23 +80,30 @@ fn occupy(folder: Path, lock_name: Str) -> io.Lock {
 }
 
 fn serve(specs: [Spec], options: Serve, rules: Rules) {
-  // Rule 17: these wait for their reader, which only a start or a stop may do.
-  claim never uses Log except [occupy, clerk.finish]
-  claim never uses Stderr
+  // Rule 17: the real log waits for its reader, so the listeners and the clerk get a queued one.
+  claim never uses Log except [occupy, run_with_queued_log, warnings.run, clerk.finish]
 
   records = options.records.path()
   _locks = (occupy(options.ports.path(), ".ports.lock"), occupy(records, ".records.lock"))
 
-  // Most calls on files block their thread, so the clerk gets one of its own.
-  with Desk = clerk.load(records) {
-    cores.each(2, core => {
-      if core == 0 { share(specs, options, rules) } else { clerk.run(records) }
+  // Most calls on files block their thread, so the clerk gets one of its own, and so does the log.
+  with Desk = clerk.load(records), Warnings = Unwritten() {
+    cores.each(3, core => {
+      if core < 2 { run_with_queued_log(core, specs, options, rules) } else { warnings.run() }
     }) catch e {
       clerk.finish(records)
       fail e
     }
 
     clerk.finish(records)
+  }
+}
+
+// Rule 17: this list has neither the real log nor a standard stream.
+fn run_with_queued_log(core: Int, specs: [Spec], options: Serve, rules: Rules)
+    uses files, tasks, programs, Clock, Timer, Random, Log.implement, Desk, Warnings.add {
+  with Log = QueuedLog {} {
+    if core == 0 { share(specs, options, rules) } else { clerk.run(options.records.path()) }
   }
 }
 
