@@ -143,7 +143,7 @@ The proofs are about what the adapter decides. The rules below also rest on thes
 **Unread warnings**
 - Checked by the compiler: the code that serves the listeners, and that files for the clerk until a stop, only queues its warnings, for another thread to write.
 - Proved: that queue never holds more than 1,000.
-- Only tested: that they're written in order once there's room, and that a full pipe, a full socket or a paused terminal holds up neither a ticket nor a clean stop.
+- Only tested: that they're written in order once there's room, and that a full pipe, a full socket or a paused terminal holds up neither a ticket nor a clean stop. The runtime's own line about a path that it denies isn't queued, and waits up to 250 ms for room.
 
 **A second adapter**
 - Proved: an adapter takes the scale's lock before it sets the terminal's modes, discards what has queued up there, or counts as connected.

@@ -7,9 +7,12 @@ import tasks
 const max_unwritten = 1000
 const warning_added = tasks.Notify.new()
 
-pub type Unwritten { lines: List<LogLine> = [] }
+// They're numbered from 1, so a gap shows how many were lost.
+pub data Warning { number: Size, line: LogLine }
+
+pub type Unwritten { waiting: Deque<Warning> = Deque(), added: Size = 0 }
   // Rule 17.
-  claim @lines.size <= 1000
+  claim @waiting.size <= 1000
 
 pub locked port Warnings = Unwritten { add, take_oldest }
 
@@ -17,14 +20,13 @@ pub fn Unwritten.new() -> Unwritten { Unwritten {} }
 
 // It's the oldest that are lost, so that the log ends with how things are now.
 fn Unwritten.add(edit self, take line: LogLine) {
-  if @lines.size == max_unwritten { _ = @lines.remove(0) }
-  @lines.push(line)
+  if @waiting.size == max_unwritten { _ = @waiting.pop_front() }
+  @added += 1
+  @waiting.push_back(Warning { number: @added, line })
   warning_added.wake_all()
 }
 
-fn Unwritten.take_oldest(edit self) -> LogLine? {
-  if @lines.is_empty() { none } else { @lines.remove(0) }
-}
+fn Unwritten.take_oldest(edit self) -> Warning? { @waiting.pop_front() }
 
 // A log that never waits, and leaves its lines for `run`.
 pub data QueuedLog {}
@@ -39,18 +41,34 @@ pub QueuedLog is Log {
 
 // Runs until it's canceled, and then writes what there's room for.
 pub fn run() {
-  // Unlike `Log.line`, a write to this stream can be canceled, so it doesn't hold up a stop.
-  :ok(stream) = Exec.standard_stream(:error) else {
-    while next_line() is :ok(line) { Log.line(line) }
-    while Warnings.take_oldest() is some(line) { Log.line(line) }
-    return
+  stream = if Exec.standard_stream(:error) is :ok(opened) { some(opened) } else { none }
+  var written = 0
+  while next_warning() is some(warning) {
+    lost = warning.number - written - 1
+    if lost > 0 and not write(stream, loss_notice(lost)) { continue }
+    written = if write(stream, warning.line) { warning.number } else { warning.number - 1 }
   }
-
-  while next_line() is :ok(line) {
-    if Net.write(stream, "{line}\n") is :canceled { _ = Net.write_some(stream, "{line}\n") }
-  }
-
-  while Warnings.take_oldest() is some(line) { _ = Net.write_some(stream, "{line}\n") }
 }
 
-fn next_line() -> tasks.Next<LogLine> { warning_added.wait_for_item(() => Warnings.take_oldest()) }
+// Returns none once it's canceled and has taken them all.
+fn next_warning() -> Warning? {
+  next = warning_added.wait_for_item(() => Warnings.take_oldest())
+  if next is :ok(warning) { warning } else { Warnings.take_oldest() }
+}
+
+fn loss_notice(count: Int) -> LogLine {
+  "({count} lines weren't written: standard error failed, or wasn't read in time)"
+}
+
+// Returns false if the line is lost. Unlike `Log.line`, a write to the stream can be canceled, so
+// it doesn't hold up a stop.
+fn write(stream: net.ConnId?, line: LogLine) -> Bool {
+  conn = stream else {
+    Log.line(line)
+    return true
+  }
+
+  text = "{line}\n"
+  outcome = Net.write(conn, text)
+  outcome is :sent or (outcome is :canceled and Net.write_some(conn, text) == :sent(text.size))
+}

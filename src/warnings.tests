@@ -1,6 +1,6 @@
 fn unwritten() -> List<Text> {
   var lines = List<Text>()
-  while Warnings.take_oldest() is some(line) { lines.push("{line}") }
+  while Warnings.take_oldest() is some(warning) { lines.push("{warning.line}") }
   lines
 }
 

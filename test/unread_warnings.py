@@ -42,6 +42,14 @@ def broken_pipe():
     return None, writer
 
 
+def read_log(reader, ending):
+    log = b""
+    while not log.endswith(ending):
+        assert select.select([reader], [], [], 20)[0], log.strip()
+        log += os.read(reader, 4096)
+    return log.strip().splitlines()
+
+
 def off_zero_and_unplugged(make_log):
     scale = Scale()
     with adapter(listeners=LISTENERS, settle=3, log=make_log()[1]):
@@ -69,16 +77,50 @@ def blocked_file_and_late_reader():
         assert printer.ask(b"P\r") == b"GROSS     30.000 t" and filed() == ["1,1,printer,30000"]
         assert os.get_blocking(writer), "other programs may share it"
 
-        log = b""
-        while not log.endswith(b"up to date\n"):
-            assert select.select([reader], [], [], 20)[0], log.strip()
-            log += os.read(reader, 4096)
-        assert log.strip().splitlines() == [
+        assert read_log(reader, b"up to date\n") == [
             b"the scale is connected",
             b"can't write the records: \"./records/weighings.csv\": it's a folder",
             b"the records are up to date",
         ]
 
 
+def unplugged_behind_a_link():
+    """A dangling link out of the ports folder is against the limits, which the runtime reports."""
+    scale = Scale(30000)
+    os.mkdir("ports")
+    os.symlink("../scale", "ports/scale")
+    reader, writer = os.pipe()
+    with adapter(listeners=LISTENERS, scale="ports/scale", log=writer):
+        yard = Port("yard")
+        yard.ask_until(b"SI\r\n", b"WS,+0030000")
+        filled(reader, writer)
+        scale.unplug()
+        time.sleep(2)
+        assert yard.ask(b"SI\r\n") == b"WU,????????"
+
+
+def returning_reader():
+    scale = Scale()
+    os.mkfifo("log")
+    reader, writer = os.open("log", os.O_RDWR), os.open("log", os.O_WRONLY)
+    with adapter(log=writer):
+        assert read_log(reader, b"\n") == [b"the scale is connected"]
+        os.close(reader)
+        scale.unplug()
+        Port("stock").ask_until(b"SI\r\n", b"WU,????????")
+        time.sleep(1)
+        reader = os.open("log", os.O_RDWR)
+        Scale()
+        assert read_log(reader, b"connected\n") == [
+            b"(2 lines weren't written: standard error failed, or wasn't read in time)",
+            b"the scale is connected",
+        ]
+
+
 LOGS = [full_pipe, full_socket, paused_terminal, broken_pipe]
-run_cases([(blocked_file_and_late_reader,), *((off_zero_and_unplugged, log) for log in LOGS)])
+run_cases([
+    *((off_zero_and_unplugged, log) for log in LOGS),
+    (blocked_file_and_late_reader,),
+    (unplugged_behind_a_link,),
+    (returning_reader,),
+])
