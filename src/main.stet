@@ -81,7 +81,7 @@ fn occupy(folder: Path, lock_name: Str) -> io.Lock {
 
 fn serve(specs: [Spec], options: Serve, rules: Rules) {
   // Rule 17: the real log waits for its reader, so the listeners and the clerk get a queued one.
-  claim never uses Log except [occupy, run_with_queued_log, warnings.run, clerk.finish]
+  claim never uses Log except [occupy, run_with_queued_log, warnings.run, finish]
 
   records = options.records.path()
   _locks = (occupy(options.ports.path(), ".ports.lock"), occupy(records, ".records.lock"))
@@ -91,12 +91,22 @@ fn serve(specs: [Spec], options: Serve, rules: Rules) {
     cores.each(3, core => {
       if core < 2 { run_with_queued_log(core, specs, options, rules) } else { warnings.run() }
     }) catch e {
-      clerk.finish(records)
+      finish(records)
       fail e
     }
 
-    clerk.finish(records)
+    finish(records)
   }
+}
+
+// The clerk goes first, since the log may be full.
+fn finish(records: Path) {
+  clerk.finish(records) catch e {
+    warnings.finish()
+    fail e
+  }
+
+  warnings.finish()
 }
 
 // Rule 17: this list has neither the real log nor a standard stream.

@@ -50,6 +50,11 @@ pub fn run() {
   }
 }
 
+// Writes those that came after `run` had ended. Like all that a stop has to say, they may wait.
+pub fn finish() {
+  while Warnings.take_oldest() is some(warning) { Log.line(warning.line) }
+}
+
 // Returns none once it's canceled and has taken them all.
 fn next_warning() -> Warning? {
   next = warning_added.wait_for_item(() => Warnings.take_oldest())

@@ -7,7 +7,7 @@ import socket
 import termios
 import time
 
-from rig import Port, Scale, adapter, run_cases, summaries, wait_for
+from rig import Port, Scale, adapter, logged, run_cases, summaries, wait_for
 from trade_rig import WEIGHINGS, drive, filed
 
 LISTENERS = ["printer:ticket:trade", "yard:stock:request"]
@@ -117,10 +117,18 @@ def returning_reader():
         ]
 
 
+def warning_during_a_stop():
+    with open("log", "w") as log, adapter(listeners=LISTENERS, log=log):
+        os.remove("ports/yard")
+        os.mkdir("ports/yard")
+    assert len(logged("can't remove a link", log)) == 1
+
+
 LOGS = [full_pipe, full_socket, paused_terminal, broken_pipe]
 run_cases([
     *((off_zero_and_unplugged, log) for log in LOGS),
     (blocked_file_and_late_reader,),
     (unplugged_behind_a_link,),
     (returning_reader,),
+    *[(warning_during_a_stop,)] * 5,  # It races with the end of the log's thread.
 ])
