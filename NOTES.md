@@ -57,7 +57,7 @@
 - A failed write is tried again every 200 ms while a weighing is unfiled, and otherwise every 2 s.
 - If the clerk moves a file while a line is being filed, or after the adapter died just then, the new file has that line too, under the same number.
 - After a failed write or a crash, either file may be replaced by a copy of itself, to be sure that it's on the disk. Its lines wait until that's possible, or it's moved away. If it's moved just then without its lock, the new one has all of its lines.
-- While standard error is full, the latest 1,000 warnings wait, and a stop drops those that there's still no room for. The next that's written says how many were lost. A stop that has unfiled lines or a failure to report does wait for room, after it has filed what it can.
+- While standard error is full, the latest 1,000 warnings wait, and a line before them says how many were lost. A stop drops those that there's still no room for. What the stop itself has to say may wait for room, after it has filed what it can.
 - A damaged `state.json` stops the adapter from starting. Removing it starts the numbers again at 1.
 - A program can't keep its port in exclusive mode, since that would outlast the program and lock it out.
 - A program that hangs up its port, or breaks it in another way, finds a new one behind the same link.

@@ -154,9 +154,9 @@ The proofs are about what the adapter decides. The rules below also rest on thes
 - Only tested: finding those links and telling them from other people's, through real kills with programs that keep trying them.
 
 **Requests**
-- Proved: apart from a grace, a request for a stable weight is tied to the truck that's on the deck when it's *read*, or to none if a truck may have left since it can have been *sent*. It gets no weight but that truck's stable one. It gets none if, while it waits, the crossing ends or has a gap of the kind that's flagged `INTERRUPTED`.
+- Proved: apart from a grace, a request for a stable weight is tied to the truck that's on the deck when it's *read*, or to none if it was found, while the request lay unread, that a truck may have left. What a round finds in its first 20 ms counts as older than a request that's new in the next. It gets no weight but that truck's stable one. It gets none if, while it waits, the crossing ends or has a gap of the kind that's flagged `INTERRUPTED`.
 - Proved: a waiting request gets that weight in the first round that shows it, or on a trade port, that finds it filed. No request is answered twice, and none waits beyond the first round after its deadline.
-- Proved: a listener's requests keep the age of the first of them until its terminal is found empty. A crossing's end, a gap, a silence and the end of a grace all count as a truck's leaving.
+- Proved: a listener's requests keep the age of the first of them until its terminal is found empty or broken. A crossing's end, a gap and a silence all count as a truck's leaving, and so does the end of a grace, once the next crossing has begun.
 - Only tested: that these steps add up, so that a queued request never gets the next truck's weight. A request counts as sent once the terminal has all of it, since the adapter can't see one that's still inside its program.
 - Only tested: recognizing the requests in a listener's bytes, and that a fresh request isn't refused as being about an earlier truck, in a grace or not.
 
