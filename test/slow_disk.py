@@ -1,17 +1,19 @@
 #!/usr/bin/env python3
 """A slow disk delays the clerk's records, and neither the listeners nor the weighing."""
 import os
+import re
 import shutil
 import subprocess
 import time
 
 from rig import Port, Scale, adapter, records, skip, wait_for
 
-# Each thread's first call of each of these kinds takes three seconds.
-CALLS = "/^(open|rename|pwrite|fsync|fdatasync)"
+# Each thread's first call of each of these kinds takes three seconds. A plain `openat` doesn't,
+# since the runtime reads /proc by that on any thread, and that's no disk.
+CALLS = "/^(openat2|rename|pwrite|fsync|fdatasync)"
 STRACE = ["strace", "-f", "-o", "calls", "-e", f"inject={CALLS}:delay_enter=3000000:when=1"]
-# Every thread waits while strace writes its log to the real disk, so it logs only those calls.
-STRACE += ["-e", f"trace={CALLS}"]
+# Every thread waits while strace writes its log to the real disk, so it logs only a few calls.
+STRACE += ["-e", f"trace=/^open,{CALLS}"]
 
 
 def ask_in_time():
@@ -41,4 +43,7 @@ with adapter() as process:
         tracer.wait()
 
 assert "DELAYED" in open("calls").read()
+listeners_calls = [call for call in open("calls") if call.split()[0] == str(process.pid)]
+opened = re.findall(r'open\w*\([^"]*"([^"]*)"', "".join(listeners_calls))
+assert all(path.startswith("/proc/") for path in opened), opened
 assert records() == [("1", "30000", "")], records()
