@@ -98,6 +98,18 @@ A record goes by the trade ports that are named when its crossing ends. Its weig
 - `OFF_ZERO`: the deck was off zero during the crossing, or before it and wasn't seen clear in between, so the weight may be out, and the scale needs zeroing.
 - `INTERRUPTED`: it may have been more than one truck. The scale was silent or the adapter was stopped for part of the crossing, or the deck read near zero or light between two loads that may have been `--clear` apart, and wasn't seen clear for all of that time.
 
+## Limits
+- **A spill that isn't light merges trucks, with no warning.** The deck never clears, so they all share one record.
+- **An overload that's shorter than `--silence` leaves no flag.** The scale's overload lines count as damaged ones.
+- **A load below `--min-truck` can get the last truck's grace,** since it begins no crossing of its own.
+- **A restart forgets an off-zero deck.** A truck that drives on before the deck has settled again isn't flagged.
+- **A wrong digit from the scale can't be noticed,** since its lines have no checksum.
+- **A `crossings.csv` that hangs, rather than fails, makes later tickets `NOT RECORDED`.** A stop or a kill meanwhile can lose those trucks.
+- **A `crossings.csv` with only its header is replaced** when the next record is filed, so a program that holds it open misses records. The same goes for `weighings.csv`.
+- **A port that's left with its output suspended stays blocked,** even for the next program that opens it.
+- **A second adapter whose scale is one of the first one's ports takes that port's answers.**
+- **A listener replaces any terminal's link of its name** in the `--ports` folder, even a live one.
+
 ## What's proved, and what's only tested
 The adapter works in *rounds*, normally no more than about 20 ms apart. Each reads the requests, then reads the scale, and then answers. The proofs hold for any readings, requests and thresholds. They allow for a reading to have come at any time since the last round began. A pause that's shorter than `--silence` counts as no break, and time in which the whole machine sleeps isn't counted.
 

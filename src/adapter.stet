@@ -90,7 +90,7 @@ fn run_round(
 }
 
 // Returns the weights at which the deck has gone off zero.
-// Rules 4 and 11: none of these operations waits for a listener, or for the clerk.
+// Rule 4: none of these operations waits for a listener, or for the clerk.
 fn pass_on_and_serve(
   input: [Heard],
   earliest: MonotonicTime,

@@ -28,10 +28,10 @@ pub data View {
 // What a request for a stable weight is answered from. To it, a truck that has a grace is still
 // standing on the deck, at its recorded weight.
 pub fn View.with_grace(self) -> View {
-  // Rules 5 and 14: it hides no silence, and changes nothing without a grace.
+  // Rules 5 and 11: it hides no silence, and changes nothing without a grace.
   claim if @status is :unavailable or @grace is none { result == self }
 
-  // Rules 6 and 12.
+  // Rules 6 and 11.
   claim if @status is not :unavailable and @grace is some(given) {
     result.status == :settled(given.kg)
       and result.truck == given.truck
@@ -82,12 +82,12 @@ pub type Bridge {
     if is_last_heavy(@history, index, @run.rules) { @heavy_at == @history[index].earliest }
   }
 
-  // Rules 13 and 14.
+  // Rule 11.
   claim if @late_weight is not none {
     @deck.current is none and @left_at is not none and @run.rules.grace > 0s
   }
 
-  // Rule 15: no truck can have crossed unseen since a weight that has a grace, or may yet get one.
+  // Rule 11: no truck can have crossed unseen since a weight that has a grace, or may yet get one.
   claim if @may_have_grace() {
     every i in 1..@since_settled.size {
       @since_settled[i].at - @since_settled[i - 1].earliest < @run.rules.silence
@@ -298,8 +298,8 @@ pub fn Bridge.weigh(edit self, reading: Reading, now: Moment) -> Record? {
       and @last_settled == if has_begun { none } else { old @last_settled }
   }
 
-  // Rule 12: a crossing gets a grace exactly if its weight isn't in doubt, and that's the weight in
-  // its record. Rules 13 and 15: it's kept just until a silence or the next crossing.
+  // Rule 11: a crossing gets a grace exactly if its weight isn't in doubt, and that's the weight in
+  // its record. It's kept just until a silence or the next crossing.
   claim if result is some(record) {
     is_sound = not record.is_doubtful()
       and record.weight() is some(recorded)
@@ -445,7 +445,7 @@ pub fn Bridge.view(
   claim result.truck == if @deck.current is none { none } else { some(@trucks) }
   claim result.has_truck_left == (@left_at is some(left) and left >= asked_since)
 
-  // Rules 12 to 14: a grace is only ever shown between crossings, and is open for just its time.
+  // Rule 11: a grace is only ever shown between crossings, and is open for just its time.
   claim result.grace?.kg == @late_weight
   claim if result.grace is some(given) {
     @deck.current is none

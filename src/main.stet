@@ -80,7 +80,7 @@ fn occupy(folder: Path, lock_name: Str) -> io.Lock {
 }
 
 fn serve(specs: [Spec], options: Serve, rules: Rules) {
-  // Rule 17: the real log waits for its reader, so the listeners and the clerk get a queued one.
+  // Rule 13: the real log waits for its reader, so the listeners and the clerk get a queued one.
   claim never uses Log except [occupy, run_with_queued_log, warnings.run, finish]
 
   records = options.records.path()
@@ -109,7 +109,7 @@ fn finish(records: Path) {
   warnings.finish()
 }
 
-// Rule 17: this list has neither the real log nor a standard stream.
+// Rule 13: this list has neither the real log nor a standard stream.
 fn run_with_queued_log(core: Int, specs: [Spec], options: Serve, rules: Rules)
     uses files, tasks, programs, Clock, Timer, Random, Log.implement, Desk, Warnings.add {
   with Log = QueuedLog {} {
@@ -135,7 +135,7 @@ fn share(specs: [Spec], options: Serve, rules: Rules) {
 
 // They have no links yet.
 fn open_listeners(specs: [Spec], options: Serve) -> List<Listener> {
-  // Rule 16: a killed adapter's links are gone before there's any port, and no port has a device
+  // Rule 12: a killed adapter's links are gone before there's any port, and no port has a device
   // that was named by those, or by any other link in the folder.
   claim before Exec.open_terminal(_, _) { links.remove_marked returned _ }
   claim before links.devices_in(_) { links.remove_marked never called }

@@ -192,7 +192,7 @@ pub fn Conversation.respond(
     if view.status is :unavailable and answer is :status(status) { status is :unavailable }
   }
 
-  // Rule 12: a late answer has the grace's weight, or that of a weighing of the same truck that it
+  // Rule 11: a late answer has the grace's weight, or that of a weighing of the same truck that it
   // was waiting for. `Bridge.weigh` claims that the two agree.
   claim every answer in result {
     if view.grace is some(grace)

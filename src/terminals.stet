@@ -65,7 +65,7 @@ pub fn Terminal.open(
     result.width == width and result.keep == keep and not result.is_broken
   }
 
-  // Rule 16.
+  // Rule 12.
   claim supply.avoided == old supply.avoided
   claim if succeeds { not supply.avoided.has(result.device) }
 

@@ -11,7 +11,7 @@ const warning_added = tasks.Notify.new()
 pub data Warning { number: Size, line: LogLine }
 
 pub type Unwritten { waiting: Deque<Warning> = Deque(), added: Size = 0 }
-  // Rule 17.
+  // Rule 13.
   claim @waiting.size <= 1000
 
 pub locked port Warnings = Unwritten { add, take_oldest }
