@@ -5,10 +5,7 @@ import random
 import termios
 import time
 
-from rig import Port, Scale, adapter, records, run_cases
-from trade_rig import drive, filed
-
-LISTENERS = ["printer:ticket:trade", "yard:stock:request"]
+from rig import ONE_TRADE_PORT, Port, Scale, adapter, first_answer, records, run_cases, weighings
 
 
 def make_link(target, path, made):
@@ -22,9 +19,9 @@ def another_scale(path, spell):
     os.symlink("run/scale", "chain")
     dead, made = Scale(), time.time()
     make_link(spell(os.ttyname(dead.far_side)), "run/scale", made)
-    with adapter(listeners=LISTENERS, scale=path, settle=3):
+    with adapter(listeners=ONE_TRADE_PORT, scale=path, settle=3):
         printer = Port("printer")
-        drive(dead, 0, 4)
+        dead.drive(0, 4)
         assert printer.ask(b"W\r") == b"EMPTY      0.000 t"
 
         # Another script could take the dead scale's number, so the link is pointed at the other
@@ -39,9 +36,9 @@ def another_scale(path, spell):
         os.write(other.master, b"ls\n")
         make_link(spell(os.ttyname(other.far_side)), "run/scale", made)
 
-        drive(other, 18000, 4)
+        other.drive(18000, 4)
         assert printer.ask(b"P\r") == b"SCALE UNAVAILABLE "
-        assert filed() == [] and records() == []
+        assert weighings() == [] and records() == []
         assert termios.tcgetattr(other.far_side) == modes
         assert os.read(other.far_side, 3) == b"ls\n"
 
@@ -73,8 +70,7 @@ def drawn_paths(seed):
             make_link(chain[-1][0], path, os.fstat(terminal).st_ctime - age)
 
         with adapter(scale=spell(path, ".")):
-            # By the time that it answers, it has tried the scale.
-            Port("stock").ask(b"SI\r\n")
+            first_answer()
 
         is_taken = termios.tcgetattr(terminal) != modes
         assert is_taken == (not chain or chain[0][1] <= 2), chain

@@ -1,11 +1,10 @@
 #!/usr/bin/env python3
 """The time that readings wait for the adapter counts toward neither --settle nor --clear."""
-from rig import Port, Scale, adapter, line, load, records, stopped
+from rig import Scale, adapter, first_answer, line, load, records, stopped
 
 
 def start():
-    # By the time that it answers, it has opened the scale.
-    assert Port("stock").ask(b"SI\r\n") == b"WU,????????"
+    assert first_answer() == b"WU,????????"
     scale.play(load(0, 0.5))
 
 

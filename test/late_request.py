@@ -1,6 +1,6 @@
 #!/usr/bin/env python3
 """A request that lies unread while the trucks change doesn't get the next one's weight."""
-from rig import Port, Scale, adapter, load, stopped
+from rig import Port, Scale, adapter, first_answer, load, stopped
 
 
 def answer_for(kg):
@@ -14,8 +14,8 @@ def answer_for(kg):
 # These hold-ups are too short to be silences.
 scale = Scale(None)
 with adapter("--silence", "3s", settle=3) as process:
+    assert first_answer("printer", b"W\r") == b"SCALE UNAVAILABLE "
     printer = Port("printer")
-    assert printer.ask(b"W\r") == b"SCALE UNAVAILABLE "
     for before, asked_about, between, expected in [
         (30000, 30000, 250, b"NO TRUCK          "),
         (30000, 30000, 0, b"NO TRUCK          "),

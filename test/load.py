@@ -7,7 +7,7 @@ import select
 import threading
 import time
 
-from rig import LISTENERS, Port, Scale, adapter
+from rig import LISTENERS, Port, Scale, adapter, first_answer
 
 
 def pour(scale, data):
@@ -25,8 +25,8 @@ def pour_readings(scale):
 scale = Scale(None)
 unread = [f"idle{number}:stock:stream" for number in range(97)]
 with adapter("--interval", "20ms", listeners=unread + LISTENERS):
+    assert first_answer("printer", b"W\r") == b"SCALE UNAVAILABLE "
     printer = Port("printer")
-    assert printer.ask(b"W\r") == b"SCALE UNAVAILABLE "
     pour(scale, random.Random(1).randbytes(2_000_000))
     assert printer.ask(b"W\r") == b"SCALE UNAVAILABLE "
 

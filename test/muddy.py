@@ -1,12 +1,11 @@
 #!/usr/bin/env python3
 """On a muddy deck, no ticket gets the next truck's weight, and no shared record looks sound."""
-from rig import Port, Scale, adapter, load, logged, summaries
+from rig import Port, Scale, adapter, first_answer, load, logged, summaries
 
 scale = Scale(None)
 with open("log", "w") as log, adapter(settle=3, log=log):
-    # By the time that it answers, it has opened the scale.
+    assert first_answer("printer", b"W\r") == b"SCALE UNAVAILABLE "
     printer = Port("printer")
-    assert printer.ask(b"W\r") == b"SCALE UNAVAILABLE "
     for mud in [250, -300]:
         scale.play(load(0, 1) + load(30000, 1))
         printer.send(b"P\r")

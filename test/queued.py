@@ -5,10 +5,8 @@ import os
 import threading
 import time
 
-from rig import Port, Scale, adapter, run_cases, stopped, summaries, wait_for
-from trade_rig import drive, filed
+from rig import Port, open_site, run_cases, stopped, summaries, wait_for, weighings
 
-LISTENERS = ["printer:ticket:trade", "yard:stock:request"]
 W, P = b"W\r", b"P\r"
 FIRST, SECOND, NO_TRUCK = b"GROSS     30.000 t", b"GROSS     18.000 t", b"NO TRUCK          "
 
@@ -38,68 +36,67 @@ class Printer(Port):
         return self.received.splitlines()[-1]
 
 
-@contextlib.contextmanager
-def site(*options, first=30000):
-    """Gives the process, the scale and the printer, once the first load has stood for 4 s."""
-    scale = Scale()
-    with adapter(*options, listeners=LISTENERS, settle=3) as process:
-        drive(scale, 0, 2)
-        drive(scale, first, 4)
-        yield process, scale, Printer()
-        drive(scale, 0, 2)
-
-
 def held_up(ahead):
-    with site() as (process, scale, printer):
-        with stopped(process):
+    with open_site((0, 2), (30000, 4)) as site:
+        printer = Printer()
+        with stopped(site.process):
             printer.send(W * ahead + P)
             for kg, seconds in [(30000, 0.1), (0, 0.6), (18000, 0.1)]:
-                drive(scale, kg, seconds)
-        drive(scale, 18000, 4)
+                site.drive(kg, seconds)
+        site.drive(18000, 4)
         assert printer.last_answer() == NO_TRUCK
-    assert filed() == [] and summaries() == ["30000,30000,MISSED INTERRUPTED"]
+        site.drive(0, 2)
+    assert weighings() == [] and summaries() == ["30000,30000,MISSED INTERRUPTED"]
 
 
 def long_queue(stay, expected):
-    with site() as (_, scale, printer):
+    with open_site((0, 2), (30000, 4)) as site:
+        printer = Printer()
         printer.send(W * 4000 + P)
         for kg, seconds in [(30000, stay), (0, 1), (18000, 5)]:
-            drive(scale, kg, seconds)
+            site.drive(kg, seconds)
         assert printer.last_answer() == expected
         printer.send(P)
         assert printer.last_answer() == SECOND
+        site.drive(0, 2)
     both = ["1,1,printer,30000", "2,2,printer,18000"]
-    assert filed() == (both if expected == FIRST else ["1,2,printer,18000"])
+    assert weighings() == (both if expected == FIRST else ["1,2,printer,18000"])
 
 
 def own_grace():
-    with site("--grace", "15s") as (_, scale, printer):
+    with open_site((0, 2), (30000, 4), options=["--grace", "15s"]) as site:
+        printer = Printer()
         printer.send(W * 4000 + P)
-        scale.kg = 0
+        site.scale.kg = 0
         assert printer.last_answer() == FIRST
-    assert filed() == ["1,1,printer,30000"]
+        site.drive(0, 2)
+    assert weighings() == ["1,1,printer,30000"]
 
 
 def sent_in_a_grace():
-    with site("--grace", "5s") as (_, scale, printer):
-        drive(scale, 0, 1)
+    with open_site((0, 2), (30000, 4), options=["--grace", "5s"]) as site:
+        printer = Printer()
+        site.drive(0, 1)
         printer.send(W * 4000 + P)
-        drive(scale, 0, 0.5)
-        drive(scale, 18000, 4)
+        site.drive(0, 0.5)
+        site.drive(18000, 4)
         assert printer.last_answer() == NO_TRUCK
-    assert filed() == []
+        site.drive(0, 2)
+    assert weighings() == []
 
 
 def sent_about_an_unseen_truck():
-    with site(first=0) as (_, scale, printer):
-        scale.kg = None
+    with open_site((0, 6)) as site:
+        printer = Printer()
+        site.scale.kg = None
         time.sleep(2)
         printer.send(W * 4000 + P)
         time.sleep(0.3)
-        drive(scale, 0, 0.5)
-        drive(scale, 18000, 4)
+        site.drive(0, 0.5)
+        site.drive(18000, 4)
         assert printer.last_answer() == NO_TRUCK
-    assert filed() == []
+        site.drive(0, 2)
+    assert weighings() == []
 
 
 run_cases([

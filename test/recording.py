@@ -3,7 +3,7 @@
 import fcntl
 import json
 
-from rig import Port, Scale, adapter, line, load, records, summaries, wait_for
+from rig import Port, Scale, adapter, first_answer, kill, line, load, records, summaries, wait_for
 
 
 def settle(kg):
@@ -32,8 +32,7 @@ with adapter() as process:
 
     settle(25000)
     wait_for(lambda: saved_weight() == 25000)
-    process.kill()
-    process.wait()
+    kill(process)
 
 # The same truck stays on the deck through a kill, and then through a clean stop.
 with adapter():
@@ -52,6 +51,6 @@ assert records() == [
 # A crossing that begins and ends between two saves doesn't wait for another truck, or for a stop.
 scale.kg = None
 with adapter("--clear", "0s", settle=3):
-    assert Port("stock").ask(b"SI\r\n") == b"WU,????????"
+    assert first_answer() == b"WU,????????"
     scale.play(load(0, 1) + load(30000, 1) + load(0, 1) + [line(18000) + line(0)] + load(0, 2))
     assert summaries()[4:] == [",30000,UNSETTLED", ",18000,UNSETTLED"], summaries()

@@ -2,7 +2,7 @@
 """A scale that comes back goes to the adapter that had it, and not to one that was waiting."""
 import time
 
-from rig import Port, Scale, adapter, logged, stopped, wait_for
+from rig import Port, Scale, adapter, kill, logged, stopped, wait_for
 
 scale = Scale()
 with adapter() as first, open("log", "w") as log:
@@ -24,7 +24,6 @@ with adapter() as first, open("log", "w") as log:
 
         # If the first has gone meanwhile, the second does get it.
         scale.unplug()
-        first.kill()
-        first.wait()
+        kill(first)
         scale = Scale()
         Port("stock", folder="second").ask_until(b"SI\r\n", b"WE,+0000000")

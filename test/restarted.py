@@ -8,14 +8,9 @@ import subprocess
 import threading
 import time
 
-from rig import Port, Scale, adapter, command, run_cases
+from rig import Port, Scale, adapter, command, kill, run_cases
 
 PRINTER, YARD, GATE = "printer:ticket:trade", "yard:stock:request", "gate:display:stream"
-
-
-def kill(process):
-    process.kill()
-    process.wait()
 
 
 def retrying_gate():

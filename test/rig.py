@@ -3,6 +3,7 @@ import contextlib
 import csv
 import multiprocessing
 import os
+import re
 import select
 import signal
 import subprocess
@@ -14,6 +15,9 @@ import tty
 PROGRAM = os.environ["PROGRAM"]
 SETTLE = 1.0
 LISTENERS = ["printer:ticket:request", "gate:display:stream", "stock:stock:request"]
+ONE_TRADE_PORT = ["printer:ticket:trade", "yard:stock:request"]
+TWO_TRADE_PORTS = ["printer:ticket:trade", "stock:stock:trade", "yard:stock:request"]
+WEIGHINGS = "records/weighings.csv"
 
 
 def wait_for(condition, seconds=20):
@@ -69,6 +73,12 @@ class Scale:
             os.write(self.master, sent)
             time.sleep(0.05)
 
+    def drive(self, kg, seconds):
+        """The load then stays, so that the scale isn't silent while a test waits for an answer."""
+        self.kg = None
+        self.play(load(kg, seconds))
+        self.kg = kg
+
     def unplug(self):
         self.unplugged.set()
         self.thread.join()
@@ -109,6 +119,12 @@ class Port:
         wait_for(lambda: self.ask(request) == answer)
 
 
+def first_answer(name="stock", request=b"SI\r\n"):
+    """An adapter ignores what the scale sent before it was opened. By the time that it answers, it
+    has tried to open the scale, so call this before playing any lines that have to count."""
+    return Port(name).ask(request)
+
+
 def command(*options, listeners=LISTENERS, scale="scale", folder="."):
     places = ["--scale", scale, "--ports", f"{folder}/ports", "--records", f"{folder}/records"]
     return [PROGRAM, "serve", *places, *options, *listeners]
@@ -123,7 +139,19 @@ def records(columns=("crossing", "weight_kg", "flags")):
 
 
 def summaries():
+    """The weight, the peak and the flags of each record."""
     return [",".join(cells) for cells in records(("weight_kg", "peak_kg", "flags"))]
+
+
+def weighings():
+    """The lines of weighings.csv, without their times."""
+    if not os.path.exists(WEIGHINGS):
+        return []
+    with open(WEIGHINGS) as file:
+        header, *lines = file.read().splitlines()
+    assert header == "weighing,crossing,time,listener,weight_kg", header
+    pattern = r"(\d+,\d+),\d{4}-\d\d-\d\dT\d\d:\d\d:\d\dZ(,.*)"
+    return ["".join(re.fullmatch(pattern, text).groups()) for text in lines]
 
 
 def logged(words, log):
@@ -154,8 +182,38 @@ def adapter(*options, listeners=LISTENERS, scale="scale", settle=SETTLE, log=Non
             process.terminate()
             assert process.wait(20) == 0
     finally:
-        process.kill()
-        process.wait()
+        kill(process)
+
+
+class Site:
+    """A running adapter and its scale. Each listener's port is an attribute, as in `site.yard`."""
+
+    def __init__(self, process, scale, listeners):
+        self.process, self.scale = process, scale
+        for listener in listeners:
+            name, format, _ = listener.split(":")
+            setattr(self, name, Port(name, b"\r" if format == "display" else b"\r\n"))
+
+    def drive(self, kg, seconds):
+        self.scale.drive(kg, seconds)
+
+
+@contextlib.contextmanager
+def open_site(*loads, options=(), listeners=ONE_TRADE_PORT, scale=None, log=None):
+    """Starts an adapter with the default thresholds, and plays `loads`, each a weight and its
+    seconds. To restart one, pass the last site's scale."""
+    scale = scale or Scale()
+    with adapter(*options, listeners=listeners, settle=3, log=log) as process:
+        site = Site(process, scale, listeners)
+        first_answer("yard")
+        for kg, seconds in loads:
+            site.drive(kg, seconds)
+        yield site
+
+
+def kill(process):
+    process.kill()
+    process.wait()
 
 
 @contextlib.contextmanager

@@ -5,7 +5,7 @@ import os
 import termios
 import time
 
-from rig import Port, Scale, adapter, line, logged, records, stopped, wait_for
+from rig import Port, Scale, adapter, first_answer, line, logged, records, stopped, wait_for
 
 scale = Scale(None)
 device = os.readlink("scale")
@@ -23,7 +23,7 @@ def connected():
 
 with contextlib.ExitStack() as stack:
     owner = stack.enter_context(adapter("--clear", "0s"))
-    assert Port("stock").ask(b"SI\r\n") == b"WU,????????"
+    assert first_answer() == b"WU,????????"
 
     # An adapter that connected would turn this mode off, and take these trucks.
     modes = termios.tcgetattr(scale.far_side)

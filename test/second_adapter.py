@@ -3,12 +3,11 @@
 import os
 import time
 
-from rig import Port, Scale, adapter, load, logged, summaries, wait_for
+from rig import Port, Scale, adapter, first_answer, kill, load, logged, summaries, wait_for
 
 scale = Scale(None)
 with adapter(settle=3) as first, open("log", "w") as log:
-    # By the time that it answers, it has opened the scale.
-    assert Port("stock").ask(b"SI\r\n") == b"WU,????????"
+    assert first_answer() == b"WU,????????"
     with adapter(scale=os.readlink("scale"), settle=3, log=log, folder="second"):
         stock = Port("stock", folder="second")
         scale.play(load(0, 1) + load(32480, 4) + load(0, 1.2) + load(18000, 4) + load(0, 1))
@@ -17,8 +16,7 @@ with adapter(settle=3) as first, open("log", "w") as log:
         assert answer == b"WU,????????", answer
         wait_for(lambda: summaries() == ["32480,32480,", "18000,18000,"])
 
-        first.kill()
-        first.wait()
+        kill(first)
         wait_for(lambda: logged("the scale is connected", log), 1)
         time.sleep(4)
         assert stock.ask(b"SI\r\n") == b"WE,+0000000"

@@ -5,8 +5,7 @@ import shutil
 import subprocess
 import time
 
-from rig import Scale, skip
-from trade_rig import WEIGHINGS, adapter, drive, filed
+from rig import TWO_TRADE_PORTS, WEIGHINGS, open_site, skip, weighings
 
 # The first sync of weighings.csv takes three seconds.
 DELAY = "inject=fsync,fdatasync:delay_enter=3000000:when=1"
@@ -15,24 +14,23 @@ STRACE = ["strace", "-f", "-o", "calls", "-P", os.path.abspath(WEIGHINGS), "-e",
 if not shutil.which("strace"):
     skip("it needs strace to slow the disk")
 
-scale = Scale()
-with adapter() as (process, printer, stock, yard):
-    tracer = subprocess.Popen([*STRACE, "-p", str(process.pid)], stderr=subprocess.PIPE)
+with open_site(listeners=TWO_TRADE_PORTS) as site:
+    tracer = subprocess.Popen([*STRACE, "-p", str(site.process.pid)], stderr=subprocess.PIPE)
     try:
         if b"attached" not in tracer.stderr.readline():
             skip("strace isn't allowed to attach")
-        drive(scale, 0, 1)
-        drive(scale, 30000, 4)
+        site.drive(0, 1)
+        site.drive(30000, 4)
         started = time.monotonic()
-        printer.send(b"P\r")
-        while not printer.has_input():
+        site.printer.send(b"P\r")
+        while not site.printer.has_input():
             asked = time.monotonic()
-            assert yard.ask(b"S\r\n") == stock.ask(b"SI\r\n") == b"WS,+0030000"
+            assert site.yard.ask(b"S\r\n") == site.stock.ask(b"SI\r\n") == b"WS,+0030000"
             assert time.monotonic() - asked < 1 and asked - started < 3
-        assert printer.read() == b"NOT RECORDED      "
-        assert printer.ask(b"P\r") == b"GROSS     30.000 t"
+        assert site.printer.read() == b"NOT RECORDED      "
+        assert site.printer.ask(b"P\r") == b"GROSS     30.000 t"
     finally:
         tracer.terminate()
         tracer.wait()
 
-assert filed() == ["1,1,printer,30000"], filed()
+assert weighings() == ["1,1,printer,30000"], weighings()

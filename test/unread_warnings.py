@@ -7,10 +7,10 @@ import socket
 import termios
 import time
 
-from rig import Port, Scale, adapter, logged, run_cases, summaries, wait_for
-from trade_rig import WEIGHINGS, drive, filed
-
-LISTENERS = ["printer:ticket:trade", "yard:stock:request"]
+from rig import (
+    ONE_TRADE_PORT, WEIGHINGS, Port, Scale, adapter, logged, run_cases, summaries, wait_for,
+    weighings,
+)
 
 
 def filled(reader, writer):
@@ -52,15 +52,15 @@ def read_log(reader, ending):
 
 def off_zero_and_unplugged(make_log):
     scale = Scale()
-    with adapter(listeners=LISTENERS, settle=3, log=make_log()[1]):
+    with adapter(listeners=ONE_TRADE_PORT, settle=3, log=make_log()[1]):
         printer, yard = Port("printer"), Port("yard")
         for kg, seconds in [(0, 2), (250, 4), (30250, 4)]:
-            drive(scale, kg, seconds)
+            scale.drive(kg, seconds)
         assert printer.ask(b"P\r") == b"GROSS     30.250 t"
-        drive(scale, 30250, 1)
-        drive(scale, 0, 2)
+        scale.drive(30250, 1)
+        scale.drive(0, 2)
         assert wait_for(summaries) == ["30250,30250,OFF_ZERO"]
-        drive(scale, 30000, 4)
+        scale.drive(30000, 4)
         scale.unplug()
         time.sleep(2)
         assert yard.ask(b"SI\r\n") == b"WU,????????"
@@ -69,12 +69,12 @@ def off_zero_and_unplugged(make_log):
 def blocked_file_and_late_reader():
     scale = Scale(30000)
     reader, writer = full_pipe()
-    with adapter(listeners=LISTENERS, log=writer):
+    with adapter(listeners=ONE_TRADE_PORT, log=writer):
         printer = Port("printer")
         os.mkdir(WEIGHINGS)
         printer.ask_until(b"P\r", b"NOT RECORDED      ")
         os.rmdir(WEIGHINGS)
-        assert printer.ask(b"P\r") == b"GROSS     30.000 t" and filed() == ["1,1,printer,30000"]
+        assert printer.ask(b"P\r") == b"GROSS     30.000 t" and weighings() == ["1,1,printer,30000"]
         assert os.get_blocking(writer), "other programs may share it"
 
         assert read_log(reader, b"up to date\n") == [
@@ -90,7 +90,7 @@ def unplugged_behind_a_link():
     os.mkdir("ports")
     os.symlink("../scale", "ports/scale")
     reader, writer = os.pipe()
-    with adapter(listeners=LISTENERS, scale="ports/scale", log=writer):
+    with adapter(listeners=ONE_TRADE_PORT, scale="ports/scale", log=writer):
         yard = Port("yard")
         yard.ask_until(b"SI\r\n", b"WS,+0030000")
         filled(reader, writer)
@@ -118,7 +118,7 @@ def returning_reader():
 
 
 def warning_during_a_stop():
-    with open("log", "w") as log, adapter(listeners=LISTENERS, log=log):
+    with open("log", "w") as log, adapter(listeners=ONE_TRADE_PORT, log=log):
         os.remove("ports/yard")
         os.mkdir("ports/yard")
     assert len(logged("can't remove a link", log)) == 1
