@@ -117,6 +117,29 @@ def silence_in_a_long_grace():
     assert weighings() == ["1,1,printer,30000", "2,2,printer,18000"]
 
 
+def restart():
+    options = ["--grace", "60s"]
+    with open_site((0, 2), (30000, 4), (0, 1), options=options) as site:
+        assert site.printer.ask(P) == b"GROSS     30.000 t"
+        site.drive(0, 1)
+    with open_site((0, 1), options=options, scale=site.scale) as site:
+        assert site.printer.ask(P) == b"NO TRUCK          " and site.yard.ask(S) == NO_TRUCK
+        site.drive(0, 2)
+    assert summaries() == ["30000,30000,MISSED"] and weighings() == ["1,1,printer,30000"]
+
+
+def deck_that_settles_before_it_clears():
+    with open_site((0, 2), (30000, 4), (0, 1), options=["--clear", "4s", *GRACE]) as site:
+        site.yard.send(S)
+        site.drive(0, 1.5)
+        assert not site.yard.has_input()
+        assert site.yard.has_input(1.2) and site.yard.read() == NO_TRUCK
+        site.drive(0, 2)
+        assert site.yard.ask(S) == b"WS,+0030000"
+        site.drive(0, 4)
+    assert summaries() == ["30000,30000,MISSED"]
+
+
 def tailgater():
     with open_site((0, 2), (30000, 3.5), options=GRACE) as site:
         assert site.printer.ask(P) == b"GROSS     30.000 t"
@@ -156,6 +179,8 @@ CASES = [
     (blocked_file,),
     (silence,),
     (silence_in_a_long_grace,),
+    (restart,),
+    (deck_that_settles_before_it_clears,),
     (tailgater,),
     (late_by_two_seconds, BOUNCES, b"WS,+0030000", "30000,30000,MISSED"),
     (stream,),

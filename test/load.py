@@ -25,7 +25,7 @@ def pour_readings(scale):
 scale = Scale(None)
 unread = [f"idle{number}:stock:stream" for number in range(97)]
 with adapter("--interval", "20ms", listeners=unread + LISTENERS):
-    assert first_answer("printer", b"W\r") == b"SCALE UNAVAILABLE "
+    assert first_answer("printer", "ticket") == b"SCALE UNAVAILABLE "
     printer = Port("printer")
     pour(scale, random.Random(1).randbytes(2_000_000))
     assert printer.ask(b"W\r") == b"SCALE UNAVAILABLE "

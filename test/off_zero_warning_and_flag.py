@@ -25,7 +25,7 @@ assert summaries() == ["30000,30000,OFF_ZERO", "30000,30000,OFF_ZERO INTERRUPTED
 
 # A truck that carries the mud away is flagged too. With no trade port, its ticket is no weighing.
 with adapter(settle=3, listeners=["a,b:stock:request", "printer:ticket:request"]):
-    assert first_answer("printer", b"W\r") == b"SCALE UNAVAILABLE "
+    assert first_answer("printer", "ticket") == b"SCALE UNAVAILABLE "
     printer = Port("printer")
     scale.play(load(0, 1) + load(250, 4) + load(30250, 4))
     assert printer.ask(b"P\r") == b"GROSS     30.250 t"

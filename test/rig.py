@@ -119,10 +119,10 @@ class Port:
         wait_for(lambda: self.ask(request) == answer)
 
 
-def first_answer(name="stock", request=b"SI\r\n"):
+def first_answer(name="stock", format="stock"):
     """An adapter ignores what the scale sent before it was opened. By the time that it answers, it
     has tried to open the scale, so call this before playing any lines that have to count."""
-    return Port(name).ask(request)
+    return Port(name).ask({"stock": b"SI\r\n", "ticket": b"W\r"}[format])
 
 
 def command(*options, listeners=LISTENERS, scale="scale", folder="."):
@@ -205,7 +205,8 @@ def open_site(*loads, options=(), listeners=ONE_TRADE_PORT, scale=None, log=None
     scale = scale or Scale()
     with adapter(*options, listeners=listeners, settle=3, log=log) as process:
         site = Site(process, scale, listeners)
-        first_answer("yard")
+        name, format, _ = listeners[-1].split(":")
+        first_answer(name, format)
         for kg, seconds in loads:
             site.drive(kg, seconds)
         yield site

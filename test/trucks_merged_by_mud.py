@@ -4,7 +4,7 @@ from rig import Port, Scale, adapter, first_answer, load, logged, summaries
 
 scale = Scale(None)
 with open("log", "w") as log, adapter(settle=3, log=log):
-    assert first_answer("printer", b"W\r") == b"SCALE UNAVAILABLE "
+    assert first_answer("printer", "ticket") == b"SCALE UNAVAILABLE "
     printer = Port("printer")
     for mud in [250, -300]:
         scale.play(load(0, 1) + load(30000, 1))

@@ -14,7 +14,7 @@ def answer_for(kg):
 # These hold-ups are too short to be silences.
 scale = Scale(None)
 with adapter("--silence", "3s", settle=3) as process:
-    assert first_answer("printer", b"W\r") == b"SCALE UNAVAILABLE "
+    assert first_answer("printer", "ticket") == b"SCALE UNAVAILABLE "
     printer = Port("printer")
     for before, asked_about, between, expected in [
         (30000, 30000, 250, b"NO TRUCK          "),
