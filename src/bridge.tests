@@ -1,53 +1,7 @@
 import ./formats { Message }
 import ./record_file
 import ./requests { Conversation }
-
-// A bridge whose scale sends a reading in each `interval`.
-type Site {
-  bridge: Bridge,
-  at: MonotonicTime,
-  interval: Duration = 100ms,
-  records: List<Record> = [],
-  printer: Conversation = Conversation(:ticket, 15s),
-  answers: List<Message> = [],
-}
-
-fn Site.new(interval: Duration = 100ms, trade_ports: [Text] = [], rules: Rules = Rules {}) -> Site {
-  var site = Site { bridge: Bridge(rules, Deck(), trade_ports), at: Clock.monotonic(), interval }
-  site.hold(0, 1s)
-  site
-}
-
-fn Site.hold(edit self, kg: Kg, time: Duration) {
-  for _ in 0..time.ms() / @interval.ms() {
-    @at += @interval
-    if @bridge.weigh(Reading { kg, earliest: @at, at: @at }, Clock.now()) is some(record) {
-      @records.push(record)
-    }
-
-    @serve_printer("")
-  }
-}
-
-fn Site.serve_printer(edit self, input: Str) {
-  @answers += @printer.respond(input, @bridge.view(@at), @at)
-}
-
-fn Site.garble(edit self, time: Duration) {
-  for _ in 0..time.ms() / 100 {
-    @at += 100ms
-    @bridge.miss_reading()
-  }
-}
-
-fn Site.status(self) -> Status { @bridge.view(@at).status }
-
-fn Site.weights(self) -> List<Kg?> { @records.map(record => record.crossing.weight) }
-
-// Returns the weight, the peak and the flags on each of the clerk's lines.
-fn Site.filed(self) -> List<Text> {
-  @records.map(record => record_file.line(record).trim().split(',').list()[3..].join(","))
-}
+import ./site { Line, Load, Site, Step, short_rules }
 
 test "a truck arrives, settles and leaves" {
   var site = Site()
@@ -66,7 +20,7 @@ test "a truck arrives, settles and leaves" {
 
 test "a truck that rolls through has no weight, and doesn't get the last truck's" {
   var site = Site()
-  for (kg, time) in [(30_000, 5s), (0, 1s), (18_000, 2s), (0, 1s)] { site.hold(kg, time) }
+  site.play([(30_000, 5s), (0, 1s), (18_000, 2s), (0, 1s)])
   expect site.weights() == [30_000, none]
 }
 
@@ -84,7 +38,7 @@ test "trucks that follow without the deck clearing are one crossing" {
 
 test "a stray zero doesn't split a crossing" {
   var site = Site()
-  for (kg, time) in [(30_000, 5s), (0, 500ms), (30_000, 5s), (0, 600ms)] { site.hold(kg, time) }
+  site.play([(30_000, 5s), (0, 500ms), (30_000, 5s), (0, 600ms)])
   expect site.weights() == [30_000]
 }
 
@@ -101,7 +55,7 @@ test "a person on the deck is no crossing, and spilled rock is no truck's weight
 
 test "the lightest truck is weighed even if it settles a flicker light" {
   var site = Site()
-  for (kg, time) in [(1000, 1s), (990, 5s)] { site.hold(kg, time) }
+  site.play([(1000, 1s), (990, 5s)])
   expect site.status() == :settled(990)
   site.hold(0, 1s)
   expect site.weights() == [990]
@@ -138,7 +92,7 @@ test "a zero on each side of some damaged lines doesn't split a crossing" {
   site.hold(30_000, 3500ms)
   site.hold(0, 100ms)
   site.garble(600ms)
-  for (kg, time) in [(0, 100ms), (30_000, 3500ms), (0, 1s)] { site.hold(kg, time) }
+  site.play([(0, 100ms), (30_000, 3500ms), (0, 1s)])
   expect site.weights() == [30_000] and site.records[0].crossing.interrupted
 }
 
@@ -147,7 +101,7 @@ test "a zero on each side of a pause that's too short to be a silence doesn't sp
   site.hold(30_000, 3500ms)
   site.hold(0, 100ms)
   site.at += 600ms
-  for (kg, time) in [(0, 100ms), (30_000, 3500ms), (0, 1s)] { site.hold(kg, time) }
+  site.play([(0, 100ms), (30_000, 3500ms), (0, 1s)])
   expect site.weights() == [30_000]
 }
 
@@ -164,7 +118,7 @@ test "a slow scale ends a crossing with its third zero" {
 }
 
 test "with no time to clear, one zero ends a crossing" {
-  var site = Site { bridge: Bridge(Rules { clear: 0s }, Deck()), at: Clock.monotonic() }
+  var site = Site.with_no_readings(Rules { clear: 0s })
   site.hold(30_000, 5s)
   site.hold(0, 100ms)
   expect site.weights() == [30_000]
@@ -184,7 +138,7 @@ test "after a damaged line, the deck has to be clear for the whole time again" {
 test "a load that comes back from zero flags the crossing, if it was gone for 500 ms" {
   (zeros, is_flagged) = each((300ms, false), (400ms, true))
   var site = Site()
-  for (kg, time) in [(20_000, 5s), (0, zeros), (30_000, 5s), (0, 1s)] { site.hold(kg, time) }
+  site.play([(20_000, 5s), (0, zeros), (30_000, 5s), (0, 1s)])
   expect site.weights() == [30_000] and site.records[0].crossing.interrupted == is_flagged
 }
 
@@ -197,15 +151,15 @@ test "two trucks that a noisy line runs together are flagged" {
     site.garble(100ms)
   }
 
-  for (kg, time) in [(0, last_zeros), (30_000, 5s), (0, 1s)] { site.hold(kg, time) }
+  site.play([(0, last_zeros), (30_000, 5s), (0, 1s)])
   expect site.weights() == [30_000] and site.records[0].crossing.interrupted
 }
 
 test "one damaged line doesn't join two trucks without a flag" {
   var site = Site()
-  for (kg, time) in [(30_000, 5s), (0, 500ms)] { site.hold(kg, time) }
+  site.play([(30_000, 5s), (0, 500ms)])
   site.garble(100ms)
-  for (kg, time) in [(0, 500ms), (20_000, 5s), (0, 1s)] { site.hold(kg, time) }
+  site.play([(0, 500ms), (20_000, 5s), (0, 1s)])
   expect site.weights() == [30_000] and site.records[0].crossing.interrupted
 }
 
@@ -233,17 +187,14 @@ test "on a muddy deck, a waiting request isn't given the next truck's weight" {
   var site = Site(50ms)
   site.hold(30_000, 1s)
   site.serve_printer("P\r")
-  for (kg, time) in [(30_000, 500ms), (each(250, -300, 979), 2s), (18_000, 4s), (0, 1s)] {
-    site.hold(kg, time)
-  }
-
+  site.play([(30_000, 500ms), (each(250, -300, 979), 2s), (18_000, 4s), (0, 1s)])
   expect site.answers == [:no_truck]
-  expect site.filed() == ["18000,30000,PARTIAL INTERRUPTED"]
+  expect site.summaries() == ["18000,30000,PARTIAL INTERRUPTED"]
 }
 
 test "a request that's read late is only about this truck if it was sent after the last one left" {
   var site = Site()
-  for (kg, time) in [(30_000, 1s), (each(0, 250), 600ms), (18_000, 200ms)] { site.hold(kg, time) }
+  site.play([(30_000, 1s), (each(0, 250), 600ms), (18_000, 200ms)])
   (age, expected) = each((200ms, Message.no_truck), (50ms, Message.status(:settled(18_000))))
   site.answers = site.printer.respond("P\r", site.bridge.view(site.at, site.at - age), site.at)
   site.hold(18_000, 4s)
@@ -253,23 +204,20 @@ test "a request that's read late is only about this truck if it was sent after t
 test "a load that comes back from light flags the crossing, if it was gone for 500 ms" {
   (dip, dip_time, is_flagged) = each((979, 400ms, false), (979, 450ms, true), (980, 2s, false))
   var site = Site(50ms)
-  for (kg, time) in [(20_000, 4s), (dip, dip_time), (30_000, 4s), (0, 1s)] { site.hold(kg, time) }
+  site.play([(20_000, 4s), (dip, dip_time), (30_000, 4s), (0, 1s)])
   expect site.weights() == [30_000] and site.records[0].crossing.interrupted == is_flagged
 }
 
 test "a light load that comes back from zero flags the crossing too" {
   var site = Site()
-  for (kg, time) in [(30_000, 4s), (0, 400ms), (250, 1s), (0, 1s)] { site.hold(kg, time) }
-  expect site.filed() == ["30000,30000,INTERRUPTED"]
+  site.play([(30_000, 4s), (0, 400ms), (250, 1s), (0, 1s)])
+  expect site.summaries() == ["30000,30000,INTERRUPTED"]
 }
 
 test "a truck that bounces and drives off slowly isn't flagged" {
   var site = Site(50ms)
-  for (kg, time) in [(30_000, 4s), (600, 200ms), (30_000, 4s), (600, 1s), (0, 1s)] {
-    site.hold(kg, time)
-  }
-
-  expect site.filed() == ["30000,30000,"]
+  site.play([(30_000, 4s), (600, 200ms), (30_000, 4s), (600, 1s), (0, 1s)])
+  expect site.summaries() == ["30000,30000,"]
 }
 
 test "trucks that a muddy deck runs together are flagged as off zero" {
@@ -277,14 +225,14 @@ test "trucks that a muddy deck runs together are flagged as off zero" {
   for kg in [32_480, 250, 18_000, 250, 25_000, 250] { site.hold(kg, 4s) }
   expect site.status() == :empty(250)
   site.hold(0, 1s)
-  expect site.filed() == ["32480,32480,OFF_ZERO INTERRUPTED"]
+  expect site.summaries() == ["32480,32480,OFF_ZERO INTERRUPTED"]
 }
 
 test "a crossing is off zero if the deck settles light, but not near zero" {
   (kg, flags) = each((200, ""), (201, "OFF_ZERO"), (-201, "OFF_ZERO"), (979, "OFF_ZERO"), (980, ""))
   var site = Site(50ms)
-  for (load, time) in [(30_000, 4s), (kg, 4s), (0, 1s)] { site.hold(load, time) }
-  expect site.filed() == ["30000,30000,{flags}"]
+  site.play([(30_000, 4s), (kg, 4s), (0, 1s)])
+  expect site.summaries() == ["30000,30000,{flags}"]
 }
 
 test "a deck that's clear isn't off zero, even if its stable weight is a flicker too far out" {
@@ -299,46 +247,35 @@ test "only a clear deck ends a zero error" {
   var site = Site()
   site.hold(250, 4s)
   site.garble(2s)
-  for (kg, time) in [(0, 300ms), (30_000, 4s), (300, 4s)] { site.hold(kg, time) }
+  site.play([(0, 300ms), (30_000, 4s), (300, 4s)])
   expect site.bridge.zero_error == 250
 }
 
 test "a truck that drives onto a deck that's off zero is flagged, and the next one isn't" {
   var site = Site(50ms)
-  for (kg, time) in [(each(250, -300), 5s), (30_250, 5s), (0, 1s), (18_000, 5s), (0, 1s)] {
-    site.hold(kg, time)
-  }
-
-  expect site.filed() == ["30250,30250,OFF_ZERO", "18000,18000,"]
+  site.play([(each(250, -300), 5s), (30_250, 5s), (0, 1s), (18_000, 5s), (0, 1s)])
+  expect site.summaries() == ["30250,30250,OFF_ZERO", "18000,18000,"]
 }
 
 test "a deck that was off zero flags the next truck, unless it's seen clear first" {
   (zeros, flags) = each((500ms, "OFF_ZERO"), (550ms, ""))
   var site = Site(50ms)
-  for (kg, time) in [(250, 5s), (0, zeros), (30_000, 5s), (0, 1s)] { site.hold(kg, time) }
-  expect site.filed() == ["30000,30000,{flags}"]
+  site.play([(250, 5s), (0, zeros), (30_000, 5s), (0, 1s)])
+  expect site.summaries() == ["30000,30000,{flags}"]
 }
 
 test "OFF_ZERO comes after UNSETTLED or PARTIAL" {
   (stop, expected) = each((1s, ",30000,UNSETTLED OFF_ZERO"), (4s, "9000,30000,PARTIAL OFF_ZERO"))
   var site = Site()
-  for (kg, time) in [(9000, stop), (30_000, 1s), (250, 4s), (0, 1s)] { site.hold(kg, time) }
-  expect site.filed() == [expected]
-}
-
-// Each load stands for 5 s, and then the ports that are named with it have a weighing.
-fn Site.weigh_loads(edit self, loads: [(Kg, Str)]) {
-  for (kg, ports) in loads {
-    @hold(kg, 5s)
-    for name in ports.words() { @bridge.bill(name, kg) }
-  }
+  site.play([(9000, stop), (30_000, 1s), (250, 4s), (0, 1s)])
+  expect site.summaries() == [expected]
 }
 
 fn traded(loads: [(Kg, Str)]) -> List<Text> {
   var site = Site(50ms, ["printer", "stock"])
   site.weigh_loads(loads)
   site.hold(0, 1s)
-  site.filed()
+  site.summaries()
 }
 
 test "a record has the weight that the truck was billed by" {
@@ -358,7 +295,7 @@ test "a truck that settles is missed unless every trade port weighs it" {
 
   var site = Site(50ms, ["printer"])
   for kg in [18_000, 0] { site.hold(kg, 1s) }
-  expect site.filed() == [",18000,UNSETTLED"]
+  expect site.summaries() == [",18000,UNSETTLED"]
 }
 
 test "PARTIAL goes by the recorded weight, and the flags keep their order" {
@@ -378,7 +315,7 @@ test "a record goes by the ports that are named at its end, but no weighing is f
   site.weigh_loads([(30_000, "printer"), (31_000, "stock"), (32_000, "")])
   site.bridge = Bridge(Rules {}, site.bridge.deck, ports.words().map(name => copy name))
   site.hold(0, 1s)
-  expect site.filed() == [expected]
+  expect site.summaries() == [expected]
 }
 
 type Asker = printer | stock | retired
@@ -398,7 +335,7 @@ test "a record is what a list of all of its weighings gives" (weighings: [(Asker
   var flags = List<Text>()
   if weighings.any(weighing => weighing.1 != recorded) { flags.push("REWEIGHED") }
   if lasts.size < 2 { flags.push("MISSED") }
-  expect site.filed() == ["{30_000 + recorded},30002,{flags.join(" ")}"]
+  expect site.summaries() == ["{30_000 + recorded},30002,{flags.join(" ")}"]
 }
 
 test "a noisy line that only delays the end of a crossing doesn't flag it" {
@@ -416,10 +353,10 @@ test "a noisy line that only delays the end of a crossing doesn't flag it" {
 test "a damaged line starts the period again, and doesn't keep the scale available" {
   var site = Site()
   site.hold(30_000, 5s)
-  site.bridge.miss_reading()
+  site.damage_line()
   expect site.status() == :moving(30_000)
   site.at += 1s
-  site.bridge.miss_reading()
+  site.damage_line()
   expect site.status() == :unavailable
 }
 
@@ -439,25 +376,6 @@ test "each truck gets one record, with a weight if it stood still" (trucks: [(To
     expect site.weights()[index] == if seconds > 3 { tonnes * 1000 } else { none }
   }
 }
-
-// These are short, so that a few steps reach every threshold.
-const short_rules = Rules { period: 300ms, silence: 300ms, clear: 200ms }
-
-table Load | kg: Kg {
-  zero     | 0
-  drift    | -200
-  sunken   | -300
-  spill    | 201
-  rubble   | 979
-  van      | 1000
-  heavy    | 30_000
-}
-
-type Tenths = Int where 1 <= it <= 4
-type Step = hold(Load, Tenths) | garble | pause
-
-// A reading, and whether a damaged line came just before it.
-data Line { kg: Kg, at: MonotonicTime, follows_damage: Bool }
 
 // Looks for `count` or more last lines that span `time`, have no break, and are all from `low` to
 // `high`.
@@ -520,44 +438,21 @@ fn expected_records(lines: [Line]) -> List<Record> {
 }
 
 test "the records are those that a search of all the lines finds" (steps: List<Step>) {
-  var bridge = Bridge(short_rules, Deck()), at = Clock.monotonic(), follows_damage = false
-  var lines = List<Line>(), records = List<Record>()
-  for step in [Step.hold(:zero, 1)] + steps + [Step.hold(:zero, 3)] {
-    match step {
-      :hold(load, tenths) => for _ in 0..tenths {
-        at += 100ms
-        ended = bridge.weigh(Reading { kg: load.kg, earliest: at, at }, Moment.from_ms(lines.size))
-        if ended is some(record) { records.push(record) }
-        lines.push(Line { kg: load.kg, at, follows_damage })
-        follows_damage = false
-      }
-      :garble => {
-        bridge.miss_reading()
-        follows_damage = true
-      }
-      :pause => at += 100ms
-    }
-  }
-
-  expect records == expected_records(lines) and bridge.deck.current is none
+  var site = Site.with_no_readings(short_rules)
+  site.play_steps([Step.hold(:zero, 1)] + steps + [Step.hold(:zero, 3)])
+  expect site.records == expected_records(site.lines) and site.bridge.deck.current is none
 }
 
 test "no request gets a weight once the deck has read light for 200 ms" (steps: List<Step>) {
-  var site = Site { bridge: Bridge(short_rules, Deck()), at: Clock.monotonic() }
+  var site = Site.with_no_readings(short_rules)
   site.hold(20_000, 100ms)
   site.serve_printer("P\r")
 
   var has_left = false
   for step in steps + [Step.hold(:heavy, 4)] {
     if not site.answers.is_empty() { break }
-    match step {
-      :hold(load, tenths) => {
-        if load.kg < 980 { has_left = true }
-        site.hold(load.kg, 100ms * tenths)
-      }
-      :garble => site.bridge.miss_reading()
-      :pause => site.at += 100ms
-    }
+    if step is :hold(load, _) and load.kg < 980 { has_left = true }
+    site.play_steps([step])
   }
 
   expect site.answers.size == 1
@@ -570,7 +465,7 @@ fn Site.grace(self) -> Grace? { @bridge.view(@at).grace }
 
 test "a grace is open for its time from the end of a crossing, and gone when the next begins" {
   var site = Site.with_grace()
-  for (kg, time) in [(32_480, 5s), (0, 500ms)] { site.hold(kg, time) }
+  site.play([(32_480, 5s), (0, 500ms)])
   expect site.grace() is none
   site.hold(0, 50ms)
   expect site.grace() == Grace { truck: 1, kg: 32_480, is_open: true }
@@ -585,8 +480,8 @@ test "a grace is open for its time from the end of a crossing, and gone when the
 
 test "there's no grace by default" {
   var site = Site()
-  for (kg, time) in [(32_480, 5s), (0, 600ms)] { site.hold(kg, time) }
-  expect site.filed() == ["32480,32480,"] and site.grace() is none
+  site.play([(32_480, 5s), (0, 600ms)])
+  expect site.summaries() == ["32480,32480,"] and site.grace() is none
 }
 
 test "any flag but MISSED denies a grace, even if the truck last settled at its recorded weight" {
@@ -597,8 +492,8 @@ test "any flag but MISSED denies a grace, even if the truck last settled at its 
   )
 
   var site = Site.with_grace()
-  for (load, stay) in [(30_000, 5s), (kg, time), (250, 50ms), (0, 1s)] { site.hold(load, stay) }
-  expect site.filed() == ["30000,{max(kg, 30_000)},{flags}"] and site.grace() is none
+  site.play([(30_000, 5s), (kg, time), (250, 50ms), (0, 1s)])
+  expect site.summaries() == ["30000,{max(kg, 30_000)},{flags}"] and site.grace() is none
 }
 
 test "a grace has the recorded weight, if the truck last settled within the tolerance of it" {
@@ -616,7 +511,7 @@ test "a grace has the recorded weight, if the truck last settled within the tole
   site.hold(30_100, 200ms)
   site.weigh_loads([(last, last_ports)])
   site.hold(0, 1s)
-  expect site.filed() == [line]
+  expect site.summaries() == [line]
   expect site.grace()?.kg == if has_grace { site.records[0].weight() } else { none }
 }
 
@@ -628,18 +523,18 @@ test "a deck that settles at zero before its crossing ends isn't a truck that ha
 
 test "a tailgater that rolls over doesn't get the first truck's grace" {
   var site = Site.with_grace()
-  for (kg, time) in [(30_000, 4s), (0, 300ms), (18_000, 1s)] { site.hold(kg, time) }
+  site.play([(30_000, 4s), (0, 300ms), (18_000, 1s)])
   site.serve_printer("P\r")
   for kg in [18_000, 0] { site.hold(kg, 1s) }
   expect site.answers == [:no_truck] and site.grace() is none
-  expect site.filed() == ["30000,30000,MISSED"]
+  expect site.summaries() == ["30000,30000,MISSED"]
 }
 
 test "a truck that settles again after a light reading keeps its grace" {
   var site = Site.with_grace()
-  for (kg, time) in [(30_000, 4s), (0, 300ms), (30_000, 4s)] { site.hold(kg, time) }
-  for (kg, time) in [(15_000, 1s), (0, 200ms), (600, 200ms), (0, 1500ms)] { site.hold(kg, time) }
-  expect site.grace()?.kg == 30_000 and site.filed() == ["30000,30000,MISSED"]
+  site.play([(30_000, 4s), (0, 300ms), (30_000, 4s)])
+  site.play([(15_000, 1s), (0, 200ms), (600, 200ms), (0, 1500ms)])
+  expect site.grace()?.kg == 30_000 and site.summaries() == ["30000,30000,MISSED"]
 }
 
 test "a truck that drives off keeps its grace unless a load follows a light reading" (
@@ -652,24 +547,24 @@ test "a truck that drives off keeps its grace unless a load follows a light read
 
   gone = leaving.find_where(load => load.kg < 980) else leaving.size
   expect (site.grace() is not none) == leaving[gone..].all(load => load.kg < 980)
-  expect site.filed() == ["30000,30000,MISSED"]
+  expect site.summaries() == ["30000,30000,MISSED"]
 }
 
 test "a silence ends a grace for good" {
   (pause, has_grace) = each((949ms, true), (950ms, false), (6s, false))
   var site = Site.with_grace(Rules { grace: 15s })
-  for (kg, time) in [(30_000, 4s), (0, 2s)] { site.hold(kg, time) }
+  site.play([(30_000, 4s), (0, 2s)])
   site.at += pause
   site.hold(0, 1s)
   expect (site.grace() is not none) == has_grace
-  for (kg, time) in [(18_000, 4s), (0, 1s)] { site.hold(kg, time) }
+  site.play([(18_000, 4s), (0, 1s)])
   expect site.grace()?.kg == 18_000
 }
 
 test "a grace is open to a request that lay unread, unless it may be older than the truck" {
   var site = Site.with_grace()
   arrived = site.at + 50ms
-  for (kg, time) in [(30_000, 5s), (0, 1s)] { site.hold(kg, time) }
+  site.play([(30_000, 5s), (0, 1s)])
   expect site.bridge.view(site.at, arrived + 1ms).grace?.is_open == true
   expect site.bridge.view(site.at, arrived).grace?.is_open == false
 }
@@ -706,32 +601,19 @@ test "the late answers are those that a search of all the lines finds" (
   rest: List<Step>,
 ) {
   grace = each(0s, 400ms, 1h)
-  var bridge = Bridge(Rules { ..short_rules, grace }, Deck()), yard = Conversation(:stock, 15s)
-  var at = Clock.monotonic(), follows_damage = false
-  var lines = List<Line>(), answers = List<(Int, Kg)>()
+  var site = Site.with_no_readings(Rules { ..short_rules, grace })
 
   // Random steps seldom make a crossing with no flags, so one truck among them is likely to.
   truck: List<Step> = [:hold(:zero, 3), :hold(:heavy, 4), leaving, :hold(:zero, 3)]
-  for step in [Step.hold(:zero, 1)] + first + truck + rest {
-    match step {
-      :hold(load, tenths) => for _ in 0..tenths {
-        at += 100ms
-        _ = bridge.weigh(Reading { kg: load.kg, earliest: at, at }, Clock.now())
-        for answer in yard.respond("S\r\n", bridge.view(at, asked_since: at), at) {
-          // A truck that's on the deck settles at just what the scale reads.
-          if answer is :status(:settled(kg)) and kg != load.kg { answers.push((lines.size, kg)) }
-        }
+  site.play_steps([Step.hold(:zero, 1)] + first + truck + rest)
 
-        lines.push(Line { kg: load.kg, at, follows_damage })
-        follows_damage = false
-      }
-      :garble => {
-        bridge.miss_reading()
-        follows_damage = true
-      }
-      :pause => at += 100ms
+  var yard = Conversation(:stock, 15s), answers = List<(Int, Kg)>()
+  for index, line in site.lines {
+    for answer in yard.respond("S\r\n", site.views[index], line.at) {
+      // A truck that's on the deck settles at just what the scale reads.
+      if answer is :status(:settled(kg)) and kg != line.kg { answers.push((index, kg)) }
     }
   }
 
-  expect answers == expected_late_answers(lines, grace)
+  expect answers == expected_late_answers(site.lines, grace)
 }

@@ -1,38 +1,20 @@
-import ./bridge { Bridge }
-import ./crossings { Deck }
 import ./formats { Format, Message }
 import ./requests { Conversation }
-import ./rules { Kg, Reading, Rules }
+import ./rules { Kg, Rules }
+import ./site { Site, short_rules }
 
-// A listener whose terminal has a queue, with a round every 100 ms.
-type Site {
-  bridge: Bridge,
-  conversation: Conversation,
-  at: MonotonicTime,
-  inbox: Inbox = Inbox(),
-  queue: List<u8> = [],
-}
+// A listener whose terminal has a queue.
+type BusyListener { conversation: Conversation, inbox: Inbox = Inbox(), queue: List<u8> = [] }
 
-fn Site.new(format: Format, grace: Duration) -> Site {
-  rules = Rules { period: 300ms, silence: 300ms, clear: 200ms, grace }
-  Site {
-    bridge: Bridge(rules, Deck()),
-    conversation: Conversation(format, 0s),
-    at: Clock.monotonic(),
-  }
-}
-
-fn Site.run_round(edit self, reading: Kg?) -> List<Message> {
-  @at += 100ms
+// A round takes 100 ms.
+fn BusyListener.run_round(edit self, edit site: Site, reading: Kg?) -> List<Message> {
+  if reading is some(kg) { site.hold(kg, 100ms) } else { site.at += 100ms }
   count = min(@inbox.room(), @queue.size)
-  @inbox.add(@queue[..count], @at)
+  @inbox.add(@queue[..count], site.at)
   @queue.remove_range(0, count)
-  if reading is some(kg) {
-    _ = @bridge.weigh(Reading { kg, earliest: @at, at: @at }, Clock.now())
-  }
 
-  view = @bridge.view(@at, @inbox.since)
-  @conversation.respond(@inbox.take_batch(), view, @at)
+  view = site.bridge.view(site.at, @inbox.since)
+  @conversation.respond(@inbox.take_batch(), view, site.at)
 }
 
 fn readings(loads: [(Kg?, Size)]) -> List<Kg?> {
@@ -62,13 +44,14 @@ test "a queued request gets its own truck's weight or none, and the next is serv
 
   between: Kg = each(0, 250)
 
-  var site = Site(format, grace)
+  var site = Site.with_no_readings(Rules { ..short_rules, grace })
+  var listener = BusyListener { conversation: Conversation(format, 0s) }
   for reading in readings([(0, 3), (meanwhile.map(_ => Kg(30_000)), 4), (meanwhile, 3)]) {
-    _ = site.run_round(reading)
+    _ = listener.run_round(edit site, reading)
   }
 
   request = format.asks_stable + format.ending
-  site.queue = concat([(format.asks_current + format.ending).repeat(ahead), request])
+  listener.queue = concat([(format.asks_current + format.ending).repeat(ahead), request])
   var answers = List<Message>()
   for round, reading in readings([
     (meanwhile, stay),
@@ -77,8 +60,8 @@ test "a queued request gets its own truck's weight or none, and the next is serv
     (0, 60),
   ]) {
     is_asking_again = answers.size == ahead + 1
-    if is_asking_again { site.queue.extend(request) }
-    answers += site.run_round(reading)
+    if is_asking_again { listener.queue.extend(request) }
+    answers += listener.run_round(edit site, reading)
 
     if is_asking_again {
       fresh_view = site.bridge.view(site.at, site.at)
