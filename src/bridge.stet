@@ -110,7 +110,7 @@ spec fn Bridge.is_silent(self, at: MonotonicTime) -> Bool {
 // The deck last read near zero, and may have had no load for the whole of `rules.clear`.
 spec fn Bridge.may_have_cleared(self, at: MonotonicTime) -> Bool {
   @latest is some(latest)
-    and latest.kg.abs() <= @run.rules.near_zero
+    and @run.rules.is_near_zero(latest.kg)
     and at - @loaded_at >= @run.rules.clear
 }
 
@@ -130,7 +130,7 @@ spec fn Bridge.is_clear(self) -> Bool {
 spec fn Bridge.is_off_zero(self) -> Bool {
   not @is_clear()
     and @run.stable is some(kg)
-    and kg.abs() > @run.rules.near_zero
+    and not @run.rules.is_near_zero(kg)
     and @run.rules.min_truck - kg > @run.rules.tolerance
 }
 
@@ -156,7 +156,7 @@ spec fn Bridge.crossing_after(self, ended: Record?) -> Crossing? {
 // Returns a crossing's record when it ends.
 pub fn Bridge.weigh(edit self, reading: Reading, now: Moment) -> Record? {
   spec earlier = old @deck.current
-  spec is_load = reading.kg.abs() > old @run.rules.near_zero
+  spec is_load = not (old @run.rules).is_near_zero(reading.kg)
   spec is_heavy = not (old @run.rules).is_light(reading.kg)
   spec is_after_gap = (old self).is_silent(reading.at)
     or (earlier is not none and is_load and (old self).may_have_cleared(reading.at))
@@ -182,7 +182,7 @@ pub fn Bridge.weigh(edit self, reading: Reading, now: Moment) -> Record? {
 
   // One truck is never counted twice, however its weight bounces or the scale comes and goes.
   claim if earlier is not none { @deck.count == old @deck.count }
-  claim if earlier is not none and reading.kg.abs() > @run.rules.near_zero {
+  claim if earlier is not none and not @run.rules.is_near_zero(reading.kg) {
     result is none and @deck.current is not none
   }
 
@@ -320,7 +320,7 @@ pub fn Bridge.weigh(edit self, reading: Reading, now: Moment) -> Record? {
 
   follows_silence = @fresh_reading(reading.at) is none
   follows_gap = follows_silence or @may_be_next_truck(reading)
-  if reading.kg.abs() > @run.rules.near_zero { @loaded_at = reading.earliest }
+  if not @run.rules.is_near_zero(reading.kg) { @loaded_at = reading.earliest }
   if not @run.rules.is_light(reading.kg) {
     @heavy_at = reading.earliest
     if @latest is some(latest) and @run.rules.is_light(latest.kg) { @is_reloaded = true }
@@ -382,7 +382,7 @@ fn Bridge.may_be_next_truck(self, reading: Reading) -> Bool {
   if @deck.current is none { return false }
   latest = @latest else return false
   rules = @run.rules
-  is_up_from_zero = latest.kg.abs() <= rules.near_zero and reading.kg.abs() > rules.near_zero
+  is_up_from_zero = rules.is_near_zero(latest.kg) and not rules.is_near_zero(reading.kg)
   is_up_from_light = rules.is_light(latest.kg) and not rules.is_light(reading.kg)
   (is_up_from_zero and reading.at - @loaded_at >= rules.clear)
     or (is_up_from_light and reading.at - @heavy_at >= rules.clear)

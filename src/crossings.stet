@@ -134,7 +134,7 @@ pub fn Deck.bill(edit self, listener: Str, kg: Kg) {
 
 // Returns a crossing's record when it ends.
 pub fn Deck.observe(edit self, seen: Sighting, rules: Rules, trade_ports: [Text] = []) -> Record? {
-  proved require if seen.is_clear { seen.reading.kg.abs() <= rules.near_zero }
+  proved require if seen.is_clear { rules.is_near_zero(seen.reading.kg) }
 
   // Rule 2: a crossing begins only if the last has ended, and one ends only near zero.
   claim if old @current is none and seen.reading.kg >= rules.min_truck {
@@ -143,7 +143,7 @@ pub fn Deck.observe(edit self, seen: Sighting, rules: Rules, trade_ports: [Text]
     @count == old @count and (old @current is not none or @current is none)
   }
 
-  claim if result is not none { seen.reading.kg.abs() <= rules.near_zero }
+  claim if result is not none { rules.is_near_zero(seen.reading.kg) }
 
   // Rule 3: a record is made exactly when a crossing ends, and is that crossing's.
   claim (result is not none) == (old @current is not none and @current is none)

@@ -24,6 +24,12 @@ pub data Rules {
 
 pub Rules is cli.Cli { period as "--settle" }
 
+pub fn Rules.is_near_zero(self, kg: Kg) -> Bool {
+  claim result == (-@near_zero <= kg <= @near_zero)
+
+  kg.abs() <= @near_zero
+}
+
 // The lightest truck may settle a flicker below its weight.
 pub fn Rules.is_truck_weight(self, stable: Kg) -> Bool {
   claim if stable >= @min_truck { result }
@@ -37,11 +43,11 @@ pub fn Rules.is_light(self, kg: Kg) -> Bool {
   claim result == (-@near_zero <= kg <= @near_zero or @min_truck - kg > @tolerance)
   claim if result { not @is_truck_weight(kg) }
 
-  kg.abs() <= @near_zero or kg < @min_truck - @tolerance
+  @is_near_zero(kg) or kg < @min_truck - @tolerance
 }
 
 pub fn Rules.is_off_zero(self, stable: Kg) -> Bool {
-  @is_light(stable) and stable.abs() > @near_zero
+  @is_light(stable) and not @is_near_zero(stable)
 }
 
 // Nothing tells when a line came, only that it was between `earliest` and `at`, when it was read.

@@ -55,12 +55,12 @@ pub type Run {
     first = @all.size - zeros.count
     0 <= first < @all.size
       and zeros.since == @all[first].at
-      and (first == 0 or @all[first - 1].kg.abs() > @rules.near_zero)
+      and (first == 0 or not @rules.is_near_zero(@all[first - 1].kg))
       and every i in first..@all.size {
-        @all[i].kg.abs() <= @rules.near_zero and @all[i].at >= zeros.since
+        @rules.is_near_zero(@all[i].kg) and @all[i].at >= zeros.since
       }
   } else {
-    @all.is_empty() or @all[@all.size - 1].kg.abs() > @rules.near_zero
+    @all.is_empty() or not @rules.is_near_zero(@all[@all.size - 1].kg)
   }
 
 // The readings near zero that a run ends with.
@@ -94,7 +94,7 @@ pub fn Run.add(edit self, reading: Reading) {
 
   @recent.push(reading)
   @all = proof_only(@all + [reading])
-  @zeros = if reading.kg.abs() <= @rules.near_zero {
+  @zeros = if @rules.is_near_zero(reading.kg) {
     Zeros { since: @zeros?.since else reading.at, count: (@zeros?.count else 0) + 1 }
   } else {
     none
