@@ -172,9 +172,9 @@ fn serve(edit listener: Listener, at: MonotonicTime, edit bridge: Bridge) {
 fn pass_on(heard: Heard, earliest: MonotonicTime, at: MonotonicTime, edit bridge: Bridge) {
   // Rules 1 and 2: a missed reading ends the run.
   claim match heard {
-    :weight(kg) => bridge.latest == Reading { kg, earliest, at }
+    :weight(kg) => bridge.gaps.latest == Reading { kg, earliest, at }
     :missed => bridge.run.all.is_empty()
-      and bridge.latest == old bridge.latest
+      and bridge.gaps.latest == old bridge.gaps.latest
       and bridge.deck == old bridge.deck
   }
 

@@ -1,7 +1,9 @@
 // All that's known about the weighbridge: what the scale last said, and which truck is on it.
 import ./crossings { Crossing, Deck, Record, Sighting }
+import ./gaps { GapFinder, is_last_heavy }
 import ./rules { Kg, Reading, Rules }
-import ./steadiness { Run, clear_since, follows, held_since }
+import ./steadiness { Run, follows, held_since }
+import ./zero_error { is_off_zero, next_zero_error }
 
 pub type Status =
   | unavailable
@@ -47,13 +49,7 @@ pub type Bridge {
   pub readonly run: Run,
   pub readonly deck: Deck,
   pub readonly trade_ports: List<Text>,  // their names, in the command line's order
-  // Every reading since the adapter started, across silences and damaged lines.
-  pub readonly history: ProofOnly<List<Reading>> = proof_only([]),
-  pub readonly latest: Reading? = none,
-  // The earliest that the last reading that wasn't near zero can have come.
-  pub readonly loaded_at: MonotonicTime = MonotonicTime.distant_past(),
-  // The same for the last reading that wasn't light.
-  pub readonly heavy_at: MonotonicTime = MonotonicTime.distant_past(),
+  pub readonly gaps: GapFinder,
   // Counts the loads that may each be another truck. A crossing with a gap in it has several.
   pub readonly trucks: Size = 0,
   // When it was last found that a truck had left, or may have, as in any silence. To a request, a
@@ -71,15 +67,13 @@ pub type Bridge {
   // The recorded weight of a crossing that gets a grace, until a silence or the next crossing.
   pub readonly late_weight: Kg? = none,
 }
-  claim if @run.all.last() is some(last) { @latest == last }
-  claim @latest == @history.last() and @latest == @since_settled.last()
+  claim if @run.all.last() is some(last) { @gaps.latest == last }
+  claim @gaps.rules == @run.rules
+  claim @gaps.latest == @since_settled.last()
   claim @is_reloaded == has_new_load(@since_settled, @run.rules)
   claim if @zero_error is not none and @deck.current is some(crossing) { crossing.off_zero }
   claim if @deck.current is some(crossing) and @run.stable is some(kg) {
     crossing.weight is not none or not @run.rules.is_truck_weight(kg)
-  }
-  claim every index in 0..@history.size {
-    if is_last_heavy(@history, index, @run.rules) { @heavy_at == @history[index].earliest }
   }
 
   // Rule 11.
@@ -96,49 +90,15 @@ pub type Bridge {
 
 pub fn Bridge.new(take rules: Rules, take deck: Deck, take trade_ports: List<Text> = []) -> Bridge {
   // It starts out silent, so a truck that was on the deck before a restart gets flagged.
-  claim result.latest is none and result.deck == deck and result.run.rules == rules
+  claim result.gaps.latest is none and result.deck == deck and result.run.rules == rules
   claim result.zero_error is none and result.trade_ports == trade_ports
   claim result.last_settled is none and result.late_weight is none
 
-  Bridge { run: Run(rules), deck, trade_ports }
-}
-
-spec fn Bridge.is_silent(self, at: MonotonicTime) -> Bool {
-  not (@latest is some(latest) and at - latest.earliest < @run.rules.silence)
-}
-
-// The deck last read near zero, and may have had no load for the whole of `rules.clear`.
-spec fn Bridge.may_have_cleared(self, at: MonotonicTime) -> Bool {
-  @latest is some(latest)
-    and @run.rules.is_near_zero(latest.kg)
-    and at - @loaded_at >= @run.rules.clear
-}
-
-// The deck last read light, and may have had no truck for the whole of `rules.clear`.
-spec fn Bridge.may_have_emptied(self, at: MonotonicTime) -> Bool {
-  @latest is some(latest) and @run.rules.is_light(latest.kg) and at - @heavy_at >= @run.rules.clear
+  Bridge { run: Run(rules), gaps: GapFinder(rules), deck, trade_ports }
 }
 
 spec fn Bridge.may_have_grace(self) -> Bool {
   @late_weight is not none or (@last_settled is not none and @deck.current?.interrupted == false)
-}
-
-spec fn Bridge.is_clear(self) -> Bool {
-  any start in 0..@run.all.size { clear_since(@run.all, start, @run.rules) }
-}
-
-spec fn Bridge.is_off_zero(self) -> Bool {
-  not @is_clear()
-    and @run.stable is some(kg)
-    and not @run.rules.is_near_zero(kg)
-    and @run.rules.min_truck - kg > @run.rules.tolerance
-}
-
-// The reading at `index` wasn't light, and all since then have been.
-spec fn is_last_heavy(history: [Reading], index: Int, rules: Rules) -> Bool {
-  0 <= index < history.size
-    and not rules.is_light(history[index].kg)
-    and every i in index + 1..history.size { rules.is_light(history[i].kg) }
 }
 
 // A load came onto a deck that was too light to have a truck on it.
@@ -156,14 +116,10 @@ spec fn Bridge.crossing_after(self, ended: Record?) -> Crossing? {
 // Returns a crossing's record when it ends.
 pub fn Bridge.weigh(edit self, reading: Reading, now: Moment) -> Record? {
   spec earlier = old @deck.current
-  spec is_load = not (old @run.rules).is_near_zero(reading.kg)
-  spec is_heavy = not (old @run.rules).is_light(reading.kg)
-  spec is_after_gap = (old self).is_silent(reading.at)
-    or (earlier is not none and is_load and (old self).may_have_cleared(reading.at))
-    or (earlier is not none and is_heavy and (old self).may_have_emptied(reading.at))
+  spec is_after_gap = (old @gaps).find(reading, earlier is not none) is not none
 
   // The run gains just this reading, and starts again from it after a silence.
-  claim @latest == reading and @run.rules == old @run.rules
+  claim @gaps.latest == reading and @run.rules == old @run.rules
   claim if (old @run.all).last() is some(last) and follows(last, reading, @run.rules) {
     @run.all == old @run.all + [reading]
   } else {
@@ -172,7 +128,7 @@ pub fn Bridge.weigh(edit self, reading: Reading, now: Moment) -> Record? {
 
   // Rule 2: a crossing ends exactly when the deck has been seen clear for the whole time, with no
   // silence or damaged line in it.
-  claim (result is not none) == (earlier is not none and @is_clear())
+  claim (result is not none) == (earlier is not none and @run.ends_clear())
 
   // One begins exactly when a truck's weight is read after the last has ended.
   claim if earlier is none {
@@ -231,8 +187,7 @@ pub fn Bridge.weigh(edit self, reading: Reading, now: Moment) -> Record? {
 
   // Two trucks never share a record that looks sound, if there was a silence between them or the
   // deck may have emptied. Nothing else flags it, and the flag stays, all the way into the record.
-  claim @loaded_at == if is_load { reading.earliest } else { old @loaded_at }
-  claim @heavy_at == if is_heavy { reading.earliest } else { old @heavy_at }
+  claim identical(@gaps, (old @gaps).next(reading))
   claim if @crossing_after(result) is some(crossing) {
     crossing.interrupted == (is_after_gap or earlier?.interrupted == true)
   }
@@ -261,10 +216,9 @@ pub fn Bridge.weigh(edit self, reading: Reading, now: Moment) -> Record? {
 
   // A load that comes once the deck has read light for `rules.clear` never passes for the one
   // before it, with a request or with the clerk.
-  claim @history == old @history + [reading]
-  claim every index in 0..(old @history).size - 1 {
-    if is_last_heavy(old @history, index, @run.rules)
-        and reading.at - @history[index].earliest >= @run.rules.clear
+  claim every index in 0..(old @gaps.history).size - 1 {
+    if is_last_heavy(old @gaps.history, index, @run.rules)
+        and reading.at - @gaps.history[index].earliest >= @run.rules.clear
         and not @run.rules.is_light(reading.kg)
         and @deck.current is some(crossing) {
       @trucks > old @trucks and (earlier is none or crossing.interrupted)
@@ -274,17 +228,11 @@ pub fn Bridge.weigh(edit self, reading: Reading, now: Moment) -> Record? {
   // Rule 7: a crossing is flagged exactly if the deck was off zero during it, or had been when it
   // began, and hadn't been seen clear since.
   claim if @crossing_after(result) is some(crossing) {
-    crossing.off_zero == (@is_off_zero() or (earlier?.off_zero else (old @zero_error is not none)))
+    crossing.off_zero
+      == (is_off_zero(@run) or (earlier?.off_zero else (old @zero_error is not none)))
   }
 
-  // In a crossing or not, the first such weight is kept until the deck is seen clear.
-  claim if @is_clear() {
-    @zero_error is none
-  } else if old @zero_error is none and @is_off_zero() {
-    @zero_error == @run.stable
-  } else {
-    @zero_error == old @zero_error
-  }
+  claim @zero_error == next_zero_error(old @zero_error, @run)
 
   // A grace is judged by its own crossing's start, and the last weight at which that settled.
   spec has_begun = earlier is none and reading.kg >= old @run.rules.min_truck
@@ -308,7 +256,7 @@ pub fn Bridge.weigh(edit self, reading: Reading, now: Moment) -> Record? {
       and not has_new_load(@since_settled, @run.rules)
     @late_weight == if is_sound and @run.rules.grace > 0s { record.weight() } else { none }
   } else {
-    is_kept = @deck.count == old @deck.count and not (old self).is_silent(reading.at)
+    is_kept = @deck.count == old @deck.count and not (old @gaps).is_silent(reading.at)
     @late_weight == if is_kept { old @late_weight } else { none }
   }
 
@@ -318,24 +266,18 @@ pub fn Bridge.weigh(edit self, reading: Reading, now: Moment) -> Record? {
     record.crossing.agrees_with(kg) and not record.crossing.interrupted and @trucks == old @trucks
   }
 
-  follows_silence = @fresh_reading(reading.at) is none
-  follows_gap = follows_silence or @may_be_next_truck(reading)
-  if not @run.rules.is_near_zero(reading.kg) { @loaded_at = reading.earliest }
+  gap = @gaps.find(reading, is_in_crossing: @deck.current is not none)
+  follows_silence = gap == :silence
+  follows_gap = gap is not none
   if not @run.rules.is_light(reading.kg) {
-    @heavy_at = reading.earliest
-    if @latest is some(latest) and @run.rules.is_light(latest.kg) { @is_reloaded = true }
+    if @gaps.latest is some(latest) and @run.rules.is_light(latest.kg) { @is_reloaded = true }
   }
 
+  @gaps = @gaps.next(reading)
   @run.add(reading)
-  @history = proof_only(@history + [reading])
-  @latest = reading
-  is_clear = @run.is_clear()
-  if is_clear {
-    @zero_error = none
-  } else if @zero_error is none and @run.stable is some(kg) and @run.rules.is_off_zero(kg) {
-    @zero_error = kg
-  }
+  @zero_error = next_zero_error(@zero_error, @run)
 
+  is_clear = @run.is_clear()
   was_empty = @deck.current is none
   needs_zeroing = @zero_error is not none
   seen = Sighting { reading, stable: @run.stable, is_clear, follows_gap, now, needs_zeroing }
@@ -377,26 +319,11 @@ fn weight_to_offer(record: Record, last_settled: Kg?, rules: Rules) -> Kg? {
   if (settled - recorded).abs() <= rules.tolerance { recorded } else { none }
 }
 
-// Whether, within a crossing, a load is back after what may have been the whole of `rules.clear`.
-fn Bridge.may_be_next_truck(self, reading: Reading) -> Bool {
-  if @deck.current is none { return false }
-  latest = @latest else return false
-  rules = @run.rules
-  is_up_from_zero = rules.is_near_zero(latest.kg) and not rules.is_near_zero(reading.kg)
-  is_up_from_light = rules.is_light(latest.kg) and not rules.is_light(reading.kg)
-  (is_up_from_zero and reading.at - @loaded_at >= rules.clear)
-    or (is_up_from_light and reading.at - @heavy_at >= rules.clear)
-}
-
 // A line that isn't a weight may have hidden a movement, so settling and clearing both start
 // again. It's no sign of life either: a scale that sends nothing else becomes unavailable.
 pub fn Bridge.miss_reading(edit self) {
-  claim @run.all.is_empty() and @latest == old @latest and @deck == old @deck
-  claim @loaded_at == old @loaded_at and @trucks == old @trucks and @run.rules == old @run.rules
-  claim @history == old @history and @heavy_at == old @heavy_at and @left_at == old @left_at
-  claim @zero_error == old @zero_error and @arrived_at == old @arrived_at
-  claim @last_settled == old @last_settled and @late_weight == old @late_weight
-  claim @since_settled == old @since_settled
+  claim @run.all.is_empty() and @run.rules == old @run.rules
+  claim identical(self, Bridge { ..old self, run: @run })
 
   @run.interrupt()
 }
@@ -411,11 +338,6 @@ pub fn Bridge.bill(edit self, listener: Str, kg: Kg) {
   @deck.bill(listener, kg)
 }
 
-fn Bridge.fresh_reading(self, at: MonotonicTime) -> Reading? {
-  latest = try @latest
-  if at - latest.earliest < @run.rules.silence { latest } else { none }
-}
-
 // The requests that have just been read were sent at some time since `asked_since`.
 pub fn Bridge.view(
   self,
@@ -423,7 +345,7 @@ pub fn Bridge.view(
   asked_since: MonotonicTime = MonotonicTime.distant_future(),
 ) -> View {
   // Rule 5: the scale is unavailable exactly when it has been silent.
-  claim (result.status is :unavailable) == @is_silent(at)
+  claim (result.status is :unavailable) == @gaps.is_silent(at)
 
   // Rule 1, as the listeners see it.
   claim if result.status is :settled(kg) | :empty(kg) {
@@ -431,7 +353,7 @@ pub fn Bridge.view(
   }
 
   claim if result.status is :settled(kg) | :empty(kg) { @run.stable == kg }
-  claim if result.status is :moving(kg) { @run.stable is none and @latest?.kg == kg }
+  claim if result.status is :moving(kg) { @run.stable is none and @gaps.latest?.kg == kg }
 
   // A weight that's offered as a truck's belongs to a crossing.
   claim if result.status is :settled(kg) {
@@ -469,7 +391,7 @@ fn Bridge.grace(self, at: MonotonicTime, asked_since: MonotonicTime) -> Grace? {
 }
 
 fn Bridge.status(self, at: MonotonicTime) -> Status {
-  latest = @fresh_reading(at) else return :unavailable
+  latest = @gaps.fresh_reading(at) else return :unavailable
   kg = @run.stable else return :moving(latest.kg)
   if @deck.current is not none and @run.rules.is_truck_weight(kg) {
     :settled(kg)

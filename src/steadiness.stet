@@ -109,9 +109,13 @@ pub fn Run.add(edit self, reading: Reading) {
   }
 }
 
+pub spec fn Run.ends_clear(self) -> Bool {
+  any start in 0..@all.size { clear_since(@all, start, @rules) }
+}
+
 // One stray zero mustn't split a truck in two, so the deck has to stay near zero for a while.
 pub fn Run.is_clear(self) -> Bool {
-  claim result == any start in 0..@all.size { clear_since(@all, start, @rules) }
+  claim result == @ends_clear()
 
   zeros = @zeros else return false
   latest = @recent.last() else return false
