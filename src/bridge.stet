@@ -1,6 +1,6 @@
 // All that's known about the weighbridge: what the scale last said, and which truck is on it.
 import ./crossings { Crossing, Deck, Record, Sighting }
-import ./gaps { GapFinder, is_last_heavy }
+import ./gaps { Gap, GapFinder, is_last_heavy }
 import ./rules { Kg, Reading, Rules }
 import ./steadiness { Run, follows, held_since }
 import ./zero_error { is_off_zero, next_zero_error }
@@ -113,6 +113,11 @@ spec fn Bridge.crossing_after(self, ended: Record?) -> Crossing? {
   ended?.crossing else @deck.current
 }
 
+spec fn Bridge.expected_sighting(self, reading: Reading, gap: Gap?, now: Moment) -> Sighting {
+  needs_zeroing = @zero_error is not none
+  Sighting { reading, stable: @run.stable, is_clear: @run.ends_clear(), gap, now, needs_zeroing }
+}
+
 // Returns a crossing's record when it ends.
 pub fn Bridge.weigh(edit self, reading: Reading, now: Moment) -> Record? {
   spec earlier = old @deck.current
@@ -130,67 +135,15 @@ pub fn Bridge.weigh(edit self, reading: Reading, now: Moment) -> Record? {
   // silence or damaged line in it.
   claim (result is not none) == (earlier is not none and @run.ends_clear())
 
-  // One begins exactly when a truck's weight is read after the last has ended.
-  claim if earlier is none {
-    (@deck.current is not none) == (reading.kg >= @run.rules.min_truck)
-      and @deck.count == old @deck.count + if @deck.current is none { 0 } else { 1 }
-  }
-
-  // One truck is never counted twice, however its weight bounces or the scale comes and goes.
-  claim if earlier is not none { @deck.count == old @deck.count }
-  claim if earlier is not none and not @run.rules.is_near_zero(reading.kg) {
-    result is none and @deck.current is not none
-  }
-
-  // Rule 3: a record is made exactly when a crossing ends, and is that crossing's.
-  claim (result is not none) == (earlier is not none and @deck.current is none)
-  claim if result is some(record) {
-    record.left == now and record.crossing.weight == earlier?.weight
-  }
-
-  claim if @crossing_after(result) is some(crossing) {
-    crossing.number == @deck.count and crossing.arrived == (earlier?.arrived else now)
-  }
-
-  // Rule 10: a crossing begins with no weighings, and keeps those that it gets, into its record.
-  claim if @crossing_after(result) is some(crossing) {
-    if earlier is some(was) {
-      crossing.billed == was.billed and crossing.rebilled == was.rebilled
-    } else {
-      crossing.billed.is_empty() and not crossing.rebilled
-    }
-  }
-
+  // The deck is shown just what the other parts have found.
   claim @trade_ports == old @trade_ports
-  claim if result is some(record) { record.trade_ports == @trade_ports }
-
-  // A crossing's own weight is a truck's stable one, and the heaviest of those: it never falls, and
-  // none is missed.
-  claim if @crossing_after(result) is some(crossing) and crossing.weight != earlier?.weight {
-    crossing.weight == @run.stable and @run.stable is some(kg) and @run.rules.is_truck_weight(kg)
+  claim {
+    seen = @expected_sighting(reading, (old @gaps).find(reading, earlier is not none), now)
+    (deck, stage) = (old @deck).observed(seen, @run.rules, @trade_ports)
+    @deck == deck and result == stage.record()
   }
 
-  claim if earlier?.weight is some(was) {
-    @crossing_after(result)?.weight is some(kg) and kg >= was
-  }
-
-  claim if @deck.current is some(crossing)
-      and @run.stable is some(stable)
-      and @run.rules.is_truck_weight(stable) {
-    crossing.weight is some(kg) and kg >= stable
-  }
-
-  // The peak is the highest of the crossing's own readings.
-  claim if @crossing_after(result) is some(crossing) {
-    crossing.peak == max(earlier?.peak else reading.kg, reading.kg)
-  }
-
-  // Two trucks never share a record that looks sound, if there was a silence between them or the
-  // deck may have emptied. Nothing else flags it, and the flag stays, all the way into the record.
   claim identical(@gaps, (old @gaps).next(reading))
-  claim if @crossing_after(result) is some(crossing) {
-    crossing.interrupted == (is_after_gap or earlier?.interrupted == true)
-  }
 
   // Rule 6: a load counts as the same truck exactly while it can't be another.
   claim @trucks
@@ -280,8 +233,8 @@ pub fn Bridge.weigh(edit self, reading: Reading, now: Moment) -> Record? {
   is_clear = @run.is_clear()
   was_empty = @deck.current is none
   needs_zeroing = @zero_error is not none
-  seen = Sighting { reading, stable: @run.stable, is_clear, follows_gap, now, needs_zeroing }
-  ended = @deck.observe(seen, @run.rules, @trade_ports)
+  seen = Sighting { reading, stable: @run.stable, is_clear, gap, now, needs_zeroing }
+  ended = @deck.observe(seen, @run.rules, @trade_ports).record()
   if @deck.current is not none and (was_empty or follows_gap) { @trucks += 1 }
   if ended is not none or follows_gap { @left_at = reading.at }
 

@@ -22,9 +22,9 @@ with Printer = Paper {}, Fs, Disk, FileInfo, FileControl = empty_folder()
 fn weigh(kg: Kg) {
   var deck = Desk.snapshot().deck
   reading = Reading { kg, earliest: Clock.monotonic(), at: Clock.monotonic() }
-  seen = Sighting { reading, stable: kg, is_clear: kg == 0, follows_gap: false, now: Clock.now() }
+  seen = Sighting { reading, stable: kg, is_clear: kg == 0, gap: none, now: Clock.now() }
 
-  ended = deck.observe(seen, Rules {})
+  ended = deck.observe(seen, Rules {}).record()
   Desk.note(deck, ended)
 }
 

@@ -1,5 +1,6 @@
 // Follows each truck across the deck.
 import json { Json }
+import ./gaps { Gap }
 import ./rules { Kg, Reading, Rules }
 
 pub data Crossing {
@@ -84,14 +85,21 @@ pub data Weighing { number: Size, crossing: Size, time: Moment, listener: Text, 
 // The numbers of the last weighing that was taken, and of the last that's safe on the disk.
 pub data Progress { taken: Size = 0, filed: Size = 0 }
 
-// What one reading tells the deck.
+// A reading, and what it shows along with those before it.
 pub data Sighting {
   reading: Reading,
   stable: Kg?,
-  is_clear: Bool,     // the deck has been near zero for long enough
-  follows_gap: Bool,  // a truck may have come or gone unseen
+  is_clear: Bool,  // the deck has been near zero for long enough
+  gap: Gap?,       // just before it, so that a truck may have come or gone unseen
   now: Moment,
   needs_zeroing: Bool = false,  // the deck has been off zero since it was last clear
+}
+
+// Where a reading falls in a crossing.
+pub type Stage = between | began | continued | ended(Record)
+
+pub fn Stage.record(self) -> Record? {
+  if self is :ended(record) { record } else { none }
 }
 
 pub type Deck {
@@ -132,33 +140,60 @@ pub fn Deck.bill(edit self, listener: Str, kg: Kg) {
   crossing.billed[listener] = kg
 }
 
-// Returns a crossing's record when it ends.
-pub fn Deck.observe(edit self, seen: Sighting, rules: Rules, trade_ports: [Text] = []) -> Record? {
+// The crossing that the last reading belonged to, whether it's on the deck or has just ended.
+pub spec fn Deck.crossing_at(self, stage: Stage) -> Crossing? {
+  stage.record()?.crossing else @current
+}
+
+pub fn Deck.observe(edit self, seen: Sighting, rules: Rules, trade_ports: [Text] = []) -> Stage {
   proved require if seen.is_clear { rules.is_near_zero(seen.reading.kg) }
+  spec earlier = old @current
 
-  // Rule 2: a crossing begins only if the last has ended, and one ends only near zero.
-  claim if old @current is none and seen.reading.kg >= rules.min_truck {
-    @count == old @count + 1 and @current is not none
-  } else {
-    @count == old @count and (old @current is not none or @current is none)
+  // Rule 2: a crossing begins exactly when a truck's weight is read after the last has ended, and
+  // ends exactly when the deck has been clear for long enough.
+  claim match result {
+    :between => earlier is none and seen.reading.kg < rules.min_truck
+    :began => earlier is none and seen.reading.kg >= rules.min_truck
+    :continued => earlier is not none and not seen.is_clear
+    :ended(_) => earlier is not none and seen.is_clear and rules.is_near_zero(seen.reading.kg)
   }
 
-  claim if result is not none { rules.is_near_zero(seen.reading.kg) }
+  // One truck is never counted twice, however its weight bounces or the scale comes and goes.
+  claim (@current is not none) == (result is :began | :continued)
+  claim @count == old @count + if result is :began { 1 } else { 0 }
 
-  // Rule 3: a record is made exactly when a crossing ends, and is that crossing's.
-  claim (result is not none) == (old @current is not none and @current is none)
-  claim if result is some(record) {
-    record.crossing.number == old @count and record.crossing.weight == (old @current)?.weight
+  // Rule 3: the record is that of the crossing that has ended.
+  claim if result is :ended(record) {
+    record.crossing.weight == earlier?.weight
+      and record.left == seen.now
+      and record.trade_ports == trade_ports
   }
 
-  // It ends exactly when the deck has been clear for long enough.
-  claim (result is not none) == (old @current is not none and seen.is_clear)
+  // A crossing's peak is the highest of its own readings, and its flags stay, into its record.
+  claim if @crossing_at(result) is some(crossing) {
+    crossing.number == @count
+      and crossing.arrived == (earlier?.arrived else seen.now)
+      and crossing.peak == max(earlier?.peak else seen.reading.kg, seen.reading.kg)
+      and crossing.interrupted == (seen.gap is not none or earlier?.interrupted == true)
+      and crossing.off_zero == (seen.needs_zeroing or earlier?.off_zero == true)
+  }
 
-  // A crossing's weight only ever comes from a truck's stable weight, and no such weight is missed.
-  claim if @current is some(crossing) and crossing.weight != (old @current)?.weight {
+  // Rule 10: it begins with no weighings, and keeps those that it gets.
+  claim if @crossing_at(result) is some(crossing) {
+    if earlier is some(was) {
+      crossing.billed == was.billed and crossing.rebilled == was.rebilled
+    } else {
+      crossing.billed.is_empty() and not crossing.rebilled
+    }
+  }
+
+  // Its own weight is a truck's stable one, and the heaviest of those: it never falls, and none is
+  // missed.
+  claim if @current is some(crossing) and crossing.weight != earlier?.weight {
     crossing.weight == seen.stable and crossing.weight is some(kg) and rules.is_truck_weight(kg)
   }
 
+  claim if earlier?.weight is some(was) { @crossing_at(result)?.weight is some(kg) and kg >= was }
   claim if @current is some(crossing)
       and seen.stable is some(stable)
       and rules.is_truck_weight(stable) {
@@ -166,23 +201,35 @@ pub fn Deck.observe(edit self, seen: Sighting, rules: Rules, trade_ports: [Text]
   }
 
   kg = seen.reading.kg
-  if @current is none and kg >= rules.min_truck {
+  has_begun = @current is none and kg >= rules.min_truck
+  if has_begun {
     @count += 1
     @current = Crossing { number: @count, arrived: seen.now, peak: kg }
   }
 
-  edit crossing = @current else return none
+  edit crossing = @current else return :between
   crossing.peak = max(crossing.peak, kg)
-  if seen.follows_gap { crossing.interrupted = true }
+  if seen.gap is not none { crossing.interrupted = true }
   if seen.needs_zeroing { crossing.off_zero = true }
 
   if seen.is_clear {
-    return @current.take().map(ended => Record { crossing: ended, left: seen.now, trade_ports })
+    record = Record { crossing, left: seen.now, trade_ports }
+    @current = none
+    return :ended(record)
   }
 
   if seen.stable is some(stable) and rules.is_truck_weight(stable) {
     crossing.weight = max(crossing.weight else stable, stable)
   }
 
-  none
+  if has_begun { :began } else { :continued }
+}
+
+// What `observe` would leave and return. This is for claims, which can't call a method that edits.
+pub fn Deck.observed(self, seen: Sighting, rules: Rules, trade_ports: [Text]) -> (Deck, Stage) {
+  proved require if seen.is_clear { rules.is_near_zero(seen.reading.kg) }
+
+  var deck = copy self
+  stage = deck.observe(seen, rules, trade_ports)
+  (deck, stage)
 }
