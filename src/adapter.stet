@@ -129,7 +129,7 @@ fn pass_on_and_serve(
 
 fn serve(edit listener: Listener, at: MonotonicTime, edit bridge: Bridge) {
   claim bridge.deck.current?.weight == old bridge.deck.current?.weight
-  claim bridge.late_weight == old bridge.late_weight
+  claim bridge.grace.offer == old bridge.grace.offer
 
   // Rule 6: its requests are judged by how long they themselves may have lain unread.
   claim before Bridge.view(_, _, since) { since == old listener.inbox.since }
@@ -143,15 +143,15 @@ fn serve(edit listener: Listener, at: MonotonicTime, edit bridge: Bridge) {
   // clerk is told of a late one.
   claim last Listener.serve returned weight
     and Bridge.bill.calls.size
-      == (if weight is none or old bridge.late_weight is not none { 0 } else { 1 })
+      == (if weight is none or old bridge.grace.offer is not none { 0 } else { 1 })
     and Desk.note_weighing.calls.size == (if weight is none { 0 } else { 1 })
   claim before Desk.note_weighing(deck, name, kg, _) {
     last Listener.serve returned weight
       and weight == kg
       and name == old listener.spec.name
       and deck.count == old bridge.deck.count
-      and if old bridge.late_weight is some(late) {
-        kg == late and deck.current is none
+      and if old bridge.grace.offer is some(offer) {
+        kg == offer.kg and deck.current is none
       } else {
         last Bridge.bill(_, billed_name, billed_kg) returned _
           and billed_name == name
@@ -180,13 +180,13 @@ fn pass_on(heard: Heard, earliest: MonotonicTime, at: MonotonicTime, edit bridge
 
   // Rule 3: the clerk is told of each reading once, with the record that it made.
   claim Desk.note.calls.size == if heard is :missed { 0 } else { 1 }
-  claim Bridge.weigh.calls.size <= 1
-  claim before Desk.note(_, ended) { last Bridge.weigh returned record and ended == record }
+  claim Bridge.observe.calls.size <= 1
+  claim before Desk.note(_, ended) { last Bridge.observe returned record and ended == record }
   claim every Desk.note(deck, _) returned _ { deck == bridge.deck }
 
   match heard {
     :weight(kg) => {
-      ended = bridge.weigh(Reading { kg, earliest, at }, Clock.now())
+      ended = bridge.observe(Reading { kg, earliest, at }, Clock.now())
       Desk.note(bridge.deck, ended)
     }
     :missed => bridge.miss_reading()

@@ -141,9 +141,7 @@ pub fn Deck.bill(edit self, listener: Str, kg: Kg) {
 }
 
 // The crossing that the last reading belonged to, whether it's on the deck or has just ended.
-pub spec fn Deck.crossing_at(self, stage: Stage) -> Crossing? {
-  stage.record()?.crossing else @current
-}
+spec fn Deck.crossing_at(self, stage: Stage) -> Crossing? { stage.record()?.crossing else @current }
 
 pub fn Deck.observe(edit self, seen: Sighting, rules: Rules, trade_ports: [Text] = []) -> Stage {
   proved require if seen.is_clear { rules.is_near_zero(seen.reading.kg) }

@@ -1,7 +1,7 @@
 // The formats that the listeners speak.
 import ./backlog { Width }
-import ./bridge { Status }
 import ./rules { Kg }
+import ./views { Status }
 
 // All of a format's messages have one width, not counting the ending.
 pub table Format | width: Width | ending: Str | asks_current: Str | asks_stable: Str {

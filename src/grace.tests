@@ -1,5 +1,3 @@
-import ./bridge { Grace }
-import ./rules { Rules }
 import ./site { Load, Site }
 
 fn Site.with_grace(rules: Rules = Rules { grace: 5s }) -> Site { Site(50ms, ["printer"], rules) }

@@ -1,5 +1,4 @@
 // The programs that share the scale, each on a terminal of its own.
-import ./bridge { View }
 import ./crossings { Progress }
 import ./formats { Format }
 import ./inbox { Inbox }
@@ -8,6 +7,7 @@ import ./pace { Pace }
 import ./requests { Conversation, Weighed }
 import ./rules { Kg }
 import ./terminals { Supply, Terminal }
+import ./views { View }
 
 pub type Mode = stream | request | trade
 

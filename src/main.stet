@@ -20,7 +20,7 @@ import ./traffic { Event }
 import ./warnings { QueuedLog, Unwritten, Warnings }
 
 // Rule 3: there's no other way for a record to be made, queued or let go.
-claim never uses Bridge.weigh except [adapter.pass_on]
+claim never uses Bridge.observe except [adapter.pass_on]
 claim never uses Desk.note except [adapter.pass_on]
 claim never uses Desk.forget except [clerk.catch_up]
 

@@ -1,9 +1,9 @@
 // Answers one listener's requests.
-import ./bridge { View }
 import ./crossings { Progress }
 import ./formats { Format, Message, Request }
 import ./lines { Splitter }
 import ./rules { Kg }
+import ./views { View }
 
 const disk_patience = 2s
 
@@ -193,7 +193,7 @@ pub fn Conversation.respond(
   }
 
   // Rule 11: a late answer has the grace's weight, or that of a weighing of the same truck that it
-  // was waiting for. `Bridge.weigh` claims that the two agree.
+  // was waiting for. proofs/bridge.stet shows that the two agree.
   claim every answer in result {
     if view.grace is some(grace)
         and view.status is not :settled(_)

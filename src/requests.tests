@@ -1,4 +1,4 @@
-import ./bridge { Grace }
+import ./views { Grace }
 
 const moving = View { status: :moving(31_000), truck: 1 }
 const settled = View { status: :settled(30_000), truck: 1 }

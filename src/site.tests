@@ -1,10 +1,11 @@
 // A weighbridge with a made-up scale and a ticket printer, for other modules' tests.
-import ./bridge { Bridge, Status, View }
+import ./bridge { Bridge }
 import ./crossings { Deck, Record }
 import ./formats { Message }
 import ./record_file
 import ./requests { Conversation }
 import ./rules { Kg, Reading, Rules }
+import ./views { Status, View }
 
 // These are short, so that a few readings reach every threshold.
 pub const short_rules = Rules { period: 300ms, silence: 300ms, clear: 200ms }
@@ -46,7 +47,7 @@ pub fn Site.hold(edit self, kg: Kg, time: Duration) {
 
     // A line's position stands for its time of day, so that a record shows which lines it spans.
     now = Moment.from_ms(@lines.size)
-    if @bridge.weigh(Reading { kg, earliest: @at, at: @at }, now) is some(record) {
+    if @bridge.observe(Reading { kg, earliest: @at, at: @at }, now) is some(record) {
       @records.push(record)
     }
 

@@ -17,7 +17,7 @@ fn crossings_in(events: [Event], seed: Int) -> List<Crossing> {
   for reading in readings {
     at += 1s / readings_per_second
     kg = reading else continue
-    if site.weigh(Reading { kg, earliest: at, at }, Moment.epoch()) is some(record) {
+    if site.observe(Reading { kg, earliest: at, at }, Moment.epoch()) is some(record) {
       found.push(record.crossing)
     }
   }
