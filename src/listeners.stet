@@ -98,7 +98,7 @@ pub fn Listener.serve(edit self, view: View, at: MonotonicTime, progress: Progre
       and format == old @spec.format
       and if message is :status(status) {
         status == view.status
-          or ((old @spec.mode is :trade or status == view.with_grace().status)
+          or ((old @spec.mode is :trade or status == view.subject().status)
             and last Conversation.respond returned answers
             and answers.has(message))
       }
@@ -124,9 +124,8 @@ pub fn Listener.serve(edit self, view: View, at: MonotonicTime, progress: Progre
   claim @spec == old @spec
   claim if result is some(kg) {
     @spec.mode is :trade
-      and view.with_grace().status == :settled(kg)
-      and @last_weighed()
-        == Weighed { number: progress.taken + 1, truck: view.with_grace().truck, kg }
+      and view.subject().status == :settled(kg)
+      and @last_weighed() == Weighed { number: progress.taken + 1, truck: view.subject().truck, kg }
       and @last_weighed() != (old self).last_weighed()
   } else {
     @last_weighed() == (old self).last_weighed()

@@ -3,37 +3,40 @@ import ./crossings { Progress }
 import ./formats { Format, Message, Request }
 import ./lines { Splitter }
 import ./rules { Kg }
-import ./views { View }
+import ./views { Subject, View }
 
 const disk_patience = 2s
 
 // What a trade port remembers of a weighing.
 pub data Weighed { number: Int, truck: Size?, kg: Kg }
 
-// A request for a stable weight, which is about the truck that was on the deck when it came, or
-// that `View.with_grace` showed there. It waits for that truck to settle, and then, if that has
-// made a weighing, for the disk.
+// A request for a stable weight, which is tied to the truck that was its subject when it came. It
+// waits for that truck to settle, and then, if that has made a weighing, for the disk.
 data Question { truck: Size?, deadline: MonotonicTime, weighed: Weighed? = none }
 
+fn Question.new(subject: Subject, deadline: MonotonicTime) -> Question {
+  Question { truck: if subject.is_open { subject.truck } else { none }, deadline }
+}
+
 // Returns none while the truck may yet settle, or its weighing may yet be filed.
-fn Question.answer(self, view: View, at: MonotonicTime, progress: Progress) -> Message? {
+fn Question.answer(self, subject: Subject, at: MonotonicTime, progress: Progress) -> Message? {
   spec has_truck =
-    view.status is :settled(_) | :moving(_) and @truck is not none and view.truck == @truck
+    subject.status is :settled(_) | :moving(_) and @truck is not none and subject.truck == @truck
 
   // Rule 6: the only weight that it's ever given is a stable weight of its own truck.
   claim if result is some(:status(status)) {
-    (status is :unavailable and status == view.status)
+    (status is :unavailable and status == subject.status)
       or (status is :settled(kg)
         and has_truck
         and if @weighed is some(weighed) {
           kg == weighed.kg and weighed.number <= progress.filed
         } else {
-          status == view.status
+          status == subject.status
         })
   }
 
-  claim if has_truck and @weighed is none and view.status is :settled(_) {
-    result == :status(view.status)
+  claim if has_truck and @weighed is none and subject.status is :settled(_) {
+    result == :status(subject.status)
   }
 
   claim if has_truck and @weighed is some(weighed) {
@@ -44,29 +47,29 @@ fn Question.answer(self, view: View, at: MonotonicTime, progress: Progress) -> M
     }
   }
 
-  // It never waits for a silent scale, or past its deadline.
-  claim if view.status is :unavailable { result == :status(:unavailable) }
-  claim if at >= @deadline { result is not none }
+  // It never waits for a silent scale.
+  claim if subject.status is :unavailable { result == :status(:unavailable) }
 
-  // It waits exactly while its own truck is moving, or is there with its weighing unfiled.
+  // Until its deadline, it waits exactly while its own truck is moving, or is there with its
+  // weighing unfiled.
   claim (result is none)
     == (has_truck
       and at < @deadline
       and if @weighed is some(weighed) {
         weighed.number > progress.filed
       } else {
-        view.status is :moving(_)
+        subject.status is :moving(_)
       })
 
-  is_on_deck = @truck is not none and view.truck == @truck
-  match view.status {
+  is_own_truck = @truck is not none and subject.truck == @truck
+  match subject.status {
     :unavailable => :status(:unavailable)
-    :settled(_) | :moving(_) if is_on_deck and @weighed is some(weighed) => {
+    :settled(_) | :moving(_) if is_own_truck and @weighed is some(weighed) => {
       if weighed.number <= progress.filed { return :status(:settled(weighed.kg)) }
       if at >= @deadline { :not_recorded } else { none }
     }
-    :settled(_) if is_on_deck => :status(view.status)
-    :moving(_) if is_on_deck => if at >= @deadline { :not_settled } else { none }
+    :settled(_) if is_own_truck => :status(subject.status)
+    :moving(_) if is_own_truck => if at >= @deadline { :not_settled } else { none }
     :settled(_) | :moving(_) | :empty(_) => :no_truck
   }
 }
@@ -95,12 +98,12 @@ pub fn Conversation.new(
   Conversation { format, patience, is_trade }
 }
 
-// Its last weighing has this weight, is of the truck that's on the deck, and is safe on the disk.
-pub spec fn Conversation.has_filed(self, kg: Kg, view: View, progress: Progress) -> Bool {
+// Its last weighing has this weight, is of the subject's truck, and is safe on the disk.
+pub spec fn Conversation.has_filed(self, kg: Kg, subject: Subject, progress: Progress) -> Bool {
   @last_weighed is some(weighed)
     and weighed.kg == kg
-    and weighed.truck == view.truck
-    and view.status is :settled(_) | :moving(_)
+    and weighed.truck == subject.truck
+    and subject.status is :settled(_) | :moving(_)
     and weighed.number <= progress.filed
 }
 
@@ -113,16 +116,18 @@ pub fn Conversation.respond(
   at: MonotonicTime,
   progress: Progress = Progress {},
 ) -> List<Message> {
-  spec graced = view.with_grace()
+  spec subject = view.subject()
   spec requests = (old self).requests_in(input)
-  spec found = if graced.has_truck_left { none } else { graced.truck }
+  spec found = if subject.is_open { subject.truck } else { none }
   spec asked_now =
-    (old self).weigh(Question { truck: found, deadline: at + old @patience }, graced, at, progress)
-  spec is_truck_asked_about = graced.truck is not none
+    (old self).weigh(Question { truck: found, deadline: at + old @patience }, subject, at, progress)
+  spec is_truck_asked_about = subject.truck is not none
     and if requests.is_empty() {
-      old @waiting is some(question) and question.truck == graced.truck and question.weighed is none
+      old @waiting is some(question)
+        and question.truck == subject.truck
+        and question.weighed is none
     } else {
-      requests.has(:stable) and not graced.has_truck_left
+      requests.has(:stable) and subject.is_open
     }
 
   // Rules 1 and 5: it only ever reports what the scale shows now, a grace's weight, or this truck's
@@ -130,8 +135,8 @@ pub fn Conversation.respond(
   claim every answer in result {
     if answer is :status(status) {
       status == view.status
-        or status == graced.status
-        or (status is :settled(kg) and @has_filed(kg, graced, progress))
+        or status == subject.status
+        or (status is :settled(kg) and @has_filed(kg, subject, progress))
     }
   }
 
@@ -139,14 +144,14 @@ pub fn Conversation.respond(
   // was waiting or is new.
   claim every answer in result {
     if @is_trade and requests.is_empty() and answer is :status(:settled(kg)) {
-      @has_filed(kg, graced, progress)
+      @has_filed(kg, subject, progress)
     }
   }
 
   claim if @is_trade
       and requests.has(:stable)
       and first_answer(:stable, asked_now, view, at, progress) is some(:status(:settled(kg))) {
-    @has_filed(kg, graced, progress)
+    @has_filed(kg, subject, progress)
   }
 
   // A weighing is taken exactly where a request port would be given a stable weight that it had
@@ -154,9 +159,9 @@ pub fn Conversation.respond(
   claim @is_trade == old @is_trade
   claim if @is_trade
       and is_truck_asked_about
-      and graced.status is :settled(kg)
-      and not (old @last_weighed is some(last) and last.truck == graced.truck and last.kg == kg) {
-    @last_weighed == Weighed { number: progress.taken + 1, truck: graced.truck, kg }
+      and subject.status is :settled(kg)
+      and not (old @last_weighed is some(last) and last.truck == subject.truck and last.kg == kg) {
+    @last_weighed == Weighed { number: progress.taken + 1, truck: subject.truck, kg }
   } else {
     @last_weighed == old @last_weighed
   }
@@ -164,7 +169,7 @@ pub fn Conversation.respond(
   // Rule 6: a request that waits is tied to the truck that it found, and stays tied to it.
   claim if @waiting is some(question) {
     if requests.is_empty() {
-      old @waiting is some(earlier) and question == (old self).weigh(earlier, graced, at, progress)
+      old @waiting is some(earlier) and question == (old self).weigh(earlier, subject, at, progress)
     } else {
       question == asked_now
     }
@@ -172,8 +177,8 @@ pub fn Conversation.respond(
 
   // One that may have been sent before its truck left neither waits nor is given a weight, unless
   // that truck's grace is open.
-  claim if graced.has_truck_left and not requests.is_empty() { @waiting is none }
-  claim if graced.has_truck_left and requests == [:stable] {
+  claim if not subject.is_open and not requests.is_empty() { @waiting is none }
+  claim if not subject.is_open and requests == [:stable] {
     result == [:no_truck] or result == [:status(:unavailable)]
   }
 
@@ -183,7 +188,7 @@ pub fn Conversation.respond(
       status is :unavailable
         or (status is :settled(_)
           and old @waiting is some(question)
-          and question.truck == graced.truck)
+          and question.truck == subject.truck)
     }
   }
 
@@ -219,8 +224,8 @@ pub fn Conversation.respond(
 
   // The one that was waiting is answered as soon as it can be, and waits until then.
   claim if requests.is_empty() and old @waiting is some(earlier) {
-    question = (old self).weigh(earlier, graced, at, progress)
-    if question.answer(graced, at, progress) is some(answer) {
+    question = (old self).weigh(earlier, subject, at, progress)
+    if question.answer(subject, at, progress) is some(answer) {
       result == [answer]
     } else {
       @waiting == question
@@ -233,7 +238,6 @@ pub fn Conversation.respond(
       and (@waiting is not none) == (first_answer(last, asked_now, view, at, progress) is none)
   }
 
-  stable_view = view.with_grace()
   var answers = List<Message>()
   for index, request in @read_requests(input) {
     invariant answers
@@ -260,14 +264,13 @@ pub fn Conversation.respond(
       :current => answers.push(:status(view.status))
       :unknown => answers.push(:bad_request)
       :stable => {
-        truck = if stable_view.has_truck_left { none } else { stable_view.truck }
-        @waiting = Question { truck, deadline: at + @patience }
-        if @take_answer(stable_view, at, progress) is some(answer) { answers.push(answer) }
+        @waiting = Question(view.subject(), at + @patience)
+        if @take_answer(view.subject(), at, progress) is some(answer) { answers.push(answer) }
       }
     }
   }
 
-  if @take_answer(stable_view, at, progress) is some(answer) { answers.push(answer) }
+  if @take_answer(view.subject(), at, progress) is some(answer) { answers.push(answer) }
   answers
 }
 
@@ -280,7 +283,7 @@ spec fn first_answer(
 ) -> Message? {
   match request {
     :current => :status(view.status)
-    :stable => question.answer(view.with_grace(), at, progress)
+    :stable => question.answer(view.subject(), at, progress)
     :unknown => :bad_request
   }
 }
@@ -307,7 +310,7 @@ fn Conversation.read_requests(edit self, input: [u8]) -> List<Request> {
 fn Conversation.weigh(
   self,
   question: Question,
-  view: View,
+  subject: Subject,
   at: MonotonicTime,
   progress: Progress,
 ) -> Question {
@@ -320,7 +323,7 @@ fn Conversation.weigh(
       and result.deadline == at + 2s)
 
   if not @is_trade or question.weighed is not none { return question }
-  some(:status(:settled(kg))) = question.answer(view, at, progress) else return question
+  some(:status(:settled(kg))) = question.answer(subject, at, progress) else return question
 
   truck = question.truck
   weighed = if @last_weighed is some(last) and last.truck == truck and last.kg == kg {
@@ -334,12 +337,12 @@ fn Conversation.weigh(
 
 fn Conversation.take_answer(
   edit self,
-  view: View,
+  subject: Subject,
   at: MonotonicTime,
   progress: Progress,
 ) -> Message? {
-  question = @weigh(try @waiting, view, at, progress)
-  answer = question.answer(view, at, progress)
+  question = @weigh(try @waiting, subject, at, progress)
+  answer = question.answer(subject, at, progress)
   @last_weighed = question.weighed else @last_weighed
   @waiting = if answer is none { question } else { none }
   answer

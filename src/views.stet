@@ -23,20 +23,27 @@ pub data View {
   grace: Grace? = none,
 }
 
-// What a request for a stable weight is answered from. To it, a truck that has a grace is still
-// standing on the deck, at its recorded weight.
-pub fn View.with_grace(self) -> View {
-  // Rules 5 and 11: it hides no silence, and changes nothing without a grace.
-  claim if @status is :unavailable or @grace is none { result == self }
+// What a request for a stable weight is about: the truck that's on the deck, or else the one that
+// has a grace, which counts as settled at its recorded weight.
+pub data Subject {
+  truck: Size?,
+  status: Status,
+  is_open: Bool,  // to new requests, and not just to those that are already waiting
+}
 
-  // Rules 6 and 11.
+pub fn View.subject(self) -> Subject {
+  // Rules 5, 6 and 11: only a grace makes it differ from the deck, and no grace hides a silence.
   claim if @status is not :unavailable and @grace is some(given) {
     result.status == :settled(given.kg)
       and result.truck == given.truck
-      and result.has_truck_left != given.is_open
+      and result.is_open == given.is_open
+  } else {
+    result.status == @status and result.truck == @truck and result.is_open != @has_truck_left
   }
 
-  grace = @grace else return self
-  if @status is :unavailable { return self }
-  View { status: :settled(grace.kg), truck: grace.truck, has_truck_left: not grace.is_open }
+  if @grace is some(grace) and @status is not :unavailable {
+    Subject { truck: grace.truck, status: :settled(grace.kg), is_open: grace.is_open }
+  } else {
+    Subject { truck: @truck, status: @status, is_open: not @has_truck_left }
+  }
 }
