@@ -112,7 +112,7 @@ test "the late answers are those that a search of all the lines finds" (
 
   var yard = Conversation(:stock, 15s), answers = List<(Int, Kg)>()
   for index, line in site.lines {
-    for answer in yard.respond("S\r\n", site.views[index], line.at) {
+    for answer in yard.respond("S\r\n", site.views[index], line.at).answers {
       // A truck that's on the deck settles at just what the scale reads.
       if answer is :status(:settled(kg)) and kg != line.kg { answers.push((index, kg)) }
     }

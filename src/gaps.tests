@@ -68,7 +68,7 @@ test "a noisy line that only delays the end of a crossing doesn't flag it" {
 test "a waiting request isn't given the weight of a truck that a noisy line has joined to its own" {
   var site = Site(), printer = Conversation(:ticket, 15s)
   site.hold(30_000, 1s)
-  var answers = printer.respond("P\r", site.bridge.view(site.at), site.at)
+  var answers = printer.respond("P\r", site.bridge.view(site.at), site.at).answers
   for tenth in 0..80 {
     if tenth >= 30 {
       site.hold(20_000, 100ms)
@@ -78,11 +78,12 @@ test "a waiting request isn't given the weight of a truck that a noisy line has 
       site.hold(0, 100ms)
     }
 
-    answers += printer.respond("", site.bridge.view(site.at), site.at)
+    answers += printer.respond("", site.bridge.view(site.at), site.at).answers
   }
 
   expect answers == [:no_truck]
-  expect printer.respond("P\r", site.bridge.view(site.at), site.at) == [:status(:settled(20_000))]
+  expect printer.respond("P\r", site.bridge.view(site.at), site.at).answers
+    == [:status(:settled(20_000))]
 }
 
 test "on a muddy deck, a waiting request isn't given the next truck's weight" {
@@ -98,7 +99,8 @@ test "a request that's read late is only about this truck if it was sent after t
   var site = Site()
   site.play([(30_000, 1s), (each(0, 250), 600ms), (18_000, 200ms)])
   (age, expected) = each((200ms, Message.no_truck), (50ms, Message.status(:settled(18_000))))
-  site.answers = site.printer.respond("P\r", site.bridge.view(site.at, site.at - age), site.at)
+  site.answers =
+    site.printer.respond("P\r", site.bridge.view(site.at, site.at - age), site.at).answers
   site.hold(18_000, 4s)
   expect site.answers == [expected]
 }

@@ -14,7 +14,7 @@ fn BusyListener.run_round(edit self, edit site: Site, reading: Kg?) -> List<Mess
   @queue.remove_range(0, count)
 
   view = site.bridge.view(site.at, @inbox.since)
-  @conversation.respond(@inbox.take_batch(), view, site.at)
+  @conversation.respond(@inbox.take_batch(), view, site.at).answers
 }
 
 fn readings(loads: [(Kg?, Size)]) -> List<Kg?> {
@@ -65,7 +65,8 @@ test "a queued request gets its own truck's weight or none, and the next is serv
 
     if is_asking_again {
       fresh_view = site.bridge.view(site.at, site.at)
-      expect answers[ahead + 1..] == Conversation(format, 0s).respond(request, fresh_view, site.at)
+      expect answers[ahead + 1..]
+        == Conversation(format, 0s).respond(request, fresh_view, site.at).answers
     } else if answers.size == ahead + 1 and round < stay and place is not :unseen {
       expect answers[ahead] == :status(:settled(30_000))
     }

@@ -99,8 +99,8 @@ pub fn Listener.serve(edit self, view: View, at: MonotonicTime, progress: Progre
       and if message is :status(status) {
         status == view.status
           or ((old @spec.mode is :trade or status == view.subject().status)
-            and last Conversation.respond returned answers
-            and answers.has(message))
+            and last Conversation.respond returned reply
+            and reply.answers.has(message))
       }
   }
 
@@ -110,7 +110,7 @@ pub fn Listener.serve(edit self, view: View, at: MonotonicTime, progress: Progre
   }
 
   claim if old @role is :answering(_) {
-    last Conversation.respond returned answers and Terminal.send.calls.size == answers.size
+    last Conversation.respond returned reply and Terminal.send.calls.size == reply.answers.size
   }
 
   // What was read is answered once.
@@ -138,12 +138,9 @@ pub fn Listener.serve(edit self, view: View, at: MonotonicTime, progress: Progre
       @terminal.send(@spec.format.write(:status(view.status)))
     }
     :answering(conversation) => {
-      earlier = conversation.last_weighed
-      for answer in conversation.respond(input, view, at, progress) {
-        @terminal.send(@spec.format.write(answer))
-      }
-
-      if conversation.last_weighed != earlier { return conversation.last_weighed?.kg }
+      response = conversation.respond(input, view, at, progress)
+      for answer in response.answers { @terminal.send(@spec.format.write(answer)) }
+      return response.new_weighing
     }
   }
 

@@ -74,6 +74,12 @@ fn Question.answer(self, subject: Subject, at: MonotonicTime, progress: Progress
   }
 }
 
+pub data Response {
+  answers: List<Message> = [],
+  // The weight of a weighing that has just been taken. The caller has to give it to the clerk.
+  new_weighing: Kg? = none,
+}
+
 pub type Conversation {
   format: Format,
   patience: Duration,
@@ -107,20 +113,23 @@ pub spec fn Conversation.has_filed(self, kg: Kg, subject: Subject, progress: Pro
     and weighed.number <= progress.filed
 }
 
-// Takes what the listener has sent, which may be nothing, and returns the answers that are due. If
-// `last_weighed` changes, the caller has to give that weighing to the clerk.
+// Takes what the listener has sent, which may be nothing, and returns the answers that are due.
 pub fn Conversation.respond(
   edit self,
   input: [u8],
   view: View,
   at: MonotonicTime,
   progress: Progress = Progress {},
-) -> List<Message> {
+) -> Response {
   spec subject = view.subject()
   spec requests = (old self).requests_in(input)
   spec found = if subject.is_open { subject.truck } else { none }
-  spec asked_now =
-    (old self).weigh(Question { truck: found, deadline: at + old @patience }, subject, at, progress)
+  spec asked_now = (old self).with_weighing(
+    Question { truck: found, deadline: at + old @patience },
+    subject,
+    at,
+    progress,
+  )
   spec is_truck_asked_about = subject.truck is not none
     and if requests.is_empty() {
       old @waiting is some(question)
@@ -132,7 +141,7 @@ pub fn Conversation.respond(
 
   // Rules 1 and 5: it only ever reports what the scale shows now, a grace's weight, or this truck's
   // weighing.
-  claim every answer in result {
+  claim every answer in result.answers {
     if answer is :status(status) {
       status == view.status
         or status == subject.status
@@ -142,7 +151,7 @@ pub fn Conversation.respond(
 
   // Rule 9: on a trade port, a request for a stable weight gets only one that's filed, whether it
   // was waiting or is new.
-  claim every answer in result {
+  claim every answer in result.answers {
     if @is_trade and requests.is_empty() and answer is :status(:settled(kg)) {
       @has_filed(kg, subject, progress)
     }
@@ -162,14 +171,16 @@ pub fn Conversation.respond(
       and subject.status is :settled(kg)
       and not (old @last_weighed is some(last) and last.truck == subject.truck and last.kg == kg) {
     @last_weighed == Weighed { number: progress.taken + 1, truck: subject.truck, kg }
+      and result.new_weighing == kg
   } else {
-    @last_weighed == old @last_weighed
+    @last_weighed == old @last_weighed and result.new_weighing is none
   }
 
   // Rule 6: a request that waits is tied to the truck that it found, and stays tied to it.
   claim if @waiting is some(question) {
     if requests.is_empty() {
-      old @waiting is some(earlier) and question == (old self).weigh(earlier, subject, at, progress)
+      old @waiting is some(earlier)
+        and question == (old self).with_weighing(earlier, subject, at, progress)
     } else {
       question == asked_now
     }
@@ -179,11 +190,11 @@ pub fn Conversation.respond(
   // that truck's grace is open.
   claim if not subject.is_open and not requests.is_empty() { @waiting is none }
   claim if not subject.is_open and requests == [:stable] {
-    result == [:no_truck] or result == [:status(:unavailable)]
+    result.answers == [:no_truck] or result.answers == [:status(:unavailable)]
   }
 
   // So a weight that comes in a later round is the stable weight of that truck.
-  claim every answer in result {
+  claim every answer in result.answers {
     if requests.is_empty() and answer is :status(status) {
       status is :unavailable
         or (status is :settled(_)
@@ -193,13 +204,13 @@ pub fn Conversation.respond(
   }
 
   // Rule 5: not even a grace gives a weight while the scale is silent.
-  claim every answer in result {
+  claim every answer in result.answers {
     if view.status is :unavailable and answer is :status(status) { status is :unavailable }
   }
 
   // Rule 11: a late answer has the grace's weight, or that of a weighing of the same truck that it
   // was waiting for. proofs/bridge.stet shows that the two agree.
-  claim every answer in result {
+  claim every answer in result.answers {
     if view.grace is some(grace)
         and view.status is not :settled(_)
         and answer is :status(:settled(kg)) {
@@ -213,20 +224,20 @@ pub fn Conversation.respond(
   // A late request gets it exactly while the grace is open, and at once on a request port.
   claim if view.grace is some(grace) and view.status is not :unavailable and requests == [:stable] {
     if not grace.is_open {
-      result == [:no_truck]
+      result.answers == [:no_truck]
     } else if not @is_trade {
-      result == [:status(:settled(grace.kg))]
+      result.answers == [:status(:settled(grace.kg))]
     }
   }
 
   // Nothing is answered twice: each answer uses up a new request, or else the one that was waiting.
-  claim result.size + @waiting_count() <= max(requests.size, (old self).waiting_count())
+  claim result.answers.size + @waiting_count() <= max(requests.size, (old self).waiting_count())
 
   // The one that was waiting is answered as soon as it can be, and waits until then.
   claim if requests.is_empty() and old @waiting is some(earlier) {
-    question = (old self).weigh(earlier, subject, at, progress)
+    question = (old self).with_weighing(earlier, subject, at, progress)
     if question.answer(subject, at, progress) is some(answer) {
-      result == [answer]
+      result.answers == [answer]
     } else {
       @waiting == question
     }
@@ -234,13 +245,14 @@ pub fn Conversation.respond(
 
   // New requests are answered in order. One that can't be waits only if it's the last.
   claim if requests.last() is some(last) {
-    result == requests.filter_map(request => first_answer(request, asked_now, view, at, progress))
+    result.answers
+        == requests.filter_map(request => first_answer(request, asked_now, view, at, progress))
       and (@waiting is not none) == (first_answer(last, asked_now, view, at, progress) is none)
   }
 
-  var answers = List<Message>()
+  var response = Response {}
   for index, request in @read_requests(input) {
-    invariant answers
+    invariant response.answers
       == requests[..index].filter_map(done => first_answer(done, asked_now, view, at, progress))
     invariant @is_trade == old @is_trade and @patience == old @patience
     invariant @last_weighed
@@ -250,6 +262,8 @@ pub fn Conversation.respond(
         old @last_weighed
       }
 
+    invariant response.new_weighing
+      == if @last_weighed == old @last_weighed { none } else { @last_weighed?.kg }
     invariant if index == 0 {
       @waiting == old @waiting
     } else if first_answer(requests[index - 1], asked_now, view, at, progress) is none {
@@ -261,41 +275,17 @@ pub fn Conversation.respond(
     // A program that asks again has given up, and would take a late answer for this one's.
     @waiting = none
     match request {
-      :current => answers.push(:status(view.status))
-      :unknown => answers.push(:bad_request)
+      :current => response.answers.push(:status(view.status))
+      :unknown => response.answers.push(:bad_request)
       :stable => {
         @waiting = Question(view.subject(), at + @patience)
-        if @take_answer(view.subject(), at, progress) is some(answer) { answers.push(answer) }
+        @serve_waiting(view.subject(), at, progress, edit response)
       }
     }
   }
 
-  if @take_answer(view.subject(), at, progress) is some(answer) { answers.push(answer) }
-  answers
-}
-
-spec fn first_answer(
-  request: Request,
-  question: Question,
-  view: View,
-  at: MonotonicTime,
-  progress: Progress,
-) -> Message? {
-  match request {
-    :current => :status(view.status)
-    :stable => question.answer(view.subject(), at, progress)
-    :unknown => :bad_request
-  }
-}
-
-spec fn Conversation.waiting_count(self) -> Int {
-  if @waiting is none { 0 } else { 1 }
-}
-
-// What `read_requests` would return. This is for claims, which can't call a method that edits.
-fn Conversation.requests_in(self, input: [u8]) -> List<Request> {
-  var scratch = copy self
-  scratch.read_requests(input)
+  @serve_waiting(view.subject(), at, progress, edit response)
+  response
 }
 
 fn Conversation.read_requests(edit self, input: [u8]) -> List<Request> {
@@ -306,8 +296,39 @@ fn Conversation.read_requests(edit self, input: [u8]) -> List<Request> {
   }
 }
 
-// On a trade port, a question whose truck has settled goes on to wait for a weighing.
-fn Conversation.weigh(
+fn Conversation.serve_waiting(
+  edit self,
+  subject: Subject,
+  at: MonotonicTime,
+  progress: Progress,
+  edit response: Response,
+) {
+  var question = @waiting else return
+
+  // Where a request port would be given the weight, a trade port goes on to wait for its weighing.
+  if @is_trade
+      and question.weighed is none
+      and question.answer(subject, at, progress) is some(:status(:settled(kg))) {
+    is_repeat = @last_weighed is some(last) and last.truck == question.truck and last.kg == kg
+    if not is_repeat {
+      @last_weighed = Weighed { number: progress.taken + 1, truck: question.truck, kg }
+      response.new_weighing = kg
+    }
+
+    question.weighed = @last_weighed
+    question.deadline = at + disk_patience
+  }
+
+  if question.answer(subject, at, progress) is some(answer) {
+    response.answers.push(answer)
+    @waiting = none
+  } else {
+    @waiting = question
+  }
+}
+
+// What `serve_waiting` has to make of a question before it tries to answer it.
+spec fn Conversation.with_weighing(
   self,
   question: Question,
   subject: Subject,
@@ -335,15 +356,26 @@ fn Conversation.weigh(
   Question { truck, deadline: at + disk_patience, weighed }
 }
 
-fn Conversation.take_answer(
-  edit self,
-  subject: Subject,
+spec fn first_answer(
+  request: Request,
+  question: Question,
+  view: View,
   at: MonotonicTime,
   progress: Progress,
 ) -> Message? {
-  question = @weigh(try @waiting, subject, at, progress)
-  answer = question.answer(subject, at, progress)
-  @last_weighed = question.weighed else @last_weighed
-  @waiting = if answer is none { question } else { none }
-  answer
+  match request {
+    :current => :status(view.status)
+    :stable => question.answer(view.subject(), at, progress)
+    :unknown => :bad_request
+  }
+}
+
+spec fn Conversation.waiting_count(self) -> Int {
+  if @waiting is none { 0 } else { 1 }
+}
+
+// What `read_requests` would return. This is for claims, which can't call a method that edits.
+fn Conversation.requests_in(self, input: [u8]) -> List<Request> {
+  var scratch = copy self
+  scratch.read_requests(input)
 }

@@ -9,7 +9,7 @@ fn Conversation.hear(
   view: View,
   progress: Progress = Progress {},
 ) -> List<Message> {
-  @respond(input, view, Clock.monotonic(), progress)
+  @respond(input, view, Clock.monotonic(), progress).answers
 }
 
 fn waiting_printer() -> Conversation {
@@ -32,9 +32,9 @@ test "a request for a stable weight waits for the truck to settle, and is answer
 test "a truck that takes too long is reported as not settled" {
   var printer = Conversation(:ticket, 10s)
   asked = Clock.monotonic()
-  expect printer.respond("P\r", moving, asked).is_empty()
-  expect printer.respond("", moving, asked + 9999ms).is_empty()
-  expect printer.respond("", moving, asked + 10s) == [:not_settled]
+  expect printer.respond("P\r", moving, asked).answers.is_empty()
+  expect printer.respond("", moving, asked + 9999ms).answers.is_empty()
+  expect printer.respond("", moving, asked + 10s).answers == [:not_settled]
 }
 
 test "a request whose truck has left isn't given the next one's weight" {
@@ -93,6 +93,15 @@ fn trade_printer(patience: Duration = 10s) -> Conversation {
   printer
 }
 
+test "a weighing is reported once, in the round that takes it, and a repeat isn't" {
+  var printer = Conversation(:ticket, 10s, is_trade: true)
+  at = Clock.monotonic()
+  expect printer.respond("P\r", moving, at) == Response {}
+  expect printer.respond(each("", "P\rP\r"), settled, at) == Response { new_weighing: 30_000 }
+  expect printer.respond("", settled, at, unfiled) == Response {}
+  expect printer.respond(each("", "P\r"), settled, at, filed) == Response { answers: [ticket] }
+}
+
 test "a trade port gets its weighing once that's filed, however the truck has moved" {
   view = View { status: each(:settled(30_000), :moving(31_000), :settled(31_000)), truck: 1 }
   var printer = trade_printer()
@@ -104,20 +113,20 @@ test "a trade port gets its weighing once that's filed, however the truck has mo
 test "a weighing that isn't filed in 2 s is reported as not recorded, whatever the patience" {
   asked = Clock.monotonic()
   var printer = trade_printer(each(0s, 10s))
-  expect printer.respond("", settled, asked + 1999ms, unfiled).is_empty()
-  expect printer.respond("", settled, asked + 2s, unfiled) == [:not_recorded]
-  expect printer.respond("", settled, asked + 3s, filed).is_empty()
+  expect printer.respond("", settled, asked + 1999ms, unfiled).answers.is_empty()
+  expect printer.respond("", settled, asked + 2s, unfiled).answers == [:not_recorded]
+  expect printer.respond("", settled, asked + 3s, filed).answers.is_empty()
 }
 
 test "the 2 s start when the truck settles, and again for a repeat" {
   var printer = Conversation(:ticket, 10s, is_trade: true)
   asked = Clock.monotonic()
-  expect printer.respond("P\r", moving, asked).is_empty() and printer.last_weighed is none
-  expect printer.respond("", settled, asked + 9s).is_empty()
-  expect printer.respond("", settled, asked + 10_900ms, unfiled).is_empty()
-  expect printer.respond("P\r", settled, asked + 10_900ms, unfiled).is_empty()
-  expect printer.respond("", settled, asked + 12_899ms, unfiled).is_empty()
-  expect printer.respond("", settled, asked + 12_900ms, unfiled) == [:not_recorded]
+  expect printer.respond("P\r", moving, asked).answers.is_empty() and printer.last_weighed is none
+  expect printer.respond("", settled, asked + 9s).answers.is_empty()
+  expect printer.respond("", settled, asked + 10_900ms, unfiled).answers.is_empty()
+  expect printer.respond("P\r", settled, asked + 10_900ms, unfiled).answers.is_empty()
+  expect printer.respond("", settled, asked + 12_899ms, unfiled).answers.is_empty()
+  expect printer.respond("", settled, asked + 12_900ms, unfiled).answers == [:not_recorded]
 }
 
 test "a wait for the disk ends as any other does" {
@@ -208,7 +217,7 @@ test "a trade port's late answer waits for its weighing, until the next crossing
   var printer = Conversation(:ticket, 10s, is_trade: true)
   expect printer.hear("P\r", each(settled, just_left)).is_empty()
   expect printer.hear("", just_left, unfiled).is_empty()
-  expect printer.respond("", view, Clock.monotonic() + 2s, progress) == [expected]
+  expect printer.respond("", view, Clock.monotonic() + 2s, progress).answers == [expected]
   expect printer.last_weighed == Weighed { number: 1, truck: 1, kg: 30_000 }
 }
 

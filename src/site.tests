@@ -109,7 +109,7 @@ pub fn Site.play_steps(edit self, steps: [Step]) {
 }
 
 pub fn Site.serve_printer(edit self, input: Str) {
-  @answers += @printer.respond(input, @bridge.view(@at), @at)
+  @answers += @printer.respond(input, @bridge.view(@at), @at).answers
 }
 
 pub fn Site.status(self) -> Status { @bridge.view(@at).status }
