@@ -142,7 +142,7 @@ fn serve(edit listener: Listener, at: MonotonicTime, edit bridge: Bridge) {
   // Rules 9 and 10: the crossing and then the clerk are told of each weighing, once. Only the
   // clerk is told of a late one.
   claim last Listener.serve returned weight
-    and Bridge.bill.calls.size
+    and Bridge.add_weighing.calls.size
       == (if weight is none or old bridge.grace.offer is not none { 0 } else { 1 })
     and Desk.note_weighing.calls.size == (if weight is none { 0 } else { 1 })
   claim before Desk.note_weighing(deck, name, kg, _) {
@@ -153,9 +153,9 @@ fn serve(edit listener: Listener, at: MonotonicTime, edit bridge: Bridge) {
       and if old bridge.grace.offer is some(offer) {
         kg == offer.kg and deck.current is none
       } else {
-        last Bridge.bill(_, billed_name, billed_kg) returned _
-          and billed_name == name
-          and billed_kg == kg
+        last Bridge.add_weighing(_, added_name, added_kg) returned _
+          and added_name == name
+          and added_kg == kg
       }
   }
 
@@ -165,7 +165,7 @@ fn serve(edit listener: Listener, at: MonotonicTime, edit bridge: Bridge) {
   kg = listener.serve(view, at, Desk.progress()) else return
 
   // A late weighing's record is already made, and has that weight.
-  if view.grace is none { bridge.bill(listener.spec.name, kg) }
+  if view.grace is none { bridge.add_weighing(listener.spec.name, kg) }
   Desk.note_weighing(bridge.deck, listener.spec.name, kg, Clock.now())
 }
 

@@ -107,13 +107,13 @@ pub fn Bridge.miss_reading(edit self) {
 }
 
 // Counts a trade port's weighing toward the crossing of the truck that has settled.
-pub fn Bridge.bill(edit self, listener: Str, kg: Kg) {
+pub fn Bridge.add_weighing(edit self, listener: Str, kg: Kg) {
   proved require @deck.current?.weight is not none
   claim identical(self, Bridge { ..old self, deck: @deck })
-  claim Deck.bill.calls.size == 1
-  claim before Deck.bill(_, name, weight) { name == listener and weight == kg }
+  claim Deck.add_weighing.calls.size == 1
+  claim before Deck.add_weighing(_, name, weight) { name == listener and weight == kg }
 
-  @deck.bill(listener, kg)
+  @deck.add_weighing(listener, kg)
 }
 
 // The requests that have just been read were sent at some time since `asked_since`.

@@ -19,7 +19,7 @@ shared port Printer = Paper { print }
 
 with Printer = Paper {}, Fs, Disk, FileInfo, FileControl = empty_folder()
 
-fn weigh(kg: Kg) {
+fn observe(kg: Kg) {
   var deck = Desk.snapshot().deck
   reading = Reading { kg, earliest: Clock.monotonic(), at: Clock.monotonic() }
   seen = Sighting { reading, stable: kg, is_clear: kg == 0, gap: none, now: Clock.now() }
@@ -35,11 +35,11 @@ fn drive_trucks(total: Int) {
     tasks.cancel_when(
       () => run("records"),
       () => {
-        weigh(0)
+        observe(0)
         while Desk.snapshot().deck.count < total {
-          weigh(1000 * (Desk.snapshot().deck.count + 1))
+          observe(1000 * (Desk.snapshot().deck.count + 1))
           _ = tasks.sleep(1s)
-          weigh(0)
+          observe(0)
         }
       },
     )
@@ -56,10 +56,10 @@ fn filed() -> List<Text> {
   })
 }
 
-fn bill(kg: Kg) {
-  weigh(kg)
+fn take_weighing(kg: Kg) {
+  observe(kg)
   var deck = Desk.snapshot().deck
-  deck.bill("printer", kg)
+  deck.add_weighing("printer", kg)
   Desk.note_weighing(deck, "printer", kg, Clock.now())
 }
 
@@ -78,17 +78,17 @@ fn bill_trucks(total: Int) {
     tasks.cancel_when(
       () => run("records"),
       () => {
-        weigh(0)
+        observe(0)
         while Desk.snapshot().deck.count < total {
           truck = Desk.snapshot().deck.count + 1
-          bill(1000 * truck)
+          take_weighing(1000 * truck)
           _ = tasks.sleep(1s)
           progress = Desk.progress()
           if progress.filed == progress.taken {
             Printer.print("{progress.taken}:{truck}:{1000 * truck}")
           }
 
-          weigh(0)
+          observe(0)
         }
       },
     )
@@ -107,7 +107,7 @@ test "the numbers go on after a restart, even if the clerk has taken the file aw
 
 test "records wait while the disk is full" with Desk = Ledger {} {
   Fs.free_bytes = 0
-  for kg in [9000, 0, 8000, 0] { weigh(kg) }
+  for kg in [9000, 0, 8000, 0] { observe(kg) }
   expect catch_up("records") fails io.Error { reason: :full, .. }
   Fs.free_bytes = 1_000_000
   _ = catch_up("records")
@@ -118,8 +118,8 @@ test "trucks that leave while the clerk is writing are filed too" with Desk = Le
   simulate(only: [], () => {
     cores.each(2, core => if core == 0 {
       for kg in [1000, 2000, 3000] {
-        weigh(kg)
-        weigh(0)
+        observe(kg)
+        observe(0)
         _ = tasks.yield_now()
       }
     } else {
@@ -140,8 +140,8 @@ test "all that's noted is on the disk after the next save" (happenings: List<Hap
     // The last truck comes and goes between two saves.
     () => for happening in happenings + [Happening.leave, :wait, :arrive, :leave, :wait] {
       match happening {
-        :arrive => weigh(9000)
-        :leave => weigh(0)
+        :arrive => observe(9000)
+        :leave => observe(0)
         :wait => {
           _ = tasks.sleep(250ms)
           deck = Desk.snapshot().deck
@@ -168,6 +168,15 @@ test "a saved state is read with its truck still on the deck" {
   expect load("records").deck.current?.off_zero == false
   drive_trucks(8)
   expect filed() == ["7:9000", "8:8000"]
+}
+
+test "a crossing's weighings keep their names in the saved state" {
+  state = `{"deck":{"count":1,"current":{"number":1,"arrived":"2027-01-08T06:28:21.398092Z",`
+    + `"peak":30000,"weight":30000,"interrupted":false,"off_zero":false,`
+    + `"billed":{"printer":29000},"rebilled":true}},`
+    + `"unfiled":[],"weighings":2,"unfiled_weighings":[]}`
+  io.save("records/state.json", state)
+  expect json.encode(load("records")) == state
 }
 
 test "a damaged state is refused, and not taken for a fresh start" {
@@ -219,9 +228,9 @@ test "a weighing is filed at once, even while the records can't be" with Desk = 
   tasks.cancel_when(
     () => run("records"),
     () => {
-      for kg in [9000, 0] { weigh(kg) }
+      for kg in [9000, 0] { observe(kg) }
       _ = tasks.sleep(300ms)
-      bill(8000)
+      take_weighing(8000)
       _ = tasks.sleep(10ms)
       expect Desk.progress().filed == 1 and filed_weighings() == ["1:2:8000"]
       expect load("records").unfiled_weighings.is_empty()
@@ -235,9 +244,9 @@ test "a weighing that can't be filed delays no record, and is soon tried again"
   tasks.cancel_when(
     () => run("records"),
     () => {
-      bill(9000)
+      take_weighing(9000)
       _ = tasks.sleep(300ms)
-      weigh(0)
+      observe(0)
       _ = tasks.sleep(250ms)
       expect filed() == ["1:9000"] and Desk.progress() == Progress { taken: 1, filed: 0 }
       Fs.denied = []
@@ -260,7 +269,7 @@ test "weighings that are taken while the clerk is writing are filed too" with De
   simulate(only: [], () => {
     cores.each(2, core => if core == 0 {
       for kg in [1000, 2000, 3000] {
-        bill(kg)
+        take_weighing(kg)
         _ = tasks.yield_now()
       }
     } else {
@@ -307,12 +316,12 @@ test "whenever the power fails, an answered weighing is in the file, once" {
 test "after any two failed changes to the disk, a filed weighing outlasts a power cut"
     with Desk = Ledger {} {
   if each(false, true) {
-    bill(1000)
+    take_weighing(1000)
     _ = catch_up("records")
   }
 
   Fs.failing_changes = [each(0..16), each(0..16)]
-  for kg in [2000, 3000] { bill(kg) }
+  for kg in [2000, 3000] { take_weighing(kg) }
   for _ in 0..3 {
     _ = catch_up("records") catch _ { continue }
   }

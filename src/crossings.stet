@@ -15,14 +15,20 @@ pub data Crossing {
   // The deck had settled light but not near zero since it was last clear, so it needed zeroing.
   off_zero: Bool = false,
   // Each trade port's last weighing, by the port's name.
-  billed: Map<Text, Kg> = Map(),
+  last_weighings: Map<Text, Kg> = Map(),
   // One of those has replaced a weighing of another weight.
-  rebilled: Bool = false,
+  has_replaced_weighing: Bool = false,
 }
 
-// Every weighing in the crossing has this weight, as `Deck.bill` claims.
+// These are their names in state.json.
+pub Crossing is Json {
+  last_weighings as "billed"
+  has_replaced_weighing as "rebilled"
+}
+
+// Every weighing in the crossing has this weight, as `Deck.add_weighing` claims.
 pub spec fn Crossing.agrees_with(self, kg: Kg) -> Bool {
-  not @rebilled and every _, billed in @billed { billed == kg }
+  not @has_replaced_weighing and every _, weighing in @last_weighings { weighing == kg }
 }
 
 pub data Record {
@@ -39,17 +45,19 @@ pub fn Record.weight(self) -> Kg? {
   // weight.
   claim every index, name in @trade_ports {
     if result is some(kg)
-        and @crossing.billed.get(name) is some(billed)
-        and every earlier in @trade_ports[..index] { not @crossing.billed.has(earlier) } {
-      kg == billed
+        and @crossing.last_weighings.get(name) is some(weighing)
+        and every earlier in @trade_ports[..index] { not @crossing.last_weighings.has(earlier) } {
+      kg == weighing
     }
   }
 
-  claim if not @trade_ports.any(name => @crossing.billed.has(name)) { result == @crossing.weight }
+  claim if not @trade_ports.any(name => @crossing.last_weighings.has(name)) {
+    result == @crossing.weight
+  }
 
   heaviest = try @crossing.weight
   for name in @trade_ports {
-    if @crossing.billed.get(name) is some(kg) { return kg }
+    if @crossing.last_weighings.get(name) is some(kg) { return kg }
   }
 
   heaviest
@@ -63,11 +71,12 @@ pub fn Record.is_reweighed(self) -> Bool {
   claim result == (@weight() is some(kg) and not @crossing.agrees_with(kg))
 
   @weight() is some(kg)
-    and (@crossing.rebilled or @crossing.billed.any((_, billed) => billed != kg))
+    and (@crossing.has_replaced_weighing
+      or @crossing.last_weighings.any((_, weighing) => weighing != kg))
 }
 
 pub fn Record.is_missed(self) -> Bool {
-  @crossing.weight is not none and @trade_ports.any(name => not @crossing.billed.has(name))
+  @crossing.weight is not none and @trade_ports.any(name => not @crossing.last_weighings.has(name))
 }
 
 // It has a flag other than MISSED.
@@ -109,23 +118,29 @@ pub type Deck {
   claim if @current is some(crossing) { crossing.number == @count }
 
   // A truck that never settled has no weighings.
-  claim if @current is some(crossing) and crossing.weight is none { crossing.billed.is_empty() }
+  claim if @current is some(crossing) and crossing.weight is none {
+    crossing.last_weighings.is_empty()
+  }
 
 pub Deck is Json
 
 pub fn Deck.new() -> Deck { Deck {} }
 
 // Counts a trade port's weighing toward the crossing that's on the deck.
-pub fn Deck.bill(edit self, listener: Str, kg: Kg) {
+pub fn Deck.add_weighing(edit self, listener: Str, kg: Kg) {
   proved require @current?.weight is not none
 
   claim @count == old @count
   claim old @current is some(earlier)
     and @current is some(crossing)
-    and crossing == Crossing { ..earlier, billed: crossing.billed, rebilled: crossing.rebilled }
+    and crossing == Crossing {
+      ..earlier,
+      last_weighings: crossing.last_weighings,
+      has_replaced_weighing: crossing.has_replaced_weighing,
+    }
     and every name: Text {
-      crossing.billed.get(name)
-        == if name == listener { some(kg) } else { earlier.billed.get(name) }
+      crossing.last_weighings.get(name)
+        == if name == listener { some(kg) } else { earlier.last_weighings.get(name) }
     }
 
   // Rule 10: a weighing still counts once its port has had another.
@@ -136,8 +151,11 @@ pub fn Deck.bill(edit self, listener: Str, kg: Kg) {
   }
 
   edit crossing = @current else panic("a truck has settled")
-  if crossing.billed.get(listener) is some(last) and last != kg { crossing.rebilled = true }
-  crossing.billed[listener] = kg
+  if crossing.last_weighings.get(listener) is some(last) and last != kg {
+    crossing.has_replaced_weighing = true
+  }
+
+  crossing.last_weighings[listener] = kg
 }
 
 // The crossing that the last reading belonged to, whether it's on the deck or has just ended.
@@ -179,9 +197,10 @@ pub fn Deck.observe(edit self, seen: Sighting, rules: Rules, trade_ports: [Text]
   // Rule 10: it begins with no weighings, and keeps those that it gets.
   claim if @crossing_at(result) is some(crossing) {
     if earlier is some(was) {
-      crossing.billed == was.billed and crossing.rebilled == was.rebilled
+      crossing.last_weighings == was.last_weighings
+        and crossing.has_replaced_weighing == was.has_replaced_weighing
     } else {
-      crossing.billed.is_empty() and not crossing.rebilled
+      crossing.last_weighings.is_empty() and not crossing.has_replaced_weighing
     }
   }
 

@@ -55,7 +55,7 @@ type Extra = Int where 0 <= it <= 2
 test "a record is what a list of all of its weighings gives" (weighings: [(Asker, Extra)]) {
   var site = Site(100ms, ["printer", "stock"])
   site.hold(30_002, 4s)
-  for (asker, extra) in weighings { site.bridge.bill(asker.name, 30_000 + extra) }
+  for (asker, extra) in weighings { site.bridge.add_weighing(asker.name, 30_000 + extra) }
   site.hold(0, 1s)
 
   lasts = [Asker.printer, :stock].filter_map(port => {

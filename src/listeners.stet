@@ -4,7 +4,7 @@ import ./formats { Format }
 import ./inbox { Inbox }
 import ./links { Link }
 import ./pace { Pace }
-import ./requests { Conversation, Weighed }
+import ./requests { Conversation, TakenWeighing }
 import ./rules { Kg }
 import ./terminals { Supply, Terminal }
 import ./views { View }
@@ -78,8 +78,8 @@ pub fn Listener.listen(edit self, fresh_since: MonotonicTime) uses Net.read_some
   @inbox.add(@terminal.receive(@inbox.room()), fresh_since)
 }
 
-spec fn Listener.last_weighed(self) -> Weighed? {
-  if @role is :answering(conversation) { conversation.last_weighed } else { none }
+spec fn Listener.last_weighing(self) -> TakenWeighing? {
+  if @role is :answering(conversation) { conversation.last_weighing } else { none }
 }
 
 // Returns the weight of a new weighing, which has to get the number after `progress.taken`.
@@ -125,10 +125,11 @@ pub fn Listener.serve(edit self, view: View, at: MonotonicTime, progress: Progre
   claim if result is some(kg) {
     @spec.mode is :trade
       and view.subject().status == :settled(kg)
-      and @last_weighed() == Weighed { number: progress.taken + 1, truck: view.subject().truck, kg }
-      and @last_weighed() != (old self).last_weighed()
+      and @last_weighing()
+        == TakenWeighing { number: progress.taken + 1, truck: view.subject().truck, kg }
+      and @last_weighing() != (old self).last_weighing()
   } else {
-    @last_weighed() == (old self).last_weighed()
+    @last_weighing() == (old self).last_weighing()
   }
 
   @terminal.sweep(at)

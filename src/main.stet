@@ -25,7 +25,7 @@ claim never uses Desk.note except [adapter.pass_on]
 claim never uses Desk.forget except [clerk.catch_up]
 
 // Rules 9 and 10: nor for a weighing.
-claim never uses Bridge.bill except [adapter.serve]
+claim never uses Bridge.add_weighing except [adapter.serve]
 claim never uses Desk.note_weighing except [adapter.serve]
 claim never uses Desk.forget_weighings except [clerk.catch_up]
 

@@ -17,7 +17,7 @@ fn flags(record: Record) -> List<Text> {
   claim result.has("REWEIGHED") == record.is_reweighed()
   claim result.has("MISSED")
     == (record.crossing.weight is not none
-      and any name in record.trade_ports { not record.crossing.billed.has(name) })
+      and any name in record.trade_ports { not record.crossing.last_weighings.has(name) })
 
   // Every flag but one keeps a weight from being offered late.
   claim record.is_doubtful() == any word in result { word != "MISSED" }

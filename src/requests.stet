@@ -8,11 +8,11 @@ import ./views { Subject, View }
 const disk_patience = 2s
 
 // What a trade port remembers of a weighing.
-pub data Weighed { number: Int, truck: Size?, kg: Kg }
+pub data TakenWeighing { number: Int, truck: Size?, kg: Kg }
 
 // A request for a stable weight, which is tied to the truck that was its subject when it came. It
 // waits for that truck to settle, and then, if that has made a weighing, for the disk.
-data Question { truck: Size?, deadline: MonotonicTime, weighed: Weighed? = none }
+data Question { truck: Size?, deadline: MonotonicTime, weighing: TakenWeighing? = none }
 
 fn Question.new(subject: Subject, deadline: MonotonicTime) -> Question {
   Question { truck: if subject.is_open { subject.truck } else { none }, deadline }
@@ -28,20 +28,20 @@ fn Question.answer(self, subject: Subject, at: MonotonicTime, progress: Progress
     (status is :unavailable and status == subject.status)
       or (status is :settled(kg)
         and has_truck
-        and if @weighed is some(weighed) {
-          kg == weighed.kg and weighed.number <= progress.filed
+        and if @weighing is some(weighing) {
+          kg == weighing.kg and weighing.number <= progress.filed
         } else {
           status == subject.status
         })
   }
 
-  claim if has_truck and @weighed is none and subject.status is :settled(_) {
+  claim if has_truck and @weighing is none and subject.status is :settled(_) {
     result == :status(subject.status)
   }
 
-  claim if has_truck and @weighed is some(weighed) {
-    if weighed.number <= progress.filed {
-      result == :status(:settled(weighed.kg))
+  claim if has_truck and @weighing is some(weighing) {
+    if weighing.number <= progress.filed {
+      result == :status(:settled(weighing.kg))
     } else if at >= @deadline {
       result == :not_recorded
     }
@@ -55,8 +55,8 @@ fn Question.answer(self, subject: Subject, at: MonotonicTime, progress: Progress
   claim (result is none)
     == (has_truck
       and at < @deadline
-      and if @weighed is some(weighed) {
-        weighed.number > progress.filed
+      and if @weighing is some(weighing) {
+        weighing.number > progress.filed
       } else {
         subject.status is :moving(_)
       })
@@ -64,8 +64,8 @@ fn Question.answer(self, subject: Subject, at: MonotonicTime, progress: Progress
   is_own_truck = @truck is not none and subject.truck == @truck
   match subject.status {
     :unavailable => :status(:unavailable)
-    :settled(_) | :moving(_) if is_own_truck and @weighed is some(weighed) => {
-      if weighed.number <= progress.filed { return :status(:settled(weighed.kg)) }
+    :settled(_) | :moving(_) if is_own_truck and @weighing is some(weighing) => {
+      if weighing.number <= progress.filed { return :status(:settled(weighing.kg)) }
       if at >= @deadline { :not_recorded } else { none }
     }
     :settled(_) if is_own_truck => :status(subject.status)
@@ -86,11 +86,11 @@ pub type Conversation {
   pub readonly is_trade: Bool,
   splitter: Splitter = Splitter(),
   waiting: Question? = none,
-  pub readonly last_weighed: Weighed? = none,
+  pub readonly last_weighing: TakenWeighing? = none,
 }
-  claim @is_trade or @last_weighed is none
-  claim if @waiting is some(question) and question.weighed is some(weighed) {
-    @last_weighed == weighed and question.truck == weighed.truck
+  claim @is_trade or @last_weighing is none
+  claim if @waiting is some(question) and question.weighing is some(weighing) {
+    @last_weighing == weighing and question.truck == weighing.truck
   }
 
 pub fn Conversation.new(
@@ -99,18 +99,18 @@ pub fn Conversation.new(
   is_trade: Bool = false,
 ) -> Conversation {
   claim result.waiting is none and result.format == format and result.patience == patience
-  claim result.last_weighed is none and result.is_trade == is_trade
+  claim result.last_weighing is none and result.is_trade == is_trade
 
   Conversation { format, patience, is_trade }
 }
 
 // Its last weighing has this weight, is of the subject's truck, and is safe on the disk.
 pub spec fn Conversation.has_filed(self, kg: Kg, subject: Subject, progress: Progress) -> Bool {
-  @last_weighed is some(weighed)
-    and weighed.kg == kg
-    and weighed.truck == subject.truck
+  @last_weighing is some(weighing)
+    and weighing.kg == kg
+    and weighing.truck == subject.truck
     and subject.status is :settled(_) | :moving(_)
-    and weighed.number <= progress.filed
+    and weighing.number <= progress.filed
 }
 
 // Takes what the listener has sent, which may be nothing, and returns the answers that are due.
@@ -134,7 +134,7 @@ pub fn Conversation.respond(
     and if requests.is_empty() {
       old @waiting is some(question)
         and question.truck == subject.truck
-        and question.weighed is none
+        and question.weighing is none
     } else {
       requests.has(:stable) and subject.is_open
     }
@@ -169,11 +169,11 @@ pub fn Conversation.respond(
   claim if @is_trade
       and is_truck_asked_about
       and subject.status is :settled(kg)
-      and not (old @last_weighed is some(last) and last.truck == subject.truck and last.kg == kg) {
-    @last_weighed == Weighed { number: progress.taken + 1, truck: subject.truck, kg }
+      and not (old @last_weighing is some(last) and last.truck == subject.truck and last.kg == kg) {
+    @last_weighing == TakenWeighing { number: progress.taken + 1, truck: subject.truck, kg }
       and result.new_weighing == kg
   } else {
-    @last_weighed == old @last_weighed and result.new_weighing is none
+    @last_weighing == old @last_weighing and result.new_weighing is none
   }
 
   // Rule 6: a request that waits is tied to the truck that it found, and stays tied to it.
@@ -215,9 +215,9 @@ pub fn Conversation.respond(
         and view.status is not :settled(_)
         and answer is :status(:settled(kg)) {
       kg == grace.kg
-        or ((old @waiting)?.weighed is some(weighed)
-          and weighed.truck == grace.truck
-          and weighed.kg == kg)
+        or ((old @waiting)?.weighing is some(weighing)
+          and weighing.truck == grace.truck
+          and weighing.kg == kg)
     }
   }
 
@@ -255,15 +255,15 @@ pub fn Conversation.respond(
     invariant response.answers
       == requests[..index].filter_map(done => first_answer(done, asked_now, view, at, progress))
     invariant @is_trade == old @is_trade and @patience == old @patience
-    invariant @last_weighed
+    invariant @last_weighing
       == if requests[..index].has(:stable) {
-        asked_now.weighed else old @last_weighed
+        asked_now.weighing else old @last_weighing
       } else {
-        old @last_weighed
+        old @last_weighing
       }
 
     invariant response.new_weighing
-      == if @last_weighed == old @last_weighed { none } else { @last_weighed?.kg }
+      == if @last_weighing == old @last_weighing { none } else { @last_weighing?.kg }
     invariant if index == 0 {
       @waiting == old @waiting
     } else if first_answer(requests[index - 1], asked_now, view, at, progress) is none {
@@ -307,15 +307,15 @@ fn Conversation.serve_waiting(
 
   // Where a request port would be given the weight, a trade port goes on to wait for its weighing.
   if @is_trade
-      and question.weighed is none
+      and question.weighing is none
       and question.answer(subject, at, progress) is some(:status(:settled(kg))) {
-    is_repeat = @last_weighed is some(last) and last.truck == question.truck and last.kg == kg
+    is_repeat = @last_weighing is some(last) and last.truck == question.truck and last.kg == kg
     if not is_repeat {
-      @last_weighed = Weighed { number: progress.taken + 1, truck: question.truck, kg }
+      @last_weighing = TakenWeighing { number: progress.taken + 1, truck: question.truck, kg }
       response.new_weighing = kg
     }
 
-    question.weighed = @last_weighed
+    question.weighing = @last_weighing
     question.deadline = at + disk_patience
   }
 
@@ -339,21 +339,21 @@ spec fn Conversation.with_weighing(
   claim result.truck == question.truck
   claim result == question
     or (@is_trade
-      and question.weighed is none
-      and result.weighed is not none
+      and question.weighing is none
+      and result.weighing is not none
       and result.deadline == at + 2s)
 
-  if not @is_trade or question.weighed is not none { return question }
+  if not @is_trade or question.weighing is not none { return question }
   some(:status(:settled(kg))) = question.answer(subject, at, progress) else return question
 
   truck = question.truck
-  weighed = if @last_weighed is some(last) and last.truck == truck and last.kg == kg {
+  weighing = if @last_weighing is some(last) and last.truck == truck and last.kg == kg {
     last
   } else {
-    Weighed { number: progress.taken + 1, truck, kg }
+    TakenWeighing { number: progress.taken + 1, truck, kg }
   }
 
-  Question { truck, deadline: at + disk_patience, weighed }
+  Question { truck, deadline: at + disk_patience, weighing }
 }
 
 spec fn first_answer(

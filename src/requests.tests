@@ -89,7 +89,7 @@ const ticket = Message.status(:settled(30_000))
 fn trade_printer(patience: Duration = 10s) -> Conversation {
   var printer = Conversation(:ticket, patience, is_trade: true)
   expect printer.hear("P\r", settled).is_empty()
-  expect printer.last_weighed == Weighed { number: 1, truck: 1, kg: 30_000 }
+  expect printer.last_weighing == TakenWeighing { number: 1, truck: 1, kg: 30_000 }
   printer
 }
 
@@ -107,7 +107,7 @@ test "a trade port gets its weighing once that's filed, however the truck has mo
   var printer = trade_printer()
   expect printer.hear("", view, unfiled).is_empty()
   expect printer.hear("", view, filed) == [ticket]
-  expect printer.hear("", view, filed).is_empty() and printer.last_weighed?.number == 1
+  expect printer.hear("", view, filed).is_empty() and printer.last_weighing?.number == 1
 }
 
 test "a weighing that isn't filed in 2 s is reported as not recorded, whatever the patience" {
@@ -121,7 +121,7 @@ test "a weighing that isn't filed in 2 s is reported as not recorded, whatever t
 test "the 2 s start when the truck settles, and again for a repeat" {
   var printer = Conversation(:ticket, 10s, is_trade: true)
   asked = Clock.monotonic()
-  expect printer.respond("P\r", moving, asked).answers.is_empty() and printer.last_weighed is none
+  expect printer.respond("P\r", moving, asked).answers.is_empty() and printer.last_weighing is none
   expect printer.respond("", settled, asked + 9s).answers.is_empty()
   expect printer.respond("", settled, asked + 10_900ms, unfiled).answers.is_empty()
   expect printer.respond("P\r", settled, asked + 10_900ms, unfiled).answers.is_empty()
@@ -141,7 +141,7 @@ test "a wait for the disk ends as any other does" {
 
   var printer = trade_printer()
   expect printer.hear(input, view, each(unfiled, filed)) == [expected]
-  expect printer.hear("", settled, filed).is_empty() and printer.last_weighed?.number == 1
+  expect printer.hear("", settled, filed).is_empty() and printer.last_weighing?.number == 1
 }
 
 test "a repeat waits for its original, and for no other port's weighing" {
@@ -149,29 +149,29 @@ test "a repeat waits for its original, and for no other port's weighing" {
   expect printer.hear("P\r", settled, unfiled).is_empty()
   expect printer.hear("", settled, filed) == [ticket]
   expect printer.hear("P\rP\r", settled, Progress { taken: 2, filed: 1 }) == [ticket, ticket]
-  expect printer.last_weighed?.number == 1
+  expect printer.last_weighing?.number == 1
 }
 
 test "another weight or another truck is no repeat, and nor is the weight before last" {
   var printer = trade_printer()
   other = each(View { status: :settled(30_001), truck: 1 }, View { ..settled, truck: 2 })
-  expect printer.hear("P\r", other, filed).is_empty() and printer.last_weighed?.number == 2
+  expect printer.hear("P\r", other, filed).is_empty() and printer.last_weighing?.number == 2
   expect printer.hear("P\r", settled, Progress { taken: 2, filed: 2 }).is_empty()
-  expect printer.last_weighed?.number == 3
+  expect printer.last_weighing?.number == 3
 }
 
 test "a request that's replaced at once still makes its weighing" {
   var printer = Conversation(:ticket, 10s, is_trade: true)
-  expect printer.hear("W\r", settled) == [ticket] and printer.last_weighed is none
+  expect printer.hear("W\r", settled) == [ticket] and printer.last_weighing is none
   expect printer.hear("P\rP\rZ\r", settled) == [:bad_request]
-  expect printer.last_weighed?.number == 1
+  expect printer.last_weighing?.number == 1
 }
 
 test "a request port makes no weighing, and nor does a request that gets no weight" {
   var yard = Conversation(:ticket, 10s), printer = Conversation(:ticket, 10s, is_trade: true)
-  expect yard.hear("P\r", settled) == [ticket] and yard.last_weighed is none
+  expect yard.hear("P\r", settled) == [ticket] and yard.last_weighing is none
   expect printer.hear("P\r", View { ..settled, has_truck_left: true }) == [:no_truck]
-  expect printer.last_weighed is none
+  expect printer.last_weighing is none
 }
 
 const grace = Grace { truck: 1, kg: 30_000, is_open: true }
@@ -189,7 +189,7 @@ test "in a grace, every request for a stable weight gets the recorded one, in an
   (stable, current) = (format.asks_stable + format.ending, format.asks_current + format.ending)
   var yard = Conversation(format, each(0s, 10s))
   expect yard.hear(stable + current + stable, view) == [ticket, :status(view.status), ticket]
-  expect yard.hear(stable, long_gone) == [:no_truck] and yard.last_weighed is none
+  expect yard.hear(stable, long_gone) == [:no_truck] and yard.last_weighing is none
 }
 
 test "a request that's waiting when a crossing ends gets its grace, if it's about that truck" {
@@ -202,7 +202,7 @@ test "a request that's waiting when a crossing ends gets its grace, if it's abou
 test "a silent scale is unavailable in a grace too" {
   var printer = Conversation(:ticket, 10s, is_trade: each(false, true))
   expect printer.hear("P\r", View { ..just_left, status: :unavailable }) == [:status(:unavailable)]
-  expect printer.last_weighed is none
+  expect printer.last_weighing is none
 }
 
 test "a trade port's late answer waits for its weighing, until the next crossing begins" {
@@ -218,13 +218,13 @@ test "a trade port's late answer waits for its weighing, until the next crossing
   expect printer.hear("P\r", each(settled, just_left)).is_empty()
   expect printer.hear("", just_left, unfiled).is_empty()
   expect printer.respond("", view, Clock.monotonic() + 2s, progress).answers == [expected]
-  expect printer.last_weighed == Weighed { number: 1, truck: 1, kg: 30_000 }
+  expect printer.last_weighing == TakenWeighing { number: 1, truck: 1, kg: 30_000 }
 }
 
 test "a late request repeats a weighing of its own truck, and of no other" {
   var printer = trade_printer()
-  expect printer.hear("P\r", just_left, filed) == [ticket] and printer.last_weighed?.number == 1
+  expect printer.hear("P\r", just_left, filed) == [ticket] and printer.last_weighing?.number == 1
   expect printer.hear("P\r", long_gone, filed) == [:no_truck]
   next = View { ..just_left, grace: Grace { ..grace, truck: 2 } }
-  expect printer.hear("P\r", next, filed).is_empty() and printer.last_weighed?.number == 2
+  expect printer.hear("P\r", next, filed).is_empty() and printer.last_weighing?.number == 2
 }

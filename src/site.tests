@@ -66,7 +66,7 @@ pub fn Site.play(edit self, loads: [(Kg, Duration)]) {
 pub fn Site.weigh_loads(edit self, loads: [(Kg, Str)]) {
   for (kg, ports) in loads {
     @hold(kg, 5s)
-    for name in ports.words() { @bridge.bill(name, kg) }
+    for name in ports.words() { @bridge.add_weighing(name, kg) }
   }
 }
 
