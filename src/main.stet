@@ -9,6 +9,7 @@ import sockets
 import tasks
 import ./adapter
 import ./bridge { Bridge }
+import ./cleanups { with_cleanup, with_resource }
 import ./clerk { Desk }
 import ./links { Link }
 import ./listeners { Listener, Spec, Timing }
@@ -79,58 +80,57 @@ fn occupy(folder: Path, lock_name: Str) -> io.Lock {
   }
 }
 
+// Most calls on files block their thread, so the clerk gets one of its own, and so does the log.
+type Thread = listeners | clerk | log
+
 fn serve(specs: [Spec], options: Serve, rules: Rules) {
   // Rule 13: the real log waits for its reader, so the listeners and the clerk get a queued one.
-  claim never uses Log except [occupy, run_with_queued_log, warnings.run, finish]
+  claim never uses Log except [occupy, run_listeners, run_clerk, warnings.run, finish]
 
   records = options.records.path()
   _locks = (occupy(options.ports.path(), ".ports.lock"), occupy(records, ".records.lock"))
 
-  // Most calls on files block their thread, so the clerk gets one of its own, and so does the log.
   with Desk = clerk.load(records), Warnings = Unwritten() {
-    cores.each(3, core => {
-      if core < 2 { run_with_queued_log(core, specs, options, rules) } else { warnings.run() }
-    }) catch e {
-      finish(records)
-      fail e
-    }
-
-    finish(records)
+    with_cleanup(
+      () => cores.each(Thread.all.size, core => match Thread.all[core] {
+        :listeners => run_listeners(specs, options, rules)
+        :clerk => run_clerk(records)
+        :log => warnings.run()
+      }),
+      () => finish(records),
+    )
   }
 }
 
 // The clerk goes first, since the log may be full.
 fn finish(records: Path) {
-  clerk.finish(records) catch e {
-    warnings.finish()
-    fail e
-  }
-
-  warnings.finish()
+  with_cleanup(() => clerk.finish(records), () => warnings.finish())
 }
 
-// Rule 13: this list has neither the real log nor a standard stream.
-fn run_with_queued_log(core: Int, specs: [Spec], options: Serve, rules: Rules)
+// Rule 13: neither this list nor the next has the real log or a standard stream.
+fn run_listeners(specs: [Spec], options: Serve, rules: Rules)
     uses files, tasks, programs, Clock, Timer, Random, Log.implement, Desk, Warnings.add {
-  with Log = QueuedLog {} {
-    if core == 0 { share(specs, options, rules) } else { clerk.run(options.records.path()) }
-  }
+  with Log = QueuedLog {} { share(specs, options, rules) }
+}
+
+fn run_clerk(records: Path)
+    uses files, tasks, Clock, Timer, Random, Log.implement, Desk, Warnings.add {
+  with Log = QueuedLog {} { clerk.run(records) }
 }
 
 fn share(specs: [Spec], options: Serve, rules: Rules) {
-  var listeners = open_listeners(specs, options)
+  var opened = open_listeners(specs, options)
   var scale = Scale(options.scale.path())
   trade_ports = specs.filter(spec => spec.mode is :trade).map(spec => spec.name)
   var bridge = Bridge(rules, Desk.snapshot().deck, trade_ports)
-  {
-    for listener in listeners { link(listener, options.scale.path()) }
-    adapter.run(edit scale, edit bridge, edit listeners)
-  } catch e {
-    unlink(listeners, options.ports.path())
-    fail e
-  }
-
-  unlink(listeners, options.ports.path())
+  with_resource(
+    edit opened,
+    (edit listeners) => {
+      for listener in listeners { link(listener, options.scale.path()) }
+      adapter.run(edit scale, edit bridge, edit listeners)
+    },
+    listeners => unlink(listeners, options.ports.path()),
+  )
 }
 
 // They have no links yet.

@@ -1,6 +1,7 @@
 // Plays a scale on a pseudo-terminal.
 import random { Rng }
 import tasks
+import ./cleanups { with_resource }
 import ./links { Link }
 import ./rules { Kg }
 import ./scale_format
@@ -15,12 +16,7 @@ pub fn run(link: Link, script: [Event], speed: Speed) {
   var supply = Supply()
   var terminal = Terminal.open(link, scale_format.width, 1s, edit supply)
   terminal.make_link()
-  play(edit terminal, script, speed) catch e {
-    terminal.unlink()
-    fail e
-  }
-
-  terminal.unlink()
+  with_resource(edit terminal, (edit linked) => play(edit linked, script, speed), Terminal.unlink)
 }
 
 fn play(edit terminal: Terminal, script: [Event], speed: Speed) {
