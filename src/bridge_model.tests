@@ -77,7 +77,7 @@ test "the records are those that a search of all the lines finds" (steps: List<S
 fn expected_late_answers(lines: [Line], grace: Duration) -> List<(Int, Kg)> {
   var answers = List<(Int, Kg)>()
   for record in expected_records(lines) {
-    if not record_file.line(record).ends_with(",\n") { continue }
+    if not record_file.record_line(record).ends_with(",\n") { continue }
     kg = record.crossing.weight else panic("it isn't flagged")
     left = record.left.ms()
 

@@ -15,7 +15,7 @@ const weighing_noted = tasks.Notify.new()
 // What a restart has to know: which truck is on the deck, and what may not be filed yet.
 pub type Ledger {
   pub readonly deck: Deck = Deck(),
-  unfiled: List<Record> = [],
+  unfiled_records: List<Record> = [],
   weighings: Size = 0,  // how many have been taken
   unfiled_weighings: List<Weighing> = [],
 }
@@ -25,27 +25,40 @@ pub type Ledger {
     weighing.number == @weighings - @unfiled_weighings.size + index + 1
   }
 
-pub Ledger is Json { is_saved = true }
+pub Ledger is Json {
+  is_saved = true
+  unfiled_records as "unfiled"
+}
 
 // The adapter only notes things here, so it never waits for the disk.
-pub locked port Desk = Ledger { note, note_weighing, progress, snapshot, forget, forget_weighings }
+pub locked port Desk = Ledger {
+  note,
+  note_weighing,
+  progress,
+  snapshot,
+  forget_records,
+  forget_weighings,
+}
 
 fn Ledger.note(edit self, take deck: Deck, take ended: Record?) {
   // Rule 3: a record joins the end of the queue, once, in the same step as its truck leaves the
   // deck.
   claim @deck == old deck
-  claim @unfiled == old @unfiled + if old ended is some(record) { [record] } else { [] }
+  claim @unfiled_records
+    == old @unfiled_records + if old ended is some(record) { [record] } else { [] }
   claim @weighings == old @weighings and @unfiled_weighings == old @unfiled_weighings
 
   @deck = deck
-  if take ended is some(record) { @unfiled.push(record) }
+  if take ended is some(record) { @unfiled_records.push(record) }
 }
 
 // `deck` already counts the weighing toward its crossing.
 fn Ledger.note_weighing(edit self, take deck: Deck, listener: Str, kg: Kg, time: Moment) {
   // Rules 9 and 10: it gets the next number and joins the queue, under the crossing that's on the
   // deck, in the same step as that crossing learns of it.
-  claim @deck == old deck and @weighings == old @weighings + 1 and @unfiled == old @unfiled
+  claim @deck == old deck
+    and @weighings == old @weighings + 1
+    and @unfiled_records == old @unfiled_records
   claim @unfiled_weighings
     == old @unfiled_weighings
       + [Weighing { number: @weighings, crossing: @deck.count, time, listener, kg }]
@@ -77,20 +90,22 @@ fn Ledger.snapshot(self) -> Ledger {
   self
 }
 
-fn Ledger.forget(edit self, filed: Size) {
-  require filed <= @unfiled.size
+fn Ledger.forget_records(edit self, filed: Size) {
+  require filed <= @unfiled_records.size
 
   // Only the oldest go, so a record that was noted while they were being written stays.
-  claim @unfiled == (old @unfiled)[filed..] and @deck == old @deck
+  claim @unfiled_records == (old @unfiled_records)[filed..] and @deck == old @deck
   claim @weighings == old @weighings and @unfiled_weighings == old @unfiled_weighings
 
-  @unfiled.remove_range(0, filed)
+  @unfiled_records.remove_range(0, filed)
 }
 
 fn Ledger.forget_weighings(edit self, filed: Size) {
   require filed <= @unfiled_weighings.size
   claim @unfiled_weighings == (old @unfiled_weighings)[filed..]
-  claim @weighings == old @weighings and @unfiled == old @unfiled and @deck == old @deck
+  claim @weighings == old @weighings
+    and @unfiled_records == old @unfiled_records
+    and @deck == old @deck
 
   @unfiled_weighings.remove_range(0, filed)
 }
@@ -112,7 +127,7 @@ pub fn run(folder: Path) {
   claim Desk.snapshot never called
     or (catch_up called and not last catch_up returned _)
     or (last Desk.snapshot returned seen
-      and seen.unfiled.is_empty()
+      and seen.unfiled_records.is_empty()
       and seen.unfiled_weighings.is_empty()
       and last catch_up returned on_disk
       and seen == on_disk)
@@ -120,7 +135,7 @@ pub fn run(folder: Path) {
   var saved: Ledger? = none, is_failing = false, tried: Size = 0
   while rest(is_failing, tried) {
     invariant if saved is some(ledger) {
-      ledger.unfiled.is_empty()
+      ledger.unfiled_records.is_empty()
         and ledger.unfiled_weighings.is_empty()
         and catch_up called
         and if last catch_up returned on_disk { ledger == on_disk }
@@ -154,7 +169,10 @@ pub fn finish(folder: Path) {
   _ = as_cleanup(() => catch_up(folder)) catch e {
     // If the ledger couldn't be saved either, the log has the only copy.
     ledger = Desk.snapshot()
-    for record in ledger.unfiled { Log.line("not filed: {record_file.line(record).trim()}") }
+    for record in ledger.unfiled_records {
+      Log.line("not filed: {record_file.record_line(record).trim()}")
+    }
+
     for weighing in ledger.unfiled_weighings {
       Log.line("not filed: {record_file.weighing_line(weighing).trim()}")
     }
@@ -170,19 +188,19 @@ spec fn is_saved(ledger: Ledger) -> Bool {
 // Files every record and weighing, and returns the ledger that's then on the disk.
 fn catch_up(folder: Path) -> Ledger {
   // A record is let go only once it's in the file: each write lets go of just what it wrote.
-  claim before Desk.forget(count) {
-    last record_file.append(_, written) returned _
+  claim before Desk.forget_records(count) {
+    last record_file.append_records(_, written) returned _
       and count == written.size
-      and after Desk.forget(_) returned _ { record_file.append called }
+      and after Desk.forget_records(_) returned _ { record_file.append_records called }
   }
 
   // What's written is the whole queue as it is now. The ledger that holds it is saved first, or a
   // restart could find the truck still on the deck, and record it again.
-  claim before record_file.append(_, records) {
+  claim before record_file.append_records(_, records) {
     last Desk.snapshot returned ledger
-      and records == ledger.unfiled
+      and records == ledger.unfiled_records
       and is_saved(ledger)
-      and after Desk.forget(_) returned _ { Desk.snapshot called }
+      and after Desk.forget_records(_) returned _ { Desk.snapshot called }
   }
 
   // Rule 9: both go for the weighings too. Without the save, a restart could give a filed
@@ -203,7 +221,7 @@ fn catch_up(folder: Path) -> Ledger {
   claim if succeeds {
     last Desk.snapshot returned ledger
       and result == ledger
-      and result.unfiled.is_empty()
+      and result.unfiled_records.is_empty()
       and result.unfiled_weighings.is_empty()
       and is_saved(result)
   }
@@ -214,7 +232,7 @@ fn catch_up(folder: Path) -> Ledger {
   loop {
     ledger = Desk.snapshot()
     io.save(state_path(folder), json.encode(ledger))
-    if ledger.unfiled.is_empty() and ledger.unfiled_weighings.is_empty() { return ledger }
+    if ledger.unfiled_records.is_empty() and ledger.unfiled_weighings.is_empty() { return ledger }
 
     // A file that can't be written doesn't hold up the other. Answers wait for the weighings, so
     // those go first.
@@ -229,10 +247,10 @@ fn catch_up(folder: Path) -> Ledger {
       }
     }
 
-    if not ledger.unfiled.is_empty() {
+    if not ledger.unfiled_records.is_empty() {
       {
-        record_file.append("{folder}/crossings.csv", ledger.unfiled)
-        Desk.forget(ledger.unfiled.size)
+        record_file.append_records("{folder}/crossings.csv", ledger.unfiled_records)
+        Desk.forget_records(ledger.unfiled_records.size)
         has_filed = true
       } catch e {
         failure = e

@@ -49,7 +49,7 @@ fn drive_trucks(total: Int) {
 }
 
 // Returns the number and the weight on each line.
-fn filed() -> List<Text> {
+fn filed_records() -> List<Text> {
   io.read_text("records/crossings.csv").lines()[1..].map(line => {
     [number, _, _, weight, _, _] = line.split(',').list() else return "damaged: {line}"
     "{number}:{weight}"
@@ -99,10 +99,10 @@ fn bill_trucks(total: Int) {
 
 test "the numbers go on after a restart, even if the clerk has taken the file away" {
   drive_trucks(2)
-  expect filed() == ["1:1000", "2:2000"]
+  expect filed_records() == ["1:1000", "2:2000"]
   io.rename("records/crossings.csv", "records/january.csv")
   drive_trucks(3)
-  expect filed() == ["3:3000"]
+  expect filed_records() == ["3:3000"]
 }
 
 test "records wait while the disk is full" with Desk = Ledger {} {
@@ -111,7 +111,7 @@ test "records wait while the disk is full" with Desk = Ledger {} {
   expect catch_up("records") fails io.Error { reason: :full, .. }
   Fs.free_bytes = 1_000_000
   _ = catch_up("records")
-  expect filed() == ["1:9000", "2:8000"]
+  expect filed_records() == ["1:9000", "2:8000"]
 }
 
 test "trucks that leave while the clerk is writing are filed too" with Desk = Ledger {} {
@@ -128,7 +128,7 @@ test "trucks that leave while the clerk is writing are filed too" with Desk = Le
   })
 
   _ = catch_up("records")
-  expect filed() == ["1:1000", "2:2000", "3:3000"]
+  expect filed_records() == ["1:1000", "2:2000", "3:3000"]
 }
 
 type Happening = arrive | leave | wait
@@ -146,7 +146,7 @@ test "all that's noted is on the disk after the next save" (happenings: List<Hap
           _ = tasks.sleep(250ms)
           deck = Desk.snapshot().deck
           expect load("records") == Ledger { deck }
-          if deck.current is none and deck.count > 0 { expect filed().size == deck.count }
+          if deck.current is none and deck.count > 0 { expect filed_records().size == deck.count }
         }
       }
     },
@@ -158,7 +158,7 @@ test "records that couldn't be filed before a stop are filed after the restart" 
   expect drive_trucks(2) fails io.Error { reason: :denied, .. }
   Fs.denied = []
   drive_trucks(2)
-  expect filed() == ["1:1000", "2:2000"]
+  expect filed_records() == ["1:1000", "2:2000"]
 }
 
 test "a saved state is read with its truck still on the deck" {
@@ -167,7 +167,7 @@ test "a saved state is read with its truck still on the deck" {
   io.save("records/state.json", `{"deck":{"count":7,"current":` + truck + `},"unfiled":[]}`)
   expect load("records").deck.current?.off_zero == false
   drive_trucks(8)
-  expect filed() == ["7:9000", "8:8000"]
+  expect filed_records() == ["7:9000", "8:8000"]
 }
 
 test "a crossing's weighings keep their names in the saved state" {
@@ -187,7 +187,7 @@ test "a damaged state is refused, and not taken for a fresh start" {
 test "through crashes and disk errors, each crossing is filed once" {
   simulate(() => sim.with_crashes(() => drive_trucks(2) catch _ {}))
   drive_trucks(3)
-  expect filed() == ["1:1000", "2:2000", "3:3000"]
+  expect filed_records() == ["1:1000", "2:2000", "3:3000"]
 }
 
 test "a line whose sync failed is kept even if it stops reading back" {
@@ -197,7 +197,7 @@ test "a line whose sync failed is kept even if it stops reading back" {
   )
 
   drive_trucks(3)
-  expect filed() == ["1:1000", "2:2000", "3:3000"]
+  expect filed_records() == ["1:1000", "2:2000", "3:3000"]
 }
 
 test "whenever the power fails, each crossing is filed once" {
@@ -206,7 +206,7 @@ test "whenever the power fails, each crossing is filed once" {
   Disk.restart(each(0..6))
   Disk.power_loss_after = -1
   drive_trucks(3)
-  expect filed() == ["1:1000", "2:2000", "3:3000"]
+  expect filed_records() == ["1:1000", "2:2000", "3:3000"]
 }
 
 test "the weighings' numbers go on through a restart and a moved file" {
@@ -248,7 +248,7 @@ test "a weighing that can't be filed delays no record, and is soon tried again"
       _ = tasks.sleep(300ms)
       observe(0)
       _ = tasks.sleep(250ms)
-      expect filed() == ["1:9000"] and Desk.progress() == Progress { taken: 1, filed: 0 }
+      expect filed_records() == ["1:9000"] and Desk.progress() == Progress { taken: 1, filed: 0 }
       Fs.denied = []
       _ = tasks.sleep(250ms)
       expect Desk.progress().filed == 1 and filed_weighings() == ["1:1:9000"]
@@ -259,10 +259,10 @@ test "a weighing that can't be filed delays no record, and is soon tried again"
 test "weighings that couldn't be filed before a stop are filed after the restart" {
   Fs.denied = ["records/weighings.csv"]
   expect bill_trucks(2) fails io.Error { reason: :denied, .. }
-  expect Printer.tickets.is_empty() and load("records").unfiled.is_empty()
+  expect Printer.tickets.is_empty() and load("records").unfiled_records.is_empty()
   Fs.denied = []
   bill_trucks(2)
-  expect filed_weighings() == ["1:1:1000", "2:2:2000"] and filed() == ["1:1000", "2:2000"]
+  expect filed_weighings() == ["1:1:1000", "2:2:2000"] and filed_records() == ["1:1000", "2:2000"]
 }
 
 test "weighings that are taken while the clerk is writing are filed too" with Desk = Ledger {} {
@@ -286,7 +286,7 @@ fn expect_no_weighing_lost() {
   expect Printer.tickets.all(line => filed_weighings().has(line))
   bill_trucks(3)
   expect filed_weighings() == ["1:1:1000", "2:2:2000", "3:3:3000"]
-  expect filed() == ["1:1000", "2:2000", "3:3000"]
+  expect filed_records() == ["1:1000", "2:2000", "3:3000"]
 }
 
 test "through crashes and disk errors, an answered weighing is in the file, once" {

@@ -18,7 +18,7 @@ import ./traffic { Event }
 // Rule 3: there's no other way for a record to be made, queued or let go.
 claim never uses Bridge.observe except [adapter.pass_on]
 claim never uses Desk.note except [adapter.pass_on]
-claim never uses Desk.forget except [clerk.catch_up]
+claim never uses Desk.forget_records except [clerk.catch_up]
 
 // Rules 9 and 10: nor for a weighing.
 claim never uses Bridge.add_weighing except [adapter.serve]

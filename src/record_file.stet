@@ -34,7 +34,7 @@ fn flags(record: Record) -> List<Text> {
 }
 
 // No cell can hold a comma or a quote, so none is quoted.
-pub fn line(record: Record) -> Text {
+pub fn record_line(record: Record) -> Text {
   // The flags reach the clerk, in the last cell.
   claim if record.is_reweighed() { result.contains("REWEIGHED") }
   claim if record.crossing.interrupted { result.ends_with("INTERRUPTED\n") }
@@ -65,13 +65,13 @@ pub fn weighing_line(weighing: Weighing) -> Text {
 
 fn to_the_second(moment: Moment) -> Text { time.format(moment).first_bytes(19) + "Z" }
 
-pub fn append(path: Path, records: [Record]) {
+pub fn append_records(path: Path, records: [Record]) {
   // No record is left out.
   claim if succeeds {
-    last append_lines(_, _, lines) returned _ and lines == records.map(line)
+    last append_lines(_, _, lines) returned _ and lines == records.map(record_line)
   }
 
-  append_lines(path, records_header, records.map(line))
+  append_lines(path, records_header, records.map(record_line))
 }
 
 pub fn append_weighings(path: Path, weighings: [Weighing]) {

@@ -14,8 +14,8 @@ const two_trucks = "crossing,arrived,left,weight_kg,peak_kg,flags\n"
   + "2,2027-01-07T09:30:00Z,2027-01-07T09:30:42Z,,33000,UNSETTLED\n"
 
 test "each crossing is a line, and one that never settled has a flag and no weight" {
-  append("out.csv", [record(1, 32_480)])
-  append("out.csv", [record(2, none)])
+  append_records("out.csv", [record(1, 32_480)])
+  append_records("out.csv", [record(2, none)])
   expect io.read_text("out.csv") == two_trucks
 }
 
@@ -24,12 +24,12 @@ test "a weight that's far below the peak is flagged" {
   expect flags(record(1, 20_000, peak: 25_001)) == ["PARTIAL"]
 }
 
-expect line(record(1, none, interrupted: true)).ends_with(",,33000,UNSETTLED INTERRUPTED\n")
+expect record_line(record(1, none, interrupted: true)).ends_with(",,33000,UNSETTLED INTERRUPTED\n")
 
 test "wherever a crash cuts the file, the next try finishes it" {
   zeros = List.filled(each(0, 5000), u8(0))
   Fs.files["out.csv"] = concat([two_trucks[..each(0..=two_trucks.size)], zeros])
-  append("out.csv", [record(1, 32_480), record(2, none)])
+  append_records("out.csv", [record(1, 32_480), record(2, none)])
   expect io.read_text("out.csv") == two_trucks
 }
 
@@ -38,41 +38,41 @@ test "wherever a power cut leaves zeros in what was written, the next try mends 
   var torn = copy two_trucks.bytes
   for at in hole..min(hole + each(1, records_header.size), torn.size) { torn[at] = 0 }
   Fs.files["out.csv"] = torn
-  append("out.csv", [record(1, 32_480), record(2, none)])
+  append_records("out.csv", [record(1, 32_480), record(2, none)])
   expect io.read_text("out.csv") == two_trucks
 }
 
 test "lines that were filed after some zeros are kept" {
-  damaged = records_header + "\u{0}\u{0}" + line(record(1, none))
+  damaged = records_header + "\u{0}\u{0}" + record_line(record(1, none))
   io.save("out.csv", damaged)
   number = each(2, 11)
-  append("out.csv", [record(number, none)])
-  expect io.read_text("out.csv") == damaged + line(record(number, none))
+  append_records("out.csv", [record(number, none)])
+  expect io.read_text("out.csv") == damaged + record_line(record(number, none))
 }
 
 test "lines that a killed run wrote but didn't sync are made to outlast a power cut" {
   io.open_to_write("out.csv").add(two_trucks)
-  append("out.csv", [record(1, 32_480), record(2, none)])
+  append_records("out.csv", [record(1, 32_480), record(2, none)])
   Disk.restart(each(0..6))
   expect io.read_text("out.csv") == two_trucks
 }
 
 test "a last line that the clerk left without an ending is kept" {
   io.save("out.csv", two_trucks + "checked by Ann")
-  append("out.csv", [record(2, none), record(3, none)][each(0, 1)..])
-  expect io.read_text("out.csv") == two_trucks + "checked by Ann\n" + line(record(3, none))
+  append_records("out.csv", [record(2, none), record(3, none)][each(0, 1)..])
+  expect io.read_text("out.csv") == two_trucks + "checked by Ann\n" + record_line(record(3, none))
 }
 
 test "a long file isn't given its last records twice" {
   records = List.filled_by(2000, index => record(index + 1, 32_480))
-  append("out.csv", records)
-  append("out.csv", records[1990..])
-  expect io.read_text("out.csv") == records_header + records.map(line).join("")
+  append_records("out.csv", records)
+  append_records("out.csv", records[1990..])
+  expect io.read_text("out.csv") == records_header + records.map(record_line).join("")
 }
 
 test "a line isn't mistaken for the end of another" {
-  append("out.csv", [record(11, none)])
-  append("out.csv", [record(1, none)])
+  append_records("out.csv", [record(11, none)])
+  append_records("out.csv", [record(1, none)])
   expect io.read_text("out.csv").lines().size == 3
 }
 

@@ -118,5 +118,5 @@ pub fn Site.weights(self) -> List<Kg?> { @records.map(record => record.crossing.
 
 // Returns the weight, the peak and the flags of each record.
 pub fn Site.summaries(self) -> List<Text> {
-  @records.map(record => record_file.line(record).trim().split(',').list()[3..].join(","))
+  @records.map(record => record_file.record_line(record).trim().split(',').list()[3..].join(","))
 }
