@@ -181,6 +181,17 @@ pub fn finish(folder: Path) {
   }
 }
 
+// Each has a file of its own.
+type Queue = weighings | records
+
+// Answers wait for the weighings, so those go first.
+fn Ledger.waiting_queues(self) -> List<Queue> {
+  var queues = List<Queue>()
+  if not @unfiled_weighings.is_empty() { queues.push(:weighings) }
+  if not @unfiled_records.is_empty() { queues.push(:records) }
+  queues
+}
+
 spec fn is_saved(ledger: Ledger) -> Bool {
   last io.save(_, contents) returned _ and contents == json.encode(ledger)
 }
@@ -232,32 +243,34 @@ fn catch_up(folder: Path) -> Ledger {
   loop {
     ledger = Desk.snapshot()
     io.save(state_path(folder), json.encode(ledger))
-    if ledger.unfiled_records.is_empty() and ledger.unfiled_weighings.is_empty() { return ledger }
+    queues = ledger.waiting_queues()
+    if queues.is_empty() { return ledger }
 
-    // A file that can't be written doesn't hold up the other. Answers wait for the weighings, so
-    // those go first.
+    // A file that fails doesn't keep the other from being written.
     var failure: io.Error? = none, has_filed = false
-    if not ledger.unfiled_weighings.is_empty() {
-      {
-        record_file.append_weighings("{folder}/weighings.csv", ledger.unfiled_weighings)
-        Desk.forget_weighings(ledger.unfiled_weighings.size)
-        has_filed = true
-      } catch e {
+    for queue in queues {
+      file_queue(folder, ledger, queue) catch e {
         failure = e
+        continue
       }
-    }
 
-    if not ledger.unfiled_records.is_empty() {
-      {
-        record_file.append_records("{folder}/crossings.csv", ledger.unfiled_records)
-        Desk.forget_records(ledger.unfiled_records.size)
-        has_filed = true
-      } catch e {
-        failure = e
-      }
+      has_filed = true
     }
 
     // What has been filed is first saved as such, or a restart could put it in a second file.
     if not has_filed and failure is some(e) { fail e }
+  }
+}
+
+fn file_queue(folder: Path, ledger: Ledger, queue: Queue) {
+  match queue {
+    :weighings => {
+      record_file.append_weighings("{folder}/weighings.csv", ledger.unfiled_weighings)
+      Desk.forget_weighings(ledger.unfiled_weighings.size)
+    }
+    :records => {
+      record_file.append_records("{folder}/crossings.csv", ledger.unfiled_records)
+      Desk.forget_records(ledger.unfiled_records.size)
+    }
   }
 }

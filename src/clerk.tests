@@ -28,17 +28,31 @@ fn observe(kg: Kg) {
   Desk.note(deck, ended)
 }
 
+fn take_weighing(kg: Kg) {
+  observe(kg)
+  var deck = Desk.snapshot().deck
+  deck.add_weighing("printer", kg)
+  Desk.note_weighing(deck, "printer", kg, Clock.now())
+}
+
 // Starts the program, and drives trucks across until `total` have come and gone. The nth weighs n
-// tonnes.
-fn drive_trucks(total: Int) {
+// tonnes. With tickets, each has a weighing, which is printed if it counts as filed after a second.
+fn drive_trucks(total: Int, with_tickets: Bool = false) {
   with Desk = load("records") {
     tasks.cancel_when(
       () => run("records"),
       () => {
         observe(0)
         while Desk.snapshot().deck.count < total {
-          observe(1000 * (Desk.snapshot().deck.count + 1))
+          truck = Desk.snapshot().deck.count + 1
+          kg = 1000 * truck
+          if with_tickets { take_weighing(kg) } else { observe(kg) }
           _ = tasks.sleep(1s)
+          progress = Desk.progress()
+          if with_tickets and progress.filed == progress.taken {
+            Printer.print("{progress.taken}:{truck}:{kg}")
+          }
+
           observe(0)
         }
       },
@@ -56,13 +70,6 @@ fn filed_records() -> List<Text> {
   })
 }
 
-fn take_weighing(kg: Kg) {
-  observe(kg)
-  var deck = Desk.snapshot().deck
-  deck.add_weighing("printer", kg)
-  Desk.note_weighing(deck, "printer", kg, Clock.now())
-}
-
 // Returns the number, the crossing and the weight on each line.
 fn filed_weighings() -> List<Text> {
   text = io.read_text("records/weighings.csv") catch io.Error { reason: :missing, .. } { return [] }
@@ -70,31 +77,6 @@ fn filed_weighings() -> List<Text> {
     [number, crossing, _, _, weight] = line.split(',').list() else return "damaged: {line}"
     "{number}:{crossing}:{weight}"
   })
-}
-
-// Like `drive_trucks`, but each truck has a weighing, which is printed once it counts as filed.
-fn bill_trucks(total: Int) {
-  with Desk = load("records") {
-    tasks.cancel_when(
-      () => run("records"),
-      () => {
-        observe(0)
-        while Desk.snapshot().deck.count < total {
-          truck = Desk.snapshot().deck.count + 1
-          take_weighing(1000 * truck)
-          _ = tasks.sleep(1s)
-          progress = Desk.progress()
-          if progress.filed == progress.taken {
-            Printer.print("{progress.taken}:{truck}:{1000 * truck}")
-          }
-
-          observe(0)
-        }
-      },
-    )
-
-    finish("records")
-  }
 }
 
 test "the numbers go on after a restart, even if the clerk has taken the file away" {
@@ -210,10 +192,10 @@ test "whenever the power fails, each crossing is filed once" {
 }
 
 test "the weighings' numbers go on through a restart and a moved file" {
-  bill_trucks(2)
+  drive_trucks(2, with_tickets: true)
   expect filed_weighings() == ["1:1:1000", "2:2:2000"] and Printer.tickets == filed_weighings()
   io.rename("records/weighings.csv", "records/january.csv")
-  bill_trucks(3)
+  drive_trucks(3, with_tickets: true)
   expect filed_weighings() == ["3:3:3000"]
 }
 
@@ -258,10 +240,10 @@ test "a weighing that can't be filed delays no record, and is soon tried again"
 
 test "weighings that couldn't be filed before a stop are filed after the restart" {
   Fs.denied = ["records/weighings.csv"]
-  expect bill_trucks(2) fails io.Error { reason: :denied, .. }
+  expect drive_trucks(2, with_tickets: true) fails io.Error { reason: :denied, .. }
   expect Printer.tickets.is_empty() and load("records").unfiled_records.is_empty()
   Fs.denied = []
-  bill_trucks(2)
+  drive_trucks(2, with_tickets: true)
   expect filed_weighings() == ["1:1:1000", "2:2:2000"] and filed_records() == ["1:1000", "2:2000"]
 }
 
@@ -284,13 +266,13 @@ test "weighings that are taken while the clerk is writing are filed too" with De
 
 fn expect_no_weighing_lost() {
   expect Printer.tickets.all(line => filed_weighings().has(line))
-  bill_trucks(3)
+  drive_trucks(3, with_tickets: true)
   expect filed_weighings() == ["1:1:1000", "2:2:2000", "3:3:3000"]
   expect filed_records() == ["1:1000", "2:2000", "3:3000"]
 }
 
 test "through crashes and disk errors, an answered weighing is in the file, once" {
-  simulate(() => sim.with_crashes(() => bill_trucks(2) catch _ {}))
+  simulate(() => sim.with_crashes(() => drive_trucks(2, with_tickets: true) catch _ {}))
   Disk.restart(Sim.below(9))
   expect_no_weighing_lost()
 }
@@ -298,7 +280,7 @@ test "through crashes and disk errors, an answered weighing is in the file, once
 test "a line outlasts a crash just after its sync has failed, and a later power cut" {
   simulate(
     replay: "error(Disk.sync_yielding, 17, failed(other)), crash_after(Disk.size, 1), order(139407075)",
-    () => sim.with_crashes(() => bill_trucks(2) catch _ {}),
+    () => sim.with_crashes(() => drive_trucks(2, with_tickets: true) catch _ {}),
   )
 
   Disk.restart(each(0..9))
@@ -307,7 +289,7 @@ test "a line outlasts a crash just after its sync has failed, and a later power 
 
 test "whenever the power fails, an answered weighing is in the file, once" {
   Disk.power_loss_after = each(0..90)
-  bill_trucks(2) catch _ {}
+  drive_trucks(2, with_tickets: true) catch _ {}
   Disk.restart(each(0..6))
   Disk.power_loss_after = -1
   expect_no_weighing_lost()
