@@ -95,37 +95,57 @@ fn append_lines(path: Path, header: Str, lines: [Text]) {
   }
 
   var file = io.open_appender(path, wait: 0s)
+  tail = mend_tail(edit file, header, lines)
+  if file.size == 0 { file.add(header) }
+  add_missing(edit file, lines, tail.whole)
+  file.sync()
+  if tail.may_be_unsynced(header, lines) { replace_with_copy(path, file.file, tail, lines) }
+}
+
+// The part of a file, from `start` on, that an earlier try may have written to.
+data Tail {
+  start: Int,
+  whole: List<u8>,         // the lines that were found whole
+  foreign: List<u8> = [],  // someone else's unfinished line after them, which now has an ending
+}
+
+// Makes the file end with a whole line. It cuts off what an earlier try left torn, and nothing
+// else.
+fn mend_tail(edit file: io.Appender, header: Str, lines: [Text]) -> Tail {
   start = max(file.size - lines.sum(text => text.size) - max_rubbish_bytes, 0)
   end = file.file.read_exact(start, file.size - start) else fail file.file.error(:changed)
-
   whole = whole_lines(end[..find_hole(end, header + lines.join("")) else end.size])
   unfinished = end[whole.size..]
-  var kept = copy whole
-  if not unfinished.is_empty() {
-    if is_torn(unfinished, header, lines) {
-      file.cut_to(start + whole.size)
-    } else {
-      file.add("\n")  // Someone else wrote it, so it stays.
-      kept = concat([end, "\n"])
+  if unfinished.is_empty() { return Tail { start, whole } }
+
+  if is_torn(unfinished, header, lines) {
+    file.cut_to(start + whole.size)
+    Tail { start, whole }
+  } else {
+    file.add("\n")
+    Tail { start, whole, foreign: concat([unfinished, "\n"]) }
+  }
+}
+
+// What an earlier try left may have met a failed sync. Then it reads back, but no later sync saves
+// it or the lines next to it. A try at a new file may have got no further than the header, and that
+// can't be told from a file that the clerk has emptied down to its header.
+fn Tail.may_be_unsynced(self, header: Str, lines: [Text]) -> Bool {
+  @whole == header or lines.any(text => @whole.contains("\n{text}"))
+}
+
+// Cutting the tail off to write it again could take an answered weighing out of the file.
+fn replace_with_copy(path: Path, file: io.File, tail: Tail, lines: [Text]) {
+  io.save_with(path, add => {
+    file.read_with(max_bytes: tail.start, add)
+
+    // If the tail were read again, it might have turned to zeros.
+    add(tail.whole)
+    add(tail.foreign)
+    for text in lines {
+      if not tail.whole.contains("\n{text}") { add(text) }
     }
-  }
-
-  if file.size == 0 { file.add(header) }
-  add_missing(edit file, lines, whole)
-  file.sync()
-
-  // What an earlier try left may have met a failed sync. Then it reads back, but no later sync
-  // saves it or the lines next to it. Cutting it off could take an answered weighing out of the
-  // file, so the file is replaced by a copy.
-  if whole == header or lines.any(text => whole.contains("\n{text}")) {
-    io.save_with(path, add => {
-      file.file.read_with(max_bytes: start, add)
-      add(kept)  // If this were read again, it might have turned to zeros.
-      for text in lines {
-        if not whole.contains("\n{text}") { add(text) }
-      }
-    })
-  }
+  })
 }
 
 fn add_missing(edit file: io.Appender, lines: [Text], found: [u8]) {
