@@ -108,6 +108,8 @@ pub data Sighting {
 pub type Stage = between | began | continued | ended(Record)
 
 pub fn Stage.record(self) -> Record? {
+  claim every record: Record { (result == record) == (self == :ended(record)) }
+
   if self is :ended(record) { record } else { none }
 }
 

@@ -95,7 +95,12 @@ fn GraceKeeper.offer_for(self, record: Record, ended_at: MonotonicTime) -> Offer
   if (settled - kg).abs() <= @rules.tolerance { Offer { kg, since: ended_at } } else { none }
 }
 
-pub fn GraceKeeper.end(self) -> MonotonicTime? { @offer.map(offer => offer.since + @rules.grace) }
+// When the grace closes to new requests.
+pub fn GraceKeeper.end(self) -> MonotonicTime? {
+  claim if @offer is some(offer) { result == offer.since + @rules.grace } else { result is none }
+
+  @offer.map(offer => offer.since + @rules.grace)
+}
 
 // `truck` is the latest one, and the requests were sent at some time since `asked_since`.
 pub fn GraceKeeper.show(

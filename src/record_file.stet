@@ -109,8 +109,7 @@ data Tail {
   foreign: List<u8> = [],  // someone else's unfinished line after them, which now has an ending
 }
 
-// Makes the file end with a whole line. It cuts off what an earlier try left torn, and nothing
-// else.
+// Makes the file end with a whole line. It cuts off only what an earlier try left torn.
 fn mend_tail(edit file: io.Appender, header: Str, lines: [Text]) -> Tail {
   start = max(file.size - lines.sum(text => text.size) - max_rubbish_bytes, 0)
   end = file.file.read_exact(start, file.size - start) else fail file.file.error(:changed)
