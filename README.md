@@ -1,11 +1,14 @@
 # weighbridge
 
-Shares one truck scale among old programs that each expect a serial port of their own. Each gets a Linux pseudo-terminal that speaks its format, as a stream or on request. The adapter decides when a weight has settled, and gives the clerk one record for each crossing, and every weight that a truck is billed by.
+A quarry's weighbridge, which is a scale for whole trucks, has one output, but the ticket printer, the gate display and the stock program each want it. This adapter reads the scale and gives each of those *listeners* a serial port of its own, which is a Linux pseudo-terminal that speaks its format.
+
+The adapter also decides when a truck's weight has settled. It keeps two files for the clerk: one with a *record* of each truck's *crossing* of the deck, and one with every weight that a truck was billed by.
 
 ## Try it
-Build it with `stet build`, which writes `tmp/main`. This takes about 35 seconds, in which one simulated truck stops to be weighed and another rolls through:
+Run this from the project's top folder. It builds the program, and then takes about 30 seconds, in which one simulated truck stops to be weighed and another rolls through.
 
 ```sh
+stet build                  # This writes tmp/main.
 tmp/main simulate --ports run stop:32480 roll:18000 & scale=$!
 tmp/main serve --scale run/scale --ports run --records run \
   printer:ticket:trade gate:display:stream stock:stock:request & adapter=$!
@@ -18,13 +21,11 @@ cat run/weighings.csv run/crossings.csv
 kill $adapter $scale
 ```
 
-`serve` takes a `NAME:FORMAT:MODE` for each listener, and makes a link called NAME in the `--ports` folder. Give that link to the old program as its serial port, and run both as the same user. The ports stay open while the scale or a program comes and goes. `simulate` plays the events `stop:KG`, `roll:KG` and `silence`, or random traffic if it's given none. Both run until they're stopped.
+You'll see a ticket such as `GROSS     32.480 t`, and then one weighing and two records. The second record is flagged `UNSETTLED`, because that truck never stopped. The simulated scale flickers, so the weights vary a little from run to run.
 
-A killed adapter leaves its links. The next one removes them before it opens any port, including those of listeners that are no longer named. It knows them by their second names in `.links` in the same folder, so that folder's disk has to allow hard links.
+`serve` runs the adapter. It takes a `NAME:FORMAT:MODE` for each listener, where the format is `ticket`, `display` or `stock`, and the mode is `stream`, `request` or `trade`. It makes a link called NAME in the `--ports` folder. Give that link to the old program as its serial port, and run both as the same user. The ports stay open while the scale or a program comes and goes.
 
-One adapter has the scale at a time, by an `flock` on its terminal. Another says once that the scale is in use, tells its listeners that it's unavailable, and connects within a second of the first one's end.
-
-A scale that's killed leaves its link, and another terminal may get its number. So a pseudo-terminal that's over 2 s newer than the link that finally names it is neither read nor changed, until that link is made again. Links before that one don't matter. **A terminal that's named with no link of its own, as in `--scale /dev/pts/3`, can't be checked,** and whichever has that number is taken for the scale.
+`simulate` stands in for the scale. It plays the events `stop:KG`, `roll:KG` and `silence`, or random traffic if it's given none. Both commands run until they're stopped, and list their options with `--help`.
 
 ## Weighing
 | What happens | When, by default | Options |
@@ -95,8 +96,15 @@ A record goes by the trade ports that are named when its crossing ends. Its weig
 - `PARTIAL`: the peak was over a quarter more than the weight, so it probably settled only with an axle off the deck.
 - `REWEIGHED`: some weighing in the crossing differs from the recorded weight.
 - `MISSED`: the truck settled, but some trade port had no weighing by the end of the crossing.
-- `OFF_ZERO`: the deck was off zero during the crossing, or before it and wasn't seen clear in between, so the weight may be out, and the scale needs zeroing.
+- `OFF_ZERO`: the deck was off zero during the crossing, or before it with no clear deck or restart in between, so the weight may be out, and the scale needs zeroing.
 - `INTERRUPTED`: it may have been more than one truck. The scale was silent or the adapter was stopped for part of the crossing, or the deck read near zero or light between two loads that may have been `--clear` apart, and wasn't seen clear for all of that time.
+
+## Restarts and second adapters
+A killed adapter leaves its links. The next one removes them before it opens any port, including those of listeners that are no longer named. It knows them by their second names in `.links` in the same folder, so that folder's disk has to allow hard links.
+
+One adapter has the scale at a time, by an `flock` on its terminal. Another says once that the scale is in use, tells its listeners that it's unavailable, and connects within a second of the first one's end.
+
+A scale that's killed leaves its link, and another terminal may get its number. So a pseudo-terminal that's over 2 s newer than the link that finally names it is neither read nor changed, until that link is made again. Links before that one don't matter. **A terminal that's named with no link of its own, as in `--scale /dev/pts/3`, can't be checked,** and whichever has that number is taken for the scale.
 
 ## Limits
 - **A spill that isn't light merges trucks, with no warning.** The deck never clears, so they all share one record.
@@ -110,71 +118,32 @@ A record goes by the trade ports that are named when its crossing ends. Its weig
 - **A second adapter whose scale is one of the first one's ports takes that port's answers.**
 - **A listener replaces any terminal's link of its name** in the `--ports` folder, even a live one.
 
+NOTES.md has the finer rules.
+
 ## What's proved, and what's only tested
-The adapter works in *rounds*, normally no more than about 20 ms apart. Each reads the requests, then reads the scale, and then answers. The proofs hold for any readings, requests and thresholds. They allow for a reading to have come at any time since the last round began. A pause that's shorter than `--silence` counts as no break, and time in which the whole machine sleeps isn't counted.
+The proofs are about what the adapter decides, from the readings and requests that reach it. These are **proved**, whatever those are and however the thresholds are set:
+- A weight is called stable only if the readings stayed within the tolerance for the whole of `--settle`, with no silence or damaged line among them.
+- A crossing begins only after the last one has ended, and ends only when the deck has been near zero for the whole of `--clear`. Its end makes exactly one record.
+- A record is given the weight and the flags that are described above, apart from `PARTIAL` and what's carried over a restart.
+- A scale that has been silent for `--silence` is called unavailable, and no new message then has a weight.
+- A request for a stable weight gets no weight but that of the truck that was on the deck, or had the grace, when the request was read. Trucks that follow too closely to be flagged `INTERRUPTED` count as one.
+- On a trade port, it gets that weight only once its weighing counts as filed, which takes a successful write and sync.
+- A grace has the weight of its crossing's record, and a silence or the next crossing ends it.
+- Each listener gets its turn, and answering it never waits for a stalled program or for the disk.
 
-The proofs are about what the adapter decides. The rules below also rest on these steps, which are only tested:
-- That each round reads all that the scale has sent. If the scale sends faster than that, a reading can be a few rounds older than it's taken to be.
-- That every reading, damaged line and lost connection is handed on to the code that weighs.
-- That the message sent to a listener is the answer that was chosen for it.
-- That rounds keep coming.
+These are **only tested**:
+- The scale's lines and the listeners' requests are read correctly and promptly, and each listener is sent the answer that was chosen for it, with the right digits.
+- Each record and each weighing reaches its file once, with the right text, through restarts, kills, and simulated power cuts and disk errors.
+- `PARTIAL` is set correctly, and a crossing is taken up again after a restart.
+- A request that's queued behind many others doesn't get the next truck's weight.
+- Streams keep their pace, old messages are withdrawn on time, and a flooding listener, a slow disk or a full standard error doesn't hold up the other answers.
+- The adapter reconnects to its scale, replaces a broken port, clears up after a kill, keeps out of another adapter's way and writes its warnings.
 
-**Stable weights**
-- Proved: a weight is called stable only if the readings stayed within the tolerance for the whole period, with no silence, damaged line or lost connection among them. Readings that are known to have done so are always found stable. Only a truck's stable weight is sent with the word or letter for one. A line of the wrong length is never taken for a weight.
-- Only tested: cutting the scale's bytes into lines, and reading their digits. The format has no checksum, so nothing can notice a digit that turns into another.
+## Working on it
+`stet prove --thorough` checks the proofs, and `stet test --thorough --scripts` runs the tests. The scripts in `test/` run the built program on real pseudo-terminals, by way of `test/rig.py`. The two for a slow disk need `strace`, and are skipped without it.
 
-**Crossings**
-- Proved: a crossing begins only after the last one has ended. It ends exactly when the deck has been seen near zero for the whole of `--clear`, with no silence or damaged line in that time, and in at least three readings unless `--clear` is 0.
-- Proved: it keeps the heaviest stable weight of a truck during it, which never falls. Its peak is its highest reading. It's flagged `INTERRUPTED` exactly if it may have had a silence, or a load came after the deck may have been near zero or light for `--clear`. The flag stays into the record.
-- Proved: it's flagged `OFF_ZERO` exactly if the deck was off zero during it, or had been since the adapter started and last saw it clear.
-- Only tested: that a crossing is taken up again after a restart, with its flags and weighings, and that the warning is written once each time that the deck goes off zero.
-
-**The clerk's records**
-- Proved: a record is made exactly when a crossing ends, and joins a list of those waiting for the disk, once. Records leave that list oldest first, and only as many as a write has just filed and synced. Unless the disk has failed, the adapter goes on writing until every record that it has found in the list is filed. The line of a truck that never settled says `UNSETTLED`, that of a crossing that was off zero says `OFF_ZERO`, and that of an interrupted crossing says `INTERRUPTED`.
-- Proved: a record's weight is the last weighing of the first trade port that has one, or else the heaviest stable weight. It has the flag `REWEIGHED` exactly if any weighing of its crossing differs from that, and its line then says so. It has the flag `MISSED` exactly if the truck settled and a trade port had no weighing when the crossing ended.
-- Checked as it runs: that the list still holds as many records as were just written.
-- Only tested: that these steps add up to exactly one line for each crossing, through simulated crashes, power cuts and disk errors, trucks that leave during a write, and a real kill. So are how soon a new record is seen, the rest of the line, `PARTIAL`, taking the trade ports from the command line, finding which lines the file already has, and mending or copying it after a failed write. A file that's moved at the wrong moment can share a line with the next, as NOTES.md says.
-
-**Weighings**
-- Proved: a trade port takes a weighing exactly where a request port would be given the stable weight that it asked for, unless it's a repeat. Each gets the next number, and joins a waiting list once, and its crossing too unless it's late. Weighings leave that list oldest first, and only as many as a write has just filed and synced, after `state.json` was saved with them.
-- Proved: a trade port's request for a stable weight gets no weight but that of the port's last weighing. That weighing has left the list as filed, and is of the truck that's on the deck or has the grace.
-- Checked as it runs: that the list still holds as many weighings as were just written.
-- Checked by the compiler: serving the listeners never touches the disk.
-- Only tested: that these steps add up to one line for each weighing, under its own crossing, which is there before its answer and outlasts simulated crashes, power cuts and disk errors, and a real kill. So are the line's text, the order of simultaneous weighings, how soon one is filed, that neither file holds up the other, and the check of a port's name.
-
-**Stalled listeners**
-- Proved: each round serves every listener, even if another's terminal has failed.
-- Checked by the compiler: reading from the listeners and serving them use only a short list of operations, whose reads and writes never wait.
-- Proved: every message has its format's width and ending, and is queued whole or not at all. When old messages are withdrawn, just the recent ones are kept, whole, and the rest of any that's half read.
-- Only tested: that a real terminal hands its unread messages back intact, how soon they're withdrawn, a stream's pace, replacing a broken terminal, and how quickly the others are served beside a stalled or flooding listener or a slow disk. If a broken terminal can't be replaced, the adapter exits.
-
-**A silent scale**
-- Proved: the scale is called unavailable exactly when the last reading may be `--silence` old, and no message is then made from any weight. Messages that were sent earlier can still be read until they're withdrawn.
-- Only tested: the words and digits of the three formats, reconnecting to the scale, and telling a dead scale's link by its age.
-
-**Unread warnings**
-- Checked by the compiler: the code that serves the listeners, and that files for the clerk until a stop, only queues its warnings, for another thread to write.
-- Proved: that queue never holds more than 1,000.
-- Only tested: that they're written in order once there's room, and that a full pipe, a full socket or a paused terminal holds up neither a ticket nor a clean stop. The runtime's own line about a path that it denies isn't queued, and waits up to 250 ms for room.
-
-**A second adapter**
-- Proved: an adapter takes the scale's lock before it sets the terminal's modes, discards what has queued up there, or counts as connected.
-- Only tested: that every path leads to the same lock, that it's held for as long as the connection, how soon another adapter takes over, and which one gets a scale that comes back.
-
-**Links after a kill**
-- Proved: a starting adapter opens no port until it has cleared away the listeners' old links, and gives no listener a terminal that it had found named by a link in the folder.
-- Only tested: finding those links and telling them from other people's, through real kills with programs that keep trying them.
-
-**Requests**
-- Proved: apart from a grace, a request for a stable weight is tied to the truck that's on the deck when it's *read*, or to none if it was found, while the request lay unread, that a truck may have left. What a round finds in its first 20 ms counts as older than a request that's new in the next. It gets no weight but that truck's stable one. It gets none if, while it waits, the crossing ends or has a gap of the kind that's flagged `INTERRUPTED`.
-- Proved: a waiting request gets that weight in the first round that shows it, or on a trade port, that finds it filed. No request is answered twice, and none waits beyond the first round after its deadline.
-- Proved: a listener's requests keep the age of the first of them until its terminal is found empty or broken. A crossing's end, a gap and a silence all count as a truck's leaving, and so does the end of a grace, once the next crossing has begun.
-- Only tested: that these steps add up, so that a queued request never gets the next truck's weight. A request counts as sent once the terminal has all of it, since the adapter can't see one that's still inside its program.
-- Only tested: recognizing the requests in a listener's bytes, and that a fresh request isn't refused as being about an earlier truck, in a grace or not.
-
-**Late requests**
-- Proved: a crossing gets a grace exactly if `--grace` is more than 0, its record has no flag but `MISSED`, the truck last settled within the tolerance of the recorded weight, and no light reading since then was followed by one that isn't light. The grace offers just the recorded weight, which agrees with every weighing in the crossing, and it's gone for good as soon as the next crossing begins or there may have been a silence.
-- Proved: while the scale is available, a new request for a stable weight on a request port gets the grace's weight exactly if it's read within `--grace` of the crossing's end, and isn't refused as being about an earlier truck. One that was waiting gets it only if it's about the same truck. A late answer on any port has the grace's weight, or that of the same truck's weighing that it was already waiting for.
-- Only tested: that these steps add up to the weight on the record's line, and that an adapter without `--grace` says and records all that it did before it had the option.
-
-The scripts in `test/` run the built program on real pseudo-terminals. The two for a slow disk need `strace`, and are skipped without it.
+In `src/`, start with `adapter.stet`, whose loop joins the other modules:
+- `scale` reads the scale, and `bridge` passes each reading through `gaps`, `steadiness`, `zero_error`, `crossings`, `trucks` and `grace`.
+- `listeners` serves each port from the bridge's `views`, and `requests` chooses its answers and takes its weighings.
+- `clerk` gets the records and the weighings to the disk, through `record_file`.
+- `main` reads the command line, `threads` starts the work, and `ports` makes and removes the listeners' links.
