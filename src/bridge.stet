@@ -1,7 +1,7 @@
 // All that's known about the weighbridge: what the scale last said, and which truck is on it.
 part proofs/bridge
 
-import ./crossings { Crossing, Deck, Record, Sighting }
+import ./crossings { Deck, Record, Sighting }
 import ./gaps { GapFinder, is_last_heavy }
 import ./grace { GraceKeeper }
 import ./rules { Kg, Reading, Rules }

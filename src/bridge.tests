@@ -15,7 +15,8 @@ test "a truck arrives, settles and leaves" {
   site.hold(0, 1s)
 
   expect site.weights() == [32_480]
-  expect site.records[0].crossing is Crossing { number: 1, peak: 33_000, interrupted: false, .. }
+  expect site.records[0].crossing
+    is crossings.Crossing { number: 1, peak: 33_000, interrupted: false, .. }
 }
 
 test "a truck that rolls through has no weight, and doesn't get the last truck's" {

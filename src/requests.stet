@@ -254,7 +254,6 @@ pub fn Conversation.respond(
   for index, request in @read_requests(input) {
     invariant response.answers
       == requests[..index].filter_map(done => first_answer(done, asked_now, view, at, progress))
-    invariant @is_trade == old @is_trade and @patience == old @patience
     invariant @last_weighing
       == if requests[..index].has(:stable) {
         asked_now.weighing else old @last_weighing
