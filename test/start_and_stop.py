@@ -24,6 +24,14 @@ def stop_by(stop_signal):
     assert os.listdir("ports") == [".ports.lock"] and summaries() == ["30000,30000,MISSED"]
 
 
+def link_that_has_lost_its_mark():
+    with open_site():
+        device = os.readlink("ports/printer")
+        os.remove("ports/printer")
+        os.symlink(device, "ports/printer")
+    assert os.listdir("ports") == [".ports.lock"]
+
+
 def damaged_state():
     stop_by(signal.SIGINT)
     crossings = CROSSINGS.read_bytes()
@@ -51,6 +59,7 @@ for inherited in [signal.SIGINT, signal.SIGHUP]:
 run_cases([
     (stop_by, signal.SIGINT),
     (stop_by, signal.SIGHUP),
+    (link_that_has_lost_its_mark,),
     (damaged_state,),
     (state_with_an_unfiled_weighing,),
 ])
